@@ -1,0 +1,52 @@
+test "a range subtracts its base and divides by its step" {
+  prices = Encoding.range(Range { width: :one, base: 100, step: 5 })
+  expect prices.encode(100) == 0 and prices.encode(115) == 3 and prices.encode(1365) == 253
+  expect prices.encode(none) == 0xfe
+  expect prices.count_exceptions([95, 101, 100, none]) == 2
+}
+
+test "the values whose codes would be the reserved ones are exceptions" {
+  width = each(Width.one, Width.two, Width.four)
+  counts = Encoding.range(Range { width, base: 0, step: 1 })
+  expect counts.decode(counts.encode(capacity(width) - 1)) == :value(capacity(width) - 1)
+  expect counts.encode(Int(width.missing)) == width.marker
+  expect counts.encode(Int(width.marker)) == width.marker
+}
+
+test "a plain field holds every number but the two that look like its reserved codes" {
+  for value in [0, -1, -2, Int.min_value(), Int.max_value()] {
+    expect Encoding.plain.decode(Encoding.plain.encode(value)) == :value(value)
+  }
+
+  reserved = each(Width.eight.missing, Width.eight.marker)
+  expect Encoding.plain.decode(Encoding.plain.encode(Int.wrap(reserved))) == :exception
+}
+
+test "a range may reach from one end of Int to the other" {
+  wide = Encoding.range(Range { width: :one, base: Int.min_value(), step: Int.max_value() })
+  expect wide.encode(Int.max_value() - 1) == 2
+  expect wide.decode(2) == :value(Int.max_value() - 1)
+  expect wide.decode(3) == :unused
+}
+
+// The claims would allow an encoding that sent everything to the side table.
+test "a range holds every value on its steps" (range: Range, code: u32) {
+  if code < capacity(range.width) and Int.of(range.base + i128(code) * range.step) is some(value) {
+    expect Encoding.range(range).encode(value) == code
+  }
+}
+
+test "a code table holds just its own values" (values: Set<Int>, other: Int) {
+  codes = Encoding.listed(CodeTable.new(:two, values.keys()))
+  for position, value in values.keys() { expect codes.encode(value) == u64(position) }
+  expect (codes.encode(other) == 0xffff) == not values.has(other)
+  expect codes.decode(u64(values.size)) == :unused
+}
+
+test "a full code table stops short of the reserved codes" {
+  width = each(Width.one, Width.two)
+  values = List.filled_by(capacity(width), i => i << 40)
+  codes = Encoding.listed(CodeTable.new(width, values))
+  expect values.all(value => codes.decode(codes.encode(value)) == :value(value))
+  expect codes.encode(values.size << 40) == width.marker
+}
