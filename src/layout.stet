@@ -1,0 +1,101 @@
+// Lays out a row, and chooses the widths that make the whole file smallest.
+//
+// A row has its widest fields first, so each is aligned to its own width, and is padded to a
+// multiple of the widest, so the next row is too. Narrowing a field may therefore save nothing,
+// and the fields have to be chosen together.
+import ./encoding { Width }
+
+pub data RowLayout { offsets: List<Size>, size: Size, padding: Size }
+
+pub fn RowLayout.new(widths: [Width]) -> RowLayout {
+  var offsets = List<Size>.filled(widths.size, 0), used = 0
+  for width in reverse Width.all {
+    for field, field_width in widths {
+      if field_width == width {
+        offsets[field] = used
+        used += width.bytes
+      }
+    }
+  }
+
+  size = row_size(widths)
+  RowLayout { offsets, size, padding: size - used }
+}
+
+fn row_size(widths: [Width]) -> Int {
+  var used = 0, alignment = 1
+  for width in widths {
+    used += width.bytes
+    alignment = max(alignment, width.bytes)
+  }
+
+  used.round_up(alignment)
+}
+
+// One way to store a field. `side_bytes` is what its code table and its exceptions would take.
+pub data Cost { width: Width, side_bytes: Size }
+
+// The ways to store one field, of which the first is the plain one.
+pub type Costs = List<Cost> where it.size > 0 and it[0].width is :eight
+
+// Returns the space for all the rows and side tables, if each field is stored the way it's picked.
+pub fn total_bytes(fields: [Costs], picks: [Size], rows: Size) -> Int {
+  picked = List.filled_by(fields.size, field => fields[field][picks[field]])
+  rows * row_size(picked.map(cost => cost.width)) + picked.sum(cost => cost.side_bytes)
+}
+
+pub fn plain_picks(field_count: Size) -> List<Size> { List<Size>.filled(field_count, 0) }
+
+// Picks one of each field's costs, for the smallest total.
+pub fn choose(fields: [Costs], rows: Size) -> List<Size> {
+  // The plain layout is kept unless another is smaller.
+  claim result == plain_picks(fields.size)
+    or total_bytes(fields, result, rows) < total_bytes(fields, plain_picks(fields.size), rows)
+
+  var best = plain_picks(fields.size)
+  for widest in Width.all {
+    picks = cheapest_aligned_to(widest.bytes, fields, rows) else continue
+    if total_bytes(fields, picks, rows) < total_bytes(fields, best, rows) { best = picks }
+  }
+
+  best
+}
+
+// The cheapest way that has been found to store the fields so far. It ends with `pick`, and goes
+// back through the previous field's route at `from`.
+data Route { bytes: Int, pick: Size, from: Size }
+
+// Returns the cheapest picks for rows that are padded to `alignment`, or none if some field can't
+// be that narrow. The padding depends only on the row's size modulo the alignment, so it's enough
+// to keep the cheapest route to each remainder.
+fn cheapest_aligned_to(alignment: Int, fields: [Costs], rows: Size) -> List<Size>? {
+  var routes = List.filled(fields.size + 1, List<Route?>.filled(alignment, none))
+  routes[0][0] = Route { bytes: 0, pick: 0, from: 0 }
+  for field, costs in fields {
+    for from in 0..alignment {
+      so_far = routes[field][from] else continue
+      for pick, cost in costs {
+        if cost.width.bytes > alignment { continue }
+        bytes = so_far.bytes + rows * cost.width.bytes + cost.side_bytes
+        edit best = routes[field + 1][(from + cost.width.bytes) % alignment]
+        if best is some(other) and other.bytes <= bytes { continue }
+        best = Route { bytes, pick, from }
+      }
+    }
+  }
+
+  var endings = List<(Int, Size)>()
+  for remainder, route in routes[fields.size] {
+    padding = remainder.round_up(alignment) - remainder
+    if route is some(found) { endings.push((found.bytes + rows * padding, remainder)) }
+  }
+
+  var remainder = (try endings.min()).1, picks = plain_picks(fields.size)
+  for field in reverse 0..fields.size {
+    route = routes[field + 1][remainder] else panic("a route comes from one that was found")
+    picks[field] = route.pick
+    remainder = route.from
+  }
+
+  picks
+}
