@@ -1,0 +1,61 @@
+fn range_for(width: NarrowWidth, sample: [Int]) -> Range {
+  for proposed in encodings_for(sample) {
+    if proposed is :range(range) and range.width == width { return range }
+  }
+
+  panic("every width has a range")
+}
+
+fn exceptions(range: Range, sample: [Int]) -> Int {
+  Encoding.range(range).count_exceptions(sample.map(value => some(value)))
+}
+
+fn tables_for(sample: [Int]) -> List<CodeTable> {
+  encodings_for(sample).filter_map(each => if each is :listed(codes) { codes } else { none })
+}
+
+test "small numbers are stored as they are" {
+  expect range_for(:one, [3, 9, 200]) == Range { width: :one, base: 0, step: 1 }
+  expect range_for(:one, []) == Range { width: :one, base: 0, step: 1 }
+  expect tables_for([3, 9, 200]).is_empty()
+}
+
+test "the base ignores outliers on both sides" {
+  sample = [Int.min_value(), -5] + List.filled_by(254, i => 9000 + i) + [Int.max_value()]
+  expect range_for(:one, sample) == Range { width: :one, base: 9000, step: 1 }
+}
+
+test "the step is found among many different strays" {
+  sample = List.filled_by(5000, i => if i % 20 == 0 { 61 * i + 1 } else { 7 + 500 * (i % 251) })
+  expect range_for(:one, sample) == Range { width: :one, base: 7, step: 500 }
+}
+
+test "the step is found when nearly every value is the same" {
+  sample = List.filled(5000, 0) + List.filled_by(100, i => 1000 * i) + [12_345]
+  expect range_for(:one, sample) == Range { width: :one, base: 0, step: 1000 }
+}
+
+test "a code table lists the commonest values, and a wider one comes only if it holds more" {
+  few = List.filled_by(200, i => i.pow(8))
+  expect tables_for(few).map(codes => codes.values) == [few]
+
+  rare = List.filled_by(60, i => -(i + 1).pow(9))
+  [short, long] = tables_for(rare + few + few) else panic("expected two tables")
+  expect short.values[..200] == few and long.values.size == 260
+}
+
+test "values on one grid that a width can span have no exceptions" (range: Range, codes: [u32]) {
+  sample = codes.filter_map(code => {
+    Int.of(range.base + i128(Int(code) % capacity(range.width)) * range.step)
+  })
+
+  expect exceptions(range_for(range.width, sample), sample) == 0
+}
+
+test "no base with a step of 1 holds more than the range that's proposed" (sample: List<Int>) {
+  width = each(Width.one, Width.two, Width.four)
+  fewest = exceptions(range_for(width, sample), sample)
+  for base in sample {
+    expect fewest <= exceptions(Range { width, base, step: 1 }, sample)
+  }
+}
