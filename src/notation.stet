@@ -1,0 +1,97 @@
+// How a field's values are written as text. Each is held as an Int, which for a decimal is a count
+// of its last place, and for a date is a count of days from 1970-01-01.
+import time
+
+// An Int can hold 10^18, and no higher power.
+pub const max_places = 18
+
+pub type Places = Int where 0 <= it <= max_places
+pub type Notation = number(Places) | date
+
+// Why a cell's text can't be stored exactly.
+pub table Misfit  | message: Str {
+  unreadable      | "isn't a number or a date"
+  respelled       | "wouldn't read back with its plus sign, minus zero or leading zero"
+  too_large       | "doesn't fit in 64 bits at this field's number of decimal places"
+  too_many_places | "has more decimal places than this field can keep"
+  not_a_number    | "is a date, in a field of numbers"
+  not_a_date      | "is a number, in a field of dates"
+}
+
+const powers_of_ten = List.filled_by(max_places + 1, places => 10.pow(places))
+
+// Returns the notation that the text is in, and its value in that notation.
+pub fn parse(text: [u8]) -> (Notation, Int) {
+  if text.size == 10 and time.Date.parse(text) is some(date) { return (:date, date.day_number()) }
+
+  is_negative = text.starts_with("-")
+  has_plus = text.starts_with("+")
+  (whole, after_point) = text[Int(is_negative or has_plus)..].cut('.')
+  fraction = after_point else []
+  if not is_digits(whole) or (after_point is not none and not is_digits(fraction)) {
+    fail Misfit.unreadable
+  }
+
+  if has_plus or (whole.size > 1 and whole[0] == '0') { fail Misfit.respelled }
+  places = Places.of(fraction.size) else fail Misfit.too_many_places
+  size = concat([whole, fraction]).parse_digits_u64(10) else fail Misfit.too_large
+  if is_negative and size == 0 { fail Misfit.respelled }
+  value = Int.of(if is_negative { -i128(size) } else { i128(size) }) else fail Misfit.too_large
+  (:number(places), value)
+}
+
+fn is_digits(text: [u8]) -> Bool { not text.is_empty() and text.all(byte => byte.is_digit()) }
+
+// Returns the text's value in this notation. It may have fewer decimal places, but not more.
+pub fn Notation.read(self, text: [u8]) -> Int {
+  (written, value) = parse(text)
+  match (self, written) {
+    (:date, :date) => value
+    (:date, :number(_)) => fail Misfit.not_a_date
+    (:number(_), :date) => fail Misfit.not_a_number
+    (:number(places), :number(given)) => {
+      if given > places { fail Misfit.too_many_places }
+      value.checked_mul(powers_of_ten[places - given]) else fail Misfit.too_large
+    }
+  }
+}
+
+// Returns the notation that a field needs once it has a value in `next`. Dates and numbers don't
+// mix, so the earlier one stays, and refuses the other when it's read.
+pub fn widen(so_far: Notation?, next: Notation) -> Notation {
+  match (so_far else next, next) {
+    (:number(places), :number(more)) => :number(max(places, more))
+    (earlier, _) => earlier
+  }
+}
+
+pub fn Notation.can_write(self, value: Int) -> Bool {
+  self is :number(_) or time.DayNumber.of(value) is not none
+}
+
+pub fn Notation.write(self, value: Int, edit out: List<u8>) {
+  require @can_write(value)
+
+  match self {
+    :date => out.extend("{time.Date.from_day_number(value)}")
+    :number(0) => out.extend_number(value, 10)
+    :number(places) => {
+      unit = powers_of_ten[places]
+      if value < 0 { out.push('-') }
+      out.extend_number((value / unit).abs(), 10)
+
+      // Adding a unit keeps the fraction's leading zeros, and its 1 holds the place of the point.
+      point_at = out.size
+      out.extend_number(unit + (value % unit).abs(), 10)
+      out[point_at] = '.'
+    }
+  }
+}
+
+pub fn Notation.format(self, value: Int) -> Text {
+  require @can_write(value)
+
+  var out = List<u8>()
+  @write(value, edit out)
+  out.into_text_lossy()
+}
