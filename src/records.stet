@@ -1,0 +1,53 @@
+// Parses the lines of CSV below the header into columns of numbers.
+//
+// No cell that's accepted has a comma or a line break in it, so lines can be parsed in any order.
+import ./notation { Misfit, Notation }
+
+// Some rows, as a list of cells for each field. An empty cell is none.
+pub data Batch { rows: Size, columns: List<List<Int?>> }
+
+pub fn Batch.empty(field_count: Size) -> Batch {
+  Batch { rows: 0, columns: List.filled(field_count, List<Int?>()) }
+}
+
+pub type Problem = cell_count(Size) | misfit(field: Size, text: Text, reason: Misfit)
+
+// `row` counts from the first of the lines that were being parsed.
+pub data BadRow { row: Size, problem: Problem }
+
+// A field's notation is none until it has had a value, and is widened here to suit what's read.
+// Careful: if that changes one, the cells before the change are in other units, so parse again.
+pub fn parse(lines: [u8], edit notations: [Notation?]) -> Batch {
+  var batch = Batch.empty(notations.size), at = 0
+  while at < lines.size {
+    end = at + lines[at..].find_or_end('\n')
+    add_line(lines[at..end], edit notations, edit batch)
+    at = end + 1
+  }
+
+  batch
+}
+
+fn add_line(line: [u8], edit notations: [Notation?], edit batch: Batch) {
+  row = batch.rows
+  cells = (line.strip_suffix("\r") else line).split(',').list()
+  if cells.size != notations.size { fail BadRow { row, problem: :cell_count(cells.size) } }
+  for field, text in cells {
+    cell = read_cell(text, edit notations[field]) catch reason {
+      fail BadRow { row, problem: :misfit(field, text.utf8_lossy(), reason) }
+    }
+
+    batch.columns[field].push(cell)
+  }
+
+  batch.rows += 1
+}
+
+fn read_cell(cell: [u8], edit so_far: Notation?) -> Int? {
+  is_quoted = cell.size >= 2 and cell.starts_with("\"") and cell.ends_with("\"")
+  text = if is_quoted { cell[1..cell.size - 1] } else { cell }
+  if text.is_empty() { return none }
+  widened = notation.widen(so_far, notation.parse(text).0)
+  so_far = widened
+  widened.read(text)
+}
