@@ -1,0 +1,147 @@
+// A packed file's header, and where it puts everything else. Numbers are little-endian.
+//
+//   header      see `Header.encode`
+//   side table  an entry for each exception, sorted by cell (side_table.stet)
+//   rows        each of the same size (layout.stet), from a multiple of 8
+//
+// Seven bytes are set aside to align the rows, and those that aren't needed come after them. So the
+// overhead is the same for every layout, and can't affect which is the smallest.
+import crc
+import cursor { Cursor }
+import ./encoding { CodeTable, Encoding, NarrowWidth, Range, Step, Width, capacity }
+import ./layout { RowLayout }
+import ./notation { Notation, Places }
+import ./side_table { EntryFormat }
+
+const magic = "NARROW01"
+const date_tag = 255
+
+// The magic number and the header's size.
+pub const prefix_bytes = 16
+
+// `exceptions` counts the field's entries in the side table when it was packed.
+pub data Field { name: Text, notation: Notation, encoding: Encoding, exceptions: Size }
+
+// `plain_bytes` is the size that the file would have had in the plain layout.
+pub data Header { fields: List<Field>, rows: Size, plain_bytes: Size } where fields.size > 0
+
+pub data Damaged { reason: Text }
+
+// Where the parts of a file are.
+pub data Sections {
+  row: RowLayout,
+  entry: EntryFormat,
+  side_at: Size,
+  side_entries: Size,
+  rows_at: Size,
+  end: Size,
+}
+
+pub fn Header.sections(self) -> Sections {
+  row = RowLayout.new(@fields.map(field => field.encoding.width()))
+  entry = EntryFormat.new(@rows * @fields.size)
+  side_at = @encode().size
+  side_entries = @fields.sum(field => field.exceptions)
+  side_end = side_at + side_entries * entry.size()
+  end = side_end + 7 + @rows * row.size
+  Sections { row, entry, side_at, side_entries, rows_at: side_end.round_up(8), end }
+}
+
+// A field takes the same space whatever its encoding, apart from a code table's values.
+pub fn Header.encode(self) -> List<u8> {
+  var body = List<u8>()
+  for number in [@rows, @plain_bytes, @fields.size] { body.put_le_i64(number) }
+  for field in @fields {
+    cursor.put_length_prefixed(edit body, field.name)
+    body.push(if field.notation is :number(places) { u8(places) } else { date_tag })
+    body.put_le_i64(field.exceptions)
+    body.push(u8(field.encoding.width().bytes))
+    (kind, numbers) = match field.encoding {
+      :plain => ("P", [0, 0])
+      :range(range) => ("R", [range.base, range.step])
+      :listed(codes) => ("T", [codes.values.size, 0])
+    }
+
+    body.extend(kind)
+    for number in numbers { body.put_le_i64(number) }
+    if field.encoding is :listed(codes) {
+      for value in codes.values { body.put_le_i64(value) }
+    }
+  }
+
+  var bytes = concat([magic, u64(prefix_bytes + body.size + 4).le_bytes(), body])
+  bytes.put_le32(crc.crc32(0, bytes))
+  bytes
+}
+
+// Returns the size of the header that a file starts with, given its first `prefix_bytes`.
+pub fn size_from_prefix(prefix: [u8], file_size: Size) -> Size {
+  if not prefix.starts_with(magic) { fail Damaged { reason: "it isn't a packed file" } }
+  size = prefix.le_i64(magic.size) else fail cut_short()
+  if not (prefix_bytes + 4 <= size <= file_size) { fail cut_short() }
+  size
+}
+
+pub fn cut_short() -> Damaged { Damaged { reason: "it's shorter than its header says" } }
+
+fn invalid() -> Damaged { Damaged { reason: "its header is damaged" } }
+
+// Reads a whole header, and checks that the file is large enough for all that it describes.
+pub fn decode(bytes: [u8], file_size: Size) -> Header {
+  require bytes.size >= prefix_bytes + 4
+
+  checked = bytes[..bytes.size - 4]
+  if crc.crc32(0, checked) != bytes.load_le32(checked.size) { fail invalid() }
+  header = read_header(checked[prefix_bytes..]) catch cursor.Error(_) { fail invalid() }
+
+  // The first test keeps the sums in `sections` from overflowing.
+  least_row_bytes = header.fields.size
+  if header.rows > file_size / least_row_bytes or header.sections().end > file_size {
+    fail cut_short()
+  }
+
+  header
+}
+
+fn read_header(body: [u8]) -> Header {
+  var input = cursor.new(body), fields = List<Field>()
+  rows = read_size(edit input)
+  plain_bytes = read_size(edit input)
+  for _ in 0..read_size(edit input) { fields.push(read_field(edit input)) }
+  if fields.is_empty() or not input.is_at_end() { fail invalid() }
+  if fields.any(field => field.exceptions > rows) { fail invalid() }
+  Header { fields, rows, plain_bytes }
+}
+
+fn read_size(edit input: Cursor) -> Size { Size.of(Int.wrap(input.le64())) else fail invalid() }
+
+fn read_field(edit input: Cursor) -> Field {
+  name: Text = input.length_prefixed().utf8() else fail invalid()
+  tag = input.u8()
+  notation: Notation = if tag == date_tag {
+    :date
+  } else {
+    :number(Places.of(tag) else fail invalid())
+  }
+
+  exceptions = read_size(edit input)
+  Field { name, notation, encoding: read_encoding(edit input), exceptions }
+}
+
+fn read_encoding(edit input: Cursor) -> Encoding {
+  width_bytes = input.u8()
+  width = Width.all.first_where(each => each.bytes == width_bytes) else fail invalid()
+  kind = input.u8()
+  first = Int.wrap(input.le64())
+  second = Int.wrap(input.le64())
+  match (kind, NarrowWidth.of(width)) {
+    ('P', none) => :plain
+    ('R', some(narrow)) => {
+      :range(Range { width: narrow, base: first, step: Step.of(second) else fail invalid() })
+    }
+    ('T', some(narrow)) if narrow is not :four and 0 <= first <= capacity(narrow) => {
+      :listed(CodeTable.new(narrow, input.bytes(8 * first).load_le64s(bits => Int.wrap(bits))))
+    }
+    else => fail invalid()
+  }
+}

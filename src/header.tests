@@ -1,0 +1,49 @@
+fn sample_header() -> Header {
+  prices = Encoding.range(Range { width: :two, base: -5, step: 5 })
+  stores = Encoding.listed(CodeTable.new(:one, [7, 1 << 40]))
+  fields: List<Field> = [
+    Field { name: "price", notation: :number(2), encoding: prices, exceptions: 3 },
+    Field { name: "größe", notation: :number(0), encoding: stores, exceptions: 0 },
+    Field { name: "", notation: :date, encoding: :plain, exceptions: 1 },
+  ]
+
+  Header { fields, rows: 100, plain_bytes: 3000 }
+}
+
+fn decode_file(bytes: [u8], file_size: Size) -> Header {
+  size = size_from_prefix(bytes.first_items(prefix_bytes), file_size)
+  decode(bytes.slice(0, size) else fail cut_short(), file_size)
+}
+
+test "a header reads back, unless its file is too short" {
+  written = sample_header()
+  end = written.sections().end
+  expect decode_file(written.encode(), end) == written
+  expect decode_file(written.encode(), end - 1) fails Damaged { .. }
+}
+
+test "the rows start at a multiple of 8, after the side table" (exceptions: u8) {
+  var written = sample_header()
+  written.fields[0].exceptions = exceptions
+  sections = written.sections()
+  expect sections.rows_at % 8 == 0
+  expect sections.side_at + (Int(exceptions) + 1) * 10 <= sections.rows_at
+  expect sections.rows_at + 100 * 16 <= sections.end
+}
+
+test "a header with any byte changed is refused" {
+  for at in 0..sample_header().encode().size {
+    var bytes = sample_header().encode()
+    bytes[at] ^= 0x10
+    expect decode_file(bytes, 10_000) fails Damaged { .. }
+  }
+}
+
+test "a forged header with a good checksum doesn't cause a panic" (changes: List<(u8, u8)>) {
+  var bytes = sample_header().encode()
+  crc_at = bytes.size - 4
+  for (at, byte) in changes.first_items(3) { bytes[Int(at) % crc_at] = byte }
+  bytes.store_le32(crc_at, crc.crc32(0, bytes[..crc_at]))
+  decoded = decode_file(bytes, 10_000) catch _ { return }
+  expect decoded.sections().end <= 10_000
+}
