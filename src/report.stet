@@ -1,0 +1,63 @@
+// Describes a layout and what it saves.
+import unicode
+import ./header { Field, Header }
+
+pub fn describe(packed: Header) -> Text {
+  sections = packed.sections()
+  var fields: List<List<Text>> = [["field", "offset", "bytes", "exceptions", "stored as"]]
+  for index, field in packed.fields {
+    offset = sections.row.offsets[index]
+    width = field.encoding.width().bytes
+    fields.push([field.name, "{offset}", "{width}", field.exceptions.with_commas(), method(field)])
+  }
+
+  row_bytes = packed.rows * sections.row.size
+  table_bytes = packed.fields.sum(field => field.encoding.table_bytes())
+  side_bytes = sections.side_entries * sections.entry.size()
+  total = sections.end
+  sizes: List<List<Text>> = [
+    size_line(
+      "rows",
+      row_bytes,
+      "{each_of(packed.rows, sections.row.size)}, with {sections.row.padding} of padding",
+    ),
+    size_line("side table", side_bytes, each_of(sections.side_entries, sections.entry.size())),
+    size_line("code tables", table_bytes),
+    size_line("overhead", total - row_bytes - side_bytes - table_bytes),
+    size_line("total", total),
+    size_line("plain layout", packed.plain_bytes),
+    size_line("saved", packed.plain_bytes - total, verdict(packed, total)),
+  ]
+
+  unicode.format_table(fields, [:left, :right, :right, :right])
+    + "\n"
+    + unicode.format_table(sizes, [:left, :right])
+}
+
+fn size_line(label: Str, bytes: Int, note: Str = "") -> List<Text> {
+  [label, "{bytes.with_commas()} bytes", note]
+}
+
+fn each_of(count: Size, bytes: Size) -> Text { "{count.with_commas()} x {bytes}" }
+
+fn verdict(packed: Header, total: Size) -> Text {
+  if packed.fields.all(field => field.encoding is :plain) { return "the plain layout is kept" }
+  "{(100.0 * F64(packed.plain_bytes - total) / F64(packed.plain_bytes)).to_fixed(1)}%"
+}
+
+fn method(field: Field) -> Text {
+  match field.encoding {
+    :plain => "plain"
+    :listed(codes) => "table of {codes.values.size.with_noun("value")}"
+    :range(range) => match field.notation {
+      :number(_) =>
+        "base {field.notation.format(range.base)}, step {field.notation.format(range.step)}"
+      :date => "base {describe_day(field, range.base)}, step {range.step.with_noun("day")}"
+    }
+  }
+}
+
+// A range may start before the calendar does.
+fn describe_day(field: Field, day: Int) -> Text {
+  if field.notation.can_write(day) { field.notation.format(day) } else { "day {day}" }
+}

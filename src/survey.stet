@@ -1,0 +1,86 @@
+// Measures a CSV file and chooses its layout. A sample suggests encodings for each field, and then
+// every row is read to count the exceptions that each would have.
+import parallel
+import ./encoding { Encoding }
+import ./header { Field, Header }
+import ./layout { Cost, Costs }
+import ./notation { Notation }
+import ./propose
+import ./records { Batch }
+import ./side_table { EntryFormat }
+import ./source { Pass, Source }
+
+// For each field, a count for each of its proposed encodings.
+type Counts = List<List<Size>>
+
+// Returns the header of the smallest file that was found for the input.
+pub fn plan(input: Source) -> Header {
+  sample = input.sample()
+  var notations = List<Notation?>.filled(input.names.size, none)
+
+  // A cell may turn out to need more decimal places than were assumed. That changes its field's
+  // units, so the work starts again. Notations only widen, so this ends, usually at once.
+  loop {
+    assumed = copy notations
+
+    // A bad line is reported by the full pass, which knows its number.
+    batch = records.parse(sample, edit notations) catch _ { Batch.empty(notations.size) }
+    if notations != assumed { continue }
+
+    proposed = parallel.map(batch.columns, cells => {
+      propose.encodings_for(cells.filter_map(cell => cell))
+    })
+
+    measured = count_exceptions(input, notations, proposed)
+    if measured.notations == notations { return smallest_file(input.names, proposed, measured) }
+    notations = measured.notations
+  }
+}
+
+fn count_exceptions(
+  input: Source,
+  notations: [Notation?],
+  proposed: [List<Encoding>],
+) -> Pass<Counts> {
+  input.fold(
+    notations,
+    proposed.map(encodings => List<Size>.filled(encodings.size, 0)),
+    batch => List.filled_by(proposed.size, field => {
+      proposed[field].map(each => each.count_exceptions(batch.columns[field]))
+    }),
+    (edit totals, _, take counts) => for field, of_field in counts {
+      for pick, count in of_field { totals[field][pick] += count }
+    },
+  )
+}
+
+fn smallest_file(names: [Text], proposed: [List<Encoding>], measured: Pass<Counts>) -> Header {
+  entry_bytes = EntryFormat.new(measured.rows * names.size).size()
+  costs = List<Costs>.filled_by(names.size, field => {
+    List.filled_by(proposed[field].size, pick => {
+      each = proposed[field][pick]
+      side_bytes = each.table_bytes() + measured.total[field][pick] * entry_bytes
+      Cost { width: each.width(), side_bytes }
+    })
+  })
+
+  plain = header_for(layout.plain_picks(names.size), names, proposed, measured)
+  chosen = header_for(layout.choose(costs, measured.rows), names, proposed, measured)
+  Header { ..chosen, plain_bytes: plain.sections().end }
+}
+
+fn header_for(
+  picks: [Size],
+  names: [Text],
+  proposed: [List<Encoding>],
+  measured: Pass<Counts>,
+) -> Header {
+  fields = List.filled_by(names.size, field => Field {
+    name: names[field],
+    notation: measured.notations[field] else :number(0),
+    encoding: proposed[field][picks[field]],
+    exceptions: measured.total[field][picks[field]],
+  })
+
+  Header { fields, rows: measured.rows, plain_bytes: 0 }
+}
