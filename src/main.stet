@@ -3,20 +3,36 @@
 import cli
 import io
 import system
+import ./pack
 import ./report
 import ./source { BadInput }
 import ./survey
 
 // Chooses narrow fields for the records in a CSV file, and stores them as rows of a fixed size.
 type Command =
-  | plan(csv: cli.File)  // report the best layout, and write nothing
+  | plan(csv: cli.File)                  // report the best layout, and write nothing
+  | pack(csv: cli.File, file: cli.File)  // write the rows to FILE, and report the savings
 
 Command is cli.Cli
+
+data Refused { message: Text }
 
 fn run(command: Command) {
   match command {
     :plan(csv) => io.write_stdout(report.describe(survey.plan(source.open(csv.path()))))
+    :pack(csv, file) => pack_file(csv.path(), file.path())
   }
+}
+
+fn pack_file(csv: Path, file: Path) {
+  if io.is_same_file(csv, file) {
+    fail Refused { message: "the output would replace the input" }
+  }
+
+  input = source.open(csv)
+  planned = survey.plan(input)
+  pack.save(input, planned, file)
+  io.write_stdout(report.describe(planned))
 }
 
 fn complain(exit_code: u8, message: Str) -> u8 {
@@ -28,6 +44,7 @@ fn main() -> u8 {
   run(command) catch failure {
     return match failure {
       BadInput(bad) => complain(1, "line {bad.line}: {bad.message}")
+      Refused(refused) => complain(1, refused.message)
       io.Error(e) => complain(2, e.unquoted())
     }
   }

@@ -1,5 +1,7 @@
 // These tests run the real main on a simulated machine.
-import server/scenarios { CommandResult, run_command, write_file }
+import server/scenarios {
+  CommandResult, check_all_or_nothing, read_file, read_file_bytes, run_command, write_file,
+}
 
 // Forty sales, with one huge order and one missing price.
 fn sales() -> Text {
@@ -58,5 +60,27 @@ test "bad input is refused with its line" with scenarios {
     expect run_command("plan bad.csv") == refusal("line 3: expected 2 cells, but found 1")
     expect run_command("plan x")
       == CommandResult { exit_code: 2, stderr: "narrow: x: no such file or folder\n" }
+  })
+}
+
+test "pack writes a file of the size that it reports" with scenarios {
+  with_tool(() => {
+    expect run_command("pack sales.csv sales.rows") == CommandResult { stdout: sales_report }
+    expect read_file_bytes("sales.rows")?.size == 567
+  })
+}
+
+test "pack won't replace its input" with scenarios {
+  with_tool(() => {
+    expect run_command("pack sales.csv ./sales.csv")
+      == refusal("the output would replace the input")
+    expect read_file("sales.csv") == sales()
+  })
+}
+
+test "whatever fails, pack leaves the old file or the new one" with scenarios {
+  with_tool(() => {
+    write_file("sales.rows", "old")
+    check_all_or_nothing("pack sales.csv sales.rows")
   })
 }

@@ -1,0 +1,58 @@
+// Writes the packed file that was planned for a CSV file.
+import file_changes { Writer }
+import ./header { Header, Sections }
+import ./rows { Packed }
+import ./side_table { Entry }
+import ./source { Source }
+
+// The side table's space is set aside first, and filled in as the rows are added after it, so
+// neither has to fit in memory.
+type Output { writer: Writer, entries: Size = 0 }
+
+// Replaces the file at `path` with a whole new one, or else leaves it alone.
+pub fn save(input: Source, planned: Header, path: Path) {
+  sections = planned.sections()
+  notations = planned.fields.map(field => some(field.notation))
+  file_changes.save_by_writer(path, (edit writer) => {
+    writer.add(planned.encode())
+    pad_to(edit writer, sections.rows_at)
+    written = input.fold(
+      notations,
+      Output { writer: writer.take() },
+      batch => rows.pack(batch, planned.fields, sections.row),
+      (edit output, first_row, take packed) => {
+        has_room = output.entries + packed.exceptions.size <= sections.side_entries
+          and first_row + packed.bytes.size / sections.row.size <= planned.rows
+
+        if not has_room { fail input.changed() }
+        output.add(packed, first_row * planned.fields.size, sections)
+      },
+    )
+
+    is_as_planned = written.rows == planned.rows
+      and written.total.entries == sections.side_entries
+      and written.notations == notations
+
+    writer = take written.total.writer
+    if not is_as_planned { fail input.changed() }
+    pad_to(edit writer, sections.end)
+  })
+}
+
+fn Output.add(edit self, packed: Packed, first_cell: Size, sections: Sections) {
+  @writer.add(packed.bytes)
+  if packed.exceptions.is_empty() { return }
+
+  var bytes = List<u8>()
+  for entry in packed.exceptions {
+    sections.entry.write(Entry { ..entry, cell: first_cell + entry.cell }, edit bytes)
+  }
+
+  @writer.rewrite(sections.side_at + @entries * sections.entry.size(), bytes)
+  @entries += packed.exceptions.size
+}
+
+fn pad_to(edit writer: Writer, end: Size) {
+  zeros = List.filled(min(end - writer.position(), 1 << 20), u8(0))
+  while writer.position() < end { writer.add(zeros.first_items(end - writer.position())) }
+}

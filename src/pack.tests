@@ -1,0 +1,27 @@
+import io
+import system { FakeDisk }
+import ./source { Sizes }
+import ./survey
+
+with Fs, Disk, FileInfo, FileControl = FakeDisk.new()
+
+test "the file is the same however the input is divided into blocks" {
+  lines = List.filled_by(600, row => "{if row % 50 == 0 { -1000 * row } else { row % 254 }}\n")
+  io.save("in.csv", "units\n" + lines.join(""))
+  planned = survey.plan(source.open("in.csv"))
+  expect planned.fields[0].exceptions == 11
+  save(source.open("in.csv"), planned, "whole")
+  save(source.open("in.csv", Sizes { block: each(3, 100) }), planned, "pieces")
+  expect io.read("pieces") == io.read("whole")
+  expect io.read("whole").size == planned.sections().end
+}
+
+// A change that keeps a file's size and time can't be seen from outside it.
+test "input that no longer matches the plan leaves the old file" {
+  io.save("in.csv", "a\n1\n2\n3\n")
+  planned = survey.plan(source.open("in.csv"))
+  io.save("in.csv", each("a\n1\n2\n", "a\n1\n2\n3\n4\n", "a\n1\n2\n999\n", "a\n1\n2\n0.1\n"))
+  io.save("out", "old")
+  expect save(source.open("in.csv"), planned, "out") fails io.Error { reason: :changed, .. }
+  expect io.read_text("out") == "old"
+}
