@@ -3,8 +3,10 @@
 import cli
 import io
 import system
+import ./header { Damaged }
 import ./pack
 import ./report
+import ./row_file { NoSuchRow }
 import ./source { BadInput }
 import ./survey
 
@@ -12,8 +14,21 @@ import ./survey
 type Command =
   | plan(csv: cli.File)                  // report the best layout, and write nothing
   | pack(csv: cli.File, file: cli.File)  // write the rows to FILE, and report the savings
+  | get(file: cli.File, row: Size, Get)  // print a row as CSV. The first is row 0
+  | unpack(file: cli.File, Unpack)       // print all the rows as CSV
+  | report(file: cli.File)               // report a packed file's layout and savings
+
+data Get {
+  count: Size = 1,  // how many rows to print
+}
+
+data Unpack {
+  out: cli.File?,  // save them here instead
+}
 
 Command is cli.Cli
+Get is cli.Cli { count as "-n --count" }
+Unpack is cli.Cli { out as "-o --out" }
 
 data Refused { message: Text }
 
@@ -21,18 +36,33 @@ fn run(command: Command) {
   match command {
     :plan(csv) => io.write_stdout(report.describe(survey.plan(source.open(csv.path()))))
     :pack(csv, file) => pack_file(csv.path(), file.path())
+    :get(file, row, get) => {
+      packed = row_file.open(file.path())
+      io.with_stdout(add => packed.write_csv(row, get.count, add))
+    }
+    :unpack(file, unpack) => unpack_file(file.path(), unpack.out?.path())
+    :report(file) => io.write_stdout(report.describe(row_file.open(file.path()).header))
+  }
+}
+
+fn check_distinct(input: Path, output: Path) {
+  if io.is_same_file(input, output) {
+    fail Refused { message: "the output would replace the input" }
   }
 }
 
 fn pack_file(csv: Path, file: Path) {
-  if io.is_same_file(csv, file) {
-    fail Refused { message: "the output would replace the input" }
-  }
-
+  check_distinct(csv, file)
   input = source.open(csv)
   planned = survey.plan(input)
   pack.save(input, planned, file)
   io.write_stdout(report.describe(planned))
+}
+
+fn unpack_file(file: Path, out: Path?) {
+  if out is some(path) { check_distinct(file, path) }
+  packed = row_file.open(file)
+  io.save_or_print(out, add => packed.write_csv(0, packed.header.rows, add))
 }
 
 fn complain(exit_code: u8, message: Str) -> u8 {
@@ -44,6 +74,13 @@ fn main() -> u8 {
   run(command) catch failure {
     return match failure {
       BadInput(bad) => complain(1, "line {bad.line}: {bad.message}")
+      Damaged(damage) => complain(1, "can't use the file: {damage.reason}")
+      NoSuchRow(e) => {
+        complain(
+          1,
+          "there's no row {e.row}: the file has {e.rows.with_noun("row")}, numbered from 0",
+        )
+      }
       Refused(refused) => complain(1, refused.message)
       io.Error(e) => complain(2, e.unquoted())
     }

@@ -84,3 +84,58 @@ test "whatever fails, pack leaves the old file or the new one" with scenarios {
     check_all_or_nothing("pack sales.csv sales.rows")
   })
 }
+
+fn with_packed_sales(scene: fn()) {
+  with_tool(() => {
+    expect run_command("pack sales.csv sales.rows").exit_code == 0
+    scene()
+  })
+}
+
+fn printed_sales(lines: Str) -> CommandResult {
+  CommandResult { stdout: "order,day,store,units,price\n{lines}\n" }
+}
+
+test "get prints rows by number" with scenarios {
+  with_packed_sales(() => {
+    expect run_command("get sales.rows 0") == printed_sales("0,2027-01-01,5,0,10.25")
+    expect run_command("get sales.rows 7")
+      == printed_sales("49007,2027-01-08,70000000001,5000000001,17.75")
+    expect run_command("get sales.rows 8 -n 2")
+      == printed_sales("64008,2027-01-09,-3,8,18.25\n81009,2027-01-10,5,9,")
+
+    past_the_end = refusal("there's no row 40: the file has 40 rows, numbered from 0")
+    expect run_command("get sales.rows 40") == past_the_end
+    expect run_command("get sales.rows 39 -n 2") == past_the_end
+  })
+}
+
+test "unpack and report give back what was packed" with scenarios {
+  with_packed_sales(() => {
+    expect run_command("unpack sales.rows") == CommandResult { stdout: sales() }
+    expect run_command("unpack sales.rows -o again.csv") == CommandResult {}
+    expect read_file("again.csv") == sales()
+    expect run_command("unpack sales.rows -o sales.rows")
+      == refusal("the output would replace the input")
+    expect run_command("report sales.rows") == CommandResult { stdout: sales_report }
+  })
+}
+
+test "a file with no rows, or odd names, reads back" with scenarios {
+  with_tool(() => {
+    text = each("a,b\n", "\"\"\n\n1\n", ",\"x,\"\"y\"\"\"\n1,\n")
+    write_file("odd.csv", text)
+    expect run_command("pack odd.csv odd.rows").exit_code == 0
+    expect run_command("unpack odd.rows") == CommandResult { stdout: text }
+  })
+}
+
+test "a file that isn't whole is refused" with scenarios {
+  with_packed_sales(() => {
+    expect run_command("get sales.csv 0") == refusal("can't use the file: it isn't a packed file")
+    whole = read_file_bytes("sales.rows") else panic("it was packed")
+    write_file("sales.rows", whole[..each(10, 100, whole.size - 1)])
+    expect run_command("get sales.rows 0")
+      == refusal("can't use the file: it's shorter than its header says")
+  })
+}

@@ -1,4 +1,4 @@
-// Parses the lines of CSV below the header into columns of numbers.
+// Converts between the lines of CSV below the header and columns of numbers.
 //
 // No cell that's accepted has a comma or a line break in it, so lines can be parsed in any order.
 import ./notation { Misfit, Notation }
@@ -50,4 +50,16 @@ fn read_cell(cell: [u8], edit so_far: Notation?) -> Int? {
   widened = notation.widen(so_far, notation.parse(text).0)
   so_far = widened
   widened.read(text)
+}
+
+pub fn format(batch: Batch, notations: [Notation]) -> List<u8> {
+  var lines = List<u8>()
+  for row in 0..batch.rows {
+    for field, written_as in notations {
+      if batch.columns[field][row] is some(value) { written_as.write(value, edit lines) }
+      lines.push(if field + 1 < notations.size { ',' } else { '\n' })
+    }
+  }
+
+  lines
 }

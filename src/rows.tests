@@ -15,3 +15,31 @@ test "rows, worked by hand" {
   expect packed.bytes == [0xff, 0xff, 1, 0, 2, 1, 0xfe, 0, 0xfe, 0xff, 0xff, 0]
   expect packed.exceptions == [Entry { cell: 1, value: 99 }, Entry { cell: 4, value: 255 }]
 }
+
+data Column { range: Range?, cells: [Int?; 4] }
+
+test "unpacking undoes packing, however badly the encodings suit the cells" (columns: [Column; 3]) {
+  fields = columns.map(column => {
+    field_of(if column.range is some(range) { :range(range) } else { :plain })
+  })
+
+  row = RowLayout.new(fields.map(field => field.encoding.width()))
+  batch = Batch { rows: 4, columns: columns.map(column => copy column.cells[..]) }
+  expect unpack(pack(batch, fields, row), fields, row) == batch
+}
+
+test "a code that stands for nothing is damage, and not a value" {
+  stores = field_of(:listed(CodeTable.new(:one, [70, 1 << 40])))
+  row = RowLayout.new([:one])
+  elsewhere = Entry { cell: 1, value: 5 }
+  expect unpack(
+    Packed { bytes: [each(u8(2), 0xff)], exceptions: [elsewhere] },
+    [stores],
+    row,
+  ) fails Damaged { .. }
+  expect unpack(
+    Packed { bytes: [1], exceptions: [] },
+    [Field { ..stores, notation: :date }],
+    row,
+  ) fails Damaged { .. }
+}
