@@ -1,0 +1,117 @@
+// Changes several places in a file at once, so that a crash leaves all of them changed or none.
+//
+// A change is first made durable in a slot of the file, with a checksum, and only then made in
+// place. Reads see whatever is in the slot as if it had been made, so they needn't write to
+// recover.
+//
+// The slot is a CRC-32 of the rest of it, and then patches: a byte for the size, 8 for the offset,
+// and the new bytes. It's padded with zeros. One with a wrong checksum is empty.
+import crc
+import cursor
+import io
+
+const max_patch_bytes = 15
+
+pub data Patch { at: Size, bytes: List<u8> } where 1 <= bytes.size <= max_patch_bytes
+
+// Only what comes after the slot can be changed.
+pub data Slot { at: Size, size: Size } where size >= 4
+
+pub fn Slot.new(at: Size, max_patches: Size) -> Slot {
+  Slot { at, size: 4 + max_patches * (9 + max_patch_bytes) }
+}
+
+pub fn Slot.end(self) -> Size { @at + @size }
+
+// The caller has to hold the file's lock, and hold it alone to commit.
+pub type JournaledFile {
+  file: io.File,
+  slot: Slot,
+  unfinished: List<Patch>,
+  pub readonly size: Size,
+}
+
+// The slot has a good checksum, but no commit could have written it.
+pub data InvalidSlot {}
+
+pub fn open(take file: io.File, slot: Slot) -> JournaledFile {
+  size = file.size()
+  bytes = file.read_exact(slot.at, slot.size) else fail InvalidSlot {}
+  unfinished = decode(bytes) catch cursor.Error(_) { fail InvalidSlot {} }
+  if unfinished.any(patch => not (slot.end() <= patch.at <= size + slot.size)) {
+    fail InvalidSlot {}
+  }
+
+  JournaledFile { file, slot, size: size_after(unfinished, size), unfinished }
+}
+
+fn size_after(patches: [Patch], size: Size) -> Size {
+  var end = size
+  for patch in patches { end = max(end, patch.at + patch.bytes.size) }
+  end
+}
+
+fn encode(patches: [Patch], slot: Slot) -> List<u8> {
+  var bytes = List.filled(4, u8(0))
+  for patch in patches {
+    bytes.push(u8(patch.bytes.size))
+    bytes.put_le_i64(patch.at)
+    bytes.extend(patch.bytes)
+  }
+
+  if bytes.size > slot.size {
+    panic("a change has more patches than its slot was made for")
+  }
+
+  bytes.grow_to(slot.size, 0)
+  bytes.store_le32(0, crc.crc32(0, bytes[4..]))
+  bytes
+}
+
+fn decode(slot: [u8]) -> List<Patch> {
+  if slot.load_le32(0) != crc.crc32(0, slot[4..]) { return [] }
+  var input = cursor.new(slot[4..]), patches = List<Patch>()
+  while not input.is_at_end() {
+    size = input.u8()
+    if size == 0 { break }
+    if size > max_patch_bytes { fail InvalidSlot {} }
+    at = Size.of(Int.wrap(input.le64())) else fail InvalidSlot {}
+    patches.push(Patch { at, bytes: copy input.bytes(size) })
+  }
+
+  patches
+}
+
+pub fn JournaledFile.read(self, at: Size, size: Size) -> List<u8> {
+  require at + size <= @size
+
+  // An unfinished change may not have lengthened the file yet.
+  var bytes = List.filled(size, u8(0))
+  if @file.read_at(at, edit bytes) < size and @unfinished.is_empty() { fail @file.error(:changed) }
+  for patch in @unfinished {
+    for place in max(at, patch.at)..min(at + size, patch.at + patch.bytes.size) {
+      bytes[place - at] = patch.bytes[place - patch.at]
+    }
+  }
+
+  bytes
+}
+
+// The change is durable when this returns. If it fails, all of it may still take effect.
+pub fn JournaledFile.commit(edit self, patches: [Patch]) {
+  // The slot is written again even for an unfinished change, since its sync may be what failed.
+  if not @unfinished.is_empty() { @carry_out(@unfinished) }
+  @carry_out(patches)
+  @unfinished = []
+  @size = size_after(patches, @size)
+}
+
+fn JournaledFile.carry_out(self, patches: [Patch]) {
+  @file.write_at(@slot.at, encode(patches, @slot))
+  @file.sync()
+  for patch in patches { @file.write_at(patch.at, patch.bytes) }
+  @file.sync()
+
+  // This needs no sync. If it's lost, the same patches are just made again.
+  @file.write_at(@slot.at, List.filled(@slot.size, u8(0)))
+}

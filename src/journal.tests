@@ -1,0 +1,69 @@
+import system { FakeDisk }
+
+with Fs, Disk, FileInfo, FileControl = FakeDisk.new()
+
+// The slot and the first patch both cross the edges of the disk's sectors, so they can be torn.
+const slot = Slot.new(500, 3)
+const first_size = 2000
+
+fn change(letter: u8, end: Size) -> List<Patch> {
+  [1020, 1600, end].map(at => Patch { at, bytes: List.filled(10, letter) })
+}
+
+fn contents() -> List<u8> {
+  file = open(io.open("file"), slot)
+  file.read(slot.end(), file.size - slot.end())
+}
+
+fn patched(before: [u8], patches: [Patch]) -> List<u8> {
+  var after = copy before
+  for patch in patches {
+    at = patch.at - slot.end()
+    after.grow_to(at + patch.bytes.size, 0)
+    after[at..at + patch.bytes.size].copy_from(patch.bytes)
+  }
+
+  after
+}
+
+// Commits a change with the power failing partway, and checks that it's all there or not at all.
+fn commit_with_power_loss(letter: u8, after_changes: Int, seed: Int) {
+  before = contents()
+  patches = change(letter, slot.end() + before.size)
+  var file = open(io.open_to_write("file"), slot)
+  Disk.power_loss_after = after_changes
+  is_done = {
+    file.commit(patches)
+    true
+  } catch _ {
+    false
+  }
+
+  Disk.restart(seed)
+  expect contents() == patched(before, patches) or (not is_done and contents() == before)
+}
+
+test "a power loss leaves all of a change or none, even while the last one is being finished" {
+  io.save("file", List.filled(first_size, u8(0)))
+  seed = each(0..6)
+  commit_with_power_loss('a', each(0..9), seed)
+  commit_with_power_loss('b', each(0..16), seed + 1)
+}
+
+test "a change that's only in the slot is read, and is finished by the next commit" {
+  io.save("file", List.filled(first_size, u8(0)))
+  expected = patched(contents(), change('a', first_size))
+  io.open_to_write("file").write_at(slot.at, encode(change('a', first_size), slot))
+  expect contents() == expected
+
+  var file = open(io.open_to_write("file"), slot)
+  expect file.read(1018, 4) == [0, 0, 'a', 'a']
+  file.commit([])
+  expect io.read("file")[slot.end()..] == expected
+}
+
+test "a slot that would change the header, or a place far past the end, is refused" {
+  io.save("file", List.filled(first_size, u8(0)))
+  io.open_to_write("file").write_at(slot.at, encode(change('a', each(0, 1 << 40)), slot))
+  expect contents() fails InvalidSlot {}
+}
