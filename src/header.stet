@@ -1,14 +1,17 @@
 // A packed file's header, and where it puts everything else. Numbers are little-endian.
 //
 //   header      see `Header.encode`
+//   slot        the update that's in progress, if there is one (journal.stet)
 //   side table  an entry for each exception, sorted by cell (side_table.stet)
 //   rows        each of the same size (layout.stet), from a multiple of 8
+//   additions   the side table's entries that updates have added, unsorted, to the end of the file
 //
 // Seven bytes are set aside to align the rows, and those that aren't needed come after them. So the
 // overhead is the same for every layout, and can't affect which is the smallest.
 import crc
 import cursor { Cursor }
 import ./encoding { CodeTable, Encoding, NarrowWidth, Range, Step, Width, capacity }
+import ./journal { Slot }
 import ./layout { RowLayout }
 import ./notation { Notation, Places }
 import ./side_table { EntryFormat }
@@ -27,10 +30,11 @@ pub data Header { fields: List<Field>, rows: Size, plain_bytes: Size } where fie
 
 pub data Damaged { reason: Text }
 
-// Where the parts of a file are.
+// Where the parts of a file are. `end` is its size before any update, and where the additions go.
 pub data Sections {
   row: RowLayout,
   entry: EntryFormat,
+  slot: Slot,
   side_at: Size,
   side_entries: Size,
   rows_at: Size,
@@ -40,11 +44,14 @@ pub data Sections {
 pub fn Header.sections(self) -> Sections {
   row = RowLayout.new(@fields.map(field => field.encoding.width()))
   entry = EntryFormat.new(@rows * @fields.size)
-  side_at = @encode().size
+
+  // An update may change a code and an entry for each field.
+  slot = Slot.new(@encode().size, 2 * @fields.size)
+  side_at = slot.end()
   side_entries = @fields.sum(field => field.exceptions)
   side_end = side_at + side_entries * entry.size()
   end = side_end + 7 + @rows * row.size
-  Sections { row, entry, side_at, side_entries, rows_at: side_end.round_up(8), end }
+  Sections { row, entry, slot, side_at, side_entries, rows_at: side_end.round_up(8), end }
 }
 
 // A field takes the same space whatever its encoding, apart from a code table's values.

@@ -4,8 +4,9 @@
 // place. Reads see whatever is in the slot as if it had been made, so they needn't write to
 // recover.
 //
-// The slot is a CRC-32 of the rest of it, and then patches: a byte for the size, 8 for the offset,
-// and the new bytes. It's padded with zeros. One with a wrong checksum is empty.
+// The slot is a CRC-32 of the rest of it, the file's size before the change, and then patches: a
+// byte for the size, 8 for the offset, and the new bytes. It's padded with zeros. One with a wrong
+// checksum is empty.
 import crc
 import cursor
 import io
@@ -14,22 +15,19 @@ const max_patch_bytes = 15
 
 pub data Patch { at: Size, bytes: List<u8> } where 1 <= bytes.size <= max_patch_bytes
 
+data Change { size_before: Size, patches: List<Patch> }
+
 // Only what comes after the slot can be changed.
-pub data Slot { at: Size, size: Size } where size >= 4
+pub data Slot { at: Size, size: Size } where size >= 12
 
 pub fn Slot.new(at: Size, max_patches: Size) -> Slot {
-  Slot { at, size: 4 + max_patches * (9 + max_patch_bytes) }
+  Slot { at, size: 12 + max_patches * (9 + max_patch_bytes) }
 }
 
 pub fn Slot.end(self) -> Size { @at + @size }
 
 // The caller has to hold the file's lock, and hold it alone to commit.
-pub type JournaledFile {
-  file: io.File,
-  slot: Slot,
-  unfinished: List<Patch>,
-  pub readonly size: Size,
-}
+pub type JournaledFile { file: io.File, slot: Slot, unfinished: Change?, pub readonly size: Size }
 
 // The slot has a good checksum, but no commit could have written it.
 pub data InvalidSlot {}
@@ -38,22 +36,24 @@ pub fn open(take file: io.File, slot: Slot) -> JournaledFile {
   size = file.size()
   bytes = file.read_exact(slot.at, slot.size) else fail InvalidSlot {}
   unfinished = decode(bytes) catch cursor.Error(_) { fail InvalidSlot {} }
-  if unfinished.any(patch => not (slot.end() <= patch.at <= size + slot.size)) {
-    fail InvalidSlot {}
-  }
+  change = unfinished else return JournaledFile { file, slot, unfinished: none, size }
+  is_possible = slot.end() <= change.size_before <= size
+    and change.patches.all(patch => slot.end() <= patch.at <= size + slot.size)
 
-  JournaledFile { file, slot, size: size_after(unfinished, size), unfinished }
+  if not is_possible { fail InvalidSlot {} }
+  JournaledFile { file, slot, size: change.size_after(), unfinished: change }
 }
 
-fn size_after(patches: [Patch], size: Size) -> Size {
-  var end = size
-  for patch in patches { end = max(end, patch.at + patch.bytes.size) }
+fn Change.size_after(self) -> Size {
+  var end = @size_before
+  for patch in @patches { end = max(end, patch.at + patch.bytes.size) }
   end
 }
 
-fn encode(patches: [Patch], slot: Slot) -> List<u8> {
+fn encode(change: Change, slot: Slot) -> List<u8> {
   var bytes = List.filled(4, u8(0))
-  for patch in patches {
+  bytes.put_le_i64(change.size_before)
+  for patch in change.patches {
     bytes.push(u8(patch.bytes.size))
     bytes.put_le_i64(patch.at)
     bytes.extend(patch.bytes)
@@ -68,9 +68,10 @@ fn encode(patches: [Patch], slot: Slot) -> List<u8> {
   bytes
 }
 
-fn decode(slot: [u8]) -> List<Patch> {
-  if slot.load_le32(0) != crc.crc32(0, slot[4..]) { return [] }
+fn decode(slot: [u8]) -> Change? {
+  if slot.load_le32(0) != crc.crc32(0, slot[4..]) { return none }
   var input = cursor.new(slot[4..]), patches = List<Patch>()
+  size_before = Size.of(Int.wrap(input.le64())) else fail InvalidSlot {}
   while not input.is_at_end() {
     size = input.u8()
     if size == 0 { break }
@@ -79,7 +80,7 @@ fn decode(slot: [u8]) -> List<Patch> {
     patches.push(Patch { at, bytes: copy input.bytes(size) })
   }
 
-  patches
+  Change { size_before, patches }
 }
 
 pub fn JournaledFile.read(self, at: Size, size: Size) -> List<u8> {
@@ -87,8 +88,9 @@ pub fn JournaledFile.read(self, at: Size, size: Size) -> List<u8> {
 
   // An unfinished change may not have lengthened the file yet.
   var bytes = List.filled(size, u8(0))
-  if @file.read_at(at, edit bytes) < size and @unfinished.is_empty() { fail @file.error(:changed) }
-  for patch in @unfinished {
+  if @file.read_at(at, edit bytes) < size and @unfinished is none { fail @file.error(:changed) }
+  change = @unfinished else return bytes
+  for patch in change.patches {
     for place in max(at, patch.at)..min(at + size, patch.at + patch.bytes.size) {
       bytes[place - at] = patch.bytes[place - patch.at]
     }
@@ -98,18 +100,22 @@ pub fn JournaledFile.read(self, at: Size, size: Size) -> List<u8> {
 }
 
 // The change is durable when this returns. If it fails, all of it may still take effect.
-pub fn JournaledFile.commit(edit self, patches: [Patch]) {
+pub fn JournaledFile.commit(edit self, take patches: List<Patch>) {
   // The slot is written again even for an unfinished change, since its sync may be what failed.
-  if not @unfinished.is_empty() { @carry_out(@unfinished) }
-  @carry_out(patches)
-  @unfinished = []
-  @size = size_after(patches, @size)
+  if @unfinished is some(earlier) { @carry_out(earlier) }
+  change = Change { size_before: @size, patches }
+  @carry_out(change)
+  @unfinished = none
+  @size = change.size_after()
 }
 
-fn JournaledFile.carry_out(self, patches: [Patch]) {
-  @file.write_at(@slot.at, encode(patches, @slot))
+fn JournaledFile.carry_out(self, change: Change) {
+  @file.write_at(@slot.at, encode(change, @slot))
   @file.sync()
-  for patch in patches { @file.write_at(patch.at, patch.bytes) }
+
+  // If a sync failed in an earlier try, the space that it added stays lost until it's cut off.
+  @file.resize(change.size_before)
+  for patch in change.patches { @file.write_at(patch.at, patch.bytes) }
   @file.sync()
 
   // This needs no sync. If it's lost, the same patches are just made again.

@@ -46,14 +46,19 @@ fn commit_with_power_loss(letter: u8, after_changes: Int, seed: Int) {
 test "a power loss leaves all of a change or none, even while the last one is being finished" {
   io.save("file", List.filled(first_size, u8(0)))
   seed = each(0..6)
-  commit_with_power_loss('a', each(0..9), seed)
-  commit_with_power_loss('b', each(0..16), seed + 1)
+  commit_with_power_loss('a', each(0..10), seed)
+  commit_with_power_loss('b', each(0..18), seed + 1)
+}
+
+fn leave_in_slot(patches: List<Patch>) {
+  bytes = encode(Change { size_before: first_size, patches }, slot)
+  io.open_to_write("file").write_at(slot.at, bytes)
 }
 
 test "a change that's only in the slot is read, and is finished by the next commit" {
   io.save("file", List.filled(first_size, u8(0)))
   expected = patched(contents(), change('a', first_size))
-  io.open_to_write("file").write_at(slot.at, encode(change('a', first_size), slot))
+  leave_in_slot(change('a', first_size))
   expect contents() == expected
 
   var file = open(io.open_to_write("file"), slot)
@@ -64,6 +69,6 @@ test "a change that's only in the slot is read, and is finished by the next comm
 
 test "a slot that would change the header, or a place far past the end, is refused" {
   io.save("file", List.filled(first_size, u8(0)))
-  io.open_to_write("file").write_at(slot.at, encode(change('a', each(0, 1 << 40)), slot))
+  leave_in_slot(change('a', each(0, 1 << 40)))
   expect contents() fails InvalidSlot {}
 }

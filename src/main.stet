@@ -3,7 +3,7 @@
 import cli
 import io
 import system
-import ./header { Damaged }
+import ./header { Damaged, Field }
 import ./pack
 import ./report
 import ./row_file { NoSuchRow }
@@ -15,8 +15,12 @@ type Command =
   | plan(csv: cli.File)                  // report the best layout, and write nothing
   | pack(csv: cli.File, file: cli.File)  // write the rows to FILE, and report the savings
   | get(file: cli.File, row: Size, Get)  // print a row as CSV. The first is row 0
-  | unpack(file: cli.File, Unpack)       // print all the rows as CSV
-  | report(file: cli.File)               // report a packed file's layout and savings
+  // update a row with FIELD=VALUE, or FIELD= for a missing value
+  | set(file: cli.File, row: Size, changes: Changes)
+  | unpack(file: cli.File, Unpack)  // print all the rows as CSV
+  | report(file: cli.File)          // report a packed file's layout and savings
+
+type Changes = List<Text> where it.size > 0
 
 data Get {
   count: Size = 1,  // how many rows to print
@@ -40,8 +44,12 @@ fn run(command: Command) {
       packed = row_file.open(file.path())
       io.with_stdout(add => packed.write_csv(row, get.count, add))
     }
+    :set(file, row, changes) => update_row(file.path(), row, changes)
     :unpack(file, unpack) => unpack_file(file.path(), unpack.out?.path())
-    :report(file) => io.write_stdout(report.describe(row_file.open(file.path()).header))
+    :report(file) => {
+      packed = row_file.open(file.path())
+      io.write_stdout(report.describe(packed.header, packed.additions.size))
+    }
   }
 }
 
@@ -57,6 +65,34 @@ fn pack_file(csv: Path, file: Path) {
   planned = survey.plan(input)
   pack.save(input, planned, file)
   io.write_stdout(report.describe(planned))
+}
+
+fn update_row(file: Path, row: Size, changes: [Text]) {
+  var packed = row_file.open_to_update(file)
+  packed.update(row, parse_changes(changes, packed.header.fields))
+  if packed.size() > packed.header.plain_bytes { io.print_error("narrow: {report.outgrown}") }
+}
+
+fn parse_changes(changes: [Text], fields: [Field]) -> Map<Size, Int?> {
+  var parsed = Map<Size, Int?>()
+  for change in changes {
+    (name, some(text)) = change.cut_last('=')
+      else fail Refused { message: "expected FIELD=VALUE, but found \"{change}\"" }
+
+    index = fields.find_where(field => field.name == name)
+      else fail Refused { message: "there's no field named \"{name}\"" }
+
+    if parsed.has(index) { fail Refused { message: "{name} is given twice" } }
+    parsed[index] = if text.is_empty() {
+      none
+    } else {
+      fields[index].notation.read(text) catch reason {
+        fail Refused { message: "{name}: \"{text}\" {reason.message}" }
+      }
+    }
+  }
+
+  parsed
 }
 
 fn unpack_file(file: Path, out: Path?) {

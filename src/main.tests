@@ -1,6 +1,7 @@
 // These tests run the real main on a simulated machine.
 import server/scenarios {
-  CommandResult, check_all_or_nothing, read_file, read_file_bytes, run_command, write_file,
+  CommandResult, check_all_or_nothing, check_concurrent, read_file, read_file_bytes, run_command,
+  write_file,
 }
 
 // Forty sales, with one huge order and one missing price.
@@ -34,10 +35,10 @@ const sales_report = """
   rows            320 bytes  40 x 8, with 0 of padding
   side table        9 bytes  1 x 9
   code tables      24 bytes
-  overhead        214 bytes
-  total           567 bytes
-  plain layout  1,814 bytes
-  saved         1,247 bytes  68.7%
+  overhead        466 bytes
+  total           819 bytes
+  plain layout  2,066 bytes
+  saved         1,247 bytes  60.4%
 
   """
 
@@ -66,7 +67,7 @@ test "bad input is refused with its line" with scenarios {
 test "pack writes a file of the size that it reports" with scenarios {
   with_tool(() => {
     expect run_command("pack sales.csv sales.rows") == CommandResult { stdout: sales_report }
-    expect read_file_bytes("sales.rows")?.size == 567
+    expect read_file_bytes("sales.rows")?.size == 819
   })
 }
 
@@ -137,5 +138,73 @@ test "a file that isn't whole is refused" with scenarios {
     write_file("sales.rows", whole[..each(10, 100, whole.size - 1)])
     expect run_command("get sales.rows 0")
       == refusal("can't use the file: it's shorter than its header says")
+  })
+}
+
+test "set stores values that fit, that don't and that are missing" with scenarios {
+  with_packed_sales(() => {
+    expect run_command("set sales.rows 7 units=3 price=9.5 store= day=2030-01-01")
+      == CommandResult {}
+    expect run_command("get sales.rows 7") == printed_sales("49007,2030-01-01,,3,9.50")
+    expect run_command("set sales.rows 0 units=255 order=-1") == CommandResult {}
+    expect run_command("get sales.rows 0") == printed_sales("-1,2027-01-01,5,255,10.25")
+    expect run_command("report sales.rows").stdout.contains("5 x 9, with 4 added by updates")
+    expect run_command("report sales.rows").stdout.contains("total           855 bytes")
+    expect read_file_bytes("sales.rows")?.size == 855
+  })
+}
+
+test "a set that's refused changes nothing" with scenarios {
+  with_packed_sales(() => {
+    before = read_file_bytes("sales.rows")
+    for (arguments, message) in [
+      ("40 units=1", "there's no row 40: the file has 40 rows, numbered from 0"),
+      ("0 units=1 cost=1", "there's no field named \"cost\""),
+      ("0 units=1 units=2", "units is given twice"),
+      ("0 units=1 price", "expected FIELD=VALUE, but found \"price\""),
+      (
+        "0 units=1 price=1.005",
+        "price: \"1.005\" has more decimal places than this field can keep",
+      ),
+    ] {
+      expect run_command("set sales.rows {arguments}") == refusal(message)
+    }
+
+    expect read_file_bytes("sales.rows") == before
+    expect run_command("set absent.rows 0 units=1").exit_code == 2
+    expect read_file_bytes("absent.rows") is none
+  })
+}
+
+test "set and report say when updates have outgrown the plain layout" with scenarios {
+  with_tool(() => {
+    write_file("one.csv", "a\n1\n")
+    expect run_command("pack one.csv one.rows").exit_code == 0
+    expect run_command("set one.rows 0 a=1000")
+      == CommandResult { stderr: "narrow: {report.outgrown}\n" }
+    expect run_command("report one.rows").stdout.ends_with(" -2 bytes  {report.outgrown}\n")
+  })
+}
+
+test "whatever fails, set changes all of its fields or none" with scenarios {
+  with_packed_sales(() => {
+    check_all_or_nothing("set sales.rows 7 order=1 units=-1 store=6", reads: ["unpack sales.rows"])
+  })
+}
+
+table Concurrent | arguments: Str {
+  set_one        | "set sales.rows 7 order=-1 units=-1"
+  set_same_row   | "set sales.rows 7 order=-2 store=-2"
+  set_other_row  | "set sales.rows 8 order=-3 units=1"
+  get            | "get sales.rows 7 -n 2"
+  pack           | "pack sales.csv sales.rows"
+}
+
+test "two commands at once act as if one ran after the other" (
+  first: Concurrent,
+  second: Concurrent,
+) with scenarios {
+  with_packed_sales(() => {
+    check_concurrent(first.arguments, second.arguments, reads: ["unpack sales.rows"])
   })
 }

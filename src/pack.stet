@@ -1,6 +1,7 @@
 // Writes the packed file that was planned for a CSV file.
 import file_changes { Writer }
 import ./header { Header, Sections }
+import ./locks
 import ./rows { Packed }
 import ./side_table { Entry }
 import ./source { Source }
@@ -13,6 +14,7 @@ type Output { writer: Writer, entries: Size = 0 }
 pub fn save(input: Source, planned: Header, path: Path) {
   sections = planned.sections()
   notations = planned.fields.map(field => some(field.notation))
+  _old_file = locks.before_replacing(path)
   file_changes.save_by_writer(path, (edit writer) => {
     writer.add(planned.encode())
     pad_to(edit writer, sections.rows_at)

@@ -2,7 +2,10 @@
 import unicode
 import ./header { Field, Header }
 
-pub fn describe(packed: Header) -> Text {
+pub const outgrown = "updates have outgrown the plain layout, so unpack the file and pack it again"
+
+// `additions` counts the entries that updates have added to the side table.
+pub fn describe(packed: Header, additions: Size = 0) -> Text {
   sections = packed.sections()
   var fields: List<List<Text>> = [["field", "offset", "bytes", "exceptions", "stored as"]]
   for index, field in packed.fields {
@@ -13,15 +16,17 @@ pub fn describe(packed: Header) -> Text {
 
   row_bytes = packed.rows * sections.row.size
   table_bytes = packed.fields.sum(field => field.encoding.table_bytes())
-  side_bytes = sections.side_entries * sections.entry.size()
-  total = sections.end
+  entries = sections.side_entries + additions
+  side_bytes = entries * sections.entry.size()
+  total = sections.end + additions * sections.entry.size()
+  added = if additions > 0 { ", with {additions.with_commas()} added by updates" } else { "" }
   sizes: List<List<Text>> = [
     size_line(
       "rows",
       row_bytes,
       "{each_of(packed.rows, sections.row.size)}, with {sections.row.padding} of padding",
     ),
-    size_line("side table", side_bytes, each_of(sections.side_entries, sections.entry.size())),
+    size_line("side table", side_bytes, each_of(entries, sections.entry.size()) + added),
     size_line("code tables", table_bytes),
     size_line("overhead", total - row_bytes - side_bytes - table_bytes),
     size_line("total", total),
@@ -41,6 +46,7 @@ fn size_line(label: Str, bytes: Int, note: Str = "") -> List<Text> {
 fn each_of(count: Size, bytes: Size) -> Text { "{count.with_commas()} x {bytes}" }
 
 fn verdict(packed: Header, total: Size) -> Text {
+  if total > packed.plain_bytes { return outgrown }
   if packed.fields.all(field => field.encoding is :plain) { return "the plain layout is kept" }
   "{(100.0 * F64(packed.plain_bytes - total) / F64(packed.plain_bytes)).to_fixed(1)}%"
 }

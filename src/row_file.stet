@@ -1,8 +1,10 @@
-// Reads the rows of a packed file by number.
+// Reads and updates the rows of a packed file by number.
 import cores
 import csv
 import io
-import ./header { Header, Sections }
+import ./header { Damaged, Header, Sections }
+import ./journal { JournaledFile, Patch }
+import ./locks
 import ./records { Batch }
 import ./rows { Packed }
 import ./side_table { Entry }
@@ -11,21 +13,56 @@ import ./side_table { Entry }
 const batch_cells = 1 << 15
 const batches_at_once = 64
 
-pub type RowFile { file: io.File, pub readonly header: Header, sections: Sections }
+// A cell has at most one entry, in the sorted side table or among the additions. It stays when the
+// cell gets a value that fits, and is used again for the next that doesn't.
+pub type RowFile {
+  file: JournaledFile,
+  pub readonly header: Header,
+  sections: Sections,
+  pub readonly additions: List<Addition>,  // These are sorted by cell.
+}
+
+pub data Addition { entry: Entry, at: Size }
 
 pub data NoSuchRow { row: Size, rows: Size }
 
-pub fn open(path: Path) -> RowFile {
-  file = io.open(path)
-  size = file.size()
-  prefix = read_bytes(file, 0, min(header.prefix_bytes, size))
-  packed = header.decode(read_bytes(file, 0, header.size_from_prefix(prefix, size)), size)
-  RowFile { file, sections: packed.sections(), header: packed }
+// Updates wait until the result is dropped.
+pub fn open(path: Path) -> RowFile { load(locks.open(path, :reading)) }
+
+// Everyone else waits until the result is dropped.
+pub fn open_to_update(path: Path) -> RowFile { load(locks.open(path, :writing)) }
+
+fn load(take plain_file: io.File) -> RowFile {
+  packed = read_header(plain_file)
+  sections = packed.sections()
+  file = journal.open(plain_file, sections.slot) catch journal.InvalidSlot(_) {
+    fail Damaged { reason: "its unfinished update is damaged" }
+  }
+
+  RowFile { additions: read_additions(file, sections), file, header: packed, sections }
 }
 
-fn read_bytes(file: io.File, at: Size, size: Size) -> List<u8> {
-  file.read_exact(at, size) else fail header.cut_short()
+fn read_header(file: io.File) -> Header {
+  file_size = file.size()
+  prefix = file.read_exact(0, min(header.prefix_bytes, file_size)) else fail file.error(:changed)
+  size = header.size_from_prefix(prefix, file_size)
+  header.decode(file.read_exact(0, size) else fail file.error(:changed), file_size)
 }
+
+fn read_additions(file: JournaledFile, sections: Sections) -> List<Addition> {
+  format = sections.entry
+  bytes = file.read(sections.end, file.size - sections.end)
+  if bytes.size % format.size() != 0 { fail Damaged { reason: "it ends in part of an entry" } }
+  var additions = List.filled_by(bytes.size / format.size(), index => Addition {
+    entry: format.read(bytes, index),
+    at: sections.end + index * format.size(),
+  })
+
+  additions.sort_by_int(added => added.entry.cell)
+  additions
+}
+
+pub fn RowFile.size(self) -> Size { @file.size }
 
 fn RowFile.check_rows(self, first: Size, count: Size) {
   rows_held = @header.rows
@@ -37,7 +74,7 @@ fn RowFile.check_rows(self, first: Size, count: Size) {
 pub fn RowFile.read(self, first: Size, count: Size) -> Batch {
   @check_rows(first, count)
   row = @sections.row
-  bytes = read_bytes(@file, @sections.rows_at + first * row.size, count * row.size)
+  bytes = @file.read(@sections.rows_at + first * row.size, count * row.size)
   first_cell = first * @header.fields.size
   exceptions = @entries_between(first_cell, first_cell + count * @header.fields.size)
     .map(entry => Entry { ..entry, cell: entry.cell - first_cell })
@@ -48,12 +85,21 @@ pub fn RowFile.read(self, first: Size, count: Size) -> Batch {
 // Returns the entries for the cells in `from..to`.
 fn RowFile.entries_between(self, from: Size, to: Size) -> List<Entry> {
   start = @entries_before(from)
-  entries = @read_entries(start, @entries_before(to) - start)
+  var entries = @read_entries(start, @entries_before(to) - start)
   if entries.any(entry => not (from <= entry.cell < to)) {
-    fail header.Damaged { reason: "its side table is out of order" }
+    fail Damaged { reason: "its side table is out of order" }
   }
 
+  for added in @additions[@additions_before(from)..@additions_before(to)] {
+    entries.push(added.entry)
+  }
+
+  entries.sort_by_int(entry => entry.cell)
   entries
+}
+
+fn RowFile.additions_before(self, cell: Size) -> Size {
+  @additions.partition_point(added => added.entry.cell < cell)
 }
 
 fn RowFile.entries_before(self, cell: Size) -> Size {
@@ -62,7 +108,7 @@ fn RowFile.entries_before(self, cell: Size) -> Size {
 
 fn RowFile.read_entries(self, start: Size, count: Size) -> List<Entry> {
   format = @sections.entry
-  bytes = read_bytes(@file, @sections.side_at + start * format.size(), count * format.size())
+  bytes = @file.read(@sections.side_at + start * format.size(), count * format.size())
   List.filled_by(count, index => format.read(bytes, index))
 }
 
@@ -83,4 +129,42 @@ pub fn RowFile.write_csv(self, first: Size, count: Size, add: fn([u8]) fails io.
 
     for piece in pieces { add(piece) }
   }
+}
+
+// Gives new values to some of a row's fields, all at once. `changes` is by the field's position.
+pub fn RowFile.update(edit self, row: Size, changes: Map<Size, Int?>) {
+  @check_rows(row, 1)
+  row_at = @sections.rows_at + row * @sections.row.size
+  var patches = List<Patch>(), end = @file.size
+  for index, new_value in changes {
+    encoding = @header.fields[index].encoding
+    width = encoding.width()
+    code = encoding.encode(new_value)
+    var code_bytes = List.filled(width.bytes, u8(0))
+    rows.store_code(edit code_bytes, 0, width, code)
+    patches.push(Patch { at: row_at + @sections.row.offsets[index], bytes: code_bytes })
+
+    if code == width.marker and new_value is some(value) {
+      entry = Entry { cell: row * @header.fields.size + index, value }
+      at = @find_entry(entry.cell) else end
+      if at == end { end += @sections.entry.size() }
+      var entry_bytes = List<u8>()
+      @sections.entry.write(entry, edit entry_bytes)
+      patches.push(Patch { at, bytes: entry_bytes })
+    }
+  }
+
+  @file.commit(patches)
+  @additions = read_additions(@file, @sections)
+}
+
+// Returns where the cell's entry is in the file, if it has one.
+fn RowFile.find_entry(self, cell: Size) -> Size? {
+  index = @entries_before(cell)
+  if index < @sections.side_entries and @read_entries(index, 1)[0].cell == cell {
+    return @sections.side_at + index * @sections.entry.size()
+  }
+
+  added = try @additions.get(@additions_before(cell))
+  if added.entry.cell == cell { added.at } else { none }
 }

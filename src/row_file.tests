@@ -75,7 +75,7 @@ test "a file is the size that was planned, and no larger than a plain one" (
     cell.value() is some(value) and u64.wrap(value) >> 1 == Width.eight.marker >> 1
   }))
 
-  plain = 138 + 24 * given.size + reserved * if 3 * given.size <= 256 { 9 } else { 10 }
+  plain = 294 + 24 * given.size + reserved * if 3 * given.size <= 256 { 9 } else { 10 }
   expect planned.plain_bytes == plain
   expect size < plain or (size == plain and planned.fields.all(field => field.encoding is :plain))
 }
@@ -86,4 +86,40 @@ test "damage anywhere is refused or read, without a panic" (given: List<Row>, at
   bytes[bytes.size - 1 - Int(at) % bytes.size] = byte
   io.save("rows", bytes)
   _ = unpacked() catch header.Damaged(_) { "" }
+}
+
+data Update { row: u8, cells: [Cell?; 3] }
+
+test "updates change just their own cells" (
+  given: List<Row>,
+  updates: List<Update>,
+  is_sampled: Bool,
+) {
+  if given.is_empty() { return }
+  planned = pack_rows(given, is_sampled)
+  var model = given, updated_cells = Set<(Int, Int)>()
+  for update in updates {
+    // Using few rows makes updates meet each other's entries.
+    row = Int(update.row) % min(given.size, 4)
+    var changes = Map<Size, Int?>()
+    for field, change in update.cells {
+      cell = change else continue
+      changes[field] = cell.value()
+      model[row][field] = cell
+      updated_cells.add((row, field))
+    }
+
+    update_row(row, changes)
+    expect unpacked() == csv_of(model)
+  }
+
+  // Updating a cell again never makes the file grow again.
+  sections = planned.sections()
+  expect io.read("rows").size <= sections.end + updated_cells.size * sections.entry.size()
+}
+
+fn update_row(row: Size, changes: Map<Size, Int?>) {
+  var packed = open_to_update("rows")
+  packed.update(row, changes)
+  for field, value in changes { expect packed.read(row, 1).columns[field] == [value] }
 }
