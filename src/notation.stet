@@ -18,7 +18,7 @@ pub table Misfit  | message: Str {
   not_a_date      | "is a number, in a field of dates"
 }
 
-const powers_of_ten = List.filled_by(max_places + 1, places => 10.pow(places))
+pub const powers_of_ten = List.filled_by(max_places + 1, places => 10.pow(places))
 
 // Returns the notation that the text is in, and its value in that notation.
 pub fn parse(text: [u8]) -> (Notation, Int) {

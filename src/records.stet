@@ -1,6 +1,7 @@
 // Converts between the lines of CSV below the header and columns of numbers.
 //
 // No cell that's accepted has a comma or a line break in it, so lines can be parsed in any order.
+import ./fast_cells
 import ./notation { Misfit, Notation }
 
 // Some rows, as a list of cells for each field. An empty cell is none.
@@ -20,12 +21,44 @@ pub data BadRow { row: Size, problem: Problem }
 pub fn parse(lines: [u8], edit notations: [Notation?]) -> Batch {
   var batch = Batch.empty(notations.size), at = 0
   while at < lines.size {
+    at = add_usual_lines(lines, at, notations, edit batch)
+    if at == lines.size { break }
+
+    // This line is unusual or near the end, and some of its cells may have been added already.
+    for edit cells in batch.columns { cells.truncate(batch.rows) }
     end = at + lines[at..].find_or_end('\n')
     add_line(lines[at..end], edit notations, edit batch)
     at = end + 1
   }
 
   batch
+}
+
+// Adds lines from `from` on, and returns the start of the first one that it can't finish.
+fn add_usual_lines(lines: [u8], from: Size, notations: [Notation?], edit batch: Batch) -> Size {
+  require batch.columns.size == notations.size > 0
+
+  var line_at = from
+  loop {
+    var at = line_at
+    for field, written_as in notations {
+      if at + fast_cells.lookahead > lines.size { return line_at }
+      scanned = fast_cells.scan(lines, at, written_as) else return line_at
+      at = scanned.end
+      if field + 1 < notations.size {
+        if lines[at] != ',' { return line_at }
+      } else {
+        if lines[at] == '\r' { at += 1 }
+        if lines[at] != '\n' { return line_at }
+      }
+
+      batch.columns[field].push(scanned.cell)
+      at += 1
+    }
+
+    batch.rows += 1
+    line_at = at
+  }
 }
 
 fn add_line(line: [u8], edit notations: [Notation?], edit batch: Batch) {
