@@ -3,6 +3,7 @@
 // Every width sets two codes aside: one for a missing value, and the exception marker, which says
 // that the value is in the side table. So any encoding can stand for any value, and a poor choice
 // costs only space.
+import splitmix
 
 // A plain field uses all 64 bits, so its two reserved codes are also the bits of two numbers, which
 // have to go to the side table. They're arbitrary, because real data often holds -1 and Int's ends.
@@ -22,39 +23,73 @@ pub fn capacity(width: NarrowWidth) -> Int { Int(width.missing) }
 // Stores `base + code * step`.
 pub data Range { width: NarrowWidth, base: Int, step: Step }
 
-fn Range.code_of(self, value: Int) -> u64? {
+inline fn Range.code_of(self, value: Int) -> u64? {
   claim if result is some(code) { code < @width.missing and @base + code * @step == value }
 
   if value < @base { return none }
   distance = u64(i128(value) - @base)
+  if @step == 1 {
+    return if distance < @width.missing { distance } else { none }
+  }
+
   code = distance / u64(@step)
   if code < @width.missing and distance % u64(@step) == 0 { code } else { none }
+}
+
+fn Range.holds_all(self, low: Int, high: Int) -> Bool {
+  @step == 1 and @code_of(low) is not none and @code_of(high) is not none
 }
 
 fn Range.value_of(self, code: u64) -> Int? {
   if code < @width.missing { Int.of(i128(@base) + i128(code) * @step) } else { none }
 }
 
-// Stores a value's position in a list.
+// A table for four bytes wouldn't be short.
+pub type TableWidth = Width where it is :one | :two
+
+// Stores a value's position in a list. `slots` is a hash table of the positions, with linear
+// probing. It's mostly empty, so that a search nearly always ends at its first slot.
 pub type CodeTable {
-  pub readonly width: NarrowWidth,
+  pub readonly width: TableWidth,
   pub readonly values: List<Int>,
-  positions: Map<Int, Size>,
+  slots: List<u16>,
 } where values.size <= capacity(width)
 
-pub fn CodeTable.new(width: NarrowWidth, take values: List<Int>) -> CodeTable {
+const empty_slot: u16 = 0xffff
+const slots_per_value = 8
+
+pub fn CodeTable.new(width: TableWidth, take values: List<Int>) -> CodeTable {
   require values.size <= capacity(width)
 
-  var positions = Map<Int, Size>()
-  for position, value in values { positions[value] = position }
-  CodeTable { width, values, positions }
+  var slots = List.filled(max(slots_per_value * values.size, 8192), empty_slot)
+  for position, value in values {
+    var at = first_slot(value, slots.size)
+    while slots[at] != empty_slot { at = next_slot(at, slots.size) }
+    slots[at] = u16(position)
+  }
+
+  CodeTable { width, values, slots }
 }
 
-fn CodeTable.code_of(self, value: Int) -> u64? {
+inline fn first_slot(value: Int, slot_count: Size) -> Size {
+  Int(splitmix.mix(u64.wrap(value)).mul_high(u64(slot_count)))
+}
+
+inline fn next_slot(at: Size, slot_count: Size) -> Size {
+  if at + 1 < slot_count { at + 1 } else { 0 }
+}
+
+inline fn CodeTable.code_of(self, value: Int) -> u64? {
   claim if result is some(code) { code < @values.size and @values[Int(code)] == value }
 
-  position = try @positions.get(value)
-  if @values[position] == value { u64(position) } else { none }
+  var at = first_slot(value, @slots.size)
+  loop {
+    position = @slots[at]
+
+    // An empty slot's number is past the end of any table.
+    if (try @values.get(position)) == value { return u64(position) }
+    at = next_slot(at, @slots.size)
+  }
 }
 
 fn CodeTable.value_of(self, code: u64) -> Int? { @values.get(try Int.of(code)) }
@@ -78,7 +113,7 @@ pub fn Encoding.table_bytes(self) -> Int {
 }
 
 // Returns the code for a cell, which is the marker if its value has to go to the side table.
-pub fn Encoding.encode(self, cell: Int?) -> u64 {
+pub inline fn Encoding.encode(self, cell: Int?) -> u64 {
   // A code never stands for anything but the cell that it was made from.
   claim match @decode(result) {
     :value(value) => cell == value
@@ -99,7 +134,7 @@ pub fn Encoding.encode(self, cell: Int?) -> u64 {
   }
 }
 
-pub fn Encoding.decode(self, code: u64) -> Meaning {
+pub inline fn Encoding.decode(self, code: u64) -> Meaning {
   // The writer tests for the marker, and the reader for this case, so they have to agree.
   claim (result is :exception) == (code == @width().marker)
 
@@ -114,8 +149,25 @@ pub fn Encoding.decode(self, code: u64) -> Meaning {
   if found is some(value) { :value(value) } else { :unused }
 }
 
-// Returns how many of the cells would go to the side table.
-pub fn Encoding.count_exceptions(self, cells: [Int?]) -> Size {
-  marker = @width().marker
-  cells.count(cell => @encode(cell) == marker)
+// Returns, for each encoding, how many of the cells would go to the side table.
+pub fn count_exceptions(encodings: [Encoding], cells: [Int?]) -> List<Size> {
+  var low = Int.max_value(), high = Int.min_value()
+  var values = List.filled(cells.size, 0), present = 0
+  for cell in cells {
+    // Missing values come at random, so this is written to need no branch.
+    values[present] = cell else 0
+    present += Int(cell is not none)
+  }
+
+  values.truncate(present)
+  for value in values { (low, high) = (min(low, value), max(high, value)) }
+
+  // Most of a field's encodings hold everything from its lowest value to its highest.
+  encodings.map(each => match each {
+    :plain if low > Int.wrap(Width.eight.marker) => 0
+    :plain => values.count(value => each.encode(value) == Width.eight.marker)
+    :range(range) if range.holds_all(low, high) => 0
+    :range(range) => values.count(value => range.code_of(value) is none)
+    :listed(codes) => values.count(value => codes.code_of(value) is none)
+  })
 }

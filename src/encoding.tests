@@ -2,7 +2,7 @@ test "a range subtracts its base and divides by its step" {
   prices = Encoding.range(Range { width: :one, base: 100, step: 5 })
   expect prices.encode(100) == 0 and prices.encode(115) == 3 and prices.encode(1365) == 253
   expect prices.encode(none) == 0xfe
-  expect prices.count_exceptions([95, 101, 100, none]) == 2
+  expect count_exceptions([prices], [95, 101, 100, none]) == [2]
 }
 
 test "the values whose codes would be the reserved ones are exceptions" {
@@ -49,4 +49,14 @@ test "a full code table stops short of the reserved codes" {
   codes = Encoding.listed(CodeTable.new(width, values))
   expect values.all(value => codes.decode(codes.encode(value)) == :value(value))
   expect codes.encode(values.size << 40) == width.marker
+}
+
+test "counting agrees with encoding each cell" (range: Range, listed: Set<Int>, drawn: List<Int?>) {
+  encodings = [Encoding.plain, :range(range), :listed(CodeTable.new(:two, listed.keys()))]
+  extra: Int? = each(none, some(Int.wrap(Width.eight.missing)), some(Int.wrap(Width.eight.marker)))
+  cells = drawn + [extra]
+  for pick, count in count_exceptions(encodings, cells) {
+    tried = encodings[pick]
+    expect count == cells.count(cell => tried.decode(tried.encode(cell)) is :exception)
+  }
 }

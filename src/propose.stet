@@ -1,7 +1,7 @@
 // Proposes encodings for a field from a sample of its values. They're only guesses, and what each
 // would cost is counted on the whole input before one is chosen.
 import random
-import ./encoding { CodeTable, Encoding, NarrowWidth, Range, Step, Width, capacity }
+import ./encoding { CodeTable, Encoding, NarrowWidth, Range, Step, TableWidth, Width, capacity }
 
 // The grids that get the most votes are tried. Each try is a pass over the distinct values.
 const grids_to_try = 6
@@ -49,7 +49,7 @@ fn tally(sample: [Int]) -> List<Tally> {
 }
 
 // An exception takes more space than a table's entry, so even a value that's seen once is listed.
-fn best_code_table(width: NarrowWidth, tallies: [Tally]) -> Fit {
+fn best_code_table(width: TableWidth, tallies: [Tally]) -> Fit {
   var commonest = copy tallies
   commonest.sort_by_int(each => -each.count)
   commonest.truncate(capacity(width))

@@ -7,7 +7,7 @@ fn range_for(width: NarrowWidth, sample: [Int]) -> Range {
 }
 
 fn exceptions(range: Range, sample: [Int]) -> Int {
-  Encoding.range(range).count_exceptions(sample.map(value => some(value)))
+  encoding.count_exceptions([:range(range)], sample.map(value => some(value)))[0]
 }
 
 fn tables_for(sample: [Int]) -> List<CodeTable> {

@@ -20,6 +20,8 @@ pub data BadRow { row: Size, problem: Problem }
 // Careful: if that changes one, the cells before the change are in other units, so parse again.
 pub fn parse(lines: [u8], edit notations: [Notation?]) -> Batch {
   var batch = Batch.empty(notations.size), at = 0
+  most_rows = min(lines.count(byte => byte == '\n'), lines.size / notations.size) + 1
+  for edit cells in batch.columns { cells.reserve(most_rows) }
   while at < lines.size {
     at = add_usual_lines(lines, at, notations, edit batch)
     if at == lines.size { break }

@@ -46,7 +46,7 @@ fn count_exceptions(
     notations,
     proposed.map(encodings => List<Size>.filled(encodings.size, 0)),
     batch => List.filled_by(proposed.size, field => {
-      proposed[field].map(each => each.count_exceptions(batch.columns[field]))
+      encoding.count_exceptions(proposed[field], batch.columns[field])
     }),
     (edit totals, _, take counts) => for field, of_field in counts {
       for pick, count in of_field { totals[field][pick] += count }
