@@ -50,6 +50,7 @@ fn read_header(file: io.File) -> Header {
 }
 
 fn read_additions(file: JournaledFile, sections: Sections) -> List<Addition> {
+  if file.size < sections.end { fail header.cut_short() }
   format = sections.entry
   bytes = file.read(sections.end, file.size - sections.end)
   if bytes.size % format.size() != 0 { fail Damaged { reason: "it ends in part of an entry" } }

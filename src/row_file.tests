@@ -1,3 +1,4 @@
+import crc
 import system { FakeDisk }
 import ./encoding { Width }
 import ./pack
@@ -122,4 +123,13 @@ fn update_row(row: Size, changes: Map<Size, Int?>) {
   var packed = open_to_update("rows")
   packed.update(row, changes)
   for field, value in changes { expect packed.read(row, 1).columns[field] == [value] }
+}
+
+test "an unfinished update that would cut off the rows is refused" {
+  slot = pack_rows([[:small(1), :small(2), :small(3)]], false).sections().slot
+  var bytes = io.read("rows")
+  bytes.store_le64(slot.at + 4, u64(slot.end()))
+  bytes.store_le32(slot.at, crc.crc32(0, bytes[slot.at + 4..slot.end()]))
+  io.save("rows", bytes)
+  expect unpacked() fails Damaged { .. }
 }
