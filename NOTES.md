@@ -3,7 +3,7 @@
 ## Open questions
 - **What form do the records come in?** The spec doesn't say. We take CSV with a header, whose cells are whole numbers, decimals, dates or empty. A field of free text is refused.
 - **How wide is the plain layout?** CSV declares no widths, so we take it to be 8 bytes for each field.
-- **Should an update choose the layout again?** We assume not, since that would rewrite every row. So enough oversized updates can make a file larger than the plain layout, until it's unpacked and packed again.
+- **Should an update choose the layout again?** We assume not, since that would rewrite every row. So enough oversized updates can make a file larger than the plain layout, until it's unpacked and packed again. `set` and `report` say when that has happened.
 
 ## Rules that must always hold
 1. Every value reads back exactly as I gave it, including missing values and outliers. One that couldn't is refused.
@@ -12,3 +12,17 @@
 4. The size in the report is the size of my file.
 5. An update changes the values that I named, and no others.
 6. A crash, or another command at the same time, never leaves me half an update or half a file.
+
+## Other rules
+- A field keeps the most decimal places that any of its cells has, up to 18, so 19.9 beside 19.99 reads back as 19.90. `set` refuses more places than that.
+- `007`, `+7` and `-0` are refused, since they wouldn't read back that way. So are `NA`, `1e3`, spaces around a value, and dates mixed with numbers.
+- Quotes around cells, CR LF and a byte-order mark are accepted, and aren't kept.
+- A blank line is a missing value in a file with one field, and an error in any other.
+- The header is one line, and no two fields may have the same name.
+- A field whose values are all missing holds whole numbers.
+- The CSV has to be a regular file and not a pipe, because it's read more than once.
+- Every field takes at least a byte, even if it's constant, so that it can be updated.
+- The plain layout wins a tie. It has the same header, and two numbers that look like its reserved codes go to its side table.
+- A cell keeps its entry in the side table after it gets a value that fits, and uses it again later. The report counts entries, and its `exceptions` column is as of packing.
+- `set` and `pack` wait for other commands that have the packed file open, so don't pipe a long `unpack` into a loop that updates the same file.
+- A `set` that ends with a disk error may still have taken effect, as a whole.
