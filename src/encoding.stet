@@ -23,7 +23,13 @@ pub fn capacity(width: NarrowWidth) -> Int { Int(width.missing) }
 // Stores `base + code * step`.
 pub data Range { width: NarrowWidth, base: Int, step: Step }
 
+// Whether the value is a whole number of steps above the base, and few enough for the width.
+spec fn Range.fits(self, value: Int) -> Bool {
+  value >= @base and (value - @base) % @step == 0 and (value - @base) / @step < capacity(@width)
+}
+
 inline fn Range.code_of(self, value: Int) -> u64? {
+  claim (result is not none) == @fits(value)
   claim if result is some(code) { code < @width.missing and @base + code * @step == value }
 
   if value < @base { return none }
@@ -54,17 +60,45 @@ pub type CodeTable {
   pub readonly values: List<Int>,
   slots: List<u16>,
 } where values.size <= capacity(width)
+  claim is_index(@slots, @values)
 
 const empty_slot: u16 = 0xffff
 const slots_per_value = 8
 
+// Each slot is empty or has a position, and a search for each value gets to its position.
+spec fn is_index(slots: [u16], values: [Int]) -> Bool {
+  0 < slots.size <= Size.max_items()
+    and (every slot in slots { slot == empty_slot or slot < values.size })
+    and every position, value in values {
+      any home in 0..slots.size {
+        slots[home] == position and is_full_between(slots, first_slot(value, slots.size), home)
+      }
+    }
+}
+
+// Whether no slot is empty from `from` to just before `to`, going round the end if need be.
+spec fn is_full_between(slots: [u16], from: Int, to: Int) -> Bool {
+  every at in 0..slots.size {
+    is_passed = if from <= to { from <= at < to } else { from <= at or at < to }
+    if is_passed { slots[at] != empty_slot }
+  }
+}
+
 pub fn CodeTable.new(width: TableWidth, take values: List<Int>) -> CodeTable {
   require values.size <= capacity(width)
+  claim result.width == width and result.values == values
 
   var slots = List.filled(max(slots_per_value * values.size, 8192), empty_slot)
   for position, value in values {
+    invariant is_index(slots, values[..position])
+
     var at = first_slot(value, slots.size)
-    while slots[at] != empty_slot { at = next_slot(at, slots.size) }
+    while slots[at] != empty_slot {
+      invariant is_full_between(slots, first_slot(value, slots.size), at)
+
+      at = next_slot(at, slots.size)
+    }
+
     slots[at] = u16(position)
   }
 
@@ -81,9 +115,17 @@ inline fn next_slot(at: Size, slot_count: Size) -> Size {
 
 inline fn CodeTable.code_of(self, value: Int) -> u64? {
   claim if result is some(code) { code < @values.size and @values[Int(code)] == value }
+  claim (result is not none) == @values.has(value)
 
   var at = first_slot(value, @slots.size)
   loop {
+    invariant every home in 0..@slots.size {
+      if @values.get(@slots[home]) == value
+          and is_full_between(@slots, first_slot(value, @slots.size), home) {
+        is_full_between(@slots, at, home)
+      }
+    }
+
     position = @slots[at]
 
     // An empty slot's number is past the end of any table.
@@ -112,6 +154,15 @@ pub fn Encoding.table_bytes(self) -> Int {
   if self is :listed(codes) { 8 * codes.values.size } else { 0 }
 }
 
+// Whether the value has a code of its own, and so stays out of the side table.
+pub spec fn Encoding.fits(self, value: Int) -> Bool {
+  match self {
+    :plain => value != Int.wrap(Width.eight.missing) and value != Int.wrap(Width.eight.marker)
+    :range(range) => range.fits(value)
+    :listed(codes) => codes.values.has(value)
+  }
+}
+
 // Returns the code for a cell, which is the marker if its value has to go to the side table.
 pub inline fn Encoding.encode(self, cell: Int?) -> u64 {
   // A code never stands for anything but the cell that it was made from.
@@ -120,6 +171,14 @@ pub inline fn Encoding.encode(self, cell: Int?) -> u64 {
     :missing => cell is none
     :exception => cell is not none
     :unused => false
+  }
+
+  // Only a value that doesn't fit goes to the side table.
+  claim (result == @width().marker) == (cell is some(value) and not @fits(value))
+
+  // A value that some code stands for never goes there.
+  claim every code: u64 {
+    if @decode(code) is :value(value) and cell == value { result != @width().marker }
   }
 
   // No bits are lost when the code is cut to its field's width.

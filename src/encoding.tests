@@ -29,7 +29,6 @@ test "a range may reach from one end of Int to the other" {
   expect wide.decode(3) == :unused
 }
 
-// The claims would allow an encoding that sent everything to the side table.
 test "a range holds every value on its steps" (range: Range, code: u32) {
   if code < capacity(range.width) and Int.of(range.base + i128(code) * range.step) is some(value) {
     expect Encoding.range(range).encode(value) == code
@@ -41,6 +40,16 @@ test "a code table holds just its own values" (values: Set<Int>, other: Int) {
   for position, value in values.keys() { expect codes.encode(value) == u64(position) }
   expect (codes.encode(other) == 0xffff) == not values.has(other)
   expect codes.decode(u64(values.size)) == :unused
+}
+
+test "a search for a value goes round the end of the hash slots" {
+  slot_count = CodeTable.new(:one, []).slots.size
+  at_the_end = List
+    .filled_by(100_000, value => value)
+    .filter(value => first_slot(value, slot_count) == slot_count - 1)
+
+  codes = Encoding.listed(CodeTable.new(:one, copy at_the_end[..3]))
+  expect at_the_end[..4].map(value => codes.encode(value)) == [0, 1, 2, 0xff]
 }
 
 test "a full code table stops short of the reserved codes" {
