@@ -43,6 +43,10 @@ inline fn Range.code_of(self, value: Int) -> u64? {
 }
 
 fn Range.holds_all(self, low: Int, high: Int) -> Bool {
+  claim every value: Int {
+    if result and low <= value <= high { @fits(value) }
+  }
+
   @step == 1 and @code_of(low) is not none and @code_of(high) is not none
 }
 
@@ -208,25 +212,59 @@ pub inline fn Encoding.decode(self, code: u64) -> Meaning {
   if found is some(value) { :value(value) } else { :unused }
 }
 
+// How many of the cells have a value that doesn't fit. Those are the ones that get the marker.
+pub spec fn Encoding.misfits(self, cells: [Int?]) -> Int {
+  cells.count(cell => cell is some(value) and not @fits(value))
+}
+
 // Returns, for each encoding, how many of the cells would go to the side table.
 pub fn count_exceptions(encodings: [Encoding], cells: [Int?]) -> List<Size> {
+  claim result.size == encodings.size
+  claim every pick, each in encodings { result[pick] == each.misfits(cells) }
+
+  values = present_values(cells)
   var low = Int.max_value(), high = Int.min_value()
+  for at, value in values {
+    invariant every earlier in values[..at] { low <= earlier <= high }
+
+    (low, high) = (min(low, value), max(high, value))
+  }
+
+  encodings.map(each => each.count_misfits(values, low, high))
+}
+
+fn present_values(cells: [Int?]) -> List<Int> {
+  claim every each: Encoding {
+    result.count(value => not each.fits(value)) == each.misfits(cells)
+  }
+
   var values = List.filled(cells.size, 0), present = 0
-  for cell in cells {
+  for at, cell in cells {
+    invariant present <= at
+    invariant every each: Encoding {
+      values[..present].count(value => not each.fits(value)) == each.misfits(cells[..at])
+    }
+
     // Missing values come at random, so this is written to need no branch.
     values[present] = cell else 0
     present += Int(cell is not none)
   }
 
   values.truncate(present)
-  for value in values { (low, high) = (min(low, value), max(high, value)) }
+  values
+}
 
-  // Most of a field's encodings hold everything from its lowest value to its highest.
-  encodings.map(each => match each {
+// Most of a field's encodings hold everything from its lowest value to its highest.
+fn Encoding.count_misfits(self, values: [Int], low: Int, high: Int) -> Size {
+  claim if every value in values { low <= value <= high } {
+    result == values.count(value => not @fits(value))
+  }
+
+  match self {
     :plain if low > Int.wrap(Width.eight.marker) => 0
-    :plain => values.count(value => each.encode(value) == Width.eight.marker)
+    :plain => values.count(value => @encode(value) == Width.eight.marker)
     :range(range) if range.holds_all(low, high) => 0
     :range(range) => values.count(value => range.code_of(value) is none)
     :listed(codes) => values.count(value => codes.code_of(value) is none)
-  })
+  }
 }
