@@ -45,12 +45,9 @@ fn Output.add(edit self, packed: Packed, first_cell: Size, sections: Sections) {
   @writer.add(packed.bytes)
   if packed.exceptions.is_empty() { return }
 
-  var bytes = List<u8>()
-  for entry in packed.exceptions {
-    sections.entry.write(Entry { ..entry, cell: first_cell + entry.cell }, edit bytes)
-  }
-
-  @writer.rewrite(sections.side_at + @entries * sections.entry.size(), bytes)
+  format = sections.entry
+  numbered = packed.exceptions.map(entry => Entry { ..entry, cell: first_cell + entry.cell })
+  @writer.rewrite(sections.side_at + @entries * format.size(), format.encode(numbered))
   @entries += packed.exceptions.size
 }
 

@@ -54,8 +54,9 @@ fn read_additions(file: JournaledFile, sections: Sections) -> List<Addition> {
   format = sections.entry
   bytes = file.read(sections.end, file.size - sections.end)
   if bytes.size % format.size() != 0 { fail Damaged { reason: "it ends in part of an entry" } }
-  var additions = List.filled_by(bytes.size / format.size(), index => Addition {
-    entry: format.read(bytes, index),
+  entries = format.decode(bytes)
+  var additions = List.filled_by(entries.size, index => Addition {
+    entry: entries[index],
     at: sections.end + index * format.size(),
   })
 
@@ -109,8 +110,7 @@ fn RowFile.entries_before(self, cell: Size) -> Size {
 
 fn RowFile.read_entries(self, start: Size, count: Size) -> List<Entry> {
   format = @sections.entry
-  bytes = @file.read(@sections.side_at + start * format.size(), count * format.size())
-  List.filled_by(count, index => format.read(bytes, index))
+  format.decode(@file.read(@sections.side_at + start * format.size(), count * format.size()))
 }
 
 // Passes `add` a line with the fields' names, and then the rows.
@@ -149,9 +149,7 @@ pub fn RowFile.update(edit self, row: Size, changes: Map<Size, Int?>) {
       entry = Entry { cell: row * @header.fields.size + index, value }
       at = @find_entry(entry.cell) else end
       if at == end { end += @sections.entry.size() }
-      var entry_bytes = List<u8>()
-      @sections.entry.write(entry, edit entry_bytes)
-      patches.push(Patch { at, bytes: entry_bytes })
+      patches.push(Patch { at, bytes: @sections.entry.encode([entry]) })
     }
   }
 
