@@ -7,10 +7,45 @@ import ./encoding { Width }
 
 pub data RowLayout { offsets: List<Size>, size: Size, padding: Size }
 
+// Whether each field is inside the row, and no two of them share a byte.
+pub spec fn RowLayout.has_room_for(self, widths: [Width]) -> Bool {
+  @size >= widths.size and are_placed(@offsets, widths, @size, _ => true)
+}
+
+// The same, for just the chosen fields, and for a row that ends at `end`.
+spec fn are_placed(offsets: [Size], widths: [Width], end: Int, is_chosen: fn(Int) -> Bool) -> Bool {
+  offsets.size == widths.size
+    and (every a, width in widths {
+      if is_chosen(a) { offsets[a] + width.bytes <= end }
+    })
+    and every a in 0..widths.size {
+      every b in 0..widths.size {
+        if a != b and is_chosen(a) and is_chosen(b) {
+          offsets[a] + widths[a].bytes <= offsets[b] or offsets[b] + widths[b].bytes <= offsets[a]
+        }
+      }
+    }
+}
+
 pub fn RowLayout.new(widths: [Width]) -> RowLayout {
+  claim result.has_room_for(widths)
+  claim result.size == padded_size(widths)
+  claim result.size == widths.sum(width => width.bytes) + result.padding
+
   var offsets = List<Size>.filled(widths.size, 0), used = 0
-  for width in reverse Width.all {
+  for done, width in reverse Width.all {
+    invariant are_placed(offsets, widths, used, field => Int(widths[field]) >= done)
+    invariant used == widths.sum(each => if Int(each) >= done { each.bytes } else { 0 })
+
+    spec wider = used
     for field, field_width in widths {
+      invariant are_placed(offsets, widths, used, other => {
+        Int(widths[other]) > done or (widths[other] == width and other < field)
+      })
+
+      invariant used
+        == wider + widths[..field].sum(each => if each == width { each.bytes } else { 0 })
+
       if field_width == width {
         offsets[field] = used
         used += width.bytes
@@ -22,9 +57,26 @@ pub fn RowLayout.new(widths: [Width]) -> RowLayout {
   RowLayout { offsets, size, padding: size - used }
 }
 
+spec fn widest_bytes(widths: [Width]) -> Int {
+  if widths.has(:eight) { return 8 }
+  if widths.has(:four) { return 4 }
+  if widths.has(:two) { 2 } else { 1 }
+}
+
+pub spec fn padded_size(widths: [Width]) -> Int {
+  used = widths.sum(width => width.bytes)
+  alignment = widest_bytes(widths)
+  (used + alignment - 1) / alignment * alignment
+}
+
 fn row_size(widths: [Width]) -> Int {
+  claim result == padded_size(widths)
+
   var used = 0, alignment = 1
-  for width in widths {
+  for field, width in widths {
+    invariant used == widths[..field].sum(each => each.bytes)
+    invariant alignment == widest_bytes(widths[..field])
+
     used += width.bytes
     alignment = max(alignment, width.bytes)
   }
