@@ -42,6 +42,8 @@ pub data Sections {
 }
 
 pub fn Header.sections(self) -> Sections {
+  claim result.row.has_room_for(@fields.map(field => field.encoding.width()))
+
   row = RowLayout.new(@fields.map(field => field.encoding.width()))
   entry = EntryFormat.new(@rows * @fields.size)
 

@@ -1,5 +1,7 @@
 // Puts codes in rows of bytes, and gets them back.
-import ./encoding { Width }
+part proofs/rows
+
+import ./encoding { Encoding, Width }
 import ./header { Damaged, Field }
 import ./layout { RowLayout }
 import ./records { Batch }
@@ -36,17 +38,95 @@ fn load_code(bytes: [u8], at: Size, width: Width) -> u64 {
 // The exceptions are sorted, and their cells are numbered from the first of these rows.
 pub data Packed { bytes: List<u8>, exceptions: List<Entry> }
 
+// Whether the code at this row and field is the cell's, and a marker has the cell's value beside
+// it.
+pub spec fn Packed.holds_cell(
+  self,
+  fields: [Field],
+  row: RowLayout,
+  number: Int,
+  index: Int,
+  cell: Int?,
+) -> Bool {
+  opaque
+
+  encoding = fields[index].encoding
+  has_code(@bytes, number * row.size + row.offsets[index], encoding, cell)
+    and if cell is some(value) and not encoding.fits(value) {
+      gives(@exceptions, number * fields.size + index, value)
+    }
+}
+
+spec fn has_code(bytes: [u8], at: Int, encoding: Encoding, cell: Int?) -> Bool {
+  0 <= at
+    and at + encoding.width().bytes <= bytes.size <= Size.max_items()
+    and match encoding.decode(load_code(bytes, at, encoding.width())) {
+      :value(value) => cell == value
+      :missing => cell is none
+      :exception => cell is some(value) and not encoding.fits(value)
+      :unused => false
+    }
+}
+
+// Whether the cell has an entry, and none with another value.
+spec fn gives(entries: [Entry], cell: Int, value: Int) -> Bool {
+  (any entry in entries { entry.cell == cell })
+    and every entry in entries { entry.cell != cell or entry.value == value }
+}
+
+pub spec fn Packed.holds(self, batch: Batch, fields: [Field], row: RowLayout) -> Bool {
+  can_pack(batch, fields, row)
+    and @bytes.size == batch.rows * row.size
+    and @exceptions.sorted((a, b) => a.cell < b.cell)
+    and every index in 0..fields.size {
+      every number in 0..batch.rows {
+        @holds_cell(fields, row, number, index, batch.columns[index][number])
+      }
+    }
+}
+
+// Whether the batch has a cell for each field of each row, and the layout has room for them.
+pub spec fn can_pack(batch: Batch, fields: [Field], row: RowLayout) -> Bool {
+  batch.columns.size == fields.size > 0
+    and (every cells in batch.columns { cells.size == batch.rows })
+    and row.has_room_for(fields.map(field => field.encoding.width()))
+}
+
 pub fn pack(batch: Batch, fields: [Field], row: RowLayout) -> Packed {
+  require batch.columns.size == fields.size > 0
+  require every cells in batch.columns { cells.size == batch.rows }
+  proved require row.has_room_for(fields.map(field => field.encoding.width()))
+  claim result.holds(batch, fields, row)
+
+  // Nothing else goes in the side table, so it's the size that `count_exceptions` said.
+  claim result.exceptions.size
+    == range_list(0, fields.size).sum(index => fields[index].encoding.misfits(batch.columns[index]))
+
   var bytes = List.filled(batch.rows * row.size, u8(0)), exceptions = List<Entry>()
   for index, field in fields {
+    invariant exceptions.size
+      == range_list(0, index).sum(done => fields[done].encoding.misfits(batch.columns[done]))
+    invariant has_codes(bytes, batch, fields, row, index, 0)
+    invariant has_entries(exceptions, batch, fields, index, 0)
+
+    spec earlier = exceptions.size
     width = field.encoding.width()
     offset = row.offsets[index]
     for number, cell in batch.columns[index] {
+      invariant exceptions.size == earlier + field.encoding.misfits(batch.columns[index][..number])
+      invariant has_codes(bytes, batch, fields, row, index, number)
+      invariant has_entries(exceptions, batch, fields, index, number)
+
+      spec bytes_before = bytes
+      spec entries_before = exceptions
       code = field.encoding.encode(cell)
       store_code(edit bytes, number * row.size + offset, width, code)
       if code == width.marker and cell is some(value) {
         exceptions.push(Entry { cell: number * fields.size + index, value })
       }
+
+      proof one_more_code(bytes_before, bytes, batch, fields, row, index, number)
+      proof one_more_entry(entries_before, exceptions, batch, fields, index, number)
     }
   }
 
@@ -56,30 +136,116 @@ pub fn pack(batch: Batch, fields: [Field], row: RowLayout) -> Packed {
 
 // Undoes `pack`. An entry is ignored unless its cell has the marker.
 pub fn unpack(packed: Packed, fields: [Field], row: RowLayout) -> Batch {
-  count = packed.bytes.size / row.size
-  columns = List.filled_by(fields.size, index => {
-    field = fields[index]
-    width = field.encoding.width()
-    offset = row.offsets[index]
-    List<Int?>.filled_by(count, number => {
-      code = load_code(packed.bytes, number * row.size + offset, width)
-      value = match field.encoding.decode(code) {
-        :value(value) => value
-        :missing => return none
-        :exception => find_exception(packed.exceptions, number * fields.size + index)
-        :unused => fail Damaged { reason: "a row has a code that isn't in use" }
-      }
+  claim every batch: Batch {
+    if packed.holds(batch, fields, row) and is_writable(batch, fields) {
+      succeeds and result == batch
+    }
+  }
 
-      if not field.notation.can_write(value) { fail Damaged { reason: "a date is out of range" } }
-      value
-    })
-  })
+  count = packed.bytes.size / row.size
+  prove every batch: Batch {
+    if packed.holds(batch, fields, row) { count == batch.rows }
+  }
+
+  var columns = List<List<Int?>>()
+  for index in 0..fields.size {
+    invariant every batch: Batch {
+      if packed.holds(batch, fields, row) and is_writable(batch, fields) {
+        columns == batch.columns[..index]
+      }
+    }
+
+    columns.push(packed.column(fields, row, count, index))
+  }
 
   Batch { rows: count, columns }
 }
 
+fn Packed.column(self, fields: [Field], row: RowLayout, count: Size, index: Size) -> List<Int?> {
+  require index < fields.size and index < row.offsets.size
+  claim every batch: Batch {
+    if @holds(batch, fields, row) and is_writable(batch, fields) and count == batch.rows {
+      succeeds and result == batch.columns[index]
+    }
+  }
+
+  var cells = List<Int?>.filled(count, none)
+  for number in 0..count {
+    invariant every batch: Batch {
+      if @holds(batch, fields, row) and is_writable(batch, fields) and count == batch.rows {
+        every done in 0..number { cells[done] == batch.columns[index][done] }
+      }
+    }
+
+    prove every batch: Batch {
+      if @holds(batch, fields, row) and is_writable(batch, fields) and count == batch.rows {
+        @holds_cell(fields, row, number, index, batch.columns[index][number])
+          and if batch.columns[index][number] is some(value) {
+            fields[index].notation.can_write(value)
+          }
+      }
+    }
+
+    cells[number] = @cell_at(fields, row, number, index)
+  }
+
+  cells
+}
+
+// Whether each value is one that its field's notation has, as every value that was parsed is.
+pub spec fn is_writable(batch: Batch, fields: [Field]) -> Bool {
+  batch.columns.size == fields.size and every index, cells in batch.columns {
+    every cell in cells {
+      if cell is some(value) { fields[index].notation.can_write(value) }
+    }
+  }
+}
+
+inline fn Packed.cell_at(self, fields: [Field], row: RowLayout, number: Size, index: Size) -> Int? {
+  require index < fields.size and index < row.offsets.size
+  claim every cell: Int? {
+    if @exceptions.sorted((a, b) => a.cell < b.cell)
+        and @holds_cell(fields, row, number, index, cell)
+        and (if cell is some(value) { fields[index].notation.can_write(value) }) {
+      succeeds and result == cell
+    }
+  }
+
+  proof unfold Packed.holds_cell
+
+  field = fields[index]
+  code = load_code(@bytes, number * row.size + row.offsets[index], field.encoding.width())
+  value = match field.encoding.decode(code) {
+    :value(value) => value
+    :missing => return none
+    :exception => find_exception(@exceptions, number * fields.size + index)
+    :unused => fail Damaged { reason: "a row has a code that isn't in use" }
+  }
+
+  if not field.notation.can_write(value) { fail Damaged { reason: "a date is out of range" } }
+  value
+}
+
 fn find_exception(entries: [Entry], cell: Size) -> Int {
+  claim every value: Int {
+    if entries.sorted((a, b) => a.cell < b.cell) and gives(entries, cell, value) {
+      succeeds and result == value
+    }
+  }
+
+  // Even in a damaged file, a cell never gets another's value.
+  claim if succeeds { entries.has(Entry { cell, value: result }) }
+
   at = entries.partition_point(entry => entry.cell < cell)
   if entries.get(at) is some(entry) and entry.cell == cell { return entry.value }
   fail Damaged { reason: "a value isn't in the side table" }
+}
+
+// Unpacking undoes packing, and doesn't fail, however badly the encodings suit the cells. This is
+// here for its claim, and only tests call it.
+pub fn round_trip(batch: Batch, fields: [Field]) -> Batch {
+  claim if is_writable(batch, fields) { succeeds and result == batch }
+
+  row = RowLayout.new(fields.map(field => field.encoding.width()))
+  unpack(pack(batch, fields, row), fields, row)
 }

@@ -1,4 +1,4 @@
-import ./encoding { CodeTable, Encoding, Range }
+import ./encoding { CodeTable, Range }
 
 fn field_of(encoding: Encoding) -> Field {
   Field { name: "", notation: :number(0), encoding, exceptions: 0 }
@@ -23,9 +23,8 @@ test "unpacking undoes packing, however badly the encodings suit the cells" (col
     field_of(if column.range is some(range) { :range(range) } else { :plain })
   })
 
-  row = RowLayout.new(fields.map(field => field.encoding.width()))
   batch = Batch { rows: 4, columns: columns.map(column => copy column.cells[..]) }
-  expect unpack(pack(batch, fields, row), fields, row) == batch
+  expect round_trip(batch, fields) == batch
 }
 
 test "a code that stands for nothing is damage, and not a value" {
