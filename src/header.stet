@@ -10,6 +10,7 @@
 // overhead is the same for every layout, and can't affect which is the smallest.
 import crc
 import cursor { Cursor }
+import leb128
 import ./encoding { CodeTable, Encoding, NarrowWidth, Range, Step, Width, capacity }
 import ./journal { Slot }
 import ./layout { RowLayout }
@@ -41,8 +42,46 @@ pub data Sections {
   end: Size,
 }
 
+pub spec fn Header.widths(self) -> [Width] { @fields.map(field => field.encoding.width()) }
+
+// The size of the packed file: the part that no layout can change, the rows with their padding, the
+// code tables and the side table.
+pub spec fn Header.file_bytes(self) -> Int {
+  overhead_bytes(@fields.map(field => field.name))
+    + @rows * layout.padded_size(@widths())
+    + @fields.sum(field => field.encoding.table_bytes())
+    + @fields.sum(field => field.exceptions) * side_table.entry_bytes(@rows * @fields.size)
+}
+
+// The file is smaller than `plain_bytes`, or else it's that size and has the plain layout.
+pub spec fn Header.is_no_larger_than_plain(self) -> Bool {
+  @file_bytes() < @plain_bytes
+    or (@file_bytes() == @plain_bytes and every field in @fields { field.encoding is :plain })
+}
+
+// The header without its code tables, the slot, and the bytes that align the rows.
+pub spec fn overhead_bytes(names: [Text]) -> Int {
+  (44 + names.sum(name => field_bytes(name))) + (12 + 48 * names.size) + 7
+}
+
+spec fn Header.encoded_bytes(self) -> Int {
+  44
+    + @fields.sum(field => field_bytes(field.name))
+    + @fields.sum(field => field.encoding.table_bytes())
+}
+
+// What a field takes in the header, without its code table.
+spec fn field_bytes(name: Str) -> Int { leb128.encoding(name.size).size + name.size + 27 }
+
 pub fn Header.sections(self) -> Sections {
-  claim result.row.has_room_for(@fields.map(field => field.encoding.width()))
+  claim result.end == @file_bytes()
+
+  // The parts are in order, and none runs into the next.
+  claim result.slot.at == @encoded_bytes()
+  claim result.slot.at + result.slot.size == result.side_at
+  claim result.side_at + result.side_entries * result.entry.size() <= result.rows_at
+  claim result.rows_at + @rows * result.row.size <= result.end
+  claim result.row.has_room_for(@widths())
 
   row = RowLayout.new(@fields.map(field => field.encoding.width()))
   entry = EntryFormat.new(@rows * @fields.size)
@@ -58,29 +97,42 @@ pub fn Header.sections(self) -> Sections {
 
 // A field takes the same space whatever its encoding, apart from a code table's values.
 pub fn Header.encode(self) -> List<u8> {
+  claim result.size == @encoded_bytes()
+
   var body = List<u8>()
   for number in [@rows, @plain_bytes, @fields.size] { body.put_le_i64(number) }
-  for field in @fields {
-    cursor.put_length_prefixed(edit body, field.name)
-    body.push(if field.notation is :number(places) { u8(places) } else { date_tag })
-    body.put_le_i64(field.exceptions)
-    body.push(u8(field.encoding.width().bytes))
-    (kind, numbers) = match field.encoding {
-      :plain => ("P", [0, 0])
-      :range(range) => ("R", [range.base, range.step])
-      :listed(codes) => ("T", [codes.values.size, 0])
-    }
+  for index, field in @fields {
+    invariant body.size
+      == 24
+        + @fields[..index].sum(done => field_bytes(done.name))
+        + @fields[..index].sum(done => done.encoding.table_bytes())
 
-    body.extend(kind)
-    for number in numbers { body.put_le_i64(number) }
-    if field.encoding is :listed(codes) {
-      for value in codes.values { body.put_le_i64(value) }
-    }
+    field.encode(edit body)
   }
 
   var bytes = concat([magic, u64(prefix_bytes + body.size + 4).le_bytes(), body])
   bytes.put_le32(crc.crc32(0, bytes))
   bytes
+}
+
+fn Field.encode(self, edit out: List<u8>) {
+  claim out.size == old out.size + field_bytes(@name) + @encoding.table_bytes()
+
+  cursor.put_length_prefixed(edit out, @name)
+  out.push(if @notation is :number(places) { u8(places) } else { date_tag })
+  out.put_le_i64(@exceptions)
+  out.push(u8(@encoding.width().bytes))
+  (kind, numbers) = match @encoding {
+    :plain => ("P", [0, 0])
+    :range(range) => ("R", [range.base, range.step])
+    :listed(codes) => ("T", [codes.values.size, 0])
+  }
+
+  out.extend(kind)
+  for number in numbers { out.put_le_i64(number) }
+  if @encoding is :listed(codes) {
+    for value in codes.values { out.put_le_i64(value) }
+  }
 }
 
 // Returns the size of the header that a file starts with, given its first `prefix_bytes`.

@@ -90,8 +90,23 @@ pub data Cost { width: Width, side_bytes: Size }
 // The ways to store one field, of which the first is the plain one.
 pub type Costs = List<Cost> where it.size > 0 and it[0].width is :eight
 
-// Returns the space for all the rows and side tables, if each field is stored the way it's picked.
-pub fn total_bytes(fields: [Costs], picks: [Size], rows: Size) -> Int {
+pub spec fn are_picks(fields: [Costs], picks: [Size]) -> Bool {
+  picks.size == fields.size and every field, pick in picks { pick < fields[field].size }
+}
+
+// The space for all the rows and side tables, if each field is stored the way it's picked.
+pub spec fn space_for(fields: [Costs], picks: [Size], rows: Int) -> Int {
+  require are_picks(fields, picks)
+
+  all = range_list(0, fields.size)
+  rows * padded_size(all.map(field => fields[field][picks[field]].width))
+    + all.sum(field => fields[field][picks[field]].side_bytes)
+}
+
+fn total_bytes(fields: [Costs], picks: [Size], rows: Size) -> Int {
+  require picks.size == fields.size
+  claim are_picks(fields, picks) and result == space_for(fields, picks, rows)
+
   picked = List.filled_by(fields.size, field => fields[field][picks[field]])
   rows * row_size(picked.map(cost => cost.width)) + picked.sum(cost => cost.side_bytes)
 }
@@ -100,9 +115,11 @@ pub fn plain_picks(field_count: Size) -> List<Size> { List<Size>.filled(field_co
 
 // Picks one of each field's costs, for the smallest total.
 pub fn choose(fields: [Costs], rows: Size) -> List<Size> {
+  claim are_picks(fields, result)
+
   // The plain layout is kept unless another is smaller.
   claim result == plain_picks(fields.size)
-    or total_bytes(fields, result, rows) < total_bytes(fields, plain_picks(fields.size), rows)
+    or space_for(fields, result, rows) < space_for(fields, plain_picks(fields.size), rows)
 
   var best = plain_picks(fields.size)
   for widest in Width.all {

@@ -12,6 +12,8 @@ type Output { writer: Writer, entries: Size = 0 }
 
 // Replaces the file at `path` with a whole new one, or else leaves it alone.
 pub fn save(input: Source, planned: Header, path: Path) {
+  proved require planned.is_no_larger_than_plain()
+
   sections = planned.sections()
   notations = planned.fields.map(field => some(field.notation))
   _old_file = locks.before_replacing(path)
@@ -37,6 +39,12 @@ pub fn save(input: Source, planned: Header, path: Path) {
 
     writer = take written.total.writer
     if not is_as_planned { fail input.changed() }
+
+    // The padding would hide rows that fell short of the size that was planned and reported.
+    if writer.position() != sections.rows_at + planned.rows * sections.row.size {
+      panic("the rows don't end where they were planned to")
+    }
+
     pad_to(edit writer, sections.end)
   })
 }
@@ -52,6 +60,9 @@ fn Output.add(edit self, packed: Packed, first_cell: Size, sections: Sections) {
 }
 
 fn pad_to(edit writer: Writer, end: Size) {
+  require writer.position() <= end
+  claim if succeeds { writer.position() == end }
+
   zeros = List.filled(min(end - writer.position(), 1 << 20), u8(0))
   while writer.position() < end { writer.add(zeros.first_items(end - writer.position())) }
 }

@@ -2,6 +2,7 @@ import crc
 import system { FakeDisk }
 import ./encoding { Width }
 import ./pack
+import ./report
 import ./source { Sizes }
 import ./survey
 
@@ -68,7 +69,7 @@ test "a file is the size that was planned, and no larger than a plain one" (
 ) {
   planned = pack_rows(given, is_sampled)
   size = io.read("rows").size
-  expect size == planned.sections().end
+  expect size == planned.sections().end and reported_total() == size
 
   // This is worked out from the format: the overhead, 8 bytes for each cell, and an entry for each
   // number that a plain field reserves.
@@ -116,7 +117,16 @@ test "updates change just their own cells" (
 
   // Updating a cell again never makes the file grow again.
   sections = planned.sections()
-  expect io.read("rows").size <= sections.end + updated_cells.size * sections.entry.size()
+  size = io.read("rows").size
+  expect size <= sections.end + updated_cells.size * sections.entry.size()
+  expect reported_total() == size
+}
+
+fn reported_total() -> Int? {
+  packed = open("rows")
+  text = report.describe(packed.header, packed.additions.size)
+  line = try text.lines().first_where(line => line.starts_with("total "))
+  (try line.words().get(1)).replace(",", "").to_int()
 }
 
 fn update_row(row: Size, changes: Map<Size, Int?>) {

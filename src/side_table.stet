@@ -7,7 +7,13 @@ pub data Entry { cell: Size, value: Int }
 
 pub type EntryFormat { cell_bytes: Int } where 1 <= cell_bytes <= 7
 
+// The size of an entry in a file with this many cells.
+pub spec fn entry_bytes(cell_count: Int) -> Int {
+  9 + [8, 16, 24, 32, 40, 48].count(bits => cell_count > 1 << bits)
+}
+
 pub fn EntryFormat.new(cell_count: Size) -> EntryFormat {
+  claim result.size() == entry_bytes(cell_count)
   claim every cell in 0..cell_count { result.can_number(cell) }
 
   EntryFormat { cell_bytes: max(cell_count - 1, 1).bit_width().ceil_div(8) }

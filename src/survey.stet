@@ -1,5 +1,7 @@
 // Measures a CSV file and chooses its layout. A sample suggests encodings for each field, and then
 // every row is read to count the exceptions that each would have.
+part proofs/survey
+
 import parallel
 import ./encoding { Encoding }
 import ./header { Field, Header }
@@ -15,6 +17,8 @@ type Counts = List<List<Size>>
 
 // Returns the header of the smallest file that was found for the input.
 pub fn plan(input: Source) -> Header {
+  claim if succeeds { result.is_no_larger_than_plain() }
+
   sample = input.sample()
   var notations = List<Notation?>.filled(input.names.size, none)
 
@@ -55,18 +59,53 @@ fn count_exceptions(
 }
 
 fn smallest_file(names: [Text], proposed: [List<Encoding>], measured: Pass<Counts>) -> Header {
-  entry_bytes = EntryFormat.new(measured.rows * names.size).size()
-  costs = List<Costs>.filled_by(names.size, field => {
+  require proposed.size == names.size
+  claim result.is_no_larger_than_plain()
+
+  // What it's compared with is the file that has 8 bytes for each cell, and a side table for just
+  // the exceptions that were counted for the plain encoding.
+  claim result.plain_bytes
+    == header.overhead_bytes(names)
+      + 8 * measured.rows * names.size
+      + range_list(0, names.size).sum(field => measured.total[field][0]) * side_table.entry_bytes(
+        measured.rows * names.size
+      )
+
+  costs = costs_of(proposed, measured)
+  plain_picks = layout.plain_picks(names.size)
+  picks = layout.choose(costs, measured.rows)
+  plain = header_for(plain_picks, names, proposed, measured)
+  chosen = header_for(picks, names, proposed, measured)
+  proof totals_agree(plain, names, costs, plain_picks)
+  proof totals_agree(chosen, names, costs, picks)
+  prove every field in plain.fields { field.encoding is :plain }
+  proof size_when_plain(plain)
+  prove plain.fields.sum(field => field.exceptions)
+    == range_list(0, names.size).sum(field => measured.total[field][0])
+  Header { ..chosen, plain_bytes: plain.sections().end }
+}
+
+fn costs_of(proposed: [List<Encoding>], measured: Pass<Counts>) -> List<Costs> {
+  claim result.size == proposed.size
+  claim every field, costs in result {
+    costs.size == proposed[field].size and every pick, cost in costs {
+      is_cost_of(
+        cost,
+        proposed[field][pick],
+        measured.total[field][pick],
+        measured.rows * proposed.size,
+      )
+    }
+  }
+
+  entry_bytes = EntryFormat.new(measured.rows * proposed.size).size()
+  List<Costs>.filled_by(proposed.size, field => {
     List.filled_by(proposed[field].size, pick => {
       each = proposed[field][pick]
       side_bytes = each.table_bytes() + measured.total[field][pick] * entry_bytes
       Cost { width: each.width(), side_bytes }
     })
   })
-
-  plain = header_for(layout.plain_picks(names.size), names, proposed, measured)
-  chosen = header_for(layout.choose(costs, measured.rows), names, proposed, measured)
-  Header { ..chosen, plain_bytes: plain.sections().end }
 }
 
 fn header_for(
