@@ -73,15 +73,19 @@ spec fn Header.encoded_bytes(self) -> Int {
 // What a field takes in the header, without its code table.
 spec fn field_bytes(name: Str) -> Int { leb128.encoding(name.size).size + name.size + 27 }
 
+// Whether the parts are in order, and each has room for what the header says is in it.
+pub spec fn Sections.suit(self, packed: Header) -> Bool {
+  @slot.at == packed.encoded_bytes()
+    and @slot.at + @slot.size == @side_at
+    and @side_at + @side_entries * @entry.size() <= @rows_at
+    and @rows_at + packed.rows * @row.size <= @end
+    and @row.has_room_for(packed.widths())
+    and @entry.size() == side_table.entry_bytes(packed.rows * packed.fields.size)
+}
+
 pub fn Header.sections(self) -> Sections {
   claim result.end == @file_bytes()
-
-  // The parts are in order, and none runs into the next.
-  claim result.slot.at == @encoded_bytes()
-  claim result.slot.at + result.slot.size == result.side_at
-  claim result.side_at + result.side_entries * result.entry.size() <= result.rows_at
-  claim result.rows_at + @rows * result.row.size <= result.end
-  claim result.row.has_room_for(@widths())
+  claim result.suit(self)
 
   row = RowLayout.new(@fields.map(field => field.encoding.width()))
   entry = EntryFormat.new(@rows * @fields.size)

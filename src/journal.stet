@@ -85,6 +85,7 @@ fn decode(slot: [u8]) -> Change? {
 
 pub fn JournaledFile.read(self, at: Size, size: Size) -> List<u8> {
   require at + size <= @size
+  claim if succeeds { result.size == size }
 
   // An unfinished change may not have lengthened the file yet.
   var bytes = List.filled(size, u8(0))
@@ -101,6 +102,8 @@ pub fn JournaledFile.read(self, at: Size, size: Size) -> List<u8> {
 
 // The change is durable when this returns. If it fails, all of it may still take effect.
 pub fn JournaledFile.commit(edit self, take patches: List<Patch>) {
+  claim @size >= old @size
+
   // The slot is written again even for an unfinished change, since its sync may be what failed.
   if @unfinished is some(earlier) { @carry_out(earlier) }
   change = Change { size_before: @size, patches }

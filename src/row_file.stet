@@ -3,11 +3,12 @@ import cores
 import csv
 import io
 import ./header { Damaged, Header, Sections }
-import ./journal { JournaledFile, Patch }
+import ./journal { JournaledFile }
 import ./locks
 import ./records { Batch }
 import ./rows { Packed }
 import ./side_table { Entry }
+import ./updates { Assignment, Target }
 
 // Rows are printed in batches of about this many cells, which fit in a core's cache.
 const batch_cells = 1 << 15
@@ -21,6 +22,8 @@ pub type RowFile {
   sections: Sections,
   pub readonly additions: List<Addition>,  // These are sorted by cell.
 }
+  claim @sections.suit(@header) and @sections.end <= @file.size
+  claim every added in @additions { updates.is_among_entries(added.at, @sections, @file.size) }
 
 pub data Addition { entry: Entry, at: Size }
 
@@ -50,6 +53,11 @@ fn read_header(file: io.File) -> Header {
 }
 
 fn read_additions(file: JournaledFile, sections: Sections) -> List<Addition> {
+  claim if succeeds { sections.end <= file.size }
+  claim if succeeds {
+    every added in result { updates.is_among_entries(added.at, sections, file.size) }
+  }
+
   if file.size < sections.end { fail header.cut_short() }
   format = sections.entry
   bytes = file.read(sections.end, file.size - sections.end)
@@ -134,31 +142,73 @@ pub fn RowFile.write_csv(self, first: Size, count: Size, add: fn([u8]) fails io.
 
 // Gives new values to some of a row's fields, all at once. `changes` is by the field's position.
 pub fn RowFile.update(edit self, row: Size, changes: Map<Size, Int?>) {
-  @check_rows(row, 1)
-  row_at = @sections.rows_at + row * @sections.row.size
-  var patches = List<Patch>(), end = @file.size
-  for index, new_value in changes {
-    encoding = @header.fields[index].encoding
-    width = encoding.width()
-    code = encoding.encode(new_value)
-    var code_bytes = List.filled(width.bytes, u8(0))
-    rows.store_code(edit code_bytes, 0, width, code)
-    patches.push(Patch { at: row_at + @sections.row.offsets[index], bytes: code_bytes })
-
-    if code == width.marker and new_value is some(value) {
-      entry = Entry { cell: row * @header.fields.size + index, value }
-      at = @find_entry(entry.cell) else end
-      if at == end { end += @sections.entry.size() }
-      patches.push(Patch { at, bytes: @sections.entry.encode([entry]) })
-    }
+  // The one change that's made to the file is the patches for just these cells.
+  claim never uses files except [files.read, JournaledFile.commit]
+  claim JournaledFile.commit.calls.size <= 1
+  claim if succeeds { JournaledFile.commit returned _ }
+  claim before JournaledFile.commit(_, patches) { last Target.patches returned patches }
+  claim before Target.patches(target, assignments) {
+    target.row == row
+      and target.file_size == old @file.size
+      and identical(target.header, old @header)
+      and identical(target.sections, old @sections)
+      and last RowFile.assignments(_, of_row, of_changes) returned found
+      and of_row == row
+      and identical(of_changes, changes)
+      and found == assignments
   }
 
+  @check_rows(row, 1)
+  target = Target { header: @header, sections: @sections, row, file_size: @file.size }
+  patches = target.patches(@assignments(row, changes))
   @file.commit(patches)
   @additions = read_additions(@file, @sections)
 }
 
+fn RowFile.assignments(self, row: Size, changes: Map<Size, Int?>) -> List<Assignment> {
+  spec wanted = changes.entry_list()
+  claim if succeeds { result.size == wanted.size }
+  claim if succeeds {
+    every index, given in result {
+      given.field == wanted[index].key and given.cell == wanted[index].value
+    }
+  }
+
+  claim if succeeds {
+    every given in result {
+      any RowFile.find_entry(_, cell) returned at {
+        cell == row * @header.fields.size + given.field and at == given.entry_at
+      }
+    }
+  }
+
+  claim if succeeds {
+    every given in result {
+      if given.entry_at is some(at) { updates.is_among_entries(at, @sections, @file.size) }
+    }
+  }
+
+  var found = List<Assignment>()
+  for change in changes.entry_list() {
+    entry_at = @find_entry(row * @header.fields.size + change.key)
+    found.push(Assignment { field: change.key, cell: change.value, entry_at })
+  }
+
+  found
+}
+
 // Returns where the cell's entry is in the file, if it has one.
 fn RowFile.find_entry(self, cell: Size) -> Size? {
+  claim if succeeds and result is some(at) { updates.is_among_entries(at, @sections, @file.size) }
+
+  // It's never the place of another cell's entry.
+  claim if succeeds and result is some(at) {
+    @additions.any(added => added.at == at and added.entry.cell == cell)
+      or any RowFile.read_entries(_, start, _) returned entries {
+        at == @sections.side_at + start * @sections.entry.size() and entries.first()?.cell == cell
+      }
+  }
+
   index = @entries_before(cell)
   if index < @sections.side_entries and @read_entries(index, 1)[0].cell == cell {
     return @sections.side_at + index * @sections.entry.size()

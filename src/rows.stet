@@ -57,7 +57,7 @@ pub spec fn Packed.holds_cell(
     }
 }
 
-spec fn has_code(bytes: [u8], at: Int, encoding: Encoding, cell: Int?) -> Bool {
+pub spec fn has_code(bytes: [u8], at: Int, encoding: Encoding, cell: Int?) -> Bool {
   0 <= at
     and at + encoding.width().bytes <= bytes.size <= Size.max_items()
     and match encoding.decode(load_code(bytes, at, encoding.width())) {
