@@ -104,6 +104,16 @@ pub fn JournaledFile.read(self, at: Size, size: Size) -> List<u8> {
 pub fn JournaledFile.commit(edit self, take patches: List<Patch>) {
   claim @size >= old @size
 
+  // Nothing reaches the file but these patches, and those of an unfinished change before them.
+  claim never uses files except [JournaledFile.carry_out]
+  claim before JournaledFile.carry_out(_, change) {
+    (change.patches == old patches and change.size_before == old @size) or change == old @unfinished
+  }
+
+  claim if succeeds {
+    last JournaledFile.carry_out(_, change) returned _ and change.patches == old patches
+  }
+
   // The slot is written again even for an unfinished change, since its sync may be what failed.
   if @unfinished is some(earlier) { @carry_out(earlier) }
   change = Change { size_before: @size, patches }
@@ -113,6 +123,22 @@ pub fn JournaledFile.commit(edit self, take patches: List<Patch>) {
 }
 
 fn JournaledFile.carry_out(self, change: Change) {
+  claim never uses files except [io.File.write_at, io.File.sync, io.File.resize]
+  claim before io.File.resize(_, size) { size == change.size_before and io.File.sync returned _ }
+
+  // It writes the slot, and once that's durable, the patches.
+  claim before io.File.write_at(_, at, bytes) {
+    (at == @slot.at and bytes.size == @slot.size)
+      or (io.File.sync returned _
+        and any patch in change.patches { patch.at == at and patch.bytes == bytes })
+  }
+
+  claim if succeeds {
+    every patch in change.patches {
+      any io.File.write_at(_, at, bytes) returned _ { at == patch.at and bytes == patch.bytes }
+    }
+  }
+
   @file.write_at(@slot.at, encode(change, @slot))
   @file.sync()
 

@@ -72,3 +72,28 @@ test "a slot that would change the header, or a place far past the end, is refus
   leave_in_slot(change('a', each(0, 1 << 40)))
   expect contents() fails InvalidSlot {}
 }
+
+test "a change that fills its slot reads back" (written: Change) {
+  fitted = Slot.new(0, written.patches.size)
+  expect decode(encode(written, fitted)) == written
+
+  longest = written.patches.map(patch => Patch { ..patch, bytes: List.filled(max_patch_bytes, 1) })
+  full = Change { ..written, patches: longest }
+  expect decode(encode(full, fitted)) == full
+}
+
+test "a slot with a good checksum that no commit wrote is refused" {
+  io.save("file", List.filled(first_size, u8(0)))
+  var bytes = encode(Change { size_before: first_size, patches: change('a', first_size) }, slot)
+  (at, byte) = each(
+    (11, u8(0xff)),  // The file's size is negative.
+    (12, u8(max_patch_bytes + 1)),
+    (20, u8(0xff)),             // The first patch's offset is negative.
+    (69, u8(max_patch_bytes)),  // A fourth patch runs past the end of the slot.
+  )
+
+  bytes[at] = byte
+  bytes.store_le32(0, crc.crc32(0, bytes[4..]))
+  io.open_to_write("file").write_at(slot.at, bytes)
+  expect contents() fails InvalidSlot {}
+}

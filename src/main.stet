@@ -4,6 +4,8 @@ import cli
 import io
 import system
 import ./header { Damaged, Field }
+import ./journal
+import ./locks
 import ./pack
 import ./report
 import ./row_file { NoSuchRow }
@@ -33,6 +35,17 @@ data Unpack {
 Command is cli.Cli
 Get is cli.Cli { count as "-n --count" }
 Unpack is cli.Cli { out as "-o --out" }
+
+// A packed file is changed in place only by `RowFile.update`, through its journal.
+claim never uses journal.JournaledFile.commit except [row_file.RowFile.update]
+
+claim never uses files except [
+  files.read,
+  locks.open,
+  journal.JournaledFile.commit,
+  pack.save,
+  io.save_or_print,
+]
 
 data Refused { message: Text }
 
