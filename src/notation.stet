@@ -1,5 +1,7 @@
 // How a field's values are written as text. Each is held as an Int, which for a decimal is a count
 // of its last place, and for a date is a count of days from 1970-01-01.
+part proofs/notation
+
 import time
 
 // An Int can hold 10^18, and no higher power.
@@ -20,9 +22,62 @@ pub table Misfit  | message: Str {
 
 pub const powers_of_ten = List.filled_by(max_places + 1, places => 10.pow(places))
 
+// The one way that a value is written.
+pub spec fn Notation.spelling(self, value: Int) -> [u8] {
+  match self {
+    :date => time.date_text(time.date_of_epoch_day(value))
+    :number(places) => number_text(value, places)
+  }
+}
+
+pub spec fn number_text(value: Int, places: Int) -> [u8] {
+  size = if value < 0 { -value } else { value }
+  sign: [u8] = if value < 0 { ['-'] } else { [] }
+  if places <= 0 { return sign + decimal(size) }
+  sign + decimal(size / pow10(places)) + ['.'] + zero_padded(size % pow10(places), places)
+}
+
+// Whether the value is printed as this text, or as this text with zeros in the places that it
+// lacks.
+pub spec fn Notation.prints_like(self, value: Int, text: [u8]) -> Bool {
+  @can_write(value)
+    and (@spelling(value) == text
+      or (self is :number(places)
+        and any given in 0..places { @spelling(value) == text + zeros_between(given, places) }))
+}
+
+pub spec fn zeros_between(given: Int, places: Int) -> [u8] {
+  zeros = repeated_byte('0', places - given)
+  if given == 0 { ['.'] + zeros } else { zeros }
+}
+
 // Returns the notation that the text is in, and its value in that notation.
 pub fn parse(text: [u8]) -> (Notation, Int) {
-  if text.size == 10 and time.Date.parse(text) is some(date) { return (:date, date.day_number()) }
+  // Text is accepted only if it's just what its value is printed as.
+  claim if succeeds {
+    result.0.can_write(result.1) and text == result.0.spelling(result.1)
+  }
+
+  // Whatever is printed is accepted, as the same value.
+  claim every written_as: Notation {
+    every value: Int {
+      if written_as.can_write(value) and text == written_as.spelling(value) {
+        succeeds and result == (written_as, value)
+      }
+    }
+  } by {
+    if written_as is :number(places) {
+      parts_of_number(value, places)
+    } else {
+      time.date_round_trip_from_day(value)
+      time.date_text_round_trip(time.date_of_epoch_day(value), text)
+    }
+  }
+
+  if text.size == 10 and time.Date.parse(text) is some(date) {
+    proof time.epoch_day_round_trip(date)
+    return (:date, date.day_number())
+  }
 
   is_negative = text.starts_with("-")
   has_plus = text.starts_with("+")
@@ -37,6 +92,11 @@ pub fn parse(text: [u8]) -> (Notation, Int) {
   size = concat([whole, fraction]).parse_digits_u64(10) else fail Misfit.too_large
   if is_negative and size == 0 { fail Misfit.respelled }
   value = Int.of(if is_negative { -i128(size) } else { i128(size) }) else fail Misfit.too_large
+  prove text
+    == (if is_negative { "-".bytes } else { "".bytes })
+      + whole
+      + (if places == 0 { "".bytes } else { ".".bytes + fraction })
+  proof digits_spell(whole, fraction, value)
   (:number(places), value)
 }
 
@@ -44,6 +104,11 @@ fn is_digits(text: [u8]) -> Bool { not text.is_empty() and text.all(byte => byte
 
 // Returns the text's value in this notation. It may have fewer decimal places, but not more.
 pub fn Notation.read(self, text: [u8]) -> Int {
+  claim if succeeds { @prints_like(result, text) }
+  claim every value: Int {
+    if @can_write(value) and text == @spelling(value) { succeeds and result == value }
+  }
+
   (written, value) = parse(text)
   match (self, written) {
     (:date, :date) => value
@@ -51,6 +116,8 @@ pub fn Notation.read(self, text: [u8]) -> Int {
     (:number(_), :date) => fail Misfit.not_a_number
     (:number(places), :number(given)) => {
       if given > places { fail Misfit.too_many_places }
+      proof is_power_of_ten(places - given)
+      proof if given < places { more_places(value, given, places) }
       value.checked_mul(powers_of_ten[places - given]) else fail Misfit.too_large
     }
   }
@@ -71,12 +138,15 @@ pub fn Notation.can_write(self, value: Int) -> Bool {
 
 pub fn Notation.write(self, value: Int, edit out: List<u8>) {
   require @can_write(value)
+  claim out == old out + @spelling(value)
 
   match self {
     :date => out.extend("{time.Date.from_day_number(value)}")
     :number(0) => out.extend_number(value, 10)
     :number(places) => {
       unit = powers_of_ten[places]
+      proof is_power_of_ten(places)
+      proof unit_keeps_zeros((value % unit).abs(), places)
       if value < 0 { out.push('-') }
       out.extend_number((value / unit).abs(), 10)
 
