@@ -46,6 +46,20 @@ pub spec fn Notation.prints_like(self, value: Int, text: [u8]) -> Bool {
         and any given in 0..places { @spelling(value) == text + zeros_between(given, places) }))
 }
 
+// Whether this is the text of the cell, with or without quotes. A missing value's is empty.
+pub spec fn is_text_of(cell: Int?, written_as: Notation?, text: [u8]) -> Bool {
+  is_bare_text_of(cell, written_as, text)
+    or (text.size >= 2
+      and text[0] == '"'
+      and text[text.size - 1] == '"'
+      and is_bare_text_of(cell, written_as, text[1..text.size - 1]))
+}
+
+pub spec fn is_bare_text_of(cell: Int?, written_as: Notation?, text: [u8]) -> Bool {
+  value = cell else return text.size == 0
+  written_as is some(known) and known.prints_like(value, text)
+}
+
 pub spec fn zeros_between(given: Int, places: Int) -> [u8] {
   zeros = repeated_byte('0', places - given)
   if given == 0 { ['.'] + zeros } else { zeros }

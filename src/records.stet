@@ -79,6 +79,8 @@ fn add_line(line: [u8], edit notations: [Notation?], edit batch: Batch) {
 }
 
 fn read_cell(cell: [u8], edit so_far: Notation?) -> Int? {
+  claim if succeeds { notation.is_text_of(result, so_far, cell) }
+
   is_quoted = cell.size >= 2 and cell.starts_with("\"") and cell.ends_with("\"")
   text = if is_quoted { cell[1..cell.size - 1] } else { cell }
   if text.is_empty() { return none }
