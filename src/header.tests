@@ -22,6 +22,41 @@ test "a header reads back, unless its file is too short" {
   expect decode_file(written.encode(), end - 1) fails Damaged { .. }
 }
 
+type DrawnEncoding = plain | range(Range) | listed(encoding.TableWidth, Set<Int>)
+data DrawnField { name: Text, notation: Notation, drawn: DrawnEncoding, exceptions: u32 }
+
+fn DrawnField.field(self) -> Field {
+  stored_as: Encoding = match @drawn {
+    :plain => :plain
+    :range(range) => :range(range)
+    :listed(width, values) => {
+      :listed(CodeTable.new(width, copy values.keys().first_items(capacity(width))))
+    }
+  }
+
+  Field { name: @name, notation: @notation, encoding: stored_as, exceptions: @exceptions }
+}
+
+test "any header reads back" (
+  first: DrawnField,
+  more: List<DrawnField>,
+  spare_rows: u32,
+  plain_bytes: Size,
+) {
+  fields = ([first] + more).map(drawn => drawn.field())
+  rows = (fields.map(field => field.exceptions).max() else 0) + spare_rows
+  written = Header { fields, rows, plain_bytes }
+  expect decode_file(written.encode(), written.sections().end) == written
+}
+
+test "a header with a full code table reads back" {
+  width = each(Width.one, Width.two)
+  var written = sample_header()
+  written.fields[1].encoding =
+    :listed(CodeTable.new(width, List.filled_by(capacity(width), i => -i)))
+  expect decode_file(written.encode(), written.sections().end) == written
+}
+
 test "the rows start at a multiple of 8, after the side table" (exceptions: u8) {
   var written = sample_header()
   written.fields[0].exceptions = exceptions

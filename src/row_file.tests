@@ -1,5 +1,6 @@
 import crc
 import system { FakeDisk }
+import time
 import ./encoding { Width }
 import ./pack
 import ./report
@@ -40,7 +41,11 @@ fn csv_of(table_rows: [Row]) -> Text {
 
 // A small sample makes for poor encodings, and so for many exceptions.
 fn pack_rows(table_rows: [Row], is_sampled: Bool) -> Header {
-  io.save("in.csv", csv_of(table_rows))
+  pack_text(csv_of(table_rows), is_sampled)
+}
+
+fn pack_text(text: Str, is_sampled: Bool) -> Header {
+  io.save("in.csv", text)
   input = source.open("in.csv", if is_sampled { Sizes { block: 50, sample: 30 } } else { Sizes {} })
   planned = survey.plan(input)
   pack.save(input, planned, "rows")
@@ -61,6 +66,57 @@ test "every value reads back, together or a row at a time" (given: List<Row>, is
   for number, row in given {
     expect packed.read(number, 1).columns.map(cells => cells[0]) == row.map(cell => cell.value())
   }
+}
+
+// The fraction is the last `places` digits of a number, so it may begin or end with zeros.
+data Price { whole: i32, digits: u16, places: FewPlaces }
+type FewPlaces = Int where 0 <= it <= 4
+data Sale { price: Price?, day: time.DayNumber?, units: Int?, is_quoted: Bool, is_crlf: Bool }
+
+fn Price.text(self, places: Int) -> Text {
+  fraction = "{Int(@digits).zero_pad(4).last_bytes(@places)}".pad_end(places, '0')
+  if places == 0 { "{@whole}" } else { "{@whole}.{fraction}" }
+}
+
+fn Sale.cells(self, places: Int) -> List<Text> {
+  [
+    @price.map(price => price.text(max(places, price.places))) else "",
+    @day.map(day => "{time.Date.from_day_number(day)}") else "",
+    @units.map(units => "{units}") else "",
+  ]
+}
+
+test "decimals and dates read back, however the lines are written" (
+  sales: List<Sale>,
+  is_sampled: Bool,
+) {
+  most_places = sales.filter_map(sale => sale.price?.places).max() else 0
+  var given = "price,day,units\n", expected = "price,day,units\n"
+  for sale in sales {
+    cells = sale.cells(0).map(text => if sale.is_quoted { "\"{text}\"" } else { text })
+    given.add(cells.join(",") + if sale.is_crlf { "\r\n" } else { "\n" })
+    expected.add(sale.cells(most_places).join(",") + "\n")
+  }
+
+  _ = pack_text(given, is_sampled)
+  expect unpacked() == expected
+}
+
+table NamePiece   | text: Str {
+  letter          | "a"
+  space           | " "
+  comma           | ","
+  quote           | "\""
+  carriage_return | "\r"
+  byte_order_mark | "\u{feff}"
+}
+
+test "the fields' names survive unpacking and packing again" (drawn: List<List<NamePiece>>) {
+  names = Set.of(drawn.map(pieces => pieces.map(piece => piece.text).join(""))).keys()
+  if names.is_empty() { return }
+  line = names.map(name => "\"{name.replace("\"", "\"\"")}\"").join(",")
+  expect pack_text("{line}\n", false).fields.map(field => field.name) == names
+  expect pack_text(unpacked(), false).fields.map(field => field.name) == names
 }
 
 test "a file is the size that was planned, and no larger than a plain one" (
@@ -133,6 +189,29 @@ fn update_row(row: Size, changes: Map<Size, Int?>) {
   var packed = open_to_update("rows")
   packed.update(row, changes)
   for field, value in changes { expect packed.read(row, 1).columns[field] == [value] }
+}
+
+// Rows 100 and 200 have the side table's two entries.
+fn pack_with_two_entries() -> Sections {
+  lines = List.filled_by(600, row => "{if row is 100 | 200 { -1000 * row } else { row % 254 }}\n")
+  sections = pack_text("a\n" + lines.join(""), false).sections()
+  expect sections.side_entries == 2
+  sections
+}
+
+test "a side table that's out of order is refused" {
+  at = pack_with_two_entries().side_at
+  var bytes = io.read("rows")
+  bytes[at..at + 20].rotate_left(10)
+  io.save("rows", bytes)
+  expect open("rows").read(each(100, 200), 1) fails Damaged { .. }
+}
+
+test "a file that has lost some or all of an added entry is refused" {
+  end = pack_with_two_entries().end
+  update_row(5, Map.of_pairs([(0, some(-7))]))
+  io.open_to_write("rows").resize(end + each(0..10))
+  expect unpacked() fails Damaged { .. }
 }
 
 test "an unfinished update that would cut off the rows is refused" {
