@@ -1,3 +1,4 @@
+import codec
 import crc
 import system { FakeDisk }
 import time
@@ -221,4 +222,54 @@ test "an unfinished update that would cut off the rows is refused" {
   bytes.store_le32(slot.at, crc.crc32(0, bytes[slot.at + 4..slot.end()]))
   io.save("rows", bytes)
   expect unpacked() fails Damaged { .. }
+}
+
+fn from_hex(text: Str) -> List<u8> {
+  codec.from_hex(text.words().list().join("")) else panic("the text is hex")
+}
+
+// A round trip can't see a change that's made to both the writer and the reader, and that would
+// give wrong values for the files that people already have. So this one follows the format by hand.
+fn file_worked_by_hand() -> List<u8> {
+  head = from_hex("""
+    4e4152524f573031 b000000000000000
+    0300000000000000 e803000000000000 0400000000000000
+    0161 02 0100000000000000 02 52 fbffffffffffffff 0500000000000000
+    0162 00 0000000000000000 01 54 0200000000000000 0000000000000000
+      0700000000000000 0000000000010000
+    0163 00 0100000000000000 08 50 0000000000000000 0000000000000000
+    0164 ff 0000000000000000 04 52 0000000000000000 0100000000000000
+    """)
+
+  // The slot has an unfinished update of a file of 462 bytes. It sets the code at 414 to 0.
+  slot = from_hex("ce01000000000000 01 9e01000000000000 00") + List.filled(182, u8(0))
+  side_table = from_hex("06 a5a5a5a5a5a5a580  08 6500000000000000  0000")
+  row_bytes = from_hex("""
+    ffffffffffffffff 00000000 0300 01 00
+    a5a5a5a5a5a5a580 feffffff feff ff 00
+    a4a5a5a5a5a5a580 59510000 ffff fe 00
+    0000000000
+    """)
+
+  addition = from_hex("05 f7ffffffffffffff")
+  concat([
+    head,
+    crc.crc32(0, head).le_bytes(),
+    crc.crc32(0, slot).le_bytes(),
+    slot,
+    side_table,
+    row_bytes,
+    addition,
+  ])
+}
+
+test "a file in today's format goes on reading the same" {
+  io.save("rows", file_worked_by_hand())
+  expect unpacked() == """
+    a,b,c,d
+    0.10,7,-1,1970-01-01
+    ,-9,-9176746534830234203,
+    1.01,,,2027-01-07
+
+    """
 }
