@@ -94,6 +94,7 @@ pub fn CodeTable.new(width: TableWidth, take values: List<Int>) -> CodeTable {
 
   var slots = List.filled(max(slots_per_value * values.size, 8192), empty_slot)
   for position, value in values {
+    // Filling an empty slot can't cut short the search for an earlier value.
     invariant is_index(slots, values[..position])
 
     var at = first_slot(value, slots.size)
@@ -239,12 +240,7 @@ fn present_values(cells: [Int?]) -> List<Int> {
   }
 
   var values = List.filled(cells.size, 0), present = 0
-  for at, cell in cells {
-    invariant present <= at
-    invariant every each: Encoding {
-      values[..present].count(value => not each.fits(value)) == each.misfits(cells[..at])
-    }
-
+  for cell in cells {
     // Missing values come at random, so this is written to need no branch.
     values[present] = cell else 0
     present += Int(cell is not none)

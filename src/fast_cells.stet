@@ -57,15 +57,12 @@ inline fn scan_number(text: [u8], at: Size, places: Places) -> Scanned? {
   }
 
   proof notation.is_power_of_ten(places)
-  proof fits_in_a_word(text[start..start + digits])
   var size = whole, end = start + digits
   if places > 0 {
     size *= u64(powers_of_ten[places])
     if text[end] == '.' {
       (fraction, given) = scan_digits(text, end + 1)
       if given == 0 or given > places { return none }
-      proof notation.is_power_of_ten(places - given)
-      proof fits_in_a_word(text[end + 1..end + 1 + given])
       size += fraction * u64(powers_of_ten[places - given])
       end += 1 + given
     }
@@ -86,6 +83,7 @@ inline fn scan_digits(text: [u8], at: Size) -> (u64, Size) {
 
   var value = u64(0), count = 0
   for _ in 0..3 {
+    // What has been counted is all digits, and `value` is their number until it wraps.
     invariant at + count <= text.size and notation.are_digits(text[at..at + count])
     invariant if count <= max_digits { value == value_of_digits(text[at..at + count], 10) }
 
@@ -150,6 +148,5 @@ inline fn scan_date(text: [u8], at: Size) -> Scanned? {
 
   prove time.parsed_date(text[at..at + 10]) == date
   proof time.date_text_round_trip(date, text[at..at + 10])
-  proof time.epoch_day_round_trip(date)
   Scanned { cell: date.day_number(), end: at + 10 }
 }

@@ -34,6 +34,7 @@ pub fn RowLayout.new(widths: [Width]) -> RowLayout {
 
   var offsets = List<Size>.filled(widths.size, 0), used = 0
   for done, width in reverse Width.all {
+    // The wider fields have been placed, and fill the first `used` bytes.
     invariant are_placed(offsets, widths, used, field => Int(widths[field]) >= done)
     invariant used == widths.sum(each => if Int(each) >= done { each.bytes } else { 0 })
 

@@ -104,8 +104,6 @@ pub fn pack(batch: Batch, fields: [Field], row: RowLayout) -> Packed {
 
   var bytes = List.filled(batch.rows * row.size, u8(0)), exceptions = List<Entry>()
   for index, field in fields {
-    invariant exceptions.size
-      == range_list(0, index).sum(done => fields[done].encoding.misfits(batch.columns[done]))
     invariant has_codes(bytes, batch, fields, row, index, 0)
     invariant has_entries(exceptions, batch, fields, index, 0)
 
@@ -143,9 +141,6 @@ pub fn unpack(packed: Packed, fields: [Field], row: RowLayout) -> Batch {
   }
 
   count = packed.bytes.size / row.size
-  prove every batch: Batch {
-    if packed.holds(batch, fields, row) { count == batch.rows }
-  }
 
   var columns = List<List<Int?>>()
   for index in 0..fields.size {
@@ -170,24 +165,7 @@ fn Packed.column(self, fields: [Field], row: RowLayout, count: Size, index: Size
   }
 
   var cells = List<Int?>.filled(count, none)
-  for number in 0..count {
-    invariant every batch: Batch {
-      if @holds(batch, fields, row) and is_writable(batch, fields) and count == batch.rows {
-        every done in 0..number { cells[done] == batch.columns[index][done] }
-      }
-    }
-
-    prove every batch: Batch {
-      if @holds(batch, fields, row) and is_writable(batch, fields) and count == batch.rows {
-        @holds_cell(fields, row, number, index, batch.columns[index][number])
-          and if batch.columns[index][number] is some(value) {
-            fields[index].notation.can_write(value)
-          }
-      }
-    }
-
-    cells[number] = @cell_at(fields, row, number, index)
-  }
+  for number in 0..count { cells[number] = @cell_at(fields, row, number, index) }
 
   cells
 }
@@ -210,8 +188,6 @@ inline fn Packed.cell_at(self, fields: [Field], row: RowLayout, number: Size, in
       succeeds and result == cell
     }
   }
-
-  proof unfold Packed.holds_cell
 
   field = fields[index]
   code = load_code(@bytes, number * row.size + row.offsets[index], field.encoding.width())

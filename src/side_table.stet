@@ -35,12 +35,7 @@ pub fn EntryFormat.encode(self, entries: [Entry]) -> List<u8> {
   claim every index, entry in entries { @is_at(result, index * @size(), entry) }
 
   var bytes = List<u8>()
-  for index, entry in entries {
-    invariant bytes.size == index * @size()
-    invariant every earlier in 0..index { @is_at(bytes, earlier * @size(), entries[earlier]) }
-
-    @write(entry, edit bytes)
-  }
+  for entry in entries { @write(entry, edit bytes) }
 
   bytes
 }

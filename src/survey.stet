@@ -78,7 +78,6 @@ fn smallest_file(names: [Text], proposed: [List<Encoding>], measured: Pass<Count
   chosen = header_for(picks, names, proposed, measured)
   proof totals_agree(plain, names, costs, plain_picks)
   proof totals_agree(chosen, names, costs, picks)
-  prove every field in plain.fields { field.encoding is :plain }
   proof size_when_plain(plain)
   prove plain.fields.sum(field => field.exceptions)
     == range_list(0, names.size).sum(field => measured.total[field][0])

@@ -91,8 +91,9 @@ pub fn Target.patches(self, assignments: [Assignment]) -> List<Patch> {
   for done, given in assignments {
     spec added = patches.filter(patch => patch.at >= @file_size)
 
-    invariant end == @file_size + added.size * @sections.entry.size()
+    // The new entries so far reach from the end of the file to `end`.
     invariant are_end_to_end(added, @file_size, @sections.entry.size())
+    invariant end == @file_size + added.size * @sections.entry.size()
     invariant every patch in patches {
       any earlier in assignments[..done] { @is_code(patch, earlier) or @is_entry(patch, earlier) }
     }

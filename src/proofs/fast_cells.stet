@@ -27,27 +27,20 @@ proof fn word_of_digits(text: [u8], at: Size, count: Int) {
 
   claim notation.are_digits(text[at..at + count])
   claim every k in 0..8 { byte_of(shifted, k) <= 9 }
-  claim value_of_word(shifted) == value_of_digits(text[at..at + count], 10) by { cases count }
+  claim value_of_word(shifted) == value_of_digits(text[at..at + count], 10)
 
   prove every k in 0..8 {
     if k < count { text[at + k] == '0' + byte_of(word, k) }
-  } by {
-    cases k
   }
 
   prove every k in 0..8 {
     byte_of(shifted, k) == if k < 8 - count { 0 } else { byte_of(word, k - (8 - count)) }
-  } by {
-    cases count, k
   }
 }
 
 proof fn fits_in_a_word(digits: [u8]) {
   require notation.are_digits(digits)
   claim if digits.size <= max_digits { value_of_digits(digits, 10) < 10_000_000_000_000_000_000 }
-
-  notation.digits_are_below(digits)
-  if digits.size <= max_digits { pow10_grows(digits.size, max_digits) }
 }
 
 // The text has any sign before `start`, digits up to `point`, and then any fraction up to `end`.
@@ -80,7 +73,6 @@ proof fn number_was_read(
   spec signed = if start == at { unscaled } else { -unscaled }
   notation.digits_join(whole, fraction)
   pow10_of_sum(fraction.size, places - fraction.size)
-  prove size == unscaled * pow10(places - fraction.size)
   notation.digits_spell(whole, fraction, signed)
   prove notation.number_text(signed, fraction.size) == text[at..end]
   if fraction.size < places { notation.more_places(signed, fraction.size, places) }

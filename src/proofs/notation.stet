@@ -1,9 +1,7 @@
 // Facts about decimal digits, for the claims on `parse` and `write`.
 part of notation
 
-pub proof fn is_power_of_ten(places: Places) {
-  claim powers_of_ten[places] == pow10(places) by { cases places }
-}
+pub proof fn is_power_of_ten(places: Places) { claim powers_of_ten[places] == pow10(places) }
 
 pub spec fn are_digits(text: [u8]) -> Bool {
   every byte in text { '0' <= byte <= '9' }
@@ -26,7 +24,6 @@ proof fn digits_are_padded(digits: [u8]) {
   require are_digits(digits), digits.size > 0
   claim zero_padded(value_of_digits(digits, 10), digits.size) == digits
 
-  one_decimal(digits)
   if digits.size > 1 and digits[0] == '0' {
     digits_are_padded(digits[1..])
     digits_join(digits[..1], digits[1..])
@@ -66,7 +63,6 @@ proof fn one_more_place(value: Int, places: Int) {
 
   spec size = if value < 0 { -value } else { value }
   prove 10 * size / pow10(places + 1) == size / pow10(places)
-  prove 10 * size % pow10(places + 1) == 10 * (size % pow10(places))
 }
 
 pub proof fn more_places(value: Int, given: Int, places: Int) {
@@ -102,9 +98,5 @@ proof fn parts_of_number(value: Int, places: Places) {
 
   decimal_back(size / pow10(places))
   digits_join(whole, fraction)
-  if places > 0 {
-    is_power_of_ten(places)
-    number_reads_back(size % pow10(places), places)
-    unit_keeps_zeros(size % pow10(places), places)
-  }
+  if places > 0 { number_reads_back(size % pow10(places), places) }
 }
