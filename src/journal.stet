@@ -44,6 +44,9 @@ pub fn open(take file: io.File, slot: Slot) -> JournaledFile {
   JournaledFile { file, slot, size: change.size_after(), unfinished: change }
 }
 
+// This differs from `size` only while a change is unfinished.
+pub fn JournaledFile.size_on_disk(self) -> Size { @file.size() }
+
 fn Change.size_after(self) -> Size {
   var end = @size_before
   for patch in @patches { end = max(end, patch.at + patch.bytes.size) }

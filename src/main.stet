@@ -51,7 +51,7 @@ data Refused { message: Text }
 
 fn run(command: Command) {
   match command {
-    :plan(csv) => io.write_stdout(report.describe(survey.plan(source.open(csv.path()))))
+    :plan(csv) => io.write_stdout(report.describe_plan(survey.plan(source.open(csv.path()))))
     :pack(csv, file) => pack_file(csv.path(), file.path())
     :get(file, row, get) => {
       packed = row_file.open(file.path())
@@ -59,10 +59,7 @@ fn run(command: Command) {
     }
     :set(file, row, changes) => update_row(file.path(), row, changes)
     :unpack(file, unpack) => unpack_file(file.path(), unpack.out?.path())
-    :report(file) => {
-      packed = row_file.open(file.path())
-      io.write_stdout(report.describe(packed.header, packed.additions.size))
-    }
+    :report(file) => io.write_stdout(report.describe_file(row_file.open(file.path())))
   }
 }
 
@@ -77,7 +74,7 @@ fn pack_file(csv: Path, file: Path) {
   input = source.open(csv)
   planned = survey.plan(input)
   pack.save(input, planned, file)
-  io.write_stdout(report.describe(planned))
+  io.write_stdout(report.describe_plan(planned))
 }
 
 fn update_row(file: Path, row: Size, changes: [Text]) {

@@ -1,4 +1,5 @@
 // These tests run the real main on a simulated machine.
+import crc
 import server/scenarios {
   CommandResult, check_all_or_nothing, check_concurrent, read_file, read_file_bytes, run_command,
   write_file,
@@ -151,6 +152,35 @@ test "set stores values that fit, that don't and that are missing" with scenario
     expect run_command("report sales.rows").stdout.contains("5 x 9, with 4 added by updates")
     expect run_command("report sales.rows").stdout.contains("total           855 bytes")
     expect read_file_bytes("sales.rows")?.size == 855
+  })
+}
+
+test "report gives the file's real size after a set that was cut short" with scenarios {
+  with_packed_sales(() => {
+    var bytes = read_file_bytes("sales.rows") else panic("it was packed")
+    size = header.size_from_prefix(bytes, bytes.size)
+    sections = header.decode(bytes[..size], bytes.size).sections()
+
+    // This is the slot for `set sales.rows 0 units=256`, whose entry hasn't been added yet.
+    var slot = concat([
+      u64(bytes.size).le_bytes(),
+      [1],
+      u64(sections.rows_at + 6).le_bytes(),
+      [0xff],
+      [9],
+      u64(bytes.size).le_bytes(),
+      [3],
+      u64(256).le_bytes(),
+    ])
+
+    slot.grow_to(sections.slot.size - 4, 0)
+    bytes[sections.slot.at..sections.slot.end()].copy_from(concat([
+      crc.crc32(0, slot).le_bytes(),
+      slot,
+    ]))
+    write_file("sales.rows", bytes)
+    expect run_command("get sales.rows 0") == printed_sales("0,2027-01-01,5,256,10.25")
+    expect run_command("report sales.rows").stdout.contains("total           {bytes.size} bytes")
   })
 }
 

@@ -1,11 +1,19 @@
 // Describes a layout and what it saves.
 import unicode
 import ./header { Field, Header }
+import ./row_file { RowFile }
 
 pub const outgrown = "updates have outgrown the plain layout, so unpack the file and pack it again"
 
+pub fn describe_plan(planned: Header) -> Text { describe(planned, 0, planned.sections().end) }
+
+// The total is measured, because an update that was cut short may not have added its entries yet.
+pub fn describe_file(packed: RowFile) -> Text {
+  describe(packed.header, packed.additions.size, packed.size_on_disk())
+}
+
 // `additions` counts the entries that updates have added to the side table.
-pub fn describe(packed: Header, additions: Size = 0) -> Text {
+fn describe(packed: Header, additions: Size, total: Size) -> Text {
   sections = packed.sections()
   var fields: List<List<Text>> = [["field", "offset", "bytes", "exceptions", "stored as"]]
   for index, field in packed.fields {
@@ -18,7 +26,6 @@ pub fn describe(packed: Header, additions: Size = 0) -> Text {
   table_bytes = packed.fields.sum(field => field.encoding.table_bytes())
   entries = sections.side_entries + additions
   side_bytes = entries * sections.entry.size()
-  total = sections.end + additions * sections.entry.size()
   added = if additions > 0 { ", with {additions.with_commas()} added by updates" } else { "" }
   sizes: List<List<Text>> = [
     size_line(

@@ -74,6 +74,8 @@ fn read_additions(file: JournaledFile, sections: Sections) -> List<Addition> {
 
 pub fn RowFile.size(self) -> Size { @file.size }
 
+pub fn RowFile.size_on_disk(self) -> Size { @file.size_on_disk() }
+
 fn RowFile.check_rows(self, first: Size, count: Size) {
   rows_held = @header.rows
   if first + count > rows_held {

@@ -180,8 +180,7 @@ test "updates change just their own cells" (
 }
 
 fn reported_total() -> Int? {
-  packed = open("rows")
-  text = report.describe(packed.header, packed.additions.size)
+  text = report.describe_file(open("rows"))
   line = try text.lines().first_where(line => line.starts_with("total "))
   (try line.words().get(1)).replace(",", "").to_int()
 }
