@@ -58,6 +58,17 @@ fn read_additions(file: JournaledFile, sections: Sections) -> List<Addition> {
     every added in result { updates.is_among_entries(added.at, sections, file.size) }
   }
 
+  // Each has the place that its entry was read from.
+  claim if succeeds {
+    any JournaledFile.read(_, from, _) returned bytes {
+      from == sections.end and every added in result {
+        any index, entry in sections.entry.decode(bytes) {
+          added.entry == entry and added.at == from + index * sections.entry.size()
+        }
+      }
+    }
+  }
+
   if file.size < sections.end { fail header.cut_short() }
   format = sections.entry
   bytes = file.read(sections.end, file.size - sections.end)
@@ -119,6 +130,13 @@ fn RowFile.entries_before(self, cell: Size) -> Size {
 }
 
 fn RowFile.read_entries(self, start: Size, count: Size) -> List<Entry> {
+  claim if succeeds {
+    any JournaledFile.read(_, from, _) returned bytes {
+      from == @sections.side_at + start * @sections.entry.size()
+        and result == @sections.entry.decode(bytes)
+    }
+  }
+
   format = @sections.entry
   format.decode(@file.read(@sections.side_at + start * format.size(), count * format.size()))
 }
@@ -168,6 +186,7 @@ pub fn RowFile.update(edit self, row: Size, changes: Map<Size, Int?>) {
 }
 
 fn RowFile.assignments(self, row: Size, changes: Map<Size, Int?>) -> List<Assignment> {
+  // There's one for each change, with the place of that cell's own entry.
   spec wanted = changes.entry_list()
   claim if succeeds { result.size == wanted.size }
   claim if succeeds {
