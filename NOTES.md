@@ -25,4 +25,4 @@
 - The plain layout wins a tie. It has the same header, and two numbers that look like its reserved codes go to its side table.
 - A cell keeps its entry in the side table after it gets a value that fits, and uses it again later. The report counts entries, and its `exceptions` column is as of packing.
 - `set` and `pack` wait for other commands that have the packed file open, so don't pipe a long `unpack` into a loop that updates the same file.
-- A `set` that ends with a disk error may still have taken effect, as a whole.
+- A `set` that ends with a disk error may still have taken effect, as a whole. If it was cut short, the report counts its entries, but the total is the file's size as it is.

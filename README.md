@@ -47,17 +47,19 @@ A field takes 1, 2 or 4 bytes as a range (`base + code * step`), 1 or 2 as a pos
 On four cores, a hundred million of those sales (5.8 GB of CSV) are packed in 23 s and 160 MB of memory, into 1.6 GB where the plain layout takes 6.4 GB. Unpacking them takes 13 s, and a `get` or a `set` about 5 ms.
 
 ## How sure it is
-**Proved,** for every input:
-- A cell's code stands for that same value, or for a missing value if it was missing, or else is the marker that sends the reader to the side table. Only the marker does that.
-- A code fits its field's width. Once it's stored it loads back the same, and no other byte has changed.
-- The plain layout is chosen unless another has a smaller total. That the totals match real files is only tested.
+**Proved,** for every input on which the code doesn't panic, and where each proof stops:
+- **Text.** A cell that's accepted is printed as the text that it came from, apart from its quotes and any zeros that fill out its field's decimal places. That holds for both parsers, and for the values given to `set`. Whatever is printed parses back to the same value. Splitting and joining lines, and settling on each field's decimal places, are only tested.
+- **Codes.** A cell's code stands for that same value, or for a missing value if it was missing, or else is the marker that sends the reader to the side table. A value gets the marker just when its field has no code for it.
+- **Rows.** Fields stay inside their row and don't overlap. Unpacking a batch of rows gives back the cells that were packed: every marker has its entry and finds it, and there are no other entries. An entry reads back from its bytes, however many cells the file has. Putting the batches in a file, fetching a batch's rows and entries from it, and reading the header back are only tested.
+- **Size.** The planned file is smaller than the plain one, counting the header, padding, code tables and side table, or else it is the plain one. The exceptions that are counted in a batch are just the cells that would get the marker. Adding up the batches' counts is only tested.
+- **Updates.** An update writes the code of each cell that it's given, an entry for each marker, and the journal's slot, and nothing else but what's left of an earlier update. So the header and the other cells' codes are untouched. An entry goes over one that was read for that same cell, or else at the end of the file. That a cell's existing entry is always found, and that `set` matches names to the right fields, are only tested.
 
-**Only tested:**
-- That whole files read back exactly, which also depends on parsing and printing text, placing the fields and finding values in the side table.
-- That values which fit stay out of the side table, and that no other mix of the suggested encodings is smaller. A better base or step than the sample suggests may exist.
-- That the file is the size that's reported, and no larger than a plain one.
-- That an update changes only what it names, and that `set` and `pack` are all or nothing through kills, power cuts, disk errors and other commands at the same time.
+**Only tested,** besides those:
+- That whole files read back exactly, including one that was worked out by hand from the format, and files of more than 2^32 cells.
+- That fields are aligned, and that no other mix of the suggested encodings is smaller. A better base or step than the sample suggests may exist.
+- That the report prints the file's size.
+- That `set` and `pack` are all or nothing through kills, power cuts, disk errors and other commands at the same time.
 
-**Checked as it runs:** the header's checksum, the file's length, and that the CSV file didn't change while it was packed. Rows and the side table have no checksum, so a flipped bit there can give a wrong value.
+**Checked as it runs:** that `pack` wrote just as many rows, entries and bytes as it planned, and that the CSV file didn't change meanwhile; and on reading, the header's checksum and the file's length. Rows and the side table have no checksum, so a flipped bit there can give a wrong value.
 
-slow/hundred_million.sh checks the built program at full size.
+`stet prove --list-claims` lists the claims, and the longer proofs are in src/proofs/. The scripts in slow/ check the built program on a hundred million rows, of 8 fields and of 43.
