@@ -1,6 +1,7 @@
 import codec
 import crc
 import system { FakeDisk }
+import tasks
 import time
 import ./encoding { Width }
 import ./pack
@@ -221,6 +222,23 @@ test "an unfinished update that would cut off the rows is refused" {
   bytes.store_le32(slot.at, crc.crc32(0, bytes[slot.at + 4..slot.end()]))
   io.save("rows", bytes)
   expect unpacked() fails Damaged { .. }
+}
+
+// Does what `cp` would, a moment later: it takes no lock, and writes over the file itself.
+fn copy_over(bytes: [u8]) {
+  _ = tasks.sleep(1s)
+  file = io.open_to_write("rows")
+  file.resize(0)
+  file.write_at(0, bytes)
+}
+
+test "a file that's copied over while it's open is refused" {
+  _ = pack_text("a\n5000\n5007\n5001\n", false)
+  newer = io.read("rows")
+  _ = pack_text("a\n1000\n1001\n1002\n", false)
+  packed = open("rows")
+  copy_over(newer)
+  expect packed.read(0, 3) fails io.Error { reason: :changed, .. }
 }
 
 fn from_hex(text: Str) -> List<u8> {

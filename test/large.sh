@@ -19,6 +19,8 @@ cmp again.csv sales.csv
 last=$((rows - 1))
 [ "$("$PROGRAM" get sales.rows $last | tail -n 1)" = "$(tail -n 1 sales.csv)" ]
 
+cp sales.rows backup.rows
+
 # Twenty updates at once each add to the side table, and none may overwrite another's entry.
 updaters=
 for i in $(seq 10 29); do
@@ -30,3 +32,9 @@ for updater in $updaters; do wait "$updater"; done
 tail -n 20 sales.csv |
   awk -F , -v OFS=, '{ $1 = -(NR + 9); $6 = (NR + 9) "000000000.01"; print }' > expected
 "$PROGRAM" get sales.rows $((rows - 20)) -n 20 | tail -n 20 | diff expected -
+
+# The backup is put back while an unpack is waiting for its reader, so that unpack has to fail.
+{ "$PROGRAM" unpack sales.rows 2> error || echo $? > code; } |
+  { head -n 2 > start; cp backup.rows sales.rows; cat > /dev/null; }
+grep -q changed error
+[ "$(cat code)" -eq 2 ]
