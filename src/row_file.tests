@@ -241,6 +241,52 @@ test "a file that's copied over while it's open is refused" {
   expect packed.read(0, 3) fails io.Error { reason: :changed, .. }
 }
 
+// The ways for another program to change the file without its lock.
+type Meddling = copy_over(List<Row>) | change_byte(at: u16) | cut_to(size: u16) | add_bytes(u8)
+
+fn Meddling.apply_to(self, before: [u8]) -> List<u8> {
+  var after = copy before
+  match self {
+    :copy_over(other) => {
+      _ = pack_rows(other, true)
+      after = io.read("rows")
+    }
+    :change_byte(at) => after[Int(at) % before.size] ^= 1
+    :cut_to(size) => after.truncate(Int(size) % before.size)
+    :add_bytes(count) => after.grow_by(Int(count), 0)
+  }
+
+  after
+}
+
+test "whatever is done to an open file, its own rows are printed or none, and no update lands" (
+  first: Row,
+  more: List<Row>,
+  meddling: Meddling,
+  cell: Cell,
+) {
+  given = [first] + more
+  _ = pack_rows(given, true)
+  original = io.read("rows")
+  meddled = meddling.apply_to(original)
+  io.save("rows", original)
+  var packed = open_to_update("rows")
+  copy_over(meddled)
+
+  var printed = List<u8>()
+  {
+    packed.write_csv(0, given.size, piece => printed.extend(piece))
+    expect printed == csv_of(given).bytes
+  } catch io.Error { reason: :changed, .. } {
+    expect printed == "a,b,c\n".bytes
+  }
+
+  // Its patches would be for a layout that the file may no longer have.
+  changes = Map<Size, Int?>.of_pairs([(0, cell.value())])
+  expect packed.update(0, changes) fails io.Error { reason: :changed, .. }
+  expect io.read("rows") == meddled
+}
+
 fn from_hex(text: Str) -> List<u8> {
   codec.from_hex(text.words().list().join("")) else panic("the text is hex")
 }
