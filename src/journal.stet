@@ -26,26 +26,39 @@ pub fn Slot.new(at: Size, max_patches: Size) -> Slot {
 
 pub fn Slot.end(self) -> Size { @at + @size }
 
-// The caller has to hold the file's lock, and hold it alone to commit.
-pub type JournaledFile { file: io.File, slot: Slot, unfinished: Change?, pub readonly size: Size }
+// The caller has to hold the file's lock, and hold it alone to commit. Programs such as cp take no
+// lock, so reads and commits fail unless the file is still as it was `seen`.
+pub type JournaledFile {
+  file: io.File,
+  seen: io.Stat,  // when it was opened, or after the last commit
+  slot: Slot,
+  unfinished: Change?,
+  pub readonly size: Size,
+}
 
 // The slot has a good checksum, but no commit could have written it.
 pub data InvalidSlot {}
 
-pub fn open(take file: io.File, slot: Slot) -> JournaledFile {
-  size = file.size()
+// `seen` has to be from before the caller read anything that it relies on, such as the slot's
+// place.
+pub fn open(take file: io.File, seen: io.Stat, slot: Slot) -> JournaledFile {
+  size = seen.size
   bytes = file.read_exact(slot.at, slot.size) else fail InvalidSlot {}
   unfinished = decode(bytes) catch cursor.Error(_) { fail InvalidSlot {} }
-  change = unfinished else return JournaledFile { file, slot, unfinished: none, size }
+  change = unfinished else return JournaledFile { file, seen, slot, unfinished: none, size }
   is_possible = slot.end() <= change.size_before <= size
     and change.patches.all(patch => slot.end() <= patch.at <= size + slot.size)
 
   if not is_possible { fail InvalidSlot {} }
-  JournaledFile { file, slot, size: change.size_after(), unfinished: change }
+  JournaledFile { file, seen, slot, size: change.size_after(), unfinished: change }
 }
 
 // This differs from `size` only while a change is unfinished.
-pub fn JournaledFile.size_on_disk(self) -> Size { @file.size() }
+pub fn JournaledFile.size_on_disk(self) -> Size { @seen.size }
+
+fn JournaledFile.check_unchanged(self) {
+  if @file.stat() != @seen { fail @file.error(:changed) }
+}
 
 fn Change.size_after(self) -> Size {
   var end = @size_before
@@ -90,9 +103,17 @@ pub fn JournaledFile.read(self, at: Size, size: Size) -> List<u8> {
   require at + size <= @size
   claim if succeeds { result.size == size }
 
+  // The bytes are returned only if the file was found to be unchanged after they were read.
+  claim if succeeds {
+    after io.File.read_at returned _ {
+      any io.File.stat returned now { now == @seen }
+    }
+  }
+
   // An unfinished change may not have lengthened the file yet.
   var bytes = List.filled(size, u8(0))
   if @file.read_at(at, edit bytes) < size and @unfinished is none { fail @file.error(:changed) }
+  @check_unchanged()
   change = @unfinished else return bytes
   for patch in change.patches {
     for place in max(at, patch.at)..min(at + size, patch.at + patch.bytes.size) {
@@ -108,7 +129,7 @@ pub fn JournaledFile.commit(edit self, take patches: List<Patch>) {
   claim @size >= old @size
 
   // Nothing reaches the file but these patches, and those of an unfinished change before them.
-  claim never uses files except [JournaledFile.carry_out]
+  claim never uses files except [files.read, JournaledFile.carry_out]
   claim before JournaledFile.carry_out(_, change) {
     (change.patches == old patches and change.size_before == old @size) or change == old @unfinished
   }
@@ -117,12 +138,15 @@ pub fn JournaledFile.commit(edit self, take patches: List<Patch>) {
     last JournaledFile.carry_out(_, change) returned _ and change.patches == old patches
   }
 
+  @check_unchanged()
+
   // The slot is written again even for an unfinished change, since its sync may be what failed.
   if @unfinished is some(earlier) { @carry_out(earlier) }
   change = Change { size_before: @size, patches }
   @carry_out(change)
   @unfinished = none
   @size = change.size_after()
+  @seen = @file.stat()
 }
 
 fn JournaledFile.carry_out(self, change: Change) {

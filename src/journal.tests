@@ -10,8 +10,13 @@ fn change(letter: u8, end: Size) -> List<Patch> {
   [1020, 1600, end].map(at => Patch { at, bytes: List.filled(10, letter) })
 }
 
+fn journaled(take file: io.File) -> JournaledFile {
+  seen = file.stat()
+  open(file, seen, slot)
+}
+
 fn contents() -> List<u8> {
-  file = open(io.open("file"), slot)
+  file = journaled(io.open("file"))
   file.read(slot.end(), file.size - slot.end())
 }
 
@@ -30,7 +35,7 @@ fn patched(before: [u8], patches: [Patch]) -> List<u8> {
 fn commit_with_power_loss(letter: u8, after_changes: Int, seed: Int) {
   before = contents()
   patches = change(letter, slot.end() + before.size)
-  var file = open(io.open_to_write("file"), slot)
+  var file = journaled(io.open_to_write("file"))
   Disk.power_loss_after = after_changes
   is_done = {
     file.commit(patches)
@@ -61,7 +66,7 @@ test "a change that's only in the slot is read, and is finished by the next comm
   leave_in_slot(change('a', first_size))
   expect contents() == expected
 
-  var file = open(io.open_to_write("file"), slot)
+  var file = journaled(io.open_to_write("file"))
   expect file.read(1018, 4) == [0, 0, 'a', 'a']
   file.commit([])
   expect io.read("file")[slot.end()..] == expected

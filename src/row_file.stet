@@ -36,17 +36,17 @@ pub fn open(path: Path) -> RowFile { load(locks.open(path, :reading)) }
 pub fn open_to_update(path: Path) -> RowFile { load(locks.open(path, :writing)) }
 
 fn load(take plain_file: io.File) -> RowFile {
-  packed = read_header(plain_file)
+  seen = plain_file.stat()
+  packed = read_header(plain_file, seen.size)
   sections = packed.sections()
-  file = journal.open(plain_file, sections.slot) catch journal.InvalidSlot(_) {
+  file = journal.open(plain_file, seen, sections.slot) catch journal.InvalidSlot(_) {
     fail Damaged { reason: "its unfinished update is damaged" }
   }
 
   RowFile { additions: read_additions(file, sections), file, header: packed, sections }
 }
 
-fn read_header(file: io.File) -> Header {
-  file_size = file.size()
+fn read_header(file: io.File, file_size: Size) -> Header {
   prefix = file.read_exact(0, min(header.prefix_bytes, file_size)) else fail file.error(:changed)
   size = header.size_from_prefix(prefix, file_size)
   header.decode(file.read_exact(0, size) else fail file.error(:changed), file_size)
