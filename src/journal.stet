@@ -153,18 +153,29 @@ fn JournaledFile.carry_out(self, change: Change) {
   claim never uses files except [io.File.write_at, io.File.sync, io.File.resize]
   claim before io.File.resize(_, size) { size == change.size_before and io.File.sync returned _ }
 
-  // It writes the slot, and once that's durable, the patches.
+  // It writes only the slot and the patches, and no patch until there has been a sync.
   claim before io.File.write_at(_, at, bytes) {
     (at == @slot.at and bytes.size == @slot.size)
       or (io.File.sync returned _
         and any patch in change.patches { patch.at == at and patch.bytes == bytes })
   }
 
-  claim if succeeds {
-    every patch in change.patches {
-      any io.File.write_at(_, at, bytes) returned _ { at == patch.at and bytes == patch.bytes }
+  // By then, the change is in the slot.
+  claim before io.File.sync {
+    any io.File.write_at(_, at, bytes) returned _ {
+      at == @slot.at and encode(change) returned bytes
     }
   }
+
+  // It stays there until all of its patches are durable.
+  claim before io.File.write_at(_, at, bytes) {
+    encode(change) returned bytes
+      or (any patch in change.patches { patch.at == at and patch.bytes == bytes })
+      or (are_written(change.patches)
+        and after io.File.write_at returned _ { io.File.sync returned _ })
+  }
+
+  claim if succeeds { are_written(change.patches) }
 
   @file.write_at(@slot.at, encode(change, @slot))
   @file.sync()
@@ -176,4 +187,10 @@ fn JournaledFile.carry_out(self, change: Change) {
 
   // This needs no sync. If it's lost, the same patches are just made again.
   @file.write_at(@slot.at, List.filled(@slot.size, u8(0)))
+}
+
+spec fn are_written(patches: [Patch]) -> Bool {
+  every patch in patches {
+    any io.File.write_at(_, at, bytes) returned _ { at == patch.at and bytes == patch.bytes }
+  }
 }
