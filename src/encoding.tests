@@ -60,6 +60,13 @@ test "a full code table stops short of the reserved codes" {
   expect codes.encode(values.size << 40) == width.marker
 }
 
+// Its claim would also allow a shortcut that always gave up.
+test "counting takes its shortcut when a range holds both ends" {
+  range = Range { width: :one, base: 10, step: 1 }
+  expect range.holds_all(10, 263)
+  expect not range.holds_all(9, 263) and not range.holds_all(10, 264)
+}
+
 test "counting agrees with encoding each cell" (range: Range, listed: Set<Int>, drawn: List<Int?>) {
   encodings = [Encoding.plain, :range(range), :listed(CodeTable.new(:two, listed.keys()))]
   extra: Int? = each(none, some(Int.wrap(Width.eight.missing)), some(Int.wrap(Width.eight.marker)))

@@ -1,5 +1,6 @@
 import io
 import system { FakeDisk }
+import tasks
 import ./source { Sizes }
 import ./survey
 
@@ -24,4 +25,23 @@ test "input that no longer matches the plan leaves the old file" {
   io.save("out", "old")
   expect save(source.open("in.csv"), planned, "out") fails io.Error { reason: :changed, .. }
   expect io.read_text("out") == "old"
+}
+
+test "a file isn't replaced while another command has it open" {
+  io.save("in.csv", "a\n1\n")
+  planned = survey.plan(source.open("in.csv"))
+  io.save("out", "old")
+  _ = tasks.all(
+    () => {
+      _in_use = locks.open("out", :reading)
+      _ = tasks.sleep(2s)
+      expect io.read("out") == "old".bytes
+    },
+    () => {
+      _ = tasks.sleep(1s)
+      save(source.open("in.csv"), planned, "out")
+    },
+  )
+
+  expect io.read("out").size == planned.sections().end
 }

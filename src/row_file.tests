@@ -70,6 +70,14 @@ test "every value reads back, together or a row at a time" (given: List<Row>, is
   }
 }
 
+test "rows that take several batches are printed in order, from the one that was asked for" {
+  lines = List.filled_by(2 * batch_cells + 20, row => "{if row % 999 == 0 { -row } else { row }}\n")
+  _ = pack_text("a\n" + lines.join(""), false)
+  var text = List<u8>()
+  open("rows").write_csv(7, lines.size - 10, piece => text.extend(piece))
+  expect text.into_text_lossy() == "a\n" + lines[7..lines.size - 3].join("")
+}
+
 // The fraction is the last `places` digits of a number, so it may begin or end with zeros.
 data Price { whole: i32, digits: u16, places: FewPlaces }
 type FewPlaces = Int where 0 <= it <= 4
