@@ -53,13 +53,14 @@ On four cores, a hundred million of those sales (5.8 GB of CSV) are packed in 23
 - **Rows.** Fields stay inside their row and don't overlap. Unpacking a batch of rows gives back the cells that were packed: every marker has its entry and finds it, and there are no other entries. An entry reads back from its bytes, however many cells the file has. Putting the batches in a file, fetching a batch's rows and entries from it, and reading the header back are only tested.
 - **Size.** The planned file is smaller than the plain one, counting the header, padding, code tables and side table, or else it is the plain one. The exceptions that are counted in a batch are just the cells that would get the marker. Adding up the batches' counts is only tested.
 - **Updates.** An update writes the code of each cell that it's given, an entry for each marker, and the journal's slot, and nothing else but what's left of an earlier update. So the header and the other cells' codes are untouched. An entry goes over one that was read for that same cell, or else at the end of the file. That a cell's existing entry is always found, and that `set` matches names to the right fields, are only tested.
+- **Order of writes.** No code or entry is written until the whole update is durable in the journal's slot, and the slot isn't cleared until they're durable too. That this makes an update safe through a crash is only tested.
 
 **Only tested,** besides those:
 - That whole files read back exactly, including one that was worked out by hand from the format, and files of more than 2^32 cells.
-- That fields are aligned, and that no other mix of the suggested encodings is smaller. A better base or step than the sample suggests may exist.
+- That fields are aligned, and that no other mix of the suggested encodings is smaller. A better base, step or code table than the sample suggests may exist.
 - That the report prints the file's size.
 - That `set` and `pack` are all or nothing through kills, power cuts, disk errors and other commands at the same time.
 
-**Checked as it runs:** that `pack` wrote just as many rows, entries and bytes as it planned, and that the CSV file didn't change meanwhile; and on reading, the header's checksum and the file's length. Rows and the side table have no checksum, so a flipped bit there can give a wrong value.
+**Checked as it runs:** that `pack` wrote just as many rows, entries and bytes as it planned, and that the CSV file didn't change meanwhile; and on reading, the header's checksum, that the file is long enough for its rows, and that its size and time haven't changed since it was opened. If a file has lost whole entries that updates added, that's noticed only when their rows are read. Rows and the side table have no checksum, so a flipped bit there can give a wrong value.
 
 `stet prove --list-claims` lists the claims, and the longer proofs are in src/proofs/. The scripts in slow/ check the built program on a hundred million rows, of 8 fields and of 43.
