@@ -49,7 +49,22 @@ test "values on one grid that a width can span have no exceptions" (range: Range
     Int.of(range.base + i128(Int(code) % capacity(range.width)) * range.step)
   })
 
+  // Such a gap can't be a step, and its factors aren't searched for.
+  if Set.of(sample).keys().sorted() is [low, high] and i128(high) - low > Int.max_value() {
+    expect_short_table(low, high, sample)
+    return
+  }
+
   expect exceptions(range_for(range.width, sample), sample) == 0
+}
+
+fn expect_short_table(low: Int, high: Int, sample: [Int]) {
+  expect tables_for(sample).map(codes => (codes.width, codes.values.sorted()))
+    == [(:one, [low, high])]
+}
+
+test "two values that are further apart than any step get a code table" {
+  expect_short_table(-2, Int.max_value(), [-2, Int.max_value()])
 }
 
 test "no base with a step of 1 holds more than the range that's proposed" (sample: List<Int>) {
