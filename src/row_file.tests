@@ -267,7 +267,7 @@ fn Meddling.apply_to(self, before: [u8]) -> List<u8> {
   after
 }
 
-test "whatever is done to an open file, its own rows are printed or none, and no update lands" (
+test "whatever is done to an open file, no more rows are printed and no update lands" (
   first: Row,
   more: List<Row>,
   meddling: Meddling,
@@ -282,12 +282,12 @@ test "whatever is done to an open file, its own rows are printed or none, and no
   copy_over(meddled)
 
   var printed = List<u8>()
-  {
-    packed.write_csv(0, given.size, piece => printed.extend(piece))
-    expect printed == csv_of(given).bytes
-  } catch io.Error { reason: :changed, .. } {
-    expect printed == "a,b,c\n".bytes
+  expect packed.write_csv(0, given.size, piece => printed.extend(piece)) fails io.Error {
+    reason: :changed,
+    ..,
   }
+
+  expect printed == "a,b,c\n".bytes
 
   // Its patches would be for a layout that the file may no longer have.
   changes = Map<Size, Int?>.of_pairs([(0, cell.value())])
