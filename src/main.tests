@@ -142,6 +142,22 @@ test "a file that isn't whole is refused" with scenarios {
   })
 }
 
+fn sections_of(bytes: [u8]) -> header.Sections {
+  header.decode(bytes[..header.size_from_prefix(bytes, bytes.size)], bytes.size).sections()
+}
+
+test "a flipped bit in a row is refused" with scenarios {
+  with_tool(() => {
+    write_file("units.csv", "units\n1\n2\n3\n")
+    expect run_command("pack units.csv units.rows").exit_code == 0
+    var bytes = read_file_bytes("units.rows") else panic("it was packed")
+    bytes[sections_of(bytes).rows_at + 1] ^= 0x10
+    write_file("units.rows", bytes)
+    expect run_command(each("unpack units.rows", "get units.rows 1"))
+      == CommandResult { ..refusal("can't use rows 0 to 2: they're damaged"), stdout: "units\n" }
+  })
+}
+
 test "set stores values that fit, that don't and that are missing" with scenarios {
   with_packed_sales(() => {
     expect run_command("set sales.rows 7 units=3 price=9.5 store= day=2030-01-01")
@@ -158,8 +174,7 @@ test "set stores values that fit, that don't and that are missing" with scenario
 test "report gives the file's real size after a set that was cut short" with scenarios {
   with_packed_sales(() => {
     var bytes = read_file_bytes("sales.rows") else panic("it was packed")
-    size = header.size_from_prefix(bytes, bytes.size)
-    sections = header.decode(bytes[..size], bytes.size).sections()
+    sections = sections_of(bytes)
 
     // This is the slot for `set sales.rows 0 units=256`, whose entry hasn't been added yet.
     var slot = concat([
