@@ -148,15 +148,24 @@ test "a file is the size that was planned, and no larger than a plain one" (
   expect size < plain or (size == plain and planned.fields.all(field => field.encoding is :plain))
 }
 
-test "damage anywhere is refused or read, without a panic" (given: List<Row>, at: u16, byte: u8) {
-  _ = pack_rows(given, true)
-  var bytes = io.read("rows")
-  bytes[bytes.size - 1 - Int(at) % bytes.size] = byte
-  io.save("rows", bytes)
-  _ = unpacked() catch header.Damaged(_) { "" }
-}
-
 data Update { row: u8, cells: [Cell?; 3] }
+
+// Using few rows makes updates meet each other's entries.
+fn Update.row_of(self, model: [Row]) -> Size { Int(@row) % min(model.size, 4) }
+
+// Updates the file, and then the model of it.
+fn Update.apply(self, edit model: [Row]) {
+  row = @row_of(model)
+  var changes = Map<Size, Int?>()
+  for field, change in @cells {
+    if change is some(cell) { changes[field] = cell.value() }
+  }
+
+  update_row(row, changes)
+  for field, change in @cells {
+    if change is some(cell) { model[row][field] = cell }
+  }
+}
 
 test "updates change just their own cells" (
   given: List<Row>,
@@ -167,17 +176,11 @@ test "updates change just their own cells" (
   planned = pack_rows(given, is_sampled)
   var model = given, updated_cells = Set<(Int, Int)>()
   for update in updates {
-    // Using few rows makes updates meet each other's entries.
-    row = Int(update.row) % min(given.size, 4)
-    var changes = Map<Size, Int?>()
+    update.apply(edit model)
     for field, change in update.cells {
-      cell = change else continue
-      changes[field] = cell.value()
-      model[row][field] = cell
-      updated_cells.add((row, field))
+      if change is not none { updated_cells.add((update.row_of(model), field)) }
     }
 
-    update_row(row, changes)
     expect unpacked() == csv_of(model)
   }
 
@@ -198,6 +201,76 @@ fn update_row(row: Size, changes: Map<Size, Int?>) {
   var packed = open_to_update("rows")
   packed.update(row, changes)
   for field, value in changes { expect packed.read(row, 1).columns[field] == [value] }
+}
+
+// Places count back from the end of the file, so that small ones are among the rows and entries.
+type Damage = flip(back: u16, bits: u8) | zero(back: u16, size: u8) | cut(back: u8)
+
+fn Damage.apply(self) {
+  var bytes = io.read("rows")
+  last = bytes.size - 1
+  match self {
+    :flip(back, bits) => bytes[last - Int(back) % bytes.size] ^= bits
+    :zero(back, size) => bytes[..=last - Int(back) % bytes.size].last_items(Int(size)).fill(0)
+    :cut(back) => bytes.truncate(last - Int(back) % bytes.size)
+  }
+
+  io.save("rows", bytes)
+}
+
+// Whether `command` is refused for what's in the file.
+fn is_refused<E>(command: fn() fails E | io.Error) -> Bool {
+  (command() catch io.Error(e) { panic("the disk works, but: {e}") }) catch _ { return true }
+  false
+}
+
+// Whatever is printed, of the whole file or of one row, is right. Less than all of it is a refusal.
+fn check_right_or_refused(model: [Row]) {
+  for (first, count) in [(0, model.size)] + List.filled_by(model.size, row => (row, 1)) {
+    var printed = List<u8>()
+    expected = csv_of(model[first..first + count])
+    if is_refused(() => open("rows").write_csv(first, count, piece => printed.extend(piece))) {
+      expect expected.bytes.starts_with(printed)
+    } else {
+      expect printed.into_text_lossy() == expected
+    }
+  }
+}
+
+test "damage never gives a wrong value, whatever is updated before it or after" (
+  first: Row,
+  more: List<Row>,
+  earlier: List<Update>,
+  damage: Damage,
+  later: List<Update>,
+) {
+  var model = [first] + more
+  _ = pack_rows(model, true)
+  for update in earlier { update.apply(edit model) }
+  damage.apply()
+  check_right_or_refused(model)
+  for update in later {
+    before = io.read("rows")
+    if is_refused(() => update.apply(edit model)) { expect io.read("rows") == before }
+  }
+
+  check_right_or_refused(model)
+}
+
+test "no byte of a file with both kinds of entry can be damaged into a wrong value" {
+  var model: List<Row> = List.filled_by(5, row => [:small(u8(row)), :missing, :small(7)])
+  model[2][0] = :large(1 << 40)
+  expect pack_rows(model, false).sections().side_entries == 1
+  Update { row: 1, cells: [none, some(:large(-9)), some(:large(1 << 50))] }.apply(edit model)
+  expect open("rows").additions.size == 2
+  sound = io.read("rows")
+  for back in 0..u16(sound.size) {
+    for damage in [Damage.flip(back, 0x01), :flip(back, 0x80), :zero(back, 16)] {
+      io.save("rows", sound)
+      damage.apply()
+      check_right_or_refused(model)
+    }
+  }
 }
 
 // Rows 100 and 200 have the side table's two entries.
