@@ -1,4 +1,5 @@
 // These tests run the real main on a simulated machine.
+import codec
 import crc
 import server/scenarios {
   CommandResult, check_all_or_nothing, check_concurrent, read_file, read_file_bytes, run_command,
@@ -168,6 +169,44 @@ test "set stores values that fit, that don't and that are missing" with scenario
     expect run_command("report sales.rows").stdout.contains("5 x 9, with 4 added by updates")
     expect run_command("report sales.rows").stdout.contains("total           855 bytes")
     expect read_file_bytes("sales.rows")?.size == 855
+  })
+}
+
+// Eight rows, as they were packed before files had checksums.
+fn old_file() -> List<u8> {
+  head = [
+    "4e4152524f5730316d00000000000000080000000000000060010000000000000200000000000000",
+    "0474696c6c000000000000000000015200000000000000000100000000000000",
+    "05756e6974730000000000000000000152000000000000000001000000000000006a39253b",
+  ]
+
+  hex = head.join("") + "00".repeat(115) + "01000207030e04150105020c03130403"
+  codec.from_hex(hex) else panic("the text is hex")
+}
+
+test "a file that was packed before checksums works as it did" with scenarios {
+  with_tool(() => {
+    write_file("old.rows", old_file())
+    expect run_command("get old.rows 2 -n 2")
+      == CommandResult { stdout: "till,units\n3,14\n4,21\n" }
+    expect run_command("set old.rows 3 units=250000 till=") == CommandResult {}
+    expect run_command("unpack old.rows")
+      == CommandResult { stdout: "till,units\n1,0\n2,7\n3,14\n,250000\n1,5\n2,12\n3,19\n4,3\n" }
+
+    expect run_command("report old.rows").stdout == """
+      field  offset  bytes  exceptions  stored as
+      till        0      1           0  base 0, step 1
+      units       1      1           0  base 0, step 1
+
+      rows           16 bytes  8 x 2, with 0 of padding
+      side table      9 bytes  1 x 9, with 1 added by updates
+      code tables     0 bytes
+      overhead      224 bytes
+      total         249 bytes
+      plain layout  352 bytes
+      saved         103 bytes  29.3%
+
+      """
   })
 }
 
