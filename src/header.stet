@@ -2,22 +2,27 @@
 //
 //   header      see `Header.encode`
 //   slot        the update that's in progress, if there is one (journal.stet)
+//   seals       a checksum for each block of rows (checksums.stet)
 //   side table  an entry for each exception, sorted by cell (side_table.stet)
 //   rows        each of the same size (layout.stet), from a multiple of 8
 //   additions   the side table's entries that updates have added, unsorted, to the end of the file
 //
 // Seven bytes are set aside to align the rows, and those that aren't needed come after them. So the
 // overhead is the same for every layout, and can't affect which is the smallest.
+//
+// Files from before checksums have another magic number, no seals and a smaller slot.
 import crc
 import cursor { Cursor }
 import leb128
+import ./checksums { Blocks }
 import ./encoding { CodeTable, Encoding, NarrowWidth, Range, Step, Width, capacity }
 import ./journal { Slot }
 import ./layout { RowLayout }
 import ./notation { Notation, Places }
 import ./side_table { EntryFormat }
 
-const magic = "NARROW01"
+const magic = "NARROW02"
+const unchecked_magic = "NARROW01"
 const date_tag = 255
 
 // The magic number and the header's size.
@@ -27,7 +32,8 @@ pub const prefix_bytes = 16
 pub data Field { name: Text, notation: Notation, encoding: Encoding, exceptions: Size }
 
 // `plain_bytes` is the size that the file would have had in the plain layout.
-pub data Header { fields: List<Field>, rows: Size, plain_bytes: Size } where fields.size > 0
+pub data Header { fields: List<Field>, rows: Size, plain_bytes: Size, is_checked: Bool }
+  where fields.size > 0
 
 pub data Damaged { reason: Text }
 
@@ -36,6 +42,7 @@ pub data Sections {
   row: RowLayout,
   entry: EntryFormat,
   slot: Slot,
+  seals_at: Size,
   side_at: Size,
   side_entries: Size,
   rows_at: Size,
@@ -48,6 +55,7 @@ pub spec fn Header.widths(self) -> [Width] { @fields.map(field => field.encoding
 // code tables and the side table.
 pub spec fn Header.file_bytes(self) -> Int {
   overhead_bytes(@fields.map(field => field.name))
+    + @checking_bytes()
     + @rows * layout.padded_size(@widths())
     + @fields.sum(field => field.encoding.table_bytes())
     + @fields.sum(field => field.exceptions) * side_table.entry_bytes(@rows * @fields.size)
@@ -64,6 +72,15 @@ pub spec fn overhead_bytes(names: [Text]) -> Int {
   (44 + names.sum(name => field_bytes(name))) + (12 + 48 * names.size) + 7
 }
 
+// What checksums add to that: the seals, and room in the slot for a patch to one of them.
+spec fn Header.checking_bytes(self) -> Int {
+  if @is_checked { @seals_bytes() + 24 } else { 0 }
+}
+
+spec fn Header.seals_bytes(self) -> Int {
+  if @is_checked { checksums.bytes_for(@rows, @fields.size) } else { 0 }
+}
+
 spec fn Header.encoded_bytes(self) -> Int {
   44
     + @fields.sum(field => field_bytes(field.name))
@@ -76,11 +93,17 @@ spec fn field_bytes(name: Str) -> Int { leb128.encoding(name.size).size + name.s
 // Whether the parts are in order, and each has room for what the header says is in it.
 pub spec fn Sections.suit(self, packed: Header) -> Bool {
   @slot.at == packed.encoded_bytes()
-    and @slot.at + @slot.size == @side_at
+    and @slot.at + @slot.size == @seals_at
+    and @seals_at + packed.seals_bytes() == @side_at
     and @side_at + @side_entries * @entry.size() <= @rows_at
     and @rows_at + packed.rows * @row.size <= @end
     and @row.has_room_for(packed.widths())
     and @entry.size() == side_table.entry_bytes(packed.rows * packed.fields.size)
+}
+
+// This is none if the file has no checksums.
+pub fn Header.blocks(self) -> Blocks? {
+  if @is_checked { Blocks.new(@rows, @fields.size) } else { none }
 }
 
 pub fn Header.sections(self) -> Sections {
@@ -90,13 +113,14 @@ pub fn Header.sections(self) -> Sections {
   row = RowLayout.new(@fields.map(field => field.encoding.width()))
   entry = EntryFormat.new(@rows * @fields.size)
 
-  // An update may change a code and an entry for each field.
-  slot = Slot.new(@encode().size, 2 * @fields.size)
-  side_at = slot.end()
+  // An update may change a code and an entry for each field, and one checksum.
+  slot = Slot.new(@encode().size, 2 * @fields.size + Int(@is_checked))
+  seals_at = slot.end()
+  side_at = seals_at + checksums.seal_bytes * (@blocks()?.count() else 0)
   side_entries = @fields.sum(field => field.exceptions)
   side_end = side_at + side_entries * entry.size()
   end = side_end + 7 + @rows * row.size
-  Sections { row, entry, slot, side_at, side_entries, rows_at: side_end.round_up(8), end }
+  Sections { row, entry, slot, seals_at, side_at, side_entries, rows_at: side_end.round_up(8), end }
 }
 
 // A field takes the same space whatever its encoding, apart from a code table's values.
@@ -114,7 +138,8 @@ pub fn Header.encode(self) -> List<u8> {
     field.encode(edit body)
   }
 
-  var bytes = concat([magic, u64(prefix_bytes + body.size + 4).le_bytes(), body])
+  start = if @is_checked { magic } else { unchecked_magic }
+  var bytes = concat([start, u64(prefix_bytes + body.size + 4).le_bytes(), body])
   bytes.put_le32(crc.crc32(0, bytes))
   bytes
 }
@@ -141,7 +166,10 @@ fn Field.encode(self, edit out: List<u8>) {
 
 // Returns the size of the header that a file starts with, given its first `prefix_bytes`.
 pub fn size_from_prefix(prefix: [u8], file_size: Size) -> Size {
-  if not prefix.starts_with(magic) { fail Damaged { reason: "it isn't a packed file" } }
+  if not prefix.starts_with(magic) and not prefix.starts_with(unchecked_magic) {
+    fail Damaged { reason: "it isn't a packed file" }
+  }
+
   size = prefix.le_i64(magic.size) else fail cut_short()
   if not (prefix_bytes + 4 <= size <= file_size) { fail cut_short() }
   size
@@ -157,7 +185,9 @@ pub fn decode(bytes: [u8], file_size: Size) -> Header {
 
   checked = bytes[..bytes.size - 4]
   if crc.crc32(0, checked) != bytes.load_le32(checked.size) { fail invalid() }
-  header = read_header(checked[prefix_bytes..]) catch cursor.Error(_) { fail invalid() }
+  header = read_header(checked[prefix_bytes..], bytes.starts_with(magic)) catch cursor.Error(_) {
+    fail invalid()
+  }
 
   // The first test keeps the sums in `sections` from overflowing.
   least_row_bytes = header.fields.size
@@ -168,14 +198,14 @@ pub fn decode(bytes: [u8], file_size: Size) -> Header {
   header
 }
 
-fn read_header(body: [u8]) -> Header {
+fn read_header(body: [u8], is_checked: Bool) -> Header {
   var input = cursor.new(body), fields = List<Field>()
   rows = read_size(edit input)
   plain_bytes = read_size(edit input)
   for _ in 0..read_size(edit input) { fields.push(read_field(edit input)) }
   if fields.is_empty() or not input.is_at_end() { fail invalid() }
   if fields.any(field => field.exceptions > rows) { fail invalid() }
-  Header { fields, rows, plain_bytes }
+  Header { fields, rows, plain_bytes, is_checked }
 }
 
 fn read_size(edit input: Cursor) -> Size { Size.of(Int.wrap(input.le64())) else fail invalid() }

@@ -7,7 +7,7 @@ fn sample_header() -> Header {
     Field { name: "", notation: :date, encoding: :plain, exceptions: 1 },
   ]
 
-  Header { fields, rows: 100, plain_bytes: 3000 }
+  Header { fields, rows: 100, plain_bytes: 3000, is_checked: true }
 }
 
 fn decode_file(bytes: [u8], file_size: Size) -> Header {
@@ -42,10 +42,11 @@ test "any header reads back" (
   more: List<DrawnField>,
   spare_rows: u32,
   plain_bytes: Size,
+  is_checked: Bool,
 ) {
   fields = ([first] + more).map(drawn => drawn.field())
   rows = (fields.map(field => field.exceptions).max() else 0) + spare_rows
-  written = Header { fields, rows, plain_bytes }
+  written = Header { fields, rows, plain_bytes, is_checked }
   expect decode_file(written.encode(), written.sections().end) == written
 }
 
@@ -72,6 +73,12 @@ test "a header with any byte changed is refused" {
     bytes[at] ^= 0x10
     expect decode_file(bytes, 10_000) fails Damaged { .. }
   }
+}
+
+test "a changed magic number can't turn the checksums off" {
+  var bytes = sample_header().encode()
+  bytes[..unchecked_magic.size].copy_from(unchecked_magic)
+  expect decode_file(bytes, 10_000) fails Damaged { .. }
 }
 
 test "a forged header with a good checksum doesn't cause a panic" (changes: List<(u8, u8)>) {

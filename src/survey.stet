@@ -120,5 +120,5 @@ fn header_for(
     exceptions: measured.total[field][picks[field]],
   })
 
-  Header { fields, rows: measured.rows, plain_bytes: 0 }
+  Header { fields, rows: measured.rows, plain_bytes: 0, is_checked: false }
 }
