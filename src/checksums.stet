@@ -40,6 +40,9 @@ pub fn Blocks.holding(self, row: Size) -> Size { row / @rows_each }
 // The block's rows are `start(block)..start(block + 1)`.
 pub fn Blocks.start(self, block: Size) -> Size { min(block * @rows_each, @rows) }
 
+// Some whole rows as they're stored. Their entries are sorted, and numbered as in the file.
+pub data Stored { bytes: List<u8>, entries: List<Entry> }
+
 pub fn checksum(row_bytes: [u8], entries: [Entry]) -> u32 {
   var entry_bytes = List<u8>()
   for entry in entries {

@@ -8,7 +8,7 @@ import ./journal
 import ./locks
 import ./pack
 import ./report
-import ./row_file { NoSuchRow }
+import ./row_file { DamagedRows, NoSuchRow }
 import ./source { BadInput }
 import ./survey
 
@@ -121,6 +121,7 @@ fn main() -> u8 {
     return match failure {
       BadInput(bad) => complain(1, "line {bad.line}: {bad.message}")
       Damaged(damage) => complain(1, "can't use the file: {damage.reason}")
+      DamagedRows(e) => complain(1, "can't use rows {e.first} to {e.last}: they're damaged")
       NoSuchRow(e) => {
         complain(
           1,

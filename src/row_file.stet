@@ -2,6 +2,7 @@
 import cores
 import csv
 import io
+import ./checksums { Blocks, Seal, Stored, seal_bytes }
 import ./header { Damaged, Header, Sections }
 import ./journal { JournaledFile }
 import ./locks
@@ -28,6 +29,9 @@ pub type RowFile {
 pub data Addition { entry: Entry, at: Size }
 
 pub data NoSuchRow { row: Size, rows: Size }
+
+// The rows from `first` to `last` don't match their checksums.
+pub data DamagedRows { first: Size, last: Size }
 
 // Updates wait until the result is dropped.
 pub fn open(path: Path) -> RowFile { load(locks.open(path, :reading)) }
@@ -96,29 +100,75 @@ fn RowFile.check_rows(self, first: Size, count: Size) {
 
 pub fn RowFile.read(self, first: Size, count: Size) -> Batch {
   @check_rows(first, count)
-  row = @sections.row
-  bytes = @file.read(@sections.rows_at + first * row.size, count * row.size)
-  first_cell = first * @header.fields.size
-  exceptions = @entries_between(first_cell, first_cell + count * @header.fields.size)
-    .map(entry => Entry { ..entry, cell: entry.cell - first_cell })
+  Stored { bytes, entries } = if @header.blocks() is some(blocks) {
+    @read_checked(blocks, first, first + count)
+  } else {
+    @read_unchecked(first, first + count)
+  }
 
-  rows.unpack(Packed { bytes, exceptions }, @header.fields, row)
+  exceptions = entries.map(entry => Entry { ..entry, cell: entry.cell - @first_cell(first) })
+  rows.unpack(Packed { bytes, exceptions }, @header.fields, @sections.row)
 }
 
-// Returns the entries for the cells in `from..to`.
-fn RowFile.entries_between(self, from: Size, to: Size) -> List<Entry> {
-  start = @entries_before(from)
-  var entries = @read_entries(start, @entries_before(to) - start)
-  if entries.any(entry => not (from <= entry.cell < to)) {
+fn RowFile.first_cell(self, row: Size) -> Size { row * @header.fields.size }
+
+// Cuts the rows `from..to` out of the whole blocks that hold them.
+fn RowFile.read_checked(self, blocks: Blocks, from: Size, to: Size) -> Stored {
+  row_size = @sections.row.size
+  var bytes = List<u8>(), entries = List<Entry>()
+  bytes.reserve((to - from) * row_size)
+  for number in blocks.holding(from)..to.ceil_div(blocks.rows_each) {
+    block = @read_block(blocks, number) else fail @damage_at(blocks, number)
+    start = blocks.start(number)
+    end = min(to, blocks.start(number + 1))
+    bytes.extend(block.bytes[max(from - start, 0) * row_size..(end - start) * row_size])
+    for entry in block.entries {
+      if @first_cell(from) <= entry.cell < @first_cell(to) { entries.push(entry) }
+    }
+  }
+
+  Stored { bytes, entries }
+}
+
+// Returns none if the block is damaged.
+fn RowFile.read_block(self, blocks: Blocks, number: Size) -> Stored? {
+  seal = try @read_seal(number)
+  from_side = @read_entries(seal.entries_before, seal.entries)
+  block = @read_rows(blocks.start(number), blocks.start(number + 1), from_side)
+  if checksums.checksum(block.bytes, block.entries) == seal.checksum { block } else { none }
+}
+
+fn RowFile.read_seal(self, number: Size) -> Seal? {
+  bytes = @file.read(@sections.seals_at + number * seal_bytes, seal_bytes)
+  checksums.decode(bytes, @sections.side_entries)
+}
+
+fn RowFile.damage_at(self, blocks: Blocks, number: Size) -> DamagedRows {
+  DamagedRows { first: blocks.start(number), last: blocks.start(number + 1) - 1 }
+}
+
+fn RowFile.read_unchecked(self, from: Size, to: Size) -> Stored {
+  start = @entries_before(@first_cell(from))
+  from_side = @read_entries(start, @entries_before(@first_cell(to)) - start)
+  if from_side.any(entry => not (@first_cell(from) <= entry.cell < @first_cell(to))) {
     fail Damaged { reason: "its side table is out of order" }
   }
 
-  for added in @additions[@additions_before(from)..@additions_before(to)] {
+  @read_rows(from, to, from_side)
+}
+
+// Returns the rows `from..to`, given their entries in the sorted side table.
+fn RowFile.read_rows(self, from: Size, to: Size, take from_side: List<Entry>) -> Stored {
+  var entries = from_side
+  for added in @additions[
+    @additions_before(@first_cell(from))..@additions_before(@first_cell(to))
+  ] {
     entries.push(added.entry)
   }
 
   entries.sort_by_int(entry => entry.cell)
-  entries
+  row_size = @sections.row.size
+  Stored { bytes: @file.read(@sections.rows_at + from * row_size, (to - from) * row_size), entries }
 }
 
 fn RowFile.additions_before(self, cell: Size) -> Size {

@@ -374,19 +374,30 @@ fn from_hex(text: Str) -> List<u8> {
 
 // A round trip can't see a change that's made to both the writer and the reader, and that would
 // give wrong values for the files that people already have. So this one follows the format by hand.
-fn file_worked_by_hand() -> List<u8> {
-  head = from_hex("""
-    4e4152524f573031 b000000000000000
-    0300000000000000 e803000000000000 0400000000000000
-    0161 02 0100000000000000 02 52 fbffffffffffffff 0500000000000000
-    0162 00 0000000000000000 01 54 0200000000000000 0000000000000000
-      0700000000000000 0000000000010000
-    0163 00 0100000000000000 08 50 0000000000000000 0000000000000000
-    0164 ff 0000000000000000 04 52 0000000000000000 0100000000000000
-    """)
+fn file_worked_by_hand(is_checked: Bool) -> List<u8> {
+  head = concat([
+    if is_checked { "NARROW02" } else { "NARROW01" },
+    from_hex("""
+      b000000000000000
+      0300000000000000 e803000000000000 0400000000000000
+      0161 02 0100000000000000 02 52 fbffffffffffffff 0500000000000000
+      0162 00 0000000000000000 01 54 0200000000000000 0000000000000000
+        0700000000000000 0000000000010000
+      0163 00 0100000000000000 08 50 0000000000000000 0000000000000000
+      0164 ff 0000000000000000 04 52 0000000000000000 0100000000000000
+      """),
+  ])
 
-  // The slot has an unfinished update of a file of 462 bytes. It sets the code at 414 to 0.
-  slot = from_hex("ce01000000000000 01 9e01000000000000 00") + List.filled(182, u8(0))
+  // The slot has an unfinished update of a file of 462 bytes. It sets the code at 414 to 0. With
+  // checksums, those are 502 and 454, and it also sets the checksum at 404.
+  slot = if is_checked {
+    from_hex("f601000000000000 01 c601000000000000 00  04 9401000000000000 696da3a4")
+      + List.filled(193, u8(0))
+  } else {
+    from_hex("ce01000000000000 01 9e01000000000000 00") + List.filled(182, u8(0))
+  }
+
+  seals = from_hex(if is_checked { "00000000 02000000 0000000000000000" } else { "" })
   side_table = from_hex("06 a5a5a5a5a5a5a580  08 6500000000000000  0000")
   row_bytes = from_hex("""
     ffffffffffffffff 00000000 0300 01 00
@@ -401,14 +412,15 @@ fn file_worked_by_hand() -> List<u8> {
     crc.crc32(0, head).le_bytes(),
     crc.crc32(0, slot).le_bytes(),
     slot,
+    seals,
     side_table,
     row_bytes,
     addition,
   ])
 }
 
-test "a file in today's format goes on reading the same" {
-  io.save("rows", file_worked_by_hand())
+test "a file in either format goes on reading the same" {
+  io.save("rows", file_worked_by_hand(each(false, true)))
   expect unpacked() == """
     a,b,c,d
     0.10,7,-1,1970-01-01
@@ -416,4 +428,11 @@ test "a file in today's format goes on reading the same" {
     1.01,,,2027-01-07
 
     """
+}
+
+test "a block that doesn't match its checksum isn't read" {
+  var bytes = file_worked_by_hand(true)
+  bytes[each(408, 412, 421, 440, 501)] ^= 1
+  io.save("rows", bytes)
+  expect unpacked() fails DamagedRows { first: 0, last: 2 }
 }
