@@ -43,6 +43,16 @@ pub fn Blocks.start(self, block: Size) -> Size { min(block * @rows_each, @rows) 
 // Some whole rows as they're stored. Their entries are sorted, and numbered as in the file.
 pub data Stored { bytes: List<u8>, entries: List<Entry> }
 
+// Adds the entry, or replaces the one that its cell has.
+pub fn Stored.put(edit self, entry: Entry) {
+  index = @entries.partition_point(other => other.cell < entry.cell)
+  if @entries.get(index)?.cell == entry.cell {
+    @entries[index] = entry
+  } else {
+    @entries.insert(index, entry)
+  }
+}
+
 pub fn checksum(row_bytes: [u8], entries: [Entry]) -> u32 {
   var entry_bytes = List<u8>()
   for entry in entries {

@@ -49,6 +49,8 @@ pub data Sections {
   end: Size,
 }
 
+pub fn Sections.seal_at(self, block: Size) -> Size { @seals_at + block * checksums.seal_bytes }
+
 pub spec fn Header.widths(self) -> [Width] { @fields.map(field => field.encoding.width()) }
 
 // The size of the packed file: the part that no layout can change, the rows with their padding, the

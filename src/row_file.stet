@@ -139,7 +139,7 @@ fn RowFile.read_block(self, blocks: Blocks, number: Size) -> Stored? {
 }
 
 fn RowFile.read_seal(self, number: Size) -> Seal? {
-  bytes = @file.read(@sections.seals_at + number * seal_bytes, seal_bytes)
+  bytes = @file.read(@sections.seal_at(number), seal_bytes)
   checksums.decode(bytes, @sections.side_entries)
 }
 
@@ -148,8 +148,9 @@ fn RowFile.damage_at(self, blocks: Blocks, number: Size) -> DamagedRows {
 }
 
 fn RowFile.read_unchecked(self, from: Size, to: Size) -> Stored {
-  start = @entries_before(@first_cell(from))
-  from_side = @read_entries(start, @entries_before(@first_cell(to)) - start)
+  start = @entries_before(@first_cell(from), 0, @sections.side_entries)
+  end = @entries_before(@first_cell(to), 0, @sections.side_entries)
+  from_side = @read_entries(start, end - start)
   if from_side.any(entry => not (@first_cell(from) <= entry.cell < @first_cell(to))) {
     fail Damaged { reason: "its side table is out of order" }
   }
@@ -175,8 +176,9 @@ fn RowFile.additions_before(self, cell: Size) -> Size {
   @additions.partition_point(added => added.entry.cell < cell)
 }
 
-fn RowFile.entries_before(self, cell: Size) -> Size {
-  @sections.side_entries.partition_point(index => @read_entries(index, 1)[0].cell < cell)
+// Only the entries `start..end` of the sorted side table are searched.
+fn RowFile.entries_before(self, cell: Size, start: Size, end: Size) -> Size {
+  start + (end - start).partition_point(index => @read_entries(start + index, 1)[0].cell < cell)
 }
 
 fn RowFile.read_entries(self, start: Size, count: Size) -> List<Entry> {
@@ -230,7 +232,14 @@ pub fn RowFile.update(edit self, row: Size, changes: Map<Size, Int?>) {
 
   @check_rows(row, 1)
   target = Target { header: @header, sections: @sections, row, file_size: @file.size }
-  patches = target.patches(@assignments(row, changes))
+  assignments = @assignments(row, changes)
+  var patches = target.patches(assignments)
+  if @header.blocks() is some(blocks) {
+    number = blocks.holding(row)
+    block = @read_block(blocks, number) else fail @damage_at(blocks, number)
+    patches.push(target.checksum_patch(blocks, block, assignments))
+  }
+
   @file.commit(patches)
   @additions = read_additions(@file, @sections)
 }
@@ -280,11 +289,21 @@ fn RowFile.find_entry(self, cell: Size) -> Size? {
       }
   }
 
-  index = @entries_before(cell)
-  if index < @sections.side_entries and @read_entries(index, 1)[0].cell == cell {
+  (start, end) = @entries_to_search(cell)
+  index = @entries_before(cell, start, end)
+  if index < end and @read_entries(index, 1)[0].cell == cell {
     return @sections.side_at + index * @sections.entry.size()
   }
 
   added = try @additions.get(@additions_before(cell))
   if added.entry.cell == cell { added.at } else { none }
+}
+
+// Returns the part of the sorted side table that would have the cell's entry. With checksums that's
+// just its block's, since the other entries haven't been checked.
+fn RowFile.entries_to_search(self, cell: Size) -> (Size, Size) {
+  blocks = @header.blocks() else return (0, @sections.side_entries)
+  number = blocks.holding(cell / @header.fields.size)
+  seal = @read_seal(number) else fail @damage_at(blocks, number)
+  (seal.entries_before, seal.entries_before + seal.entries)
 }

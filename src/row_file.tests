@@ -430,9 +430,26 @@ test "a file in either format goes on reading the same" {
     """
 }
 
-test "a block that doesn't match its checksum isn't read" {
+test "a file in either format can be updated" {
+  io.save("rows", file_worked_by_hand(each(false, true)))
+
+  // These reuse an entry of each kind, leave one unused, and add one.
+  update_row(1, Map.of_pairs([(1, some(-10)), (2, some(3)), (0, some(1))]))
+  update_row(2, Map.of_pairs([(0, some(102))]))
+  expect unpacked() == """
+    a,b,c,d
+    0.10,7,-1,1970-01-01
+    0.01,-10,3,
+    1.02,,,2027-01-07
+
+    """
+}
+
+test "a block that doesn't match its checksum isn't read or updated" {
   var bytes = file_worked_by_hand(true)
   bytes[each(408, 412, 421, 440, 501)] ^= 1
   io.save("rows", bytes)
   expect unpacked() fails DamagedRows { first: 0, last: 2 }
+  expect update_row(0, Map.of_pairs([(0, some(5))])) fails DamagedRows { first: 0, last: 2 }
+  expect io.read("rows") == bytes
 }

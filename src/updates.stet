@@ -1,4 +1,5 @@
 // Works out which bytes of a packed file an update changes.
+import ./checksums { Blocks, Stored }
 import ./header { Header, Sections }
 import ./journal { Patch }
 import ./rows
@@ -165,9 +166,34 @@ fn Target.entry_patch(self, given: Assignment, end: Size) -> Patch? {
     @is_entry(patch, given) and patch.at == (given.entry_at else end)
   }
 
+  entry = try @new_entry(given)
+  Patch { at: given.entry_at else end, bytes: @sections.entry.encode([entry]) }
+}
+
+fn Target.new_entry(self, given: Assignment) -> Entry? {
   encoding = @header.fields[given.field].encoding
   value = try given.cell
   if encoding.encode(value) != encoding.width().marker { return none }
-  entry = Entry { cell: @row * @header.fields.size + given.field, value }
-  Patch { at: given.entry_at else end, bytes: @sections.entry.encode([entry]) }
+  Entry { cell: @row * @header.fields.size + given.field, value }
+}
+
+// Returns the patch that gives the row's block the checksum that it needs after the update. `block`
+// has to be the very bytes that matched the old one, or damage would be sealed in with the update.
+pub fn Target.checksum_patch(
+  self,
+  blocks: Blocks,
+  take block: Stored,
+  assignments: [Assignment],
+) -> Patch {
+  number = blocks.holding(@row)
+  block_at = @sections.rows_at + blocks.start(number) * @sections.row.size
+  var after = block
+  for given in assignments {
+    code = @code_patch(given)
+    after.bytes[code.at - block_at..][..code.bytes.size].copy_from(code.bytes)
+    if @new_entry(given) is some(entry) { after.put(entry) }
+  }
+
+  checksum = checksums.checksum(after.bytes, after.entries)
+  Patch { at: @sections.seal_at(number), bytes: copy checksum.le_bytes()[..] }
 }
