@@ -79,3 +79,41 @@ pub fn decode(bytes: [u8], side_entries: Size) -> Seal? {
   if entries_before + entries > side_entries { return none }
   Seal { checksum: bytes.load_le32(0), entries, entries_before }
 }
+
+// Makes the seals for a new file's rows, which come in batches of any size.
+pub data Sealer {
+  blocks: Blocks,
+  row_size: Size,
+  field_count: Size,
+  sealed: Size = 0,  // how many blocks
+  entries_sealed: Size = 0,
+  waiting: Stored = Stored { bytes: [], entries: [] },
+}
+
+// Returns the seals of the blocks that these rows complete.
+pub fn Sealer.add(edit self, row_bytes: [u8], entries: [Entry]) -> List<u8> {
+  @waiting.bytes.extend(row_bytes)
+  @waiting.entries.extend(entries)
+
+  var seals = List<u8>(), byte_at = 0, entry_at = 0
+  while @sealed < @blocks.count() {
+    end_row = @blocks.start(@sealed + 1)
+    size = (end_row - @blocks.start(@sealed)) * @row_size
+    if byte_at + size > @waiting.bytes.size { break }
+
+    count =
+      @waiting.entries[entry_at..].partition_point(entry => entry.cell < end_row * @field_count)
+    sum = checksum(@waiting.bytes[byte_at..][..size], @waiting.entries[entry_at..][..count])
+    seals.append(
+      Seal { checksum: sum, entries: u32(count), entries_before: @entries_sealed }.encode()
+    )
+    byte_at += size
+    entry_at += count
+    @entries_sealed += count
+    @sealed += 1
+  }
+
+  @waiting.bytes.remove_range(0, byte_at)
+  @waiting.entries.remove_range(0, entry_at)
+  seals
+}

@@ -57,7 +57,7 @@ pub spec fn Header.widths(self) -> [Width] { @fields.map(field => field.encoding
 // code tables and the side table.
 pub spec fn Header.file_bytes(self) -> Int {
   overhead_bytes(@fields.map(field => field.name))
-    + @checking_bytes()
+    + (if @is_checked { checking_bytes(@rows, @fields.size) } else { 0 })
     + @rows * layout.padded_size(@widths())
     + @fields.sum(field => field.encoding.table_bytes())
     + @fields.sum(field => field.exceptions) * side_table.entry_bytes(@rows * @fields.size)
@@ -75,8 +75,8 @@ pub spec fn overhead_bytes(names: [Text]) -> Int {
 }
 
 // What checksums add to that: the seals, and room in the slot for a patch to one of them.
-spec fn Header.checking_bytes(self) -> Int {
-  if @is_checked { @seals_bytes() + 24 } else { 0 }
+pub spec fn checking_bytes(rows: Int, field_count: Int) -> Int {
+  checksums.bytes_for(rows, field_count) + 24
 }
 
 spec fn Header.seals_bytes(self) -> Int {

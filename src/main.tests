@@ -37,10 +37,10 @@ const sales_report = """
   rows            320 bytes  40 x 8, with 0 of padding
   side table        9 bytes  1 x 9
   code tables      24 bytes
-  overhead        466 bytes
-  total           819 bytes
-  plain layout  2,066 bytes
-  saved         1,247 bytes  60.4%
+  overhead        506 bytes
+  total           859 bytes
+  plain layout  2,106 bytes
+  saved         1,247 bytes  59.2%
 
   """
 
@@ -69,7 +69,7 @@ test "bad input is refused with its line" with scenarios {
 test "pack writes a file of the size that it reports" with scenarios {
   with_tool(() => {
     expect run_command("pack sales.csv sales.rows") == CommandResult { stdout: sales_report }
-    expect read_file_bytes("sales.rows")?.size == 819
+    expect read_file_bytes("sales.rows")?.size == 859
   })
 }
 
@@ -167,8 +167,8 @@ test "set stores values that fit, that don't and that are missing" with scenario
     expect run_command("set sales.rows 0 units=255 order=-1") == CommandResult {}
     expect run_command("get sales.rows 0") == printed_sales("-1,2027-01-01,5,255,10.25")
     expect run_command("report sales.rows").stdout.contains("5 x 9, with 4 added by updates")
-    expect run_command("report sales.rows").stdout.contains("total           855 bytes")
-    expect read_file_bytes("sales.rows")?.size == 855
+    expect run_command("report sales.rows").stdout.contains("total           895 bytes")
+    expect read_file_bytes("sales.rows")?.size == 895
   })
 }
 
@@ -215,7 +215,10 @@ test "report gives the file's real size after a set that was cut short" with sce
     var bytes = read_file_bytes("sales.rows") else panic("it was packed")
     sections = sections_of(bytes)
 
-    // This is the slot for `set sales.rows 0 units=256`, whose entry hasn't been added yet.
+    expect run_command("set sales.rows 0 units=256") == CommandResult {}
+    updated = read_file_bytes("sales.rows") else panic("it was updated")
+
+    // This is the slot for that command, before its entry was added.
     var slot = concat([
       u64(bytes.size).le_bytes(),
       [1],
@@ -225,6 +228,9 @@ test "report gives the file's real size after a set that was cut short" with sce
       u64(bytes.size).le_bytes(),
       [3],
       u64(256).le_bytes(),
+      [4],
+      u64(sections.seals_at).le_bytes(),
+      updated[sections.seals_at..][..4],
     ])
 
     slot.grow_to(sections.slot.size - 4, 0)

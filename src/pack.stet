@@ -1,14 +1,15 @@
 // Writes the packed file that was planned for a CSV file.
 import file_changes { Writer }
+import ./checksums { Sealer }
 import ./header { Header, Sections }
 import ./locks
 import ./rows { Packed }
 import ./side_table { Entry }
 import ./source { Source }
 
-// The side table's space is set aside first, and filled in as the rows are added after it, so
-// neither has to fit in memory.
-type Output { writer: Writer, entries: Size = 0 }
+// The space for the seals and the side table is set aside first, and filled in as the rows are
+// added after it, so none of them has to fit in memory.
+type Output { writer: Writer, sealer: Sealer, entries: Size = 0 }
 
 // Replaces the file at `path` with a whole new one, or else leaves it alone.
 pub fn save(input: Source, planned: Header, path: Path) {
@@ -16,13 +17,15 @@ pub fn save(input: Source, planned: Header, path: Path) {
 
   sections = planned.sections()
   notations = planned.fields.map(field => some(field.notation))
+  blocks = planned.blocks() else panic("every new file has checksums")
+  sealer = Sealer { blocks, row_size: sections.row.size, field_count: planned.fields.size }
   _old_file = locks.before_replacing(path)
   file_changes.save_by_writer(path, (edit writer) => {
     writer.add(planned.encode())
     pad_to(edit writer, sections.rows_at)
     written = input.fold(
       notations,
-      Output { writer: writer.take() },
+      Output { writer: writer.take(), sealer },
       batch => rows.pack(batch, planned.fields, sections.row),
       (edit output, first_row, take packed) => {
         has_room = output.entries + packed.exceptions.size <= sections.side_entries
@@ -51,10 +54,12 @@ pub fn save(input: Source, planned: Header, path: Path) {
 
 fn Output.add(edit self, packed: Packed, first_cell: Size, sections: Sections) {
   @writer.add(packed.bytes)
-  if packed.exceptions.is_empty() { return }
+  numbered = packed.exceptions.map(entry => Entry { ..entry, cell: first_cell + entry.cell })
+  seals_at = sections.seal_at(@sealer.sealed)
+  @writer.rewrite(seals_at, @sealer.add(packed.bytes, numbered))
+  if numbered.is_empty() { return }
 
   format = sections.entry
-  numbered = packed.exceptions.map(entry => Entry { ..entry, cell: first_cell + entry.cell })
   @writer.rewrite(sections.side_at + @entries * format.size(), format.encode(numbered))
   @entries += packed.exceptions.size
 }

@@ -7,10 +7,10 @@ import ./survey
 with Fs, Disk, FileInfo, FileControl = FakeDisk.new()
 
 test "the file is the same however the input is divided into blocks" {
-  lines = List.filled_by(600, row => "{if row % 50 == 0 { -1000 * row } else { row % 254 }}\n")
+  lines = List.filled_by(2100, row => "{if row % 50 == 0 { -1000 * row } else { row % 254 }}\n")
   io.save("in.csv", "units\n" + lines.join(""))
   planned = survey.plan(source.open("in.csv"))
-  expect planned.fields[0].exceptions == 11
+  expect planned.fields[0].exceptions == 41
   save(source.open("in.csv"), planned, "whole")
   save(source.open("in.csv", Sizes { block: each(3, 100) }), planned, "pieces")
   expect io.read("pieces") == io.read("whole")

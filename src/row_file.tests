@@ -54,6 +54,23 @@ fn pack_text(text: Str, is_sampled: Bool) -> Header {
   planned
 }
 
+// Turns a file that was just packed into the one that would have been packed before checksums.
+fn remove_checksums() -> Header {
+  bytes = io.read("rows")
+  opened = open("rows")
+  packed = opened.header
+  unchecked = Header { ..packed, is_checked: false }
+  (from, to) = (packed.sections(), unchecked.sections())
+  var old_file = unchecked.encode()
+  old_file.grow_to(to.side_at, 0)
+  old_file.extend(bytes[from.side_at..][..from.side_entries * from.entry.size()])
+  old_file.grow_to(to.rows_at, 0)
+  old_file.extend(bytes[from.rows_at..][..packed.rows * from.row.size])
+  old_file.grow_to(to.end, 0)
+  io.save("rows", old_file)
+  unchecked
+}
+
 fn unpacked() -> Text {
   var text = List<u8>()
   packed = open("rows")
@@ -61,8 +78,13 @@ fn unpacked() -> Text {
   text.into_text_lossy()
 }
 
-test "every value reads back, together or a row at a time" (given: List<Row>, is_sampled: Bool) {
+test "every value reads back, together or a row at a time" (
+  given: List<Row>,
+  is_sampled: Bool,
+  is_old: Bool,
+) {
   _ = pack_rows(given, is_sampled)
+  if is_old { _ = remove_checksums() }
   expect unpacked() == csv_of(given)
   packed = open("rows")
   for number, row in given {
@@ -73,6 +95,7 @@ test "every value reads back, together or a row at a time" (given: List<Row>, is
 test "rows that take several batches are printed in order, from the one that was asked for" {
   lines = List.filled_by(2 * batch_cells + 20, row => "{if row % 999 == 0 { -row } else { row }}\n")
   _ = pack_text("a\n" + lines.join(""), false)
+  if each(false, true) { _ = remove_checksums() }
   var text = List<u8>()
   open("rows").write_csv(7, lines.size - 10, piece => text.extend(piece))
   expect text.into_text_lossy() == "a\n" + lines[7..lines.size - 3].join("")
@@ -137,13 +160,16 @@ test "a file is the size that was planned, and no larger than a plain one" (
   size = io.read("rows").size
   expect size == planned.sections().end and reported_total() == size
 
-  // This is worked out from the format: the overhead, 8 bytes for each cell, and an entry for each
-  // number that a plain field reserves.
+  // This is worked out from the format: the overhead, a seal for each 683 rows, 8 bytes for each
+  // cell, and an entry for each number that a plain field reserves.
   reserved = given.sum(row => row.count(cell => {
     cell.value() is some(value) and u64.wrap(value) >> 1 == Width.eight.marker >> 1
   }))
 
-  plain = 294 + 24 * given.size + reserved * if 3 * given.size <= 256 { 9 } else { 10 }
+  plain = 318
+    + 16 * given.size.ceil_div(683)
+    + 24 * given.size
+    + reserved * if 3 * given.size <= 256 { 9 } else { 10 }
   expect planned.plain_bytes == plain
   expect size < plain or (size == plain and planned.fields.all(field => field.encoding is :plain))
 }
@@ -171,9 +197,11 @@ test "updates change just their own cells" (
   given: List<Row>,
   updates: List<Update>,
   is_sampled: Bool,
+  is_old: Bool,
 ) {
   if given.is_empty() { return }
-  planned = pack_rows(given, is_sampled)
+  var planned = pack_rows(given, is_sampled)
+  if is_old { planned = remove_checksums() }
   var model = given, updated_cells = Set<(Int, Int)>()
   for update in updates {
     update.apply(edit model)
@@ -273,24 +301,35 @@ test "no byte of a file with both kinds of entry can be damaged into a wrong val
   }
 }
 
+test "damage to a file without checksums is refused or read, without a panic" (
+  given: List<Row>,
+  damage: Damage,
+) {
+  _ = pack_rows(given, true)
+  _ = remove_checksums()
+  damage.apply()
+  _ = unpacked() catch header.Damaged(_) { "" }
+}
+
 // Rows 100 and 200 have the side table's two entries.
-fn pack_with_two_entries() -> Sections {
+fn pack_old_file_with_two_entries() -> Sections {
   lines = List.filled_by(600, row => "{if row is 100 | 200 { -1000 * row } else { row % 254 }}\n")
-  sections = pack_text("a\n" + lines.join(""), false).sections()
+  _ = pack_text("a\n" + lines.join(""), false)
+  sections = remove_checksums().sections()
   expect sections.side_entries == 2
   sections
 }
 
-test "a side table that's out of order is refused" {
-  at = pack_with_two_entries().side_at
+test "without checksums, a side table that's out of order is still refused" {
+  at = pack_old_file_with_two_entries().side_at
   var bytes = io.read("rows")
   bytes[at..at + 20].rotate_left(10)
   io.save("rows", bytes)
   expect open("rows").read(each(100, 200), 1) fails Damaged { .. }
 }
 
-test "a file that has lost some or all of an added entry is refused" {
-  end = pack_with_two_entries().end
+test "without checksums, a file that has lost some or all of an added entry is still refused" {
+  end = pack_old_file_with_two_entries().end
   update_row(5, Map.of_pairs([(0, some(-7))]))
   io.open_to_write("rows").resize(end + each(0..10))
   expect unpacked() fails Damaged { .. }

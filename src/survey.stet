@@ -66,6 +66,7 @@ fn smallest_file(names: [Text], proposed: [List<Encoding>], measured: Pass<Count
   // the exceptions that were counted for the plain encoding.
   claim result.plain_bytes
     == header.overhead_bytes(names)
+      + header.checking_bytes(measured.rows, names.size)
       + 8 * measured.rows * names.size
       + range_list(0, names.size).sum(field => measured.total[field][0]) * side_table.entry_bytes(
         measured.rows * names.size
@@ -120,5 +121,5 @@ fn header_for(
     exceptions: measured.total[field][picks[field]],
   })
 
-  Header { fields, rows: measured.rows, plain_bytes: 0, is_checked: false }
+  Header { fields, rows: measured.rows, plain_bytes: 0, is_checked: true }
 }

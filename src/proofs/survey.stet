@@ -9,6 +9,7 @@ spec fn is_cost_of(cost: Cost, each: Encoding, exceptions: Int, cell_count: Int)
 // A file takes the space that was counted for its picks, and an overhead that they can't change.
 proof fn totals_agree(packed: Header, names: [Text], costs: [Costs], picks: [Size]) {
   require layout.are_picks(costs, picks), packed.fields.size == costs.size
+  require packed.is_checked
   require packed.fields.map(field => field.name) == names
   require every index, field in packed.fields {
     is_cost_of(
@@ -20,7 +21,9 @@ proof fn totals_agree(packed: Header, names: [Text], costs: [Costs], picks: [Siz
   }
 
   claim packed.file_bytes()
-    == header.overhead_bytes(names) + layout.space_for(costs, picks, packed.rows)
+    == header.overhead_bytes(names)
+      + header.checking_bytes(packed.rows, names.size)
+      + layout.space_for(costs, picks, packed.rows)
 
   spec all = range_list(0, costs.size)
   spec entry_bytes = side_table.entry_bytes(packed.rows * costs.size)
