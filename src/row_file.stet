@@ -118,7 +118,7 @@ fn RowFile.read_checked(self, blocks: Blocks, from: Size, to: Size) -> Stored {
   var bytes = List<u8>(), entries = List<Entry>()
   bytes.reserve((to - from) * row_size)
   for number in blocks.holding(from)..to.ceil_div(blocks.rows_each) {
-    block = @read_block(blocks, number) else fail @damage_at(blocks, number)
+    block = @read_block(blocks, number) else fail @damage_around(blocks, number)
     start = blocks.start(number)
     end = min(to, blocks.start(number + 1))
     bytes.extend(block.bytes[max(from - start, 0) * row_size..(end - start) * row_size])
@@ -143,8 +143,12 @@ fn RowFile.read_seal(self, number: Size) -> Seal? {
   checksums.decode(bytes, @sections.side_entries)
 }
 
-fn RowFile.damage_at(self, blocks: Blocks, number: Size) -> DamagedRows {
-  DamagedRows { first: blocks.start(number), last: blocks.start(number + 1) - 1 }
+// Damage may run across several blocks, so this follows it both ways to rows that can be read.
+fn RowFile.damage_around(self, blocks: Blocks, number: Size) -> DamagedRows {
+  var from = number, to = number + 1
+  while from > 0 and @read_block(blocks, from - 1) is none { from -= 1 }
+  while to < blocks.count() and @read_block(blocks, to) is none { to += 1 }
+  DamagedRows { first: blocks.start(from), last: blocks.start(to) - 1 }
 }
 
 fn RowFile.read_unchecked(self, from: Size, to: Size) -> Stored {
@@ -236,7 +240,7 @@ pub fn RowFile.update(edit self, row: Size, changes: Map<Size, Int?>) {
   var patches = target.patches(assignments)
   if @header.blocks() is some(blocks) {
     number = blocks.holding(row)
-    block = @read_block(blocks, number) else fail @damage_at(blocks, number)
+    block = @read_block(blocks, number) else fail @damage_around(blocks, number)
     patches.push(target.checksum_patch(blocks, block, assignments))
   }
 
@@ -304,6 +308,6 @@ fn RowFile.find_entry(self, cell: Size) -> Size? {
 fn RowFile.entries_to_search(self, cell: Size) -> (Size, Size) {
   blocks = @header.blocks() else return (0, @sections.side_entries)
   number = blocks.holding(cell / @header.fields.size)
-  seal = @read_seal(number) else fail @damage_at(blocks, number)
+  seal = @read_seal(number) else fail @damage_around(blocks, number)
   (seal.entries_before, seal.entries_before + seal.entries)
 }

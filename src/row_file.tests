@@ -301,6 +301,86 @@ test "no byte of a file with both kinds of entry can be damaged into a wrong val
   }
 }
 
+// 100 fields make blocks of 21 rows, so these take ten. Every fifth row has an entry.
+fn pack_ten_blocks() -> List<Text> {
+  names = List.filled_by(100, field => "f{field}").join(",")
+  lines = List.filled_by(
+    200,
+    row => "{if row % 5 == 0 { -1000 * (row + 1) } else { row }}{",1".repeat(99)}\n",
+  )
+  expect pack_text("{names}\n{lines.join("")}", false).sections().side_entries == 40
+  lines
+}
+
+fn line_of(packed: RowFile, row: Size) -> Text {
+  records.format(packed.read(row, 1), packed.header.fields.map(field => field.notation))
+    .into_text_lossy()
+}
+
+// Checks that just the rows `first..=last` are refused, each with that range.
+fn check_damaged_rows(lines: [Text], first: Size, last: Size) {
+  packed = open("rows")
+  for row, line in lines {
+    if first <= row <= last {
+      expect line_of(packed, row) fails DamagedRows { first: from, last: to }
+        and (from, to) == (first, last)
+    } else {
+      expect line_of(packed, row) == line
+    }
+  }
+}
+
+test "damage costs just the rows that are named, and updates of the others leave it as it is" {
+  var lines = pack_ten_blocks()
+  sections = open("rows").header.sections()
+  expect sections.row.size == 100
+  (at, size, first, last) = each(
+    (sections.rows_at + 2101, 1, 21, 41),
+    (sections.rows_at + 4000, 4096, 21, 83),
+    (sections.rows_at + 19_000, 1000, 189, 199),
+    (sections.seal_at(2), 32, 42, 83),
+    (sections.side_at + 20 * sections.entry.size(), 2, 84, 104),  // where any search would start
+  )
+
+  io.open_to_write("rows").write_at(at, List.filled(size, u8(0)))
+  check_damaged_rows(lines, first, last)
+  expect unpacked() fails DamagedRows { .. }
+
+  before = io.read("rows")
+  expect update_row(each(first, last), Map.of_pairs([(0, some(1))])) fails DamagedRows { .. }
+  expect io.read("rows") == before
+
+  // Rows 20 and 105 have entries already.
+  for row in [19, 20, 105, 106] {
+    update_row(row, Map.of_pairs([(0, some(-7))]))
+    lines[row] = "-7{",1".repeat(99)}\n"
+  }
+
+  check_damaged_rows(lines, first, last)
+  expect io.read("rows").size == before.size + 2 * sections.entry.size()
+}
+
+test "a power loss during an update isn't damage, and losing the slot too can't mix its cells" {
+  lines = pack_ten_blocks()
+  slot = open("rows").header.sections().slot
+  Disk.power_loss_after = each(0..12)
+  update_row(105, Map.of_pairs([(0, some(-7)), (99, some(-9000))])) catch io.Error(_) {}
+  Disk.restart(each(0..4))
+
+  line = line_of(open("rows"), 105)
+  whole_lines = [copy lines[105], "-7{",1".repeat(98)},-9000\n"]
+  expect whole_lines.has(line)
+  if each(false, true) {
+    update_row(106, Map.of_pairs([(1, some(-9000))]))
+    expect line_of(open("rows"), 105) == line
+    _ = unpacked()
+  } else {
+    io.open_to_write("rows").write_at(slot.at, List.filled(slot.size, u8(0)))
+    without_slot = line_of(open("rows"), 105) catch DamagedRows { first: 105, last: 125 } { return }
+    expect whole_lines.has(without_slot)
+  }
+}
+
 test "damage to a file without checksums is refused or read, without a panic" (
   given: List<Row>,
   damage: Damage,
