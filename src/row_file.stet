@@ -132,6 +132,12 @@ fn RowFile.read_checked(self, blocks: Blocks, from: Size, to: Size) -> Stored {
 
 // Returns none if the block is damaged.
 fn RowFile.read_block(self, blocks: Blocks, number: Size) -> Stored? {
+  claim if succeeds and result is some(block) {
+    any RowFile.read_seal(_, of_block) returned found {
+      of_block == number and found?.checksum == checksums.checksum(block.bytes, block.entries)
+    }
+  }
+
   seal = try @read_seal(number)
   from_side = @read_entries(seal.entries_before, seal.entries)
   block = @read_rows(blocks.start(number), blocks.start(number + 1), from_side)
@@ -218,11 +224,19 @@ pub fn RowFile.write_csv(self, first: Size, count: Size, add: fn([u8]) fails io.
 
 // Gives new values to some of a row's fields, all at once. `changes` is by the field's position.
 pub fn RowFile.update(edit self, row: Size, changes: Map<Size, Int?>) {
-  // The one change that's made to the file is the patches for just these cells.
+  // The one change that's made to the file is the patches for just these cells, and their checksum.
   claim never uses files except [files.read, JournaledFile.commit]
   claim JournaledFile.commit.calls.size <= 1
   claim if succeeds { JournaledFile.commit returned _ }
-  claim before JournaledFile.commit(_, patches) { last Target.patches returned patches }
+  claim before JournaledFile.commit(_, patches) {
+    last Target.patches returned for_cells
+      and if old @header.is_checked {
+        last Target.checksum_patch returned for_seal and patches == for_cells + [for_seal]
+      } else {
+        patches == for_cells
+      }
+  }
+
   claim before Target.patches(target, assignments) {
     target.row == row
       and target.file_size == old @file.size
@@ -232,6 +246,17 @@ pub fn RowFile.update(edit self, row: Size, changes: Map<Size, Int?>) {
       and of_row == row
       and identical(of_changes, changes)
       and found == assignments
+  }
+
+  // The new checksum is for the same update, of the row's own block, which was found to be sound.
+  claim before Target.checksum_patch(target, blocks, block, assignments) {
+    last Target.patches(of_target, of_assignments) returned _
+      and identical(of_target, target)
+      and of_assignments == assignments
+      and last RowFile.read_block(_, of_blocks, number) returned found
+      and of_blocks == blocks
+      and number == blocks.holding(row)
+      and found == block
   }
 
   @check_rows(row, 1)
@@ -306,6 +331,8 @@ fn RowFile.find_entry(self, cell: Size) -> Size? {
 // Returns the part of the sorted side table that would have the cell's entry. With checksums that's
 // just its block's, since the other entries haven't been checked.
 fn RowFile.entries_to_search(self, cell: Size) -> (Size, Size) {
+  claim if succeeds { result.0 <= result.1 <= @sections.side_entries }
+
   blocks = @header.blocks() else return (0, @sections.side_entries)
   number = blocks.holding(cell / @header.fields.size)
   seal = @read_seal(number) else fail @damage_around(blocks, number)

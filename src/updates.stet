@@ -185,6 +185,12 @@ pub fn Target.checksum_patch(
   take block: Stored,
   assignments: [Assignment],
 ) -> Patch {
+  proved require @can_take(assignments) and @header.blocks() == blocks
+
+  // It's the checksum in this block's own seal, so it's clear of the header, codes and entries.
+  claim result.at == @sections.seal_at(blocks.holding(@row)) and result.bytes.size == 4
+  claim @sections.seals_at <= result.at and result.at + 4 <= @sections.side_at
+
   number = blocks.holding(@row)
   block_at = @sections.rows_at + blocks.start(number) * @sections.row.size
   var after = block
