@@ -14,6 +14,10 @@ reported=$(awk '$1 == "total" { gsub(",", "", $2); print $2 }' report)
 # The plain layout takes 64 bytes for each row.
 [ "$reported" -lt $((rows * 17)) ]
 
+# The overhead, which is nearly all checksums, is under 0.5%.
+overhead=$(awk '$1 == "overhead" { gsub(",", "", $2); print $2 }' report)
+[ $((overhead * 200)) -lt $((reported - overhead)) ]
+
 "$PROGRAM" unpack sales.rows > again.csv
 cmp again.csv sales.csv
 last=$((rows - 1))
@@ -38,3 +42,15 @@ tail -n 20 sales.csv |
   { head -n 2 > start; cp backup.rows sales.rows; cat > /dev/null; }
 grep -q changed error
 [ "$(cat code)" -eq 2 ]
+
+# A zeroed disk block costs the rows that are named, and the rows on either side can be read.
+dd if=/dev/zero of=sales.rows bs=4096 seek=$((reported / 8192)) count=1 conv=notrunc status=none
+code=0
+"$PROGRAM" unpack sales.rows > again.csv 2> error || code=$?
+[ $code -eq 1 ]
+cmp -n "$(wc -c < again.csv)" again.csv sales.csv
+set -- $(sed -n 's/.* rows \([0-9]*\) to \([0-9]*\): .*/\1 \2/p' error)
+[ $(($2 - $1)) -lt 512 ]
+"$PROGRAM" get sales.rows 0 -n "$1" > again.csv
+"$PROGRAM" get sales.rows $(($2 + 1)) -n $((last - $2)) | tail -n +2 >> again.csv
+sed "$(($1 + 2)),$(($2 + 2))d" sales.csv | cmp - again.csv
