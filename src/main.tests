@@ -66,6 +66,22 @@ test "bad input is refused with its line" with scenarios {
   })
 }
 
+test "a cell that's too large for another's decimal places is refused along with it"
+    with scenarios {
+  with_tool(() => {
+    reason =
+      "price: \"129.99\" doesn't fit in 64 bits at the 17 decimal places of \"0.30000000000000004\""
+    command = each("plan p.csv", "pack p.csv p.rows")
+    write_file("p.csv", "price\n0.30000000000000004\n19.99\n129.99\n")
+    expect run_command(command) == refusal("line 4: {reason} on line 2")
+    write_file(
+      "p.csv",
+      "rate,price\n0.000000000000000001,129.99\n0.5,19.99\n0.25,0.30000000000000004\n",
+    )
+    expect run_command(command) == refusal("line 2: {reason} on line 4")
+  })
+}
+
 test "pack writes a file of the size that it reports" with scenarios {
   with_tool(() => {
     expect run_command("pack sales.csv sales.rows") == CommandResult { stdout: sales_report }
