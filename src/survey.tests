@@ -55,3 +55,39 @@ test "dates and numbers in one field are refused, even if they're in different b
 test "a number that overflows once its field has decimal places is refused" {
   expect plan_lines("a", ["9223372036854775807", "0.5"]) fails BadInput { line: 2, .. }
 }
+
+// Each fits by itself, but many don't at another's decimal places.
+data Decimal { digits: Int, places: notation.Places, is_quoted: Bool }
+
+fn Decimal.text(self) -> Text {
+  bare = Notation.number(@places).format(@digits)
+  if @is_quoted { "\"{bare}\"" } else { bare }
+}
+
+fn Decimal.fits_at(self, places: Int) -> Bool {
+  @digits.checked_mul(10.pow(places - @places)) is not none
+}
+
+test "a cell that fits by itself is refused only along with the cell that it doesn't fit beside" (
+  cells: List<Decimal?>,
+  is_sampled: Bool,
+  is_crlf: Bool,
+) {
+  // The other field has the most places of all, and is never to blame.
+  lines = cells.map(
+    cell => "0.000000000000000001,{cell?.text() else ""}{if is_crlf { "\r" } else { "" }}"
+  )
+  if lines.is_empty() { return }
+  most_places = cells.filter_map(cell => cell?.places).max() else 0
+  sizes = if is_sampled { Sizes { block: 50, sample: 30 } } else { Sizes {} }
+  _ = plan_lines("a,b", lines, sizes) catch BadInput(bad) {
+    refused = cells[bad.line - 2] else panic("a missing value always fits")
+    expect not refused.fits_at(most_places)
+    at = cells.find_where(cell => cell?.places == most_places) else panic("a cell has the most")
+    expect bad.message.contains("\"{refused.text()}\"")
+    expect bad.message.ends_with("\"{cells[at]?.text() else ""}\" on line {at + 2}")
+    return
+  }
+
+  expect cells.all(cell => cell?.fits_at(most_places) else true)
+}
