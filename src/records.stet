@@ -2,7 +2,7 @@
 //
 // No cell that's accepted has a comma or a line break in it, so lines can be parsed in any order.
 import ./fast_cells
-import ./notation { Misfit, Notation }
+import ./notation { Misfit, Notation, Places }
 
 // Some rows, as a list of cells for each field. An empty cell is none.
 pub data Batch { rows: Size, columns: List<List<Int?>> }
@@ -65,7 +65,7 @@ fn add_usual_lines(lines: [u8], from: Size, notations: [Notation?], edit batch: 
 
 fn add_line(line: [u8], edit notations: [Notation?], edit batch: Batch) {
   row = batch.rows
-  cells = (line.strip_suffix("\r") else line).split(',').list()
+  cells = cells_of(line)
   if cells.size != notations.size { fail BadRow { row, problem: :cell_count(cells.size) } }
   for field, text in cells {
     cell = read_cell(text, edit notations[field]) catch reason {
@@ -78,15 +78,47 @@ fn add_line(line: [u8], edit notations: [Notation?], edit batch: Batch) {
   batch.rows += 1
 }
 
+fn cells_of(line: [u8]) -> List<[u8]> { (line.strip_suffix("\r") else line).split(',').list() }
+
+fn unquoted(cell: [u8]) -> [u8] {
+  is_quoted = cell.size >= 2 and cell.starts_with("\"") and cell.ends_with("\"")
+  if is_quoted { cell[1..cell.size - 1] } else { cell }
+}
+
 fn read_cell(cell: [u8], edit so_far: Notation?) -> Int? {
   claim if succeeds { notation.is_text_of(result, so_far, cell) }
 
-  is_quoted = cell.size >= 2 and cell.starts_with("\"") and cell.ends_with("\"")
-  text = if is_quoted { cell[1..cell.size - 1] } else { cell }
+  text = unquoted(cell)
   if text.is_empty() { return none }
   widened = notation.widen(so_far, notation.parse(text).0)
   so_far = widened
   widened.read(text)
+}
+
+// Returns none unless the cell is a number that would be accepted by itself.
+pub fn own_places(cell: [u8]) -> Places? {
+  (written, _) = notation.parse(unquoted(cell)) catch _ { return none }
+  if written is :number(places) { places } else { none }
+}
+
+pub data NumberCell { row: Size, text: Text, places: Places }
+
+// Returns the first of a field's cells that has the most decimal places. Bad cells and lines are
+// passed over, since they can't have widened the field.
+pub fn most_precise(lines: [u8], field: Size, field_count: Size) -> NumberCell? {
+  var found: NumberCell? = none, row = 0
+  for line in lines.split('\n') {
+    cells = cells_of(line)
+    if cells.size == field_count
+        and own_places(cells[field]) is some(places)
+        and places > (found?.places else 0) {
+      found = NumberCell { row, text: cells[field].utf8_lossy(), places }
+    }
+
+    row += 1
+  }
+
+  found
 }
 
 pub fn format(batch: Batch, notations: [Notation]) -> List<u8> {

@@ -4,8 +4,8 @@ import cores
 import csv
 import io
 import random
-import ./notation { Notation }
-import ./records { BadRow, Batch }
+import ./notation { Misfit, Notation }
+import ./records { BadRow, Batch, NumberCell }
 
 // Tests make these small.
 pub data Sizes {
@@ -121,7 +121,7 @@ pub fn Source.fold<S: Owned, R: Copy + Owned>(
       Parsed<R>.done(Pass { total: work(batch), rows: batch.rows, notations: needed })
     },
     (edit pass, take parsed) => match take parsed {
-      :bad(bad) => fail @explain(bad, pass.rows)
+      :bad(bad) => fail BadRow { ..bad, row: pass.rows + bad.row }
       :done(part) => {
         for field, needed in part.notations {
           if needed is some(next) {
@@ -133,17 +133,51 @@ pub fn Source.fold<S: Owned, R: Copy + Owned>(
         pass.rows += part.rows
       }
     },
-  )
+  ) catch BadRow(bad) {
+    fail @explain(bad)
+  }
 
   if @file.stat() != @opened_as { fail @changed() }
   whole
 }
 
-fn Source.explain(self, bad: BadRow, first_row: Size) -> BadInput {
+fn line_of(row: Size) -> Int { row + 2 }
+
+fn Source.explain(self, bad: BadRow) -> BadInput {
   message = match bad.problem {
     :cell_count(count) => "expected {@names.size.with_noun("cell")}, but found {count}"
-    :misfit(field, text, reason) => "{@names[field]}: \"{text.first_bytes(40)}\" {reason.message}"
+    :misfit(field, text, reason) =>
+      "{@names[field]}: \"{text.first_bytes(40)}\" {@why_refused(field, text, reason)}"
   }
 
-  BadInput { line: first_row + bad.row + 2, message }
+  BadInput { line: line_of(bad.row), message }
+}
+
+fn Source.why_refused(self, field: Size, text: Str, reason: Misfit) -> Text {
+  if reason is not :too_large or records.own_places(text) is none { return reason.message }
+
+  // It would fit by itself, so another cell has given its field more places.
+  cause = @most_precise(field) else fail @changed()
+  places = cause.places.with_noun("decimal place")
+  "doesn't fit in 64 bits at the {places} of \"{cause.text}\" on line {line_of(cause.row)}"
+}
+
+// The cell may be anywhere, even after the one that was refused, so this reads the whole file
+// again.
+fn Source.most_precise(self, field: Size) -> NumberCell? {
+  parts = cores.map(@block_starts(), start => {
+    lines = @lines_in_block(start)
+    (lines.count(byte => byte == '\n'), records.most_precise(lines, field, @names.size))
+  })
+
+  var found: NumberCell? = none, first_row = 0
+  for (rows, best) in parts {
+    if best is some(cell) and cell.places > (found?.places else 0) {
+      found = NumberCell { ..cell, row: first_row + cell.row }
+    }
+
+    first_row += rows
+  }
+
+  found
 }

@@ -91,3 +91,15 @@ test "a cell that fits by itself is refused only along with the cell that it doe
 
   expect cells.all(cell => cell?.fits_at(most_places) else true)
 }
+
+test "a cell that's too large by itself is blamed alone, and a bad cell is never the cause" {
+  expect plan_lines("a", ["0.5", "9223372036854775808"]) fails BadInput {
+    line: 3,
+    message: "a: \"9223372036854775808\" doesn't fit in 64 bits at this field's number of decimal places",
+  }
+
+  expect plan_lines("a", ["0.5", "9223372036854775807", "+0.25", "0.25,1", "0.2x"]) fails BadInput {
+    line: 3,
+    message: "a: \"9223372036854775807\" doesn't fit in 64 bits at the 1 decimal place of \"0.5\" on line 2",
+  }
+}
