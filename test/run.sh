@@ -27,3 +27,10 @@ cat in.csv | expect_exit 2 "$PROGRAM" plan /dev/stdin
 
 expect_exit 0 "$PROGRAM" --help
 expect_text out usage
+
+# Output that's added to the file being read would spoil it.
+expect_exit 0 "$PROGRAM" pack in.csv in.rows
+cp in.rows kept.rows
+expect_exit 1 sh -c '"$PROGRAM" unpack in.rows >> in.rows'
+expect_text err 'standard output is the file'
+cmp in.rows kept.rows
