@@ -34,3 +34,32 @@ cp in.rows kept.rows
 expect_exit 1 sh -c '"$PROGRAM" unpack in.rows >> in.rows'
 expect_text err 'standard output is the file'
 cmp in.rows kept.rows
+
+# That goes for every command that prints, however the file is named or opened, and even if the
+# refusal would go there too.
+cp in.csv kept.csv
+for kind in csv rows; do ln in.$kind hard.$kind; ln -s in.$kind soft.$kind; done
+for command in 'plan $1.csv' 'pack $1.csv new.rows' 'get $1.rows 0' 'get $1.rows 99' \
+  'unpack $1.rows' 'unpack $1.rows -o /dev/stdout' 'report $1.rows'; do
+  case $command in *.csv*) file=in.csv ;; *) file=in.rows ;; esac
+  for name in in hard soft; do
+    for redirection in ">> $file" "1<> $file" ">> $file 2>&1"; do
+      expect_exit 1 sh -c "\"\$PROGRAM\" $command $redirection" - $name
+      cmp in.csv kept.csv
+      cmp in.rows kept.rows
+      [ ! -e new.rows ]
+    done
+  done
+done
+
+# Commands that print nothing go ahead, and their messages stay out of the file too.
+expect_exit 0 sh -c '"$PROGRAM" unpack in.rows -o again.csv >> in.rows'
+cmp again.csv in.csv
+expect_exit 1 sh -c '"$PROGRAM" set in.rows 99 units=1 >> in.rows 2>&1'
+cmp in.rows kept.rows
+expect_exit 0 sh -c '"$PROGRAM" set in.rows 0 units=70000 price=70000 >> in.rows 2>&1'
+expect_exit 0 sh -c '"$PROGRAM" set in.rows 1 units=70000 price=70000 >> in.rows 2>&1'
+expect_exit 0 "$PROGRAM" report in.rows
+expect_text out 'outgrown'
+expect_exit 0 "$PROGRAM" get in.rows 1
+expect_text out '70000,70000.00'
