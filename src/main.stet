@@ -49,7 +49,36 @@ claim never uses files except [
 
 data Refused { message: Text }
 
+// The file that the command reads.
+fn Command.input(self) -> Path {
+  match self {
+    :plan(file)
+      | :pack(file, _)
+      | :get(file, _, _)
+      | :set(file, _, _)
+      | :unpack(file, _)
+      | :report(file) => file.path()
+  }
+}
+
+fn Command.prints(self) -> Bool {
+  match self {
+    :plan(_) | :pack(_, _) | :get(_, _, _) | :report(_) => true
+    :unpack(_, unpack) => unpack.out is none
+    :set(_, _, _) => false
+  }
+}
+
+// A file that can't be looked at is reported when the command opens it.
+fn is_redirected_to(stream: Path, file: Path) -> Bool {
+  (io.stat(file)?.kind == :file and io.is_same_file(stream, file)) catch _ { false }
+}
+
 fn run(command: Command) {
+  if command.prints() and is_redirected_to("/dev/stdout", command.input()) {
+    fail Refused { message: "standard output is the file that's being read" }
+  }
+
   match command {
     :plan(csv) => io.write_stdout(report.describe_plan(survey.plan(source.open(csv.path()))))
     :pack(csv, file) => pack_file(csv.path(), file.path())
@@ -80,7 +109,9 @@ fn pack_file(csv: Path, file: Path) {
 fn update_row(file: Path, row: Size, changes: [Text]) {
   var packed = row_file.open_to_update(file)
   packed.update(row, parse_changes(changes, packed.header.fields))
-  if packed.size() > packed.header.plain_bytes { io.print_error("narrow: {report.outgrown}") }
+  if packed.size() > packed.header.plain_bytes {
+    Log.line("narrow: {system.unquoted_line(report.outgrown)}")
+  }
 }
 
 fn parse_changes(changes: [Text], fields: [Field]) -> Map<Size, Int?> {
@@ -115,8 +146,7 @@ fn complain(exit_code: u8, message: Str) -> u8 {
   io.report(exit_code, "narrow: {system.unquoted_line(message)}")
 }
 
-fn main() -> u8 {
-  command = cli.read<Command>("narrow") catch e { return cli.report(e) }
+fn run_and_report(command: Command) -> u8 {
   run(command) catch failure {
     return match failure {
       BadInput(bad) => complain(1, "line {bad.line}: {bad.message}")
@@ -134,4 +164,24 @@ fn main() -> u8 {
   }
 
   0
+}
+
+// Drops every message.
+data Silence {}
+
+Silence is Log {
+  fn line(self, _line: LogLine) {}
+  fn record(self, _record: system.LogRecord) {}
+  fn is_enabled(self, _level: system.LogLevel) -> Bool { false }
+}
+
+fn main() -> u8 {
+  command = cli.read<Command>("narrow") catch e { return cli.report(e) }
+
+  // After `>> FILE 2>&1`, even the refusal would spoil the file.
+  if is_redirected_to("/dev/stderr", command.input()) {
+    with Log = Silence {} { return run_and_report(command) }
+  }
+
+  run_and_report(command)
 }
