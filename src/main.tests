@@ -2,8 +2,8 @@
 import codec
 import crc
 import server/scenarios {
-  CommandResult, check_all_or_nothing, check_concurrent, read_file, read_file_bytes, run_command,
-  write_file,
+  CommandResult, check_all_or_nothing, check_concurrent, main_host, read_file, read_file_bytes,
+  run_command, start_command, wait, write_file,
 }
 
 // Forty sales, with one huge order and one missing price.
@@ -312,5 +312,21 @@ test "two commands at once act as if one ran after the other" (
 ) with scenarios {
   with_packed_sales(() => {
     check_concurrent(first.arguments, second.arguments, reads: ["unpack sales.rows"])
+  })
+}
+
+const waiting = "narrow: waiting for another command to finish with sales.rows\n"
+
+test "a set that has waited a second for a reader says so" with scenarios {
+  with_packed_sales(() => {
+    setter = main_host().run_function(() => {
+      _in_use = locks.open("sales.rows", :reading)
+      started = start_command("set sales.rows 0 units=1")
+      wait(2s)
+      expect started.stderr() == waiting
+      started
+    })
+
+    expect setter.wait_for_exit(5s) == 0
   })
 }
