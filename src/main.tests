@@ -330,3 +330,39 @@ test "a set that has waited a second for a reader says so" with scenarios {
     expect setter.wait_for_exit(5s) == 0
   })
 }
+
+test "every command that has waited a second says so once, and goes on waiting" with scenarios {
+  with_packed_sales(() => {
+    command = each(
+      "get sales.rows 0",
+      "set sales.rows 0 units=1",
+      "unpack sales.rows",
+      "unpack sales.rows -o again.csv",
+      "report sales.rows",
+      "pack sales.csv sales.rows",
+    )
+
+    // Whenever the file is replaced, as by `pack`, the command has to wait for the new one.
+    (pause, replacements) = each((900ms, 0), (1100ms, 0), (60s, 0), (400ms, 3), (2s, 2))
+    bytes = read_file_bytes("sales.rows") else panic("it was packed")
+    expected = if pause * (replacements + 1) > 1s { waiting } else { "" }
+    waiter = main_host().run_function(() => {
+      var in_use = locks.open("sales.rows", :writing)
+      started = start_command(command)
+      wait(pause)
+      for _ in 0..replacements {
+        io.save("new.rows", bytes)
+        next = locks.open("new.rows", :writing)
+        io.rename("new.rows", "sales.rows")
+        in_use = next
+        wait(pause)
+      }
+
+      expect started.exit_code() is none and started.stderr() == expected
+      in_use.close()
+      started
+    })
+
+    expect waiter.wait_for_exit(5s) == 0 and waiter.stderr() == expected
+  })
+}
