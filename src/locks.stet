@@ -1,17 +1,31 @@
 // Commands take turns by locking the packed file itself. A lock lasts until its File is dropped.
 import io
+import system
 
 pub type Purpose = reading | writing
 
-// Opens the file and waits for its lock, which only readers share.
+// Opens the file and waits for its lock, which only readers share. After a second, it says so.
 pub fn open(path: Path, purpose: Purpose) -> io.File {
+  notice_at = Clock.monotonic() + 1s
+  var has_said = false
+
   // The command that had the lock may have put a new file at this path, so then we lock that one.
   loop {
     file = if purpose is :writing { io.open_to_write(path, create: false) } else { io.open(path) }
+
+    // An endless wait would log a second notice of its own, so it's an hour at a time.
+    wait = if has_said { 1h } else { max(notice_at - Clock.monotonic(), 0s) }
     is_current = {
-      file.lock(shared: purpose is :reading)
+      file.lock(wait, shared: purpose is :reading)
       io.stat(path) is some(current) and current.is_same_file(file.stat())
-    } catch io.Error { reason: :missing, .. } {
+    } catch e {
+      if e.reason is not :missing | :busy { fail e }
+      if e.reason is :busy and not has_said {
+        name = system.unquoted_line(path.display())
+        Log.line("narrow: waiting for another command to finish with {name}")
+        has_said = true
+      }
+
       false
     }
 

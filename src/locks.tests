@@ -23,3 +23,19 @@ test "a command that waited while the file was replaced gets the new one" {
 
   expect contents == "new".bytes
 }
+
+test "a command never gives up waiting" {
+  io.save("rows", "old")
+  (_, contents) = tasks.all(
+    () => {
+      _in_use = open("rows", :reading)
+      _ = tasks.sleep(70m)
+    },
+    () => {
+      _ = tasks.sleep(1s)
+      open("rows", :writing).read_all()
+    },
+  )
+
+  expect contents == "old".bytes
+}

@@ -343,7 +343,7 @@ test "every command that has waited a second says so once, and goes on waiting" 
     )
 
     // Whenever the file is replaced, as by `pack`, the command has to wait for the new one.
-    (pause, replacements) = each((900ms, 0), (1100ms, 0), (60s, 0), (400ms, 3), (2s, 2))
+    (pause, replacements) = each((900ms, 0), (1100ms, 0), (15s, 0), (400ms, 3), (2s, 2))
     bytes = read_file_bytes("sales.rows") else panic("it was packed")
     expected = if pause * (replacements + 1) > 1s { waiting } else { "" }
     waiter = main_host().run_function(() => {
