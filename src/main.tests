@@ -1,6 +1,7 @@
 // These tests run the real main on a simulated machine.
 import codec
 import crc
+import unix
 import server/scenarios {
   CommandResult, check_all_or_nothing, check_concurrent, main_host, read_file, read_file_bytes,
   run_command, start_command, wait, write_file,
@@ -364,5 +365,35 @@ test "every command that has waited a second says so once, and goes on waiting" 
     })
 
     expect waiter.wait_for_exit(5s) == 0 and waiter.stderr() == expected
+  })
+}
+
+fn file_names() -> List<Text> { main_host().edit_disk(disk => disk.files.keys().sorted()) }
+
+test "a signal at any moment of a save ends it, with a whole output and no other file"
+    with scenarios {
+  with_packed_sales(() => {
+    (command, new_output) = each(
+      ("pack sales.csv out", read_file_bytes("sales.rows")),
+      ("unpack sales.rows -o out", read_file_bytes("sales.csv")),
+    )
+
+    signal = each(unix.SignalKind.int, :term, :hup)
+    scenarios.set_disk_fault(:slow(10ms))
+    var moment = 5ms
+    loop {
+      write_file("out", "earlier")
+      names = file_names()
+      saver = start_command(command)
+      wait(moment)
+      if saver.exit_code() == 0 { break }
+      saver.signal(signal)
+      expect saver.wait_for_exit(100ms) == signal.exit_code() and saver.stderr() == ""
+      expect file_names() == names
+      expect read_file("out") == "earlier" or read_file_bytes("out") == new_output
+      moment += 10ms
+    }
+
+    expect moment > 20ms
   })
 }
