@@ -1,5 +1,6 @@
 #!/bin/sh
-# Runs test/large.sh on a hundred million rows, which takes about five minutes and 14 GB of disk.
+# Runs test/large.sh and test/signals.sh on a hundred million rows, which takes about ten minutes and
+# 15 GB of disk.
 # Set PROGRAM to the absolute path of the built program.
 set -eu
 
@@ -8,3 +9,5 @@ folder=$(mktemp -d)
 trap 'rm -rf "$folder"' EXIT
 cd "$folder"
 ROWS=100000000 "$tests/large.sh"
+rm ./*
+ROWS=100000000 "$tests/signals.sh"

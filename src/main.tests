@@ -368,7 +368,7 @@ test "every command that has waited a second says so once, and goes on waiting" 
   })
 }
 
-fn file_names() -> List<Text> { main_host().edit_disk(disk => disk.files.keys().sorted()) }
+fn file_names() -> List<Text> { main_host().run_function(() => io.list_names(".")) }
 
 test "a signal at any moment of a save ends it, with a whole output and no other file"
     with scenarios {

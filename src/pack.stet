@@ -1,5 +1,7 @@
 // Writes the packed file that was planned for a CSV file.
 import file_changes { Writer }
+import io
+import tasks
 import ./checksums { Sealer }
 import ./header { Header, Sections }
 import ./locks
@@ -22,12 +24,13 @@ pub fn save(input: Source, planned: Header, path: Path) {
   _old_file = locks.before_replacing(path)
   file_changes.save_by_writer(path, (edit writer) => {
     writer.add(planned.encode())
-    pad_to(edit writer, sections.rows_at)
+    pad_to(edit writer, sections.rows_at, path)
     written = input.fold(
       notations,
       Output { writer: writer.take(), sealer },
       batch => rows.pack(batch, planned.fields, sections.row),
       (edit output, first_row, take packed) => {
+        stop_if_canceled(path)
         has_room = output.entries + packed.exceptions.size <= sections.side_entries
           and first_row + packed.bytes.size / sections.row.size <= planned.rows
 
@@ -48,7 +51,7 @@ pub fn save(input: Source, planned: Header, path: Path) {
       panic("the rows don't end where they were planned to")
     }
 
-    pad_to(edit writer, sections.end)
+    pad_to(edit writer, sections.end, path)
   })
 }
 
@@ -64,10 +67,18 @@ fn Output.add(edit self, packed: Packed, first_cell: Size, sections: Sections) {
   @entries += packed.exceptions.size
 }
 
-fn pad_to(edit writer: Writer, end: Size) {
+fn pad_to(edit writer: Writer, end: Size, path: Path) {
   require writer.position() <= end
   claim if succeeds { writer.position() == end }
 
   zeros = List.filled(min(end - writer.position(), 1 << 20), u8(0))
-  while writer.position() < end { writer.add(zeros.first_items(end - writer.position())) }
+  while writer.position() < end {
+    stop_if_canceled(path)
+    writer.add(zeros.first_items(end - writer.position()))
+  }
+}
+
+// A Writer notices a cancel only once the whole file is written.
+fn stop_if_canceled(path: Path) {
+  if not tasks.yield_now() { fail io.error(path, :canceled) }
 }

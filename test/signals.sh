@@ -1,8 +1,8 @@
 #!/bin/sh
-# Stops the built program with real signals while it's saving.
+# Stops the built program with real signals while it's saving $ROWS made-up sales.
 set -eu
 
-awk -v rows=1000000 -f "$(dirname "$0")/sales.awk" > sales.csv
+awk -v rows="${ROWS:-1000000}" -f "$(dirname "$0")/sales.awk" > sales.csv
 "$PROGRAM" pack sales.csv sales.rows > report
 mkdir out
 
@@ -30,11 +30,15 @@ for command in 'pack sales.csv out/saved' 'unpack sales.rows -o out/saved'; do
     kill -$signal $pid
     kill -CONT $pid 2> /dev/null || true
     code=0
+    sent=$(date +%s%3N)
     wait $pid 2> /dev/null || code=$?
     found="exit code $code, files $(ls -A out | xargs), $(head -c 8 out/saved)$(cat printed)"
     if [ "$found" != "exit code $((128 + signal)), files saved, earlier" ]; then
       echo "$command, after signal $signal: $found"
       exit 1
     fi
+
+    took=$(($(date +%s%3N) - sent))
+    [ $took -lt 3000 ] || { echo "$command took $took ms to end after signal $signal"; exit 1; }
   done
 done
