@@ -2,15 +2,14 @@
 // option or a file that can't be read or written.
 import cli
 import io
-import sockets
 import system
-import tasks
 import ./header { Damaged, Field }
 import ./journal
 import ./locks
 import ./pack
 import ./report
 import ./row_file { DamagedRows, NoSuchRow }
+import ./signals
 import ./source { BadInput }
 import ./survey
 
@@ -100,31 +99,11 @@ fn check_distinct(input: Path, output: Path) {
   }
 }
 
-// Runs `save`. A signal cancels it, so that it removes its temporary file, and then ends the
-// program.
-fn save_until_signal<E>(out: Path?, save: fn() fails E | io.Error) {
-  // A pipe or a terminal has no such file, and a write that's stuck there couldn't be canceled.
-  path = out else return save()
-  if io.stat(path) is some(found) and found.kind is not :file { return save() }
-
-  // There's no time limit, since it could end the program in a long sync, before the removal.
-  (_, received) = sockets.until_signal([:int, :term, :hup], forever, () => {
-    save() catch e {
-      if not tasks.is_canceled() { fail e }
-    }
-  })
-
-  if received is some(signal) {
-    Signals.exit_with_signal(signal)
-    tasks.quit(signal.exit_code())
-  }
-}
-
 fn pack_file(csv: Path, file: Path) {
   check_distinct(csv, file)
   input = source.open(csv)
   planned = survey.plan(input)
-  save_until_signal(file, () => pack.save(input, planned, file))
+  signals.cancel_save(() => pack.save(input, planned, file))
   io.write_stdout(report.describe_plan(planned))
 }
 
@@ -161,10 +140,7 @@ fn parse_changes(changes: [Text], fields: [Field]) -> Map<Size, Int?> {
 fn unpack_file(file: Path, out: Path?) {
   if out is some(path) { check_distinct(file, path) }
   packed = row_file.open(file)
-  save_until_signal(
-    out,
-    () => io.save_or_print(out, add => packed.write_csv(0, packed.header.rows, add)),
-  )
+  signals.save_or_print(out, add => packed.write_csv(0, packed.header.rows, add))
 }
 
 fn complain(exit_code: u8, message: Str) -> u8 {

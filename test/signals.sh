@@ -11,7 +11,7 @@ mkdir out
 pause_while_saving() {
   for _ in $(seq 20); do
     echo earlier > out/saved
-    env --default-signal "$PROGRAM" "$@" > printed 2>&1 &
+    env "${handling:---default-signal}" "$PROGRAM" "$@" > printed 2>&1 &
     pid=$!
     until [ -e out/.saved.* ] || [ "$(wc -c < out/saved)" -gt 8 ] || [ -s printed ]; do :; done
     kill -STOP $pid || true
@@ -42,3 +42,24 @@ for command in 'pack sales.csv out/saved' 'unpack sales.rows -o out/saved'; do
     [ $took -lt 3000 ] || { echo "$command took $took ms to end after signal $signal"; exit 1; }
   done
 done
+
+# A signal that was ignored at startup, as under nohup, still is.
+for command in 'pack sales.csv out/saved' 'unpack sales.rows -o out/saved'; do
+  handling=--ignore-signal=INT,HUP pause_while_saving $command
+  kill -INT $pid
+  kill -HUP $pid
+  kill -CONT $pid
+  wait $pid
+done
+
+cmp out/saved sales.csv
+
+# A signal isn't held up by a pipe that nobody reads.
+mkfifo pipe
+"$PROGRAM" unpack sales.rows -o pipe &
+exec 3< pipe
+head -c 1 <&3 > first
+kill $!
+code=0
+wait $! 2> /dev/null || code=$?
+[ $code -eq 143 ]
