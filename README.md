@@ -19,10 +19,10 @@ Build it with `stet build -o tmp/narrow`, and put tmp/ on your PATH. Then try it
     rows          16,000,000 bytes  1,000,000 x 16, with 0 of padding
     side table         7,557 bytes  687 x 11
     code tables      241,368 bytes
-    overhead             717 bytes
-    total         16,249,642 bytes
-    plain layout  64,000,717 bytes
-    saved         47,751,075 bytes  74.6%
+    overhead          63,253 bytes
+    total         16,312,178 bytes
+    plain layout  64,063,253 bytes
+    saved         47,751,075 bytes  74.5%
     $ narrow set sales.rows 17 units=250000 discount=
     $ narrow get sales.rows 17
     sale,day,store,product,units,price,discount,till_time
@@ -41,6 +41,21 @@ Your numbers may differ a little, since each awk has its own random numbers.
 
 The input has a header, and each field holds whole numbers of up to 64 bits, decimals, or dates such as 2027-01-07. An empty cell is a missing value. The exit code is 1 if the data or the request is refused, and 2 for a wrong option or a file that can't be read or written.
 
+## Damage
+Each block of about 2,048 cells has a checksum, which covers its rows and their entries in the side table. `get`, `unpack` and `set` check every block that they use. If one is damaged, they exit with 1 and name the rows:
+
+    narrow: can't use rows 499968 to 500479: they're damaged
+
+Any rows that were printed before that are right, and `get` still reads the others. Damage in several places is reported a range at a time. A damaged header makes the whole file unreadable. `report` doesn't read the rows, so to check a whole file, run `narrow unpack FILE > /dev/null`. Checksums find damage and can't repair it. They count as overhead, in the plain layout too, and add 0.39% to the sales above.
+
+**Files that were packed before there were checksums still work, unchecked,** so a flipped bit in one can give a wrong value. They begin with `NARROW01`, and new ones with `NARROW02`. `set` doesn't add checksums. To get them, unpack the file and pack it again.
+
+## Limits
+- **Types are learned from the cells, and can't be declared.** A field that's empty at packing holds whole numbers, so it can never be `set` to 1.5 or a date. Nor can `set` give a field more decimal places than it was packed with. Unpack the file, edit it and pack it again.
+- **A field keeps the most decimal places that any of its cells has,** so 19.9 may read back as 19.90. One stray 0.30000000000000004 gives its field 17 places, at which nothing above 92.23 fits. The file is then refused, with the line and text of both cells.
+- **The sample is 32 MB, however wide the rows are,** and a code table lists only values that are in it. So wide rows can pack less well: 60,000 product codes take 2 bytes each in a file of 10 fields, and 8 in one of 200.
+- **`set` doesn't choose the layout again.** Enough oversized updates can make a file larger than the plain layout, until it's unpacked and packed again. `set` and `report` say when that has happened.
+
 ## How it chooses
 A field takes 1, 2 or 4 bytes as a range (`base + code * step`), 1 or 2 as a position in a code table, or a plain 8. Every width reserves one code for a missing value and one for the exception marker. A sample suggests the bases, steps and tables, and then every row is read to count the exceptions that each would have. Fields are aligned, so the widths are chosen together, for the smallest total of rows, padding, code tables and side table. The file's format is at the top of src/header.stet.
 
@@ -51,16 +66,19 @@ On four cores, a hundred million of those sales (5.8 GB of CSV) are packed in 23
 - **Text.** A cell that's accepted is printed as the text that it came from, apart from its quotes and any zeros that fill out its field's decimal places. That holds for both parsers, and for the values given to `set`. Whatever is printed parses back to the same value. Splitting and joining lines, and settling on each field's decimal places, are only tested.
 - **Codes.** A cell's code stands for that same value, or for a missing value if it was missing, or else is the marker that sends the reader to the side table. A value gets the marker just when its field has no code for it.
 - **Rows.** Fields stay inside their row and don't overlap. Unpacking a batch of rows gives back the cells that were packed: every marker has its entry and finds it, and there are no other entries. An entry reads back from its bytes, however many cells the file has. Putting the batches in a file, fetching a batch's rows and entries from it, and reading the header back are only tested.
-- **Size.** The planned file is smaller than the plain one, counting the header, padding, code tables and side table, or else it is the plain one. The exceptions that are counted in a batch are just the cells that would get the marker. Adding up the batches' counts is only tested.
-- **Updates.** An update writes the code of each cell that it's given, an entry for each marker, and the journal's slot, and nothing else but what's left of an earlier update. So the header and the other cells' codes are untouched. An entry goes over one that was read for that same cell, or else at the end of the file. That a cell's existing entry is always found, and that `set` matches names to the right fields, are only tested.
-- **Order of writes.** No code or entry is written until the whole update is durable in the journal's slot, and the slot isn't cleared until they're durable too. That this makes an update safe through a crash is only tested.
+- **Size.** The planned file is smaller than the plain one, counting the header, checksums, padding, code tables and side table, or else it is the plain one. The exceptions that are counted in a batch are just the cells that would get the marker. Adding up the batches' counts is only tested.
+- **Updates.** An update writes the code of each cell that it's given, an entry for each marker, its block's checksum and the journal's slot, and nothing else but what's left of an earlier update. So the header and the other cells' codes are untouched. An entry goes over one that was read for that same cell, or else at the end of the file. A checksum is written only for the row's own block, and only after that block has matched its old one. That the new checksum is the right one, that a cell's existing entry is always found, and that `set` matches names to the right fields, are only tested.
+- **Order of writes.** No code, entry or checksum is written until the whole update is durable in the journal's slot, and the slot isn't cleared until they're durable too. That this makes an update safe through a crash is only tested.
 
 **Only tested,** besides those:
 - That whole files read back exactly, including one that was worked out by hand from the format, and files of more than 2^32 cells.
 - That fields are aligned, and that no other mix of the suggested encodings is smaller. A better base, step or code table than the sample suggests may exist.
 - That the report prints the file's size.
-- That `set` and `pack` are all or nothing through kills, power cuts, disk errors and other commands at the same time.
+- That `set` and `pack` are all or nothing through kills, power cuts, disk errors and other commands at the same time, and that a crash never makes a file look damaged.
+- That a changed byte, a zeroed block or a lost entry gives no wrong value, before or after an update, and that the rows that are named are the ones that can't be read. The checksum is a CRC-32, so about one damaged block in four billion would still match it.
+- That files from before checksums read and update as they did.
+- That no command prints to the file that it reads, that a wait is announced once, and that a signal leaves no temporary file.
 
-**Checked as it runs:** that `pack` wrote just as many rows, entries and bytes as it planned, and that the CSV file didn't change meanwhile; and on reading, the header's checksum, that the file is long enough for its rows, and that its size and time haven't changed since it was opened. If a file has lost whole entries that updates added, that's noticed only when their rows are read. Rows and the side table have no checksum, so a flipped bit there can give a wrong value.
+**Checked as it runs:** that `pack` wrote just as many rows, entries and bytes as it planned, and that the CSV file didn't change meanwhile; and on reading, the checksums of the header and of each block, that the file is long enough for its rows, and that its size and time haven't changed since it was opened. If a file has lost whole entries that updates added, that's noticed only when their rows are read.
 
 `stet prove --list-claims` lists the claims, and the longer proofs are in src/proofs/. The scripts in slow/ check the built program on a hundred million rows, of 8 fields and of 43.
