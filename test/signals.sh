@@ -11,6 +11,7 @@ mkdir out
 pause_while_saving() {
   for _ in $(seq 20); do
     echo earlier > out/saved
+    rm -f printed
     env "${handling:---default-signal}" "$PROGRAM" "$@" > printed 2>&1 &
     pid=$!
     until [ -e out/.saved.* ] || [ "$(wc -c < out/saved)" -gt 8 ] || [ -s printed ]; do :; done
