@@ -4,19 +4,19 @@
 None.
 
 ## Rules that must always hold
-1. Every value reads back exactly as I gave it, including missing values and outliers, apart from zeros that fill out its decimal places. One that couldn't is refused.
-2. An ordinary value is never mistaken for the exception marker, or for a missing value.
-3. Packing never gives me a larger file than the plain layout would, counting checksums, padding, code tables and the side table.
+1. Every value reads back exactly as I gave it, including missing values and outliers, apart from zeros that fill out its decimal places. One that couldn't is refused. With `--text`, every cell reads back as I wrote it or set it, with no zeros added.
+2. An ordinary value is never mistaken for the exception marker, or for a missing value. A text is never taken for a number, a missing value or another text.
+3. Packing never gives me a larger file than the plain layout would, counting checksums, padding, code tables, the side table and text.
 4. The size in the report is the size of my file.
 5. An update changes the values that I named, and no others.
-6. A crash, or another command at the same time, never leaves me half an update or half a file.
+6. A crash, or another command at the same time, never leaves me half an update, half a file or a wrong text.
 7. If another program writes over a file while I'm reading it, I get an error and not a mix of the two.
-8. A damaged file never gives me a wrong value as if it were right, and `set` never makes damage look sound. Files from before checksums are the exception.
+8. A damaged file never gives me a wrong value or text as if it were right, and `set` never makes damage look sound. Files from before checksums are the exception.
 9. A sound file is never called damaged, even after a crash during `set`.
 
 ## Other rules
-- A field keeps up to 18 decimal places. A cell that doesn't fit at another's places is refused along with the first cell that has the field's most.
-- `007`, `+7` and `-0` are refused, since they wouldn't read back that way. So are `NA`, `1e3`, spaces around a value, and dates mixed with numbers.
+- Without `--text`, a field keeps up to 18 decimal places. A cell that doesn't fit at another's places is refused along with the first cell that has the field's most.
+- Without `--text`, `007`, `+7` and `-0` are refused, since they wouldn't read back that way. So are `NA`, `1e3`, spaces around a value, and dates mixed with numbers. The refusal of a cell suggests `--text`. That of a line with too many or too few cells doesn't.
 - Quotes around cells, CR LF and a byte-order mark are accepted, and aren't kept.
 - A blank line is a missing value in a file with one field, and an error in any other.
 - The header is one line, and no two fields may have the same name. The first line is always taken as the header, even if it's all numbers.
@@ -25,9 +25,15 @@ None.
 - The plain layout wins a tie. It has the same header, and two numbers that look like its reserved codes go to its side table.
 - A cell keeps its entry in the side table after it gets a value that fits, and uses it again later. The report counts entries, and its `exceptions` column is as of packing.
 - `set` and `pack` wait for other commands that have the packed file open, and readers wait for them. After a second, a command says so once on standard error, and it never gives up. So don't pipe a long `unpack` into a loop that updates the same file.
-- A command that prints is refused with exit code 1 if standard output is the file that it reads. `set` and `unpack -o` print nothing, so they go ahead. If standard error is that file, messages are dropped.
+- A command that prints is refused with exit code 1 if standard output is the file that it reads. `set`, `pack -q` and `unpack -o` print nothing, so they go ahead. If standard error is that file, messages are dropped.
 - SIGINT, SIGTERM and SIGHUP end `pack` and `unpack -o` by that signal, with no temporary file left. The earlier output stays, unless the new one was already complete. A sync that's under way finishes first, and a signal that was ignored at startup stays ignored. SIGKILL or a crash can leave a hidden `.NAME.….saving~` until the next save to that name.
 - `set` is refused for any row of a damaged block, even if it would replace the damaged value.
 - Damage to an entry that an update added can cost a second block, if the entry now seems to belong there.
 - A change by another program is noticed by the file's size and time, so `touch` counts as one, and a write that keeps both doesn't. The exit code is 2, and the rows that were printed before it are right. Renaming a new file over it doesn't disturb a reader.
 - A `set` that ends with a disk error may still have taken effect, as a whole. If it was cut short, the report counts its entries, but the total is the file's size as it is. If its record in the file is then damaged, the row reads as all old or all new, or is refused.
+- The 1,000 bytes of a value are counted without the quotes around it, and with a doubled quote as one. They don't limit the fields' names.
+- A CR at the very end of the CSV ends its last line, with or without `--text`.
+- `set` uses a text again if its field was packed with it, or if any update has added it. Any other is added to the file, and stays there when no cell has it any more. A `set` that's cut short may leave such a text too.
+- A cell that's set to an added text always takes an entry in the side table.
+- Packed texts are checked 64 at a time, and an added one by itself. Damage costs the rows that have those texts, and the first such row is named. `set` can replace a damaged text, but is refused if it meets damage as it looks for the new one.
+- The report's `text` line counts each text with its length. The checksums of packed texts count as overhead.
