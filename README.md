@@ -33,7 +33,7 @@ Your numbers may differ a little, since each awk has its own random numbers.
 | Command | What it does |
 |-|-|
 | `plan CSV` | Reports the layout and the savings, and writes nothing |
-| `pack CSV FILE` | Writes the rows, and prints the same report |
+| `pack CSV FILE [-q]` | Writes the rows, and prints the same report unless `-q` is given |
 | `get FILE ROW [-n COUNT]` | Prints rows as CSV. The first is row 0 |
 | `set FILE ROW FIELD=VALUE...` | Updates a row in place. `FIELD=` makes a value missing |
 | `unpack FILE [-o CSV]` | Prints or saves all the rows |

@@ -15,15 +15,19 @@ import ./survey
 
 // Chooses narrow fields for the records in a CSV file, and stores them as rows of a fixed size.
 type Command =
-  | plan(csv: cli.File)                  // report the best layout, and write nothing
-  | pack(csv: cli.File, file: cli.File)  // write the rows to FILE, and report the savings
-  | get(file: cli.File, row: Size, Get)  // print a row as CSV. The first is row 0
+  | plan(csv: cli.File)                        // report the best layout, and write nothing
+  | pack(csv: cli.File, file: cli.File, Pack)  // write the rows to FILE, and report the savings
+  | get(file: cli.File, row: Size, Get)        // print a row as CSV. The first is row 0
   // update a row with FIELD=VALUE, or FIELD= for a missing value
   | set(file: cli.File, row: Size, changes: Changes)
   | unpack(file: cli.File, Unpack)  // print all the rows as CSV
   | report(file: cli.File)          // report a packed file's layout and savings
 
 type Changes = List<Text> where it.size > 0
+
+data Pack {
+  quiet: Bool,  // print no report
+}
 
 data Get {
   count: Size = 1,  // how many rows to print
@@ -34,6 +38,7 @@ data Unpack {
 }
 
 Command is cli.Cli
+Pack is cli.Cli { quiet as "-q --quiet" }
 Get is cli.Cli { count as "-n --count" }
 Unpack is cli.Cli { out as "-o --out" }
 
@@ -54,7 +59,7 @@ data Refused { message: Text }
 fn Command.input(self) -> Path {
   match self {
     :plan(file)
-      | :pack(file, _)
+      | :pack(file, _, _)
       | :get(file, _, _)
       | :set(file, _, _)
       | :unpack(file, _)
@@ -64,7 +69,8 @@ fn Command.input(self) -> Path {
 
 fn Command.prints(self) -> Bool {
   match self {
-    :plan(_) | :pack(_, _) | :get(_, _, _) | :report(_) => true
+    :plan(_) | :get(_, _, _) | :report(_) => true
+    :pack(_, _, options) => not options.quiet
     :unpack(_, unpack) => unpack.out is none
     :set(_, _, _) => false
   }
@@ -82,7 +88,7 @@ fn run(command: Command) {
 
   match command {
     :plan(csv) => io.write_stdout(report.describe_plan(survey.plan(source.open(csv.path()))))
-    :pack(csv, file) => pack_file(csv.path(), file.path())
+    :pack(csv, file, options) => pack_file(csv.path(), file.path(), options)
     :get(file, row, get) => {
       packed = row_file.open(file.path())
       io.with_stdout(add => packed.write_csv(row, get.count, add))
@@ -99,12 +105,12 @@ fn check_distinct(input: Path, output: Path) {
   }
 }
 
-fn pack_file(csv: Path, file: Path) {
+fn pack_file(csv: Path, file: Path, options: Pack) {
   check_distinct(csv, file)
   input = source.open(csv)
   planned = survey.plan(input)
   signals.cancel_save(() => pack.save(input, planned, file))
-  io.write_stdout(report.describe_plan(planned))
+  if not options.quiet { io.write_stdout(report.describe_plan(planned)) }
 }
 
 fn update_row(file: Path, row: Size, changes: [Text]) {

@@ -90,6 +90,13 @@ test "pack writes a file of the size that it reports" with scenarios {
   })
 }
 
+test "pack -q writes the same file, and prints nothing" with scenarios {
+  with_packed_sales(() => {
+    expect run_command("pack -q sales.csv quiet.rows") == CommandResult {}
+    expect read_file_bytes("quiet.rows") == read_file_bytes("sales.rows")
+  })
+}
+
 test "pack won't replace its input" with scenarios {
   with_tool(() => {
     expect run_command("pack sales.csv ./sales.csv")

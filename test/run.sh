@@ -55,6 +55,8 @@ done
 # Commands that print nothing go ahead, and their messages stay out of the file too.
 expect_exit 0 sh -c '"$PROGRAM" unpack in.rows -o again.csv >> in.rows'
 cmp again.csv in.csv
+expect_exit 0 sh -c '"$PROGRAM" pack -q in.csv quiet.rows >> in.csv'
+cmp in.csv kept.csv
 expect_exit 1 sh -c '"$PROGRAM" set in.rows 99 units=1 >> in.rows 2>&1'
 cmp in.rows kept.rows
 expect_exit 0 sh -c '"$PROGRAM" set in.rows 0 units=70000 price=70000 >> in.rows 2>&1'
