@@ -29,7 +29,7 @@ pub inline fn scan(text: [u8], at: Size, written_as: Notation?) -> Scanned? {
   if text[inside.end] == '"' { Scanned { ..inside, end: inside.end + 1 } } else { none }
 }
 
-inline fn scan_bare(text: [u8], at: Size, written_as: Notation?) -> Scanned? {
+pub inline fn scan_bare(text: [u8], at: Size, written_as: Notation?) -> Scanned? {
   claim if result is some(scanned) {
     at <= scanned.end <= text.size
       and notation.is_bare_text_of(scanned.cell, written_as, text[at..scanned.end])
