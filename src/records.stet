@@ -3,6 +3,7 @@
 // No cell that's accepted has a comma or a line break in it, so lines can be parsed in any order.
 import ./fast_cells
 import ./notation { Misfit, Notation, Places }
+import ./texts { Flaw }
 
 // Some rows, as a list of cells for each field. An empty cell is none.
 pub data Batch { rows: Size, columns: List<List<Int?>> }
@@ -11,7 +12,10 @@ pub fn Batch.empty(field_count: Size) -> Batch {
   Batch { rows: 0, columns: List.filled(field_count, List<Int?>()) }
 }
 
-pub type Problem = cell_count(Size) | misfit(field: Size, text: Text, reason: Misfit)
+pub type Problem =
+  | cell_count(Size)
+  | misfit(field: Size, text: Text, reason: Misfit)
+  | flawed(field: Size, flaw: Flaw)
 
 // `row` counts from the first of the lines that were being parsed.
 pub data BadRow { row: Size, problem: Problem }

@@ -148,6 +148,7 @@ fn Source.explain(self, bad: BadRow) -> BadInput {
     :cell_count(count) => "expected {@names.size.with_noun("cell")}, but found {count}"
     :misfit(field, text, reason) =>
       "{@names[field]}: \"{text.first_bytes(40)}\" {@why_refused(field, text, reason)}"
+    :flawed(field, flaw) => "{@names[field]}: {flaw.message}"
   }
 
   BadInput { line: line_of(bad.row), message }
