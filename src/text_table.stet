@@ -1,0 +1,116 @@
+// The texts that a field was packed with, which never change. They're sorted by their bytes, so
+// that an update can find one without reading them all, and each comes after its size, in LEB128.
+// Then there's a seal for each block of 64:
+//
+//   4 bytes  a CRC-32 of the seal's own offset in the file, as 8 bytes, and then of the block
+//   4 bytes  the block's size
+//   8 bytes  how many bytes come before the block in the table
+//
+// The offset is in the checksum so that a seal in the wrong place can't give another block's texts.
+import crc
+import cursor
+import leb128
+import ./dictionary { Dictionary }
+import ./journal { JournaledFile }
+
+pub const block_texts = 64
+const seal_bytes = 16
+
+// `text_bytes` leaves out the seals.
+pub data TextTable { at: Size, count: Size, text_bytes: Size }
+
+// A block doesn't match its seal.
+pub data DamagedBlock {}
+
+pub fn size_for(count: Size, text_bytes: Size) -> Int {
+  text_bytes + seal_bytes * count.ceil_div(block_texts)
+}
+
+pub fn text_bytes_for(texts: Dictionary) -> Size {
+  var total = 0, stored = List<u8>()
+  for position in 0..texts.count() {
+    stored.clear()
+    leb128.put(edit stored, u64(texts.text(position).size))
+    total += stored.size + texts.text(position).size
+  }
+
+  total
+}
+
+pub fn TextTable.block_count(self) -> Size { @count.ceil_div(block_texts) }
+
+fn TextTable.seal_at(self, block: Size) -> Size { @at + @text_bytes + block * seal_bytes }
+
+fn TextTable.checksum(self, block: Size, bytes: [u8]) -> u32 {
+  crc.crc32(crc.crc32(0, u64(@seal_at(block)).le_bytes()), bytes)
+}
+
+pub fn TextTable.write<E>(self, texts: Dictionary, add: fn([u8]) fails E) {
+  var seals = List<u8>(), before = 0
+  for block in 0..@block_count() {
+    var bytes = List<u8>()
+    for position in block * block_texts..min((block + 1) * block_texts, @count) {
+      cursor.put_length_prefixed(edit bytes, texts.text(position))
+    }
+
+    add(bytes)
+    seals.put_le32(@checksum(block, bytes))
+    seals.put_le32(u32(bytes.size))
+    seals.put_le_i64(before)
+    before += bytes.size
+  }
+
+  add(seals)
+}
+
+// Texts that matched their checksum, end to end.
+pub type Block { bytes: List<u8>, bounds: List<u32> }
+
+pub inline fn Block.text(self, index: Size) -> [u8] { @bytes[@bounds[index]..@bounds[index + 1]] }
+
+fn Block.count(self) -> Size { @bounds.size - 1 }
+
+// Returns none if the block is damaged.
+pub fn TextTable.read_block(self, file: JournaledFile, number: Size) -> Block? {
+  seal = file.read(@seal_at(number), seal_bytes)
+  size = Int(seal.load_le32(4))
+  before = try Size.of(Int.wrap(seal.load_le64(8)))
+  if before + size > @text_bytes { return none }
+  bytes = file.read(@at + before, size)
+  if @checksum(number, bytes) != seal.load_le32(0) { return none }
+  split(bytes, min(block_texts, @count - number * block_texts)) catch cursor.Error(_) { none }
+}
+
+fn split(bytes: [u8], count: Size) -> Block? {
+  var input = cursor.new(bytes), block = Block { bytes: [], bounds: [0] }
+  block.bytes.reserve(bytes.size)
+  block.bounds.reserve(count)
+  for _ in 0..count {
+    block.bytes.extend(input.length_prefixed())
+    block.bounds.push(u32(block.bytes.size))
+  }
+
+  if input.is_at_end() { block } else { none }
+}
+
+// Returns the text's position, if the table has it.
+pub fn TextTable.find(self, file: JournaledFile, text: [u8]) -> Size? {
+  var low = 0, high = @block_count()
+  while low < high {
+    number = (low + high) / 2
+    block = @read_block(file, number) else fail DamagedBlock {}
+    if text < block.text(0) {
+      high = number
+    } else if text > block.text(block.count() - 1) {
+      low = number + 1
+    } else {
+      for index in 0..block.count() {
+        if block.text(index) == text { return number * block_texts + index }
+      }
+
+      break
+    }
+  }
+
+  none
+}
