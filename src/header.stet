@@ -1,6 +1,7 @@
 // A packed file's header, and where it puts everything else. Numbers are little-endian.
 //
 //   header      see `Header.encode`
+//   texts       each field's, if cells are kept as written (text_table.stet)
 //   slot        the update that's in progress, if there is one (journal.stet)
 //   seals       a checksum for each block of rows (checksums.stet)
 //   side table  an entry for each exception, sorted by cell (side_table.stet)
@@ -10,7 +11,8 @@
 // Seven bytes are set aside to align the rows, and those that aren't needed come after them. So the
 // overhead is the same for every layout, and can't affect which is the smallest.
 //
-// Files from before checksums have another magic number, no seals and a smaller slot.
+// Files from before checksums have another magic number, no seals and a smaller slot. Files that
+// keep text have a third, and more about each field in their header.
 import crc
 import cursor { Cursor }
 import leb128
@@ -20,20 +22,46 @@ import ./journal { Slot }
 import ./layout { RowLayout }
 import ./notation { Notation, Places }
 import ./side_table { EntryFormat }
+import ./style { Style }
+import ./text_table { TextTable }
+import ./texts
 
 const magic = "NARROW02"
 const unchecked_magic = "NARROW01"
+const text_magic = "NARROW03"
 const date_tag = 255
 
 // The magic number and the header's size.
 pub const prefix_bytes = 16
 
 // `exceptions` counts the field's entries in the side table when it was packed.
-pub data Field { name: Text, notation: Notation, encoding: Encoding, exceptions: Size }
+pub data Field {
+  name: Text,
+  notation: Notation,
+  encoding: Encoding,
+  exceptions: Size,
+  texts: FieldTexts? = none,
+}
+
+// What a field has if its cells are kept as written: the rest of its style, and the size of its
+// table of texts.
+pub data FieldTexts { least_places: Places, count: Size, text_bytes: Size }
+
+pub fn Field.style(self) -> Style {
+  Style { notation: @notation, least_places: @texts?.least_places else notation.max_places }
+}
+
+pub fn Field.can_hold(self, value: Int) -> Bool {
+  @notation.can_write(value) or (value < texts.first_number and @texts is not none)
+}
 
 // `plain_bytes` is the size that the file would have had in the plain layout.
 pub data Header { fields: List<Field>, rows: Size, plain_bytes: Size, is_checked: Bool }
-  where fields.size > 0
+  where fields.size > 0,
+    every field in fields { (field.texts is none) == (fields[0].texts is none) },
+    is_checked or fields[0].texts is none
+
+pub fn Header.keeps_text(self) -> Bool { @fields[0].texts is not none }
 
 pub data Damaged { reason: Text }
 
@@ -53,11 +81,12 @@ pub fn Sections.seal_at(self, block: Size) -> Size { @seals_at + block * checksu
 
 pub spec fn Header.widths(self) -> [Width] { @fields.map(field => field.encoding.width()) }
 
-// The size of the packed file: the part that no layout can change, the rows with their padding, the
-// code tables and the side table.
+// The size of the packed file: the parts that no layout can change, the rows with their padding,
+// the code tables and the side table.
 pub spec fn Header.file_bytes(self) -> Int {
   overhead_bytes(@fields.map(field => field.name))
     + (if @is_checked { checking_bytes(@rows, @fields.size) } else { 0 })
+    + @fields.sum(field => text_keeping_bytes(field.texts))
     + @rows * layout.padded_size(@widths())
     + @fields.sum(field => field.encoding.table_bytes())
     + @fields.sum(field => field.exceptions) * side_table.entry_bytes(@rows * @fields.size)
@@ -79,6 +108,17 @@ pub spec fn checking_bytes(rows: Int, field_count: Int) -> Int {
   checksums.bytes_for(rows, field_count) + 24
 }
 
+// What it adds to keep a field's cells as written: its part of the header, and its table of texts.
+pub spec fn text_keeping_bytes(kept: FieldTexts?) -> Int { summary_bytes(kept) + table_size(kept) }
+
+spec fn summary_bytes(kept: FieldTexts?) -> Int {
+  if kept is none { 0 } else { 17 }
+}
+
+fn table_size(kept: FieldTexts?) -> Int {
+  if kept is some(given) { text_table.size_for(given.count, given.text_bytes) } else { 0 }
+}
+
 spec fn Header.seals_bytes(self) -> Int {
   if @is_checked { checksums.bytes_for(@rows, @fields.size) } else { 0 }
 }
@@ -86,6 +126,7 @@ spec fn Header.seals_bytes(self) -> Int {
 spec fn Header.encoded_bytes(self) -> Int {
   44
     + @fields.sum(field => field_bytes(field.name))
+    + @fields.sum(field => summary_bytes(field.texts))
     + @fields.sum(field => field.encoding.table_bytes())
 }
 
@@ -94,7 +135,7 @@ spec fn field_bytes(name: Str) -> Int { leb128.encoding(name.size).size + name.s
 
 // Whether the parts are in order, and each has room for what the header says is in it.
 pub spec fn Sections.suit(self, packed: Header) -> Bool {
-  @slot.at == packed.encoded_bytes()
+  @slot.at == packed.encoded_bytes() + packed.fields.sum(field => table_size(field.texts))
     and @slot.at + @slot.size == @seals_at
     and @seals_at + packed.seals_bytes() == @side_at
     and @side_at + @side_entries * @entry.size() <= @rows_at
@@ -116,13 +157,26 @@ pub fn Header.sections(self) -> Sections {
   entry = EntryFormat.new(@rows * @fields.size)
 
   // An update may change a code and an entry for each field, and one checksum.
-  slot = Slot.new(@encode().size, 2 * @fields.size + Int(@is_checked))
+  texts_end = @encode().size + @fields.sum(field => table_size(field.texts))
+  slot = Slot.new(texts_end, 2 * @fields.size + Int(@is_checked))
   seals_at = slot.end()
   side_at = seals_at + checksums.seal_bytes * (@blocks()?.count() else 0)
   side_entries = @fields.sum(field => field.exceptions)
   side_end = side_at + side_entries * entry.size()
   end = side_end + 7 + @rows * row.size
   Sections { row, entry, slot, seals_at, side_at, side_entries, rows_at: side_end.round_up(8), end }
+}
+
+// Returns each field's table, or nothing if the file doesn't keep text.
+pub fn Header.text_tables(self) -> List<TextTable> {
+  var tables = List<TextTable>(), at = @encode().size
+  for field in @fields {
+    kept = field.texts else break
+    tables.push(TextTable { at, count: kept.count, text_bytes: kept.text_bytes })
+    at += table_size(kept)
+  }
+
+  tables
 }
 
 // A field takes the same space whatever its encoding, apart from a code table's values.
@@ -135,23 +189,31 @@ pub fn Header.encode(self) -> List<u8> {
     invariant body.size
       == 24
         + @fields[..index].sum(done => field_bytes(done.name))
+        + @fields[..index].sum(done => summary_bytes(done.texts))
         + @fields[..index].sum(done => done.encoding.table_bytes())
 
     field.encode(edit body)
   }
 
-  start = if @is_checked { magic } else { unchecked_magic }
+  start = if @keeps_text() { text_magic } else if @is_checked { magic } else { unchecked_magic }
   var bytes = concat([start, u64(prefix_bytes + body.size + 4).le_bytes(), body])
   bytes.put_le32(crc.crc32(0, bytes))
   bytes
 }
 
 fn Field.encode(self, edit out: List<u8>) {
-  claim out.size == old out.size + field_bytes(@name) + @encoding.table_bytes()
+  claim out.size
+    == old out.size + field_bytes(@name) + summary_bytes(@texts) + @encoding.table_bytes()
 
   cursor.put_length_prefixed(edit out, @name)
   out.push(if @notation is :number(places) { u8(places) } else { date_tag })
   out.put_le_i64(@exceptions)
+  if @texts is some(kept) {
+    out.push(u8(kept.least_places))
+    out.put_le_i64(kept.count)
+    out.put_le_i64(kept.text_bytes)
+  }
+
   out.push(u8(@encoding.width().bytes))
   (kind, numbers) = match @encoding {
     :plain => ("P", [0, 0])
@@ -168,7 +230,7 @@ fn Field.encode(self, edit out: List<u8>) {
 
 // Returns the size of the header that a file starts with, given its first `prefix_bytes`.
 pub fn size_from_prefix(prefix: [u8], file_size: Size) -> Size {
-  if not prefix.starts_with(magic) and not prefix.starts_with(unchecked_magic) {
+  if not [magic, unchecked_magic, text_magic].any(start => prefix.starts_with(start)) {
     fail Damaged { reason: "it isn't a packed file" }
   }
 
@@ -187,32 +249,35 @@ pub fn decode(bytes: [u8], file_size: Size) -> Header {
 
   checked = bytes[..bytes.size - 4]
   if crc.crc32(0, checked) != bytes.load_le32(checked.size) { fail invalid() }
-  header = read_header(checked[prefix_bytes..], bytes.starts_with(magic)) catch cursor.Error(_) {
+  header = read_header(checked[prefix_bytes..], bytes[..magic.size]) catch cursor.Error(_) {
     fail invalid()
   }
 
-  // The first test keeps the sums in `sections` from overflowing.
+  // The first tests keep the sums in `sections` from overflowing.
   least_row_bytes = header.fields.size
-  if header.rows > file_size / least_row_bytes or header.sections().end > file_size {
+  if header.rows > file_size / least_row_bytes
+      or header.fields.any(field => table_size(field.texts) > file_size)
+      or header.sections().end > file_size {
     fail cut_short()
   }
 
   header
 }
 
-fn read_header(body: [u8], is_checked: Bool) -> Header {
+fn read_header(body: [u8], start: [u8]) -> Header {
+  keeps_text = start == text_magic.bytes
   var input = cursor.new(body), fields = List<Field>()
   rows = read_size(edit input)
   plain_bytes = read_size(edit input)
-  for _ in 0..read_size(edit input) { fields.push(read_field(edit input)) }
+  for _ in 0..read_size(edit input) { fields.push(read_field(edit input, keeps_text)) }
   if fields.is_empty() or not input.is_at_end() { fail invalid() }
   if fields.any(field => field.exceptions > rows) { fail invalid() }
-  Header { fields, rows, plain_bytes, is_checked }
+  Header { fields, rows, plain_bytes, is_checked: start != unchecked_magic.bytes }
 }
 
 fn read_size(edit input: Cursor) -> Size { Size.of(Int.wrap(input.le64())) else fail invalid() }
 
-fn read_field(edit input: Cursor) -> Field {
+fn read_field(edit input: Cursor, keeps_text: Bool) -> Field {
   name: Text = input.length_prefixed().utf8() else fail invalid()
   tag = input.u8()
   notation: Notation = if tag == date_tag {
@@ -222,7 +287,14 @@ fn read_field(edit input: Cursor) -> Field {
   }
 
   exceptions = read_size(edit input)
-  Field { name, notation, encoding: read_encoding(edit input), exceptions }
+  kept: FieldTexts? = if keeps_text { read_texts(edit input) } else { none }
+  Field { name, notation, encoding: read_encoding(edit input), exceptions, texts: kept }
+}
+
+fn read_texts(edit input: Cursor) -> FieldTexts {
+  least_places = Places.of(input.u8()) else fail invalid()
+  count = read_size(edit input)
+  FieldTexts { least_places, count, text_bytes: read_size(edit input) }
 }
 
 fn read_encoding(edit input: Cursor) -> Encoding {

@@ -15,8 +15,24 @@ fn decode_file(bytes: [u8], file_size: Size) -> Header {
   decode(bytes.slice(0, size) else fail cut_short(), file_size)
 }
 
+fn text_header() -> Header {
+  fields = sample_header().fields.map(field => {
+    Field { ..field, texts: FieldTexts { least_places: 1, count: 65, text_bytes: 300 } }
+  })
+
+  Header { ..sample_header(), fields }
+}
+
+test "the fields' texts come between the header and the slot" {
+  written = text_header()
+  start = written.encode().size
+  expect written.text_tables().map(each => each.at - start) == [0, 332, 664]
+  expect written.sections().slot.at == start + 996
+  expect sample_header().text_tables().is_empty()
+}
+
 test "a header reads back, unless its file is too short" {
-  written = sample_header()
+  written = each(sample_header(), text_header())
   end = written.sections().end
   expect decode_file(written.encode(), end) == written
   expect decode_file(written.encode(), end - 1) fails Damaged { .. }
@@ -68,21 +84,22 @@ test "the rows start at a multiple of 8, after the side table" (exceptions: u8) 
 }
 
 test "a header with any byte changed is refused" {
-  for at in 0..sample_header().encode().size {
-    var bytes = sample_header().encode()
+  written = each(sample_header(), text_header())
+  for at in 0..written.encode().size {
+    var bytes = written.encode()
     bytes[at] ^= 0x10
     expect decode_file(bytes, 10_000) fails Damaged { .. }
   }
 }
 
 test "a changed magic number can't turn the checksums off" {
-  var bytes = sample_header().encode()
+  var bytes = each(sample_header(), text_header()).encode()
   bytes[..unchecked_magic.size].copy_from(unchecked_magic)
   expect decode_file(bytes, 10_000) fails Damaged { .. }
 }
 
 test "a forged header with a good checksum doesn't cause a panic" (changes: List<(u8, u8)>) {
-  var bytes = sample_header().encode()
+  var bytes = each(sample_header(), text_header()).encode()
   crc_at = bytes.size - 4
   for (at, byte) in changes.first_items(3) { bytes[Int(at) % crc_at] = byte }
   bytes.store_le32(crc_at, crc.crc32(0, bytes[..crc_at]))

@@ -170,11 +170,11 @@ fn Packed.column(self, fields: [Field], row: RowLayout, count: Size, index: Size
   cells
 }
 
-// Whether each value is one that its field's notation has, as every value that was parsed is.
+// Whether each value is one that its field can hold, as every value that was parsed is.
 pub spec fn is_writable(batch: Batch, fields: [Field]) -> Bool {
   batch.columns.size == fields.size and every index, cells in batch.columns {
     every cell in cells {
-      if cell is some(value) { fields[index].notation.can_write(value) }
+      if cell is some(value) { fields[index].can_hold(value) }
     }
   }
 }
@@ -184,7 +184,7 @@ inline fn Packed.cell_at(self, fields: [Field], row: RowLayout, number: Size, in
   claim every cell: Int? {
     if @exceptions.sorted((a, b) => a.cell < b.cell)
         and @holds_cell(fields, row, number, index, cell)
-        and (if cell is some(value) { fields[index].notation.can_write(value) }) {
+        and (if cell is some(value) { fields[index].can_hold(value) }) {
       succeeds and result == cell
     }
   }
@@ -198,7 +198,7 @@ inline fn Packed.cell_at(self, fields: [Field], row: RowLayout, number: Size, in
     :unused => fail Damaged { reason: "a row has a code that isn't in use" }
   }
 
-  if not field.notation.can_write(value) { fail Damaged { reason: "a date is out of range" } }
+  if not field.can_hold(value) { fail Damaged { reason: "a date is out of range" } }
   value
 }
 
