@@ -4,6 +4,7 @@
 // that the value is in the side table. So any encoding can stand for any value, and a poor choice
 // costs only space.
 import splitmix
+import ./texts { first_packed }
 
 // A plain field uses all 64 bits, so its two reserved codes are also the bits of two numbers, which
 // have to go to the side table. They're arbitrary, because real data often holds -1 and Int's ends.
@@ -52,6 +53,31 @@ fn Range.holds_all(self, low: Int, high: Int) -> Bool {
 
 fn Range.value_of(self, code: u64) -> Int? {
   if code < @width.missing { Int.of(i128(@base) + i128(code) * @step) } else { none }
+}
+
+// A range that gives up its last codes to the texts that its field was packed with, one each.
+pub data Mixed { range: Range, text_count: Size } where text_count < capacity(range.width)
+
+// How many codes are left for numbers.
+fn Mixed.room(self) -> Size { capacity(@range.width) - @text_count }
+
+spec fn Mixed.fits(self, value: Int) -> Bool {
+  first_packed <= value < first_packed + @text_count
+    or (@range.fits(value) and (value - @range.base) / @range.step < @room())
+}
+
+inline fn Mixed.code_of(self, value: Int) -> u64? {
+  claim (result is not none) == @fits(value)
+  claim if result is some(code) { code < @range.width.missing and @value_of(code) == value }
+
+  if value < first_packed + @text_count { return u64(@room() + (value - first_packed)) }
+  code = try @range.code_of(value)
+  if code < @room() { code } else { none }
+}
+
+fn Mixed.value_of(self, code: u64) -> Int? {
+  if code < @room() { return @range.value_of(code) }
+  if code < @range.width.missing { first_packed + (Int(code) - @room()) } else { none }
 }
 
 // A table for four bytes wouldn't be short.
@@ -141,7 +167,7 @@ inline fn CodeTable.code_of(self, value: Int) -> u64? {
 
 fn CodeTable.value_of(self, code: u64) -> Int? { @values.get(try Int.of(code)) }
 
-pub type Encoding = plain | range(Range) | listed(CodeTable)
+pub type Encoding = plain | range(Range) | mixed(Mixed) | listed(CodeTable)
 
 // What a code stands for. Only a damaged file has one that's `unused`.
 pub type Meaning = value(Int) | missing | exception | unused
@@ -150,6 +176,7 @@ pub fn Encoding.width(self) -> Width {
   match self {
     :plain => :eight
     :range(range) => range.width
+    :mixed(mixed) => mixed.range.width
     :listed(codes) => codes.width
   }
 }
@@ -164,6 +191,7 @@ pub spec fn Encoding.fits(self, value: Int) -> Bool {
   match self {
     :plain => value != Int.wrap(Width.eight.missing) and value != Int.wrap(Width.eight.marker)
     :range(range) => range.fits(value)
+    :mixed(mixed) => mixed.fits(value)
     :listed(codes) => codes.values.has(value)
   }
 }
@@ -194,6 +222,7 @@ pub inline fn Encoding.encode(self, cell: Int?) -> u64 {
   match self {
     :plain => if u64.wrap(value) == width.missing { width.marker } else { u64.wrap(value) }
     :range(range) => range.code_of(value) else width.marker
+    :mixed(mixed) => mixed.code_of(value) else width.marker
     :listed(codes) => codes.code_of(value) else width.marker
   }
 }
@@ -207,6 +236,7 @@ pub inline fn Encoding.decode(self, code: u64) -> Meaning {
   found = match self {
     :plain => some(Int.wrap(code))
     :range(range) => range.value_of(code)
+    :mixed(mixed) => mixed.value_of(code)
     :listed(codes) => codes.value_of(code)
   }
 
@@ -261,6 +291,7 @@ fn Encoding.count_misfits(self, values: [Int], low: Int, high: Int) -> Size {
     :plain => values.count(value => @encode(value) == Width.eight.marker)
     :range(range) if range.holds_all(low, high) => 0
     :range(range) => values.count(value => range.code_of(value) is none)
+    :mixed(mixed) => values.count(value => mixed.code_of(value) is none)
     :listed(codes) => values.count(value => codes.code_of(value) is none)
   }
 }

@@ -35,6 +35,14 @@ test "a range holds every value on its steps" (range: Range, code: u32) {
   }
 }
 
+test "a range with texts gives them its last codes" {
+  mixed = Encoding.mixed(Mixed { range: Range { width: :one, base: 10, step: 2 }, text_count: 3 })
+  cells: List<Int?> = [10, 510, 512, first_packed, first_packed + 2, first_packed + 3, none]
+  expect cells.map(cell => mixed.encode(cell)) == [0, 250, 0xff, 251, 253, 0xff, 0xfe]
+  expect mixed.decode(250) == :value(510) and mixed.decode(251) == :value(first_packed)
+  expect count_exceptions([mixed], cells) == [2]
+}
+
 test "a code table holds just its own values" (values: Set<Int>, other: Int) {
   codes = Encoding.listed(CodeTable.new(:two, values.keys()))
   for position, value in values.keys() { expect codes.encode(value) == u64(position) }

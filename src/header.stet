@@ -17,7 +17,7 @@ import crc
 import cursor { Cursor }
 import leb128
 import ./checksums { Blocks }
-import ./encoding { CodeTable, Encoding, NarrowWidth, Range, Step, Width, capacity }
+import ./encoding { CodeTable, Encoding, Mixed, NarrowWidth, Range, Step, Width, capacity }
 import ./journal { Slot }
 import ./layout { RowLayout }
 import ./notation { Notation, Places }
@@ -42,6 +42,8 @@ pub data Field {
   exceptions: Size,
   texts: FieldTexts? = none,
 }
+  where encoding is not :mixed(_)
+    or (encoding is :mixed(mixed) and mixed.text_count == texts?.count)
 
 // What a field has if its cells are kept as written: the rest of its style, and the size of its
 // table of texts.
@@ -218,6 +220,7 @@ fn Field.encode(self, edit out: List<u8>) {
   (kind, numbers) = match @encoding {
     :plain => ("P", [0, 0])
     :range(range) => ("R", [range.base, range.step])
+    :mixed(mixed) => ("M", [mixed.range.base, mixed.range.step])
     :listed(codes) => ("T", [codes.values.size, 0])
   }
 
@@ -288,7 +291,7 @@ fn read_field(edit input: Cursor, keeps_text: Bool) -> Field {
 
   exceptions = read_size(edit input)
   kept: FieldTexts? = if keeps_text { read_texts(edit input) } else { none }
-  Field { name, notation, encoding: read_encoding(edit input), exceptions, texts: kept }
+  Field { name, notation, encoding: read_encoding(edit input, kept), exceptions, texts: kept }
 }
 
 fn read_texts(edit input: Cursor) -> FieldTexts {
@@ -297,7 +300,7 @@ fn read_texts(edit input: Cursor) -> FieldTexts {
   FieldTexts { least_places, count, text_bytes: read_size(edit input) }
 }
 
-fn read_encoding(edit input: Cursor) -> Encoding {
+fn read_encoding(edit input: Cursor, kept: FieldTexts?) -> Encoding {
   width_bytes = input.u8()
   width = Width.all.first_where(each => each.bytes == width_bytes) else fail invalid()
   kind = input.u8()
@@ -307,6 +310,10 @@ fn read_encoding(edit input: Cursor) -> Encoding {
     ('P', none) => :plain
     ('R', some(narrow)) => {
       :range(Range { width: narrow, base: first, step: Step.of(second) else fail invalid() })
+    }
+    ('M', some(narrow)) if kept is some(given) and given.count < capacity(narrow) => {
+      range = Range { width: narrow, base: first, step: Step.of(second) else fail invalid() }
+      :mixed(Mixed { range, text_count: given.count })
     }
     ('T', some(narrow)) if narrow is not :four and 0 <= first <= capacity(narrow) => {
       :listed(CodeTable.new(narrow, input.bytes(8 * first).load_le64s(bits => Int.wrap(bits))))

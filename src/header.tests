@@ -16,10 +16,12 @@ fn decode_file(bytes: [u8], file_size: Size) -> Header {
 }
 
 fn text_header() -> Header {
-  fields = sample_header().fields.map(field => {
+  var fields = sample_header().fields.map(field => {
     Field { ..field, texts: FieldTexts { least_places: 1, count: 65, text_bytes: 300 } }
   })
 
+  range = Range { width: :two, base: -5, step: 5 }
+  fields[0] = Field { ..fields[0], encoding: :mixed(Mixed { range, text_count: 65 }) }
   Header { ..sample_header(), fields }
 }
 

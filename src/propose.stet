@@ -1,7 +1,10 @@
 // Proposes encodings for a field from a sample of its values. They're only guesses, and what each
 // would cost is counted on the whole input before one is chosen.
 import random
-import ./encoding { CodeTable, Encoding, NarrowWidth, Range, Step, TableWidth, Width, capacity }
+import ./encoding {
+  CodeTable, Encoding, Mixed, NarrowWidth, Range, Step, TableWidth, Width, capacity,
+}
+import ./texts
 
 // The grids that get the most votes are tried. Each try is a pass over the distinct values.
 const grids_to_try = 6
@@ -16,15 +19,25 @@ data Grid { step: Step, remainder: Int }
 data Fit { encoding: Encoding, covered: Size }
 
 // Returns the plain encoding, the best range of each width, and each code table that holds more of
-// the sample than the others of its width or less.
-pub fn encodings_for(sample: [Int]) -> List<Encoding> {
+// the sample than the others of its width or less. A field that has texts also gets a range that
+// leaves codes for all of them, in each width that has enough.
+pub fn encodings_for(sample: [Int], text_count: Size = 0) -> List<Encoding> {
   tallies = tally(sample)
-  grids = likely_grids(sample, tallies)
+  lowest_number = if text_count > 0 { texts.first_number } else { Int.min_value() }
+  numbers = sample.filter(value => value >= lowest_number)
+  number_tallies = tallies[tallies.partition_point(each => each.value < lowest_number)..]
+  grids = likely_grids(numbers, number_tallies)
   var proposed: List<Encoding> = [:plain], most_covered = 0
   for width in [Width.one, :two, :four] {
-    range = best_range(width, grids, tallies)
-    proposed.push(range.encoding)
-    most_covered = max(most_covered, range.covered)
+    (range, covered) = best_range(width, capacity(width), grids, number_tallies)
+    proposed.push(:range(range))
+    most_covered = max(most_covered, covered)
+    if 0 < text_count < capacity(width) {
+      (shorter, held) = best_range(width, capacity(width) - text_count, grids, number_tallies)
+      proposed.push(:mixed(Mixed { range: shorter, text_count }))
+      most_covered = max(most_covered, held + sample.size - numbers.size)
+    }
+
     if width is :four or most_covered == sample.size { continue }
 
     codes = best_code_table(width, tallies)
@@ -101,12 +114,13 @@ fn grid_through(values: [Int]) -> Grid? {
   Grid { step, remainder: first.floor_mod(step) }
 }
 
-// A tie goes to the finest grid, which has the most room for later updates.
-fn best_range(width: NarrowWidth, grids: [Grid], tallies: [Tally]) -> Fit {
-  var best = Fit { encoding: :range(Range { width, base: 0, step: 1 }), covered: 0 }
+// Returns the range whose first `room` codes hold the most values, and how many that is. A tie goes
+// to the finest grid, which has the most room for later updates.
+fn best_range(width: NarrowWidth, room: Size, grids: [Grid], tallies: [Tally]) -> (Range, Size) {
+  var best = Range { width, base: 0, step: 1 }, most_covered = 0
   for grid in grids {
     on_grid = tallies.filter(each => each.value.floor_mod(grid.step) == grid.remainder)
-    reach = i128(capacity(width) - 1) * grid.step
+    reach = i128(room - 1) * grid.step
 
     // The window is on_grid[low..=high], and slides up through the values.
     var low = 0, covered = 0
@@ -117,20 +131,20 @@ fn best_range(width: NarrowWidth, grids: [Grid], tallies: [Tally]) -> Fit {
         low += 1
       }
 
-      if covered > best.covered {
-        range = range_around(width, grid.step, on_grid[low].value, high.value)
-        best = Fit { encoding: :range(range), covered }
+      if covered > most_covered {
+        best = range_around(width, room, grid.step, on_grid[low].value, high.value)
+        most_covered = covered
       }
     }
   }
 
-  best
+  (best, most_covered)
 }
 
 // Returns a range that holds `low` and `high`. Its spare codes are for values that the sample
 // missed, and for updates. It starts near zero if it can, and otherwise has room on both sides.
-fn range_around(width: NarrowWidth, step: Step, low: Int, high: Int) -> Range {
-  spare = capacity(width) - 1 - (i128(high) - low) / step
+fn range_around(width: NarrowWidth, room: Size, step: Step, low: Int, high: Int) -> Range {
+  spare = room - 1 - (i128(high) - low) / step
   steps_below = if low >= 0 and low / step <= spare {
     i128(low / step)
   } else {

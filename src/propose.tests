@@ -74,3 +74,13 @@ test "no base with a step of 1 holds more than the range that's proposed" (sampl
     expect fewest <= exceptions(Range { width, base, step: 1 }, sample)
   }
 }
+
+test "numbers keep their range beside texts, even those that the sample missed" {
+  numbers = List.filled_by(251, i => 9000 + 5 * i)
+  sample = numbers + List.filled(500, texts.first_packed + 1)
+  range = Range { width: :one, base: 9000, step: 5 }
+  expect encodings_for(sample, 3).has(:mixed(Mixed { range, text_count: 3 }))
+
+  widths = encodings_for(sample, 254).filter(each => each is :mixed(_)).map(each => each.width())
+  expect widths == [:two, :four]
+}

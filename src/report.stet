@@ -1,5 +1,6 @@
 // Describes a layout and what it saves.
 import unicode
+import ./encoding { Range }
 import ./header { Field, Header }
 import ./row_file { RowFile }
 
@@ -62,11 +63,16 @@ fn method(field: Field) -> Text {
   match field.encoding {
     :plain => "plain"
     :listed(codes) => "table of {codes.values.size.with_noun("value")}"
-    :range(range) => match field.notation {
-      :number(_) =>
-        "base {field.notation.format(range.base)}, step {field.notation.format(range.step)}"
-      :date => "base {describe_day(field, range.base)}, step {range.step.with_noun("day")}"
-    }
+    :range(range) => describe_range(field, range)
+    :mixed(mixed) =>
+      "{describe_range(field, mixed.range)}, and {mixed.text_count.with_noun("text")}"
+  }
+}
+
+fn describe_range(field: Field, range: Range) -> Text {
+  match field.notation {
+    :number(_) => "base {field.style().format(range.base)}, step {field.style().format(range.step)}"
+    :date => "base {describe_day(field, range.base)}, step {range.step.with_noun("day")}"
   }
 }
 
