@@ -39,6 +39,10 @@ pub fn Dictionary.add(edit self, text: [u8]) -> Bool {
   true
 }
 
+pub fn Dictionary.add_all(edit self, more: Dictionary) {
+  for position in 0..more.count() { _ = @add(more.text(position)) }
+}
+
 // Returns the same texts, with their positions in the order of their bytes.
 pub fn Dictionary.sorted(take self) -> Dictionary {
   @slots = []

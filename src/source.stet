@@ -4,13 +4,21 @@ import cores
 import csv
 import io
 import random
+import ./dictionary { Dictionary }
 import ./notation { Misfit, Notation }
 import ./records { BadRow, Batch, NumberCell }
+import ./style { Style }
+import ./text_fields { TextField }
 
 // Tests make these small.
 pub data Sizes {
   block: Size = 256 << 10,  // The cells of one block should fit in a core's cache.
   sample: Size = 32 << 20,  // About a million typical rows, enough to fill a two-byte code table.
+
+  // A file's different texts are all held in memory. A label counts once for each field that has
+  // it.
+  most_texts: Size = 150_000_000,
+  most_text_bytes: Size = 4_000_000_000,
 }
 
 pub type Source {
@@ -19,10 +27,13 @@ pub type Source {
   body_at: Size,
   sizes: Sizes,
   pub readonly names: List<Text>,
+  pub readonly text_fields: List<TextField>? = none,  // if cells are kept as written
 }
 
 // `line` counts from 1, as an editor does.
 pub data BadInput { line: Int, message: Text }
+
+pub data TooMuchText { most_texts: Size, most_bytes: Size }
 
 pub fn open(path: Path, sizes: Sizes = Sizes {}) -> Source {
   file = io.open(path)
@@ -32,6 +43,19 @@ pub fn open(path: Path, sizes: Sizes = Sizes {}) -> Source {
   names = parse_names(reader.read_line() else [])
   body_at = reader.position()
   Source { file, opened_as, body_at, sizes, names }
+}
+
+// Reads the whole file, to find its texts and any line that has to be refused.
+pub fn open_keeping_text(path: Path, sizes: Sizes = Sizes {}) -> Source {
+  input = open(path, sizes)
+  styles = text_fields.choose_styles(input.sample(), input.names.size)
+  found = input.collect_texts(styles)
+  var fields = List<TextField>()
+  for field, each in take found {
+    fields.push(TextField { style: styles[field], dictionary: each.sorted() })
+  }
+
+  Source { ..input, text_fields: fields }
 }
 
 fn parse_names(line: [u8]) -> List<Text> {
@@ -95,6 +119,18 @@ pub fn Source.sample(self) -> List<u8> {
   pieces.flatten()
 }
 
+// The notations that are known before any cell is parsed.
+pub fn Source.first_notations(self) -> List<Notation?> {
+  fields = @text_fields else return List<Notation?>.filled(@names.size, none)
+  fields.map(field => some(field.style.notation))
+}
+
+// Does as `records.parse`. If cells are kept as written, the notations never have to be widened.
+pub fn Source.parse(self, lines: [u8], edit notations: [Notation?]) -> Batch {
+  fields = @text_fields else return records.parse(lines, edit notations)
+  text_fields.parse(lines, fields)
+}
+
 // What a pass over the whole file made, and the notations that its cells turned out to need.
 // Careful: if they aren't the ones that it was given, `total` is meaningless.
 pub data Pass<S> { total: S, rows: Size, notations: List<Notation?> }
@@ -117,7 +153,7 @@ pub fn Source.fold<S: Owned, R: Copy + Owned>(
     start => {
       var needed = copy notations
       lines = @lines_in_block(start)
-      batch = records.parse(lines, edit needed) catch bad { return Parsed<R>.bad(bad) }
+      batch = @parse(lines, edit needed) catch bad { return Parsed<R>.bad(bad) }
       Parsed<R>.done(Pass { total: work(batch), rows: batch.rows, notations: needed })
     },
     (edit pass, take parsed) => match take parsed {
@@ -141,6 +177,40 @@ pub fn Source.fold<S: Owned, R: Copy + Owned>(
   whole
 }
 
+type Collected = done(rows: Size, found: List<Dictionary>) | bad(BadRow)
+
+fn Source.collect_texts(self, styles: [Style]) -> List<Dictionary> {
+  whole = cores.fold(
+    @block_starts(),
+    :in_order,
+    Pass { total: List.filled(styles.size, Dictionary.new()), rows: 0, notations: [] },
+    start => {
+      lines = @lines_in_block(start)
+      (rows, found) = text_fields.collect(lines, styles) catch bad { return Collected.bad(bad) }
+      Collected.done(rows, found)
+    },
+    (edit pass, take collected) => match collected {
+      :bad(bad) => fail BadRow { ..bad, row: pass.rows + bad.row }
+      :done(rows, found) => {
+        for field, more in found { pass.total[field].add_all(more) }
+        @check_room(pass.total)
+        pass.rows += rows
+      }
+    },
+  ) catch BadRow(bad) {
+    fail @explain(bad)
+  }
+
+  whole.total
+}
+
+fn Source.check_room(self, found: [Dictionary]) {
+  if found.sum(each => each.count()) > @sizes.most_texts
+      or found.sum(each => each.text_bytes()) > @sizes.most_text_bytes {
+    fail TooMuchText { most_texts: @sizes.most_texts, most_bytes: @sizes.most_text_bytes }
+  }
+}
+
 fn line_of(row: Size) -> Int { row + 2 }
 
 fn Source.explain(self, bad: BadRow) -> BadInput {
@@ -149,6 +219,7 @@ fn Source.explain(self, bad: BadRow) -> BadInput {
     :misfit(field, text, reason) =>
       "{@names[field]}: \"{text.first_bytes(40)}\" {@why_refused(field, text, reason)}"
     :flawed(field, flaw) => "{@names[field]}: {flaw.message}"
+    :new_text => fail @changed()
   }
 
   BadInput { line: line_of(bad.row), message }

@@ -1,4 +1,5 @@
 import system { FakeDisk }
+import ./texts
 
 with Fs, Disk, FileInfo, FileControl = FakeDisk.new()
 
@@ -62,5 +63,53 @@ test "a large file's sample comes from all over it" {
 test "a file that changes after it's opened is refused" {
   input = source_of("a\n1\n2\n")
   io.open_to_write("in.csv").resize(each(4, 9))
+  expect first_column(input) fails io.Error { reason: :changed, .. }
+}
+
+fn keeping_text(text: [u8], sizes: Sizes = Sizes {}) -> Source {
+  io.save("in.csv", text)
+  open_keeping_text("in.csv", sizes)
+}
+
+test "texts are numbered in the order of their bytes, wherever they first appear" {
+  sizes = each(Sizes {}, Sizes { block: 7, sample: 30 })
+  input = keeping_text("a\nz\n{"1.5\n".repeat(50)}\n\"z\"\n1.50\n", sizes)
+  first = texts.first_packed
+  expected: List<Int?> = [first + 1] + List<Int?>.filled(50, 15) + [none, first + 1, first]
+  expect first_column(input) == expected
+}
+
+test "where text is kept, the first bad line is the one that's reported" {
+  (cell, message) = each(
+    (copy "x".repeat(1001).bytes, "b: the value is longer than 1,000 bytes"),
+    (copy "é".bytes[..1], "b: the value isn't UTF-8"),
+    (copy "\"x\ny\"".bytes, "b: the quote isn't closed on its line"),
+    (copy "x,y".bytes, "expected 2 cells, but found 3"),
+  )
+
+  text = concat(["a,b\n", "x,1\n".repeat(50), "x,", cell, "\n", "y\"\n".repeat(50)])
+  expect keeping_text(text, Sizes { block: each(7, 1000) }) fails BadInput {
+    line: 52,
+    message: found,
+  } and found == message
+}
+
+test "a value's size is counted without its quoting" {
+  _ = keeping_text("a\n\"{"\"\"".repeat(1000)}\"\n")
+  expect keeping_text("a\n\"{"\"\"".repeat(1001)}\"\n") fails BadInput { line: 2, .. }
+}
+
+test "more different text than the limits allow is refused" {
+  text = "a,b\nx,x\nx,7\nyy,x\n"
+  _ = keeping_text(text, Sizes { most_texts: 3, most_text_bytes: 4 })
+  expect keeping_text(
+    text,
+    each(Sizes { most_texts: 2 }, Sizes { most_text_bytes: 3 }),
+  ) fails TooMuchText { .. }
+}
+
+test "a text that turns up after they were collected means that the file has changed" {
+  input = keeping_text("a\nx\ny\n")
+  io.open_to_write("in.csv").write_at(2, "z")
   expect first_column(input) fails io.Error { reason: :changed, .. }
 }
