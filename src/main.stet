@@ -8,14 +8,14 @@ import ./journal
 import ./locks
 import ./pack
 import ./report
-import ./row_file { DamagedRows, NoSuchRow }
+import ./row_file { DamagedRows, DamagedText, NoSuchRow }
 import ./signals
-import ./source { BadInput }
+import ./source { BadInput, Source, TooMuchText }
 import ./survey
 
 // Chooses narrow fields for the records in a CSV file, and stores them as rows of a fixed size.
 type Command =
-  | plan(csv: cli.File)                        // report the best layout, and write nothing
+  | plan(csv: cli.File, Plan)                  // report the best layout, and write nothing
   | pack(csv: cli.File, file: cli.File, Pack)  // write the rows to FILE, and report the savings
   | get(file: cli.File, row: Size, Get)        // print a row as CSV. The first is row 0
   // update a row with FIELD=VALUE, or FIELD= for a missing value
@@ -25,7 +25,12 @@ type Command =
 
 type Changes = List<Text> where it.size > 0
 
+data Plan {
+  text: Bool,  // allow any text, and keep every cell as it's written
+}
+
 data Pack {
+  text: Bool,   // allow any text, and keep every cell as it's written
   quiet: Bool,  // print no report
 }
 
@@ -38,6 +43,7 @@ data Unpack {
 }
 
 Command is cli.Cli
+Plan is cli.Cli
 Pack is cli.Cli { quiet as "-q --quiet" }
 Get is cli.Cli { count as "-n --count" }
 Unpack is cli.Cli { out as "-o --out" }
@@ -58,7 +64,7 @@ data Refused { message: Text }
 // The file that the command reads.
 fn Command.input(self) -> Path {
   match self {
-    :plan(file)
+    :plan(file, _)
       | :pack(file, _, _)
       | :get(file, _, _)
       | :set(file, _, _)
@@ -69,7 +75,7 @@ fn Command.input(self) -> Path {
 
 fn Command.prints(self) -> Bool {
   match self {
-    :plan(_) | :get(_, _, _) | :report(_) => true
+    :plan(_, _) | :get(_, _, _) | :report(_) => true
     :pack(_, _, options) => not options.quiet
     :unpack(_, unpack) => unpack.out is none
     :set(_, _, _) => false
@@ -87,7 +93,9 @@ fn run(command: Command) {
   }
 
   match command {
-    :plan(csv) => io.write_stdout(report.describe_plan(survey.plan(source.open(csv.path()))))
+    :plan(csv, options) => {
+      io.write_stdout(report.describe_plan(survey.plan(open_csv(csv.path(), options.text))))
+    }
     :pack(csv, file, options) => pack_file(csv.path(), file.path(), options)
     :get(file, row, get) => {
       packed = row_file.open(file.path())
@@ -99,6 +107,10 @@ fn run(command: Command) {
   }
 }
 
+fn open_csv(csv: Path, keeps_text: Bool) -> Source {
+  if keeps_text { source.open_keeping_text(csv) } else { source.open(csv) }
+}
+
 fn check_distinct(input: Path, output: Path) {
   if io.is_same_file(input, output) {
     fail Refused { message: "the output would replace the input" }
@@ -107,7 +119,7 @@ fn check_distinct(input: Path, output: Path) {
 
 fn pack_file(csv: Path, file: Path, options: Pack) {
   check_distinct(csv, file)
-  input = source.open(csv)
+  input = open_csv(csv, options.text)
   planned = survey.plan(input)
   signals.cancel_save(() => pack.save(input, planned, file))
   if not options.quiet { io.write_stdout(report.describe_plan(planned)) }
@@ -159,6 +171,7 @@ fn run_and_report(command: Command) -> u8 {
       BadInput(bad) => complain(1, "line {bad.line}: {bad.message}")
       Damaged(damage) => complain(1, "can't use the file: {damage.reason}")
       DamagedRows(e) => complain(1, "can't use rows {e.first} to {e.last}: they're damaged")
+      DamagedText(e) => complain(1, "can't use row {e.row}: its text in {e.field} is damaged")
       NoSuchRow(e) => {
         complain(
           1,
@@ -166,6 +179,10 @@ fn run_and_report(command: Command) -> u8 {
         )
       }
       Refused(refused) => complain(1, refused.message)
+      TooMuchText(limit) => {
+        (count, bytes) = (limit.most_texts.with_commas(), limit.most_bytes.with_commas())
+        complain(1, "too much text: the limit is {count} different texts, of {bytes} bytes in all")
+      }
       io.Error(e) => complain(2, e.unquoted())
     }
   }

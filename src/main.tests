@@ -404,3 +404,91 @@ test "a signal at any moment of a save ends it, with a whole output and no other
     expect moment > 20ms
   })
 }
+
+const labels = [
+  "\u{feff}store,barcode,sold,units,price,note",
+  `CA_1,007,2027-01-07,3,19.9,"Tea, green"`,
+  `"CA_1",7,2027-01-07 08:26:00,NA,19.99,"12"" pizza"`,
+  `TX_2,7.0,2027-02-30,"",0.30000000000000004,Crème brûlée`,
+  "ca_1, 7,,-0,129.99,9223372036854775808\r\n",
+].join("\r\n")
+
+const unpacked_labels = """
+  store,barcode,sold,units,price,note
+  CA_1,007,2027-01-07,3,19.9,"Tea, green"
+  CA_1,7,2027-01-07 08:26:00,NA,19.99,"12"" pizza"
+  TX_2,7.0,2027-02-30,,0.30000000000000004,Crème brûlée
+  ca_1, 7,,-0,129.99,9223372036854775808
+
+  """
+
+fn with_packed_labels(scene: fn()) {
+  with_tool(() => {
+    write_file("s.csv", labels)
+    expect run_command("pack --text -q s.csv s.rows") == CommandResult {}
+    scene()
+  })
+}
+
+test "with --text, every cell reads back as it was written" with scenarios {
+  with_packed_labels(() => {
+    expect run_command("unpack s.rows") == CommandResult { stdout: unpacked_labels }
+    lines = unpacked_labels.lines()
+    for row in 0..4 {
+      expect run_command("get s.rows {row}").stdout == "{lines[0]}\n{lines[row + 1]}\n"
+    }
+  })
+}
+
+test "with --text, the report has a line for text, which counts in both totals" with scenarios {
+  with_packed_labels(() => {
+    expected = """
+      field    offset  bytes  exceptions  stored as
+      store         4      1           0  base 0, step 1, and 3 texts
+      barcode       5      1           0  base 0, step 1, and 3 texts
+      sold          6      1           0  base 2026-09-04, step 1 day, and 2 texts
+      units         7      1           0  base 0, step 1, and 2 texts
+      price         0      2           0  base 0.0, step 0.01, and 1 text
+      note          2      2           0  base 0, step 1, and 4 texts
+
+      rows             32 bytes  4 x 8, with 0 of padding
+      side table        0 bytes  0 x 9
+      code tables       0 bytes
+      text            140 bytes
+      overhead        787 bytes
+      total           959 bytes
+      plain layout  1,119 bytes
+      saved           160 bytes  14.3%
+
+      """
+
+    expect run_command(each("plan --text s.csv", "pack --text s.csv s.rows", "report s.rows"))
+      == CommandResult { stdout: expected }
+    expect read_file_bytes("s.rows")?.size == 959
+  })
+}
+
+test "with --text, bad quoting is refused with its line" with scenarios {
+  with_tool(() => {
+    write_file("q.csv", "item,units\ntea,1\n\"green\ntea\",2\n")
+    expect run_command("plan --text q.csv")
+      == refusal("line 3: item: the quote isn't closed on its line")
+    write_file("q.csv", "item,units\ntea,1\nrice,2\n12\" pizza,3\n")
+    expect run_command("pack --text q.csv q.rows")
+      == refusal("line 4: item: an unquoted cell contains a quote")
+    expect read_file_bytes("q.rows") is none
+  })
+}
+
+test "damaged text is refused, and rows that don't need it can be read" with scenarios {
+  with_packed_labels(() => {
+    var bytes = read_file_bytes("s.rows") else panic("it was packed")
+    bytes[bytes.find_bytes("08:26") else panic("the text is stored")] ^= 1
+    write_file("s.rows", bytes)
+    lines = unpacked_labels.lines()
+    damaged = refusal("can't use row 1: its text in sold is damaged")
+    expect run_command(each("get s.rows 1", "unpack s.rows"))
+      == CommandResult { ..damaged, stdout: "{lines[0]}\n" }
+    expect run_command("get s.rows 0").stdout == "{lines[0]}\n{lines[1]}\n"
+  })
+}

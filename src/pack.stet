@@ -24,6 +24,7 @@ pub fn save(input: Source, planned: Header, path: Path) {
   _old_file = locks.before_replacing(path)
   file_changes.save_by_writer(path, (edit writer) => {
     writer.add(planned.encode())
+    add_texts(edit writer, input, planned, path)
     pad_to(edit writer, sections.rows_at, path)
     written = input.fold(
       notations,
@@ -53,6 +54,17 @@ pub fn save(input: Source, planned: Header, path: Path) {
 
     pad_to(edit writer, sections.end, path)
   })
+}
+
+fn add_texts(edit writer: Writer, input: Source, planned: Header, path: Path) {
+  fields = input.text_fields else return
+  for field, each in planned.text_tables() {
+    if writer.position() != each.at { panic("the texts aren't where they were planned to be") }
+    each.write(fields[field].dictionary, piece => {
+      stop_if_canceled(path)
+      writer.add(piece)
+    })
+  }
 }
 
 fn Output.add(edit self, packed: Packed, first_cell: Size, sections: Sections) {

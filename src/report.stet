@@ -28,7 +28,8 @@ fn describe(packed: Header, additions: Size, total: Size) -> Text {
   entries = sections.side_entries + additions
   side_bytes = entries * sections.entry.size()
   added = if additions > 0 { ", with {additions.with_commas()} added by updates" } else { "" }
-  sizes: List<List<Text>> = [
+  text_bytes = packed.text_tables().sum(each => each.text_bytes)
+  var sizes: List<List<Text>> = [
     size_line(
       "rows",
       row_bytes,
@@ -36,7 +37,11 @@ fn describe(packed: Header, additions: Size, total: Size) -> Text {
     ),
     size_line("side table", side_bytes, each_of(entries, sections.entry.size()) + added),
     size_line("code tables", table_bytes),
-    size_line("overhead", total - row_bytes - side_bytes - table_bytes),
+  ]
+
+  if packed.keeps_text() { sizes.push(size_line("text", text_bytes)) }
+  sizes += [
+    size_line("overhead", total - row_bytes - side_bytes - table_bytes - text_bytes),
     size_line("total", total),
     size_line("plain layout", packed.plain_bytes),
     size_line("saved", packed.plain_bytes - total, verdict(packed, total)),

@@ -9,6 +9,8 @@ import ./locks
 import ./records { Batch }
 import ./rows { Packed }
 import ./side_table { Entry }
+import ./text_reader { TextReader }
+import ./text_records
 import ./updates { Assignment, Target }
 
 // Rows are printed in batches of about this many cells, which fit in a core's cache.
@@ -32,6 +34,9 @@ pub data NoSuchRow { row: Size, rows: Size }
 
 // The rows from `first` to `last` don't match their checksums.
 pub data DamagedRows { first: Size, last: Size }
+
+// The row is sound, but the text that it has in this field isn't.
+pub data DamagedText { row: Size, field: Text }
 
 // Updates wait until the result is dropped.
 pub fn open(path: Path) -> RowFile { load(locks.open(path, :reading)) }
@@ -211,15 +216,30 @@ pub fn RowFile.write_csv(self, first: Size, count: Size, add: fn([u8]) fails io.
   add(names)
 
   notations = @header.fields.map(field => field.notation)
+  reader = TextReader.new(@file, @header.text_tables(), count)
   batch_rows = batch_cells.ceil_div(notations.size)
   starts = List.filled_by(count.ceil_div(batch_rows), batch => first + batch * batch_rows)
   for group in starts.chunks(batches_at_once) {
     pieces = cores.map(group, start => {
-      records.format(@read(start, min(batch_rows, first + count - start)), notations)
+      batch = @read(start, min(batch_rows, first + count - start))
+      if @header.keeps_text() {
+        @format_as_written(batch, start, reader)
+      } else {
+        records.format(batch, notations)
+      }
     })
 
     for piece in pieces { add(piece) }
   }
+}
+
+fn RowFile.format_as_written(self, batch: Batch, first: Size, reader: TextReader) -> List<u8> {
+  styles = @header.fields.map(field => field.style())
+  text_records.format(batch, styles, (row, field, value, edit out) => {
+    if not reader.write(field, value, edit out) {
+      fail DamagedText { row: first + row, field: @header.fields[field].name }
+    }
+  })
 }
 
 // Gives new values to some of a row's fields, all at once. `changes` is by the field's position.

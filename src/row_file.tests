@@ -572,3 +572,109 @@ test "a block that doesn't match its checksum isn't read or updated" {
   expect update_row(0, Map.of_pairs([(0, some(5))])) fails DamagedRows { first: 0, last: 2 }
   expect io.read("rows") == bytes
 }
+
+// Cells that are easily taken for one another, or for the Ints that stand for texts.
+table Lookalike | text: Str {
+  empty         | ""
+  seven         | "7"
+  zeros_before  | "007"
+  zero_after    | "7.0"
+  zeros_after   | "7.00"
+  tenths        | "7.5"
+  hundredths    | "7.25"
+  spaced        | " 7"
+  minus_zero    | "-0"
+  not_available | "NA"
+  date          | "2027-01-07"
+  no_such_date  | "2027-02-30"
+  quote         | "\""
+  quoted_empty  | "\"\""
+  comma         | "7,"
+  lowest        | "-9223372036854775808"
+  second_lowest | "-9223372036854775807"
+  like_piece    | "-9151314442816847872"
+  like_added    | "-9079256848778919936"
+  like_marker   | "-9176746534830234203"
+}
+
+type Written = alike(Lookalike) | whole(Int) | tenths(u8) | label(u8) | long(u8) | other(Text)
+type WrittenRow = [Written; 3]
+
+fn Written.text(self) -> Text {
+  match self {
+    :alike(cell) => cell.text
+    :whole(number) => "{number}"
+    :tenths(number) => "{number / 10}.{number % 10}"
+    :label(number) => "S{number}"
+    :long(number) => "{number}".pad_end(1000, '=')
+    :other(text) => text.replace("\r", "").replace("\n", "").first_bytes(1000)
+  }
+}
+
+fn written_csv(table_rows: [WrittenRow], quotes_all: Bool = false) -> Text {
+  lines = table_rows.map(row => {
+    cells = row.map(cell => {
+      text = cell.text()
+      needs_quotes = quotes_all or text.has(',') or text.has('"')
+      if needs_quotes { "\"{text.replace("\"", "\"\"")}\"" } else { text }
+    })
+
+    cells.join(",") + "\n"
+  })
+
+  "a,b,c\n" + lines.join("")
+}
+
+fn pack_as_written(text: Str, is_sampled: Bool) -> Header {
+  io.save("in.csv", text)
+  sizes = if is_sampled { Sizes { block: 500, sample: 300 } } else { Sizes {} }
+  input = source.open_keeping_text("in.csv", sizes)
+  planned = survey.plan(input)
+  pack.save(input, planned, "rows")
+  planned
+}
+
+fn printed_rows(first: Size, count: Size) -> Text {
+  var text = List<u8>()
+  open("rows").write_csv(first, count, piece => text.extend(piece))
+  text.into_text_lossy()
+}
+
+test "cells that are kept as written read back, from a file no larger than a plain one" (
+  given: List<WrittenRow>,
+  quotes_all: Bool,
+  is_sampled: Bool,
+) {
+  planned = pack_as_written(written_csv(given, quotes_all), is_sampled)
+  expect unpacked() == written_csv(given)
+  for number, row in given { expect printed_rows(number, 1) == written_csv([row]) }
+
+  size = io.read("rows").size
+  expect reported_total() == size and size <= planned.plain_bytes
+}
+
+test "every lookalike reads back, whatever style its field has" {
+  usual = each(Lookalike.all)
+  var given = List<WrittenRow>.filled(30, [:alike(usual), :label(1), :whole(1 << 62)])
+  for cell in Lookalike.all { given.push([:alike(cell), :alike(cell), :alike(cell)]) }
+  _ = pack_as_written(written_csv(given), false)
+  expect unpacked() == written_csv(given)
+}
+
+test "numbers stay narrow among texts, and late labels have codes like any others" {
+  lines = List.filled_by(3000, row => {
+    units = if row % 3 == 0 { "NA" } else { "{row}" }
+    price = "{row / 100}.{(row % 100).zero_pad(2)}".trim_suffix("0") + ""
+    "{units},{price},{if row < 2900 { "early" } else { "late {row}" }},S{row % 7}\n"
+  })
+
+  text = "units,price,note,store\n" + lines.join("")
+  io.save("in.csv", text)
+  input = source.open_keeping_text("in.csv", Sizes { sample: 10_000 })
+  planned = survey.plan(input)
+  expect planned.fields.map(
+    field => (field.encoding.width().bytes, field.exceptions, field.texts?.count else 0)
+  ) == [(2, 0, 1), (2, 0, 0), (1, 0, 101), (1, 0, 7)]
+  pack.save(input, planned, "rows")
+  expect unpacked() == text
+}

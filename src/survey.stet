@@ -4,13 +4,14 @@ part proofs/survey
 
 import parallel
 import ./encoding { Encoding }
-import ./header { Field, Header }
+import ./header { Field, FieldTexts, Header }
 import ./layout { Cost, Costs }
 import ./notation { Notation }
 import ./propose
 import ./records { Batch }
 import ./side_table { EntryFormat }
 import ./source { Pass, Source }
+import ./text_table
 
 // For each field, a count for each of its proposed encodings.
 type Counts = List<List<Size>>
@@ -20,7 +21,8 @@ pub fn plan(input: Source) -> Header {
   claim if succeeds { result.is_no_larger_than_plain() }
 
   sample = input.sample()
-  var notations = List<Notation?>.filled(input.names.size, none)
+  kept = texts_of(input)
+  var notations = input.first_notations()
 
   // A cell may turn out to need more decimal places than were assumed. That changes its field's
   // units, so the work starts again. Notations only widen, so this ends, usually at once.
@@ -28,17 +30,32 @@ pub fn plan(input: Source) -> Header {
     assumed = copy notations
 
     // A bad line is reported by the full pass, which knows its number.
-    batch = records.parse(sample, edit notations) catch _ { Batch.empty(notations.size) }
+    batch = input.parse(sample, edit notations) catch _ { Batch.empty(notations.size) }
     if notations != assumed { continue }
 
-    proposed = parallel.map(batch.columns, cells => {
-      propose.encodings_for(cells.filter_map(cell => cell))
+    proposed = parallel.filled_by(kept.size, field => {
+      propose.encodings_for(
+        batch.columns[field].filter_map(cell => cell),
+        kept[field]?.count else 0,
+      )
     })
 
     measured = count_exceptions(input, notations, proposed)
-    if measured.notations == notations { return smallest_file(input.names, proposed, measured) }
+    if measured.notations == notations {
+      return smallest_file(input.names, kept, proposed, measured)
+    }
+
     notations = measured.notations
   }
+}
+
+fn texts_of(input: Source) -> List<FieldTexts?> {
+  fields = input.text_fields else return List<FieldTexts?>.filled(input.names.size, none)
+  fields.map(field => some(FieldTexts {
+    least_places: field.style.least_places,
+    count: field.dictionary.count(),
+    text_bytes: text_table.text_bytes_for(field.dictionary),
+  }))
 }
 
 fn count_exceptions(
@@ -58,15 +75,21 @@ fn count_exceptions(
   )
 }
 
-fn smallest_file(names: [Text], proposed: [List<Encoding>], measured: Pass<Counts>) -> Header {
-  require proposed.size == names.size
+fn smallest_file(
+  names: [Text],
+  kept: [FieldTexts?],
+  proposed: [List<Encoding>],
+  measured: Pass<Counts>,
+) -> Header {
+  require proposed.size == names.size == kept.size
   claim result.is_no_larger_than_plain()
 
-  // What it's compared with is the file that has 8 bytes for each cell, and a side table for just
-  // the exceptions that were counted for the plain encoding.
+  // What it's compared with is the file that has 8 bytes for each cell, the same texts, and a side
+  // table for just the exceptions that were counted for the plain encoding.
   claim result.plain_bytes
     == header.overhead_bytes(names)
       + header.checking_bytes(measured.rows, names.size)
+      + kept.sum(each => header.text_keeping_bytes(each))
       + 8 * measured.rows * names.size
       + range_list(0, names.size).sum(field => measured.total[field][0]) * side_table.entry_bytes(
         measured.rows * names.size
@@ -75,10 +98,10 @@ fn smallest_file(names: [Text], proposed: [List<Encoding>], measured: Pass<Count
   costs = costs_of(proposed, measured)
   plain_picks = layout.plain_picks(names.size)
   picks = layout.choose(costs, measured.rows)
-  plain = header_for(plain_picks, names, proposed, measured)
-  chosen = header_for(picks, names, proposed, measured)
-  proof totals_agree(plain, names, costs, plain_picks)
-  proof totals_agree(chosen, names, costs, picks)
+  plain = header_for(plain_picks, names, kept, proposed, measured)
+  chosen = header_for(picks, names, kept, proposed, measured)
+  proof totals_agree(plain, names, kept, costs, plain_picks)
+  proof totals_agree(chosen, names, kept, costs, picks)
   proof size_when_plain(plain)
   prove plain.fields.sum(field => field.exceptions)
     == range_list(0, names.size).sum(field => measured.total[field][0])
@@ -111,6 +134,7 @@ fn costs_of(proposed: [List<Encoding>], measured: Pass<Counts>) -> List<Costs> {
 fn header_for(
   picks: [Size],
   names: [Text],
+  kept: [FieldTexts?],
   proposed: [List<Encoding>],
   measured: Pass<Counts>,
 ) -> Header {
@@ -119,6 +143,7 @@ fn header_for(
     notation: measured.notations[field] else :number(0),
     encoding: proposed[field][picks[field]],
     exceptions: measured.total[field][picks[field]],
+    texts: kept[field],
   })
 
   Header { fields, rows: measured.rows, plain_bytes: 0, is_checked: true }

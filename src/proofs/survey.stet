@@ -7,10 +7,17 @@ spec fn is_cost_of(cost: Cost, each: Encoding, exceptions: Int, cell_count: Int)
 }
 
 // A file takes the space that was counted for its picks, and an overhead that they can't change.
-proof fn totals_agree(packed: Header, names: [Text], costs: [Costs], picks: [Size]) {
+proof fn totals_agree(
+  packed: Header,
+  names: [Text],
+  kept: [FieldTexts?],
+  costs: [Costs],
+  picks: [Size],
+) {
   require layout.are_picks(costs, picks), packed.fields.size == costs.size
   require packed.is_checked
   require packed.fields.map(field => field.name) == names
+  require packed.fields.map(field => field.texts) == kept
   require every index, field in packed.fields {
     is_cost_of(
       costs[index][picks[index]],
@@ -23,6 +30,7 @@ proof fn totals_agree(packed: Header, names: [Text], costs: [Costs], picks: [Siz
   claim packed.file_bytes()
     == header.overhead_bytes(names)
       + header.checking_bytes(packed.rows, names.size)
+      + kept.sum(each => header.text_keeping_bytes(each))
       + layout.space_for(costs, picks, packed.rows)
 
   spec all = range_list(0, costs.size)
