@@ -7,6 +7,9 @@
 // The slot is a CRC-32 of the rest of it, the file's size before the change, and then patches: a
 // byte for the size, 8 for the offset, and the new bytes. It's padded with zeros. One with a wrong
 // checksum is empty.
+//
+// Bytes that are too many for the slot can be added to the end of the file ahead of a change. While
+// they're written, the slot has a change with no patches, so readers stop at the earlier size.
 import crc
 import cursor
 import io
@@ -147,6 +150,50 @@ pub fn JournaledFile.commit(edit self, take patches: List<Patch>) {
   @unfinished = none
   @size = change.size_after()
   @seen = @file.stat()
+}
+
+// Adds bytes that the next commit will refer to. Without that commit, all of them may stay, or
+// none.
+pub fn JournaledFile.append(edit self, bytes: [u8]) {
+  claim @size == old @size + if succeeds { bytes.size } else { 0 }
+
+  // Nothing reaches the file but these bytes at its end, and an unfinished change before them.
+  claim never uses files except [files.read, JournaledFile.carry_out, JournaledFile.write_tail]
+  claim before JournaledFile.carry_out(_, change) { change == old @unfinished }
+  claim before JournaledFile.write_tail(file, tail) { file.size == old @size and tail == bytes }
+  claim if succeeds { JournaledFile.write_tail returned _ }
+
+  @check_unchanged()
+  if @unfinished is some(earlier) { @carry_out(earlier) }
+  @write_tail(bytes)
+  @unfinished = none
+  @seen = @file.stat()
+  @size += bytes.size
+}
+
+fn JournaledFile.write_tail(self, tail: [u8]) {
+  claim never uses files except [io.File.write_at, io.File.sync]
+
+  // The tail isn't begun until the slot durably hides it, and is durable when this returns.
+  claim before io.File.write_at(_, at, bytes) {
+    (at == @slot.at and bytes.size == @slot.size and encode returned bytes)
+      or (at == @size and bytes == tail and io.File.sync returned _)
+  }
+
+  claim before encode(change, _) { change.size_before == @size and change.patches.is_empty() }
+  claim before io.File.sync {
+    any io.File.write_at(_, at, bytes) returned _ { at == @slot.at and encode returned bytes }
+  }
+
+  claim if succeeds {
+    (any io.File.write_at(_, at, bytes) returned _ { at == @size and bytes == tail })
+      and after io.File.write_at returned _ { io.File.sync returned _ }
+  }
+
+  @file.write_at(@slot.at, encode(Change { size_before: @size, patches: [] }, @slot))
+  @file.sync()
+  @file.write_at(@size, tail)
+  @file.sync()
 }
 
 fn JournaledFile.carry_out(self, change: Change) {

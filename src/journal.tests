@@ -55,6 +55,46 @@ test "a power loss leaves all of a change or none, even while the last one is be
   commit_with_power_loss('b', each(0..18), seed + 1)
 }
 
+// The tail crosses several sectors. It may stay without the change, but only as a whole.
+fn append_with_power_loss(letter: u8, after_changes: Int, seed: Int) {
+  before = contents()
+  tail = List.filled(1500, letter)
+  patches = change(letter + 1, slot.end() + before.size + tail.size)
+  var file = journaled(io.open_to_write("file"))
+  Disk.power_loss_after = after_changes
+  is_done = {
+    file.append(tail)
+    file.commit(patches)
+    true
+  } catch _ {
+    false
+  }
+
+  Disk.restart(seed)
+  expect contents() == patched(before + tail, patches)
+    or (not is_done and (contents() == before or contents() == before + tail))
+}
+
+test "a power loss never leaves part of a tail, or a change without its tail" {
+  io.save("file", List.filled(first_size, u8(0)))
+  seed = each(0..4)
+  append_with_power_loss('a', each(0..14), seed)
+  append_with_power_loss('c', each(0..22), seed + 1)
+}
+
+test "a tail that no commit followed is hidden, and then cut off" {
+  io.save("file", List.filled(first_size, u8(0)))
+  before = contents()
+  var file = journaled(io.open_to_write("file"))
+  file.append("a long tail")
+  expect contents() == before
+
+  file = journaled(io.open_to_write("file"))
+  file.append("end")
+  file.commit([])
+  expect io.read("file")[slot.end()..] == before + "end".bytes
+}
+
 fn leave_in_slot(patches: List<Patch>) {
   bytes = encode(Change { size_before: first_size, patches }, slot)
   io.open_to_write("file").write_at(slot.at, bytes)
