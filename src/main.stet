@@ -3,15 +3,17 @@
 import cli
 import io
 import system
+import ./added_texts { TooManyAdditions }
 import ./header { Damaged, Field }
 import ./journal
 import ./locks
 import ./pack
 import ./report
-import ./row_file { DamagedRows, DamagedText, NoSuchRow }
+import ./row_file { DamagedRows, DamagedText, DamagedTextTable, NoSuchRow }
 import ./signals
 import ./source { BadInput, Source, TooMuchText }
 import ./survey
+import ./texts
 
 // Chooses narrow fields for the records in a CSV file, and stores them as rows of a fixed size.
 type Command =
@@ -48,13 +50,16 @@ Pack is cli.Cli { quiet as "-q --quiet" }
 Get is cli.Cli { count as "-n --count" }
 Unpack is cli.Cli { out as "-o --out" }
 
-// A packed file is changed in place only by `RowFile.update`, through its journal.
+// A packed file is changed in place only by `RowFile.update`, through its journal. The texts that
+// it needs are added to the end first.
 claim never uses journal.JournaledFile.commit except [row_file.RowFile.update]
+claim never uses journal.JournaledFile.append except [row_file.RowFile.update_as_written]
 
 claim never uses files except [
   files.read,
   locks.open,
   journal.JournaledFile.commit,
+  journal.JournaledFile.append,
   pack.save,
   io.save_or_print,
 ]
@@ -127,7 +132,12 @@ fn pack_file(csv: Path, file: Path, options: Pack) {
 
 fn update_row(file: Path, row: Size, changes: [Text]) {
   var packed = row_file.open_to_update(file)
-  packed.update(row, parse_changes(changes, packed.header.fields))
+  if packed.header.keeps_text() {
+    packed.update_as_written(row, parse_as_written(changes, packed.header.fields))
+  } else {
+    packed.update(row, parse_changes(changes, packed.header.fields))
+  }
+
   if packed.size() > packed.header.plain_bytes {
     Log.line("narrow: {system.unquoted_line(report.outgrown)}")
   }
@@ -155,6 +165,38 @@ fn parse_changes(changes: [Text], fields: [Field]) -> Map<Size, Int?> {
   parsed
 }
 
+fn parse_as_written(changes: [Text], fields: [Field]) -> Map<Size, List<u8>> {
+  var parsed = Map<Size, List<u8>>()
+  for change in changes {
+    // An argument comes with escapes for any bytes that aren't UTF-8.
+    typed = system.raw_name_bytes(change)
+    index = longest_name_in(typed, fields) else {
+      (start, rest) = change.cut('=')
+      if rest is none {
+        fail Refused { message: "expected FIELD=VALUE, but found \"{change}\"" }
+      }
+
+      fail Refused { message: "there's no field named \"{start}\"" }
+    }
+
+    name = fields[index].name
+    if parsed.has(index) { fail Refused { message: "{name} is given twice" } }
+    value = typed[name.size + 1..]
+    texts.check(value) catch flaw { fail Refused { message: "{name}: {flaw.message}" } }
+    parsed[index] = copy value
+  }
+
+  parsed
+}
+
+// Returns the field whose name is the longest that begins the change and is followed by `=`.
+fn longest_name_in(change: [u8], fields: [Field]) -> Size? {
+  List<Size>
+    .filled_by(fields.size, index => index)
+    .filter(index => change.starts_with("{fields[index].name}="))
+    .max_by(index => fields[index].name.size)
+}
+
 fn unpack_file(file: Path, out: Path?) {
   if out is some(path) { check_distinct(file, path) }
   packed = row_file.open(file)
@@ -172,6 +214,7 @@ fn run_and_report(command: Command) -> u8 {
       Damaged(damage) => complain(1, "can't use the file: {damage.reason}")
       DamagedRows(e) => complain(1, "can't use rows {e.first} to {e.last}: they're damaged")
       DamagedText(e) => complain(1, "can't use row {e.row}: its text in {e.field} is damaged")
+      DamagedTextTable(e) => complain(1, "can't set {e.field}: its texts are damaged")
       NoSuchRow(e) => {
         complain(
           1,
@@ -179,6 +222,10 @@ fn run_and_report(command: Command) -> u8 {
         )
       }
       Refused(refused) => complain(1, refused.message)
+      TooManyAdditions(limit) => {
+        reason = "updates have added {limit.most.with_commas()} entries and pieces of text"
+        complain(1, "{reason}, which is the limit, so unpack the file and pack it again")
+      }
       TooMuchText(limit) => {
         (count, bytes) = (limit.most_texts.with_commas(), limit.most_bytes.with_commas())
         complain(1, "too much text: the limit is {count} different texts, of {bytes} bytes in all")

@@ -492,3 +492,80 @@ test "damaged text is refused, and rows that don't need it can be read" with sce
     expect run_command("get s.rows 0").stdout == "{lines[0]}\n{lines[1]}\n"
   })
 }
+
+test "in a file with text, set takes any value literally" with scenarios {
+  with_packed_labels(() => {
+    expect run_command(
+      `set s.rows 1 store=WI_3 barcode= units=3.0 price=19.990 'note="size=L, red"'`
+    ) == CommandResult {}
+
+    expect run_command("get s.rows 0 -n 3").stdout == """
+      store,barcode,sold,units,price,note
+      CA_1,007,2027-01-07,3,19.9,"Tea, green"
+      WI_3,,2027-01-07 08:26:00,3.0,19.990,"\"\"size=L, red"\"\"
+      TX_2,7.0,2027-02-30,,0.30000000000000004,Crème brûlée
+
+      """
+
+    // Those take five pieces and four entries, of 9 bytes each.
+    report = run_command("report s.rows").stdout
+    expect report.contains("text            185 bytes  with 45 added by updates\n")
+    expect report.contains("4 x 9, with 4 added by updates")
+      and report.contains("overhead        787")
+    expect report.contains("total         1,040 bytes") and read_file_bytes("s.rows")?.size == 1040
+  })
+}
+
+test "in a file with text, a set that's refused names the field and changes nothing"
+    with scenarios {
+  with_packed_labels(() => {
+    before = read_file_bytes("s.rows")
+    for (arguments, message) in [
+      ("0 store=new note={"é".repeat(500)}x", "note: the value is longer than 1,000 bytes"),
+      ("0 store=new 'note=a\nb'", "note: the value contains a CR or an LF"),
+      ("0 store=new store=other", "store is given twice"),
+      ("0 store=new cost=a=b", "there's no field named \"cost\""),
+      ("0 store=new note", "expected FIELD=VALUE, but found \"note\""),
+      ("4 store=new", "there's no row 4: the file has 4 rows, numbered from 0"),
+    ] {
+      expect run_command("set s.rows {arguments}") == refusal(message)
+    }
+
+    expect read_file_bytes("s.rows") == before
+  })
+}
+
+test "the name that's set is the longest that's followed by an equals sign" with scenarios {
+  with_tool(() => {
+    write_file("n.csv", "a,a=b,a=b=c,\n{"1,1,1,1\n".repeat(9)}")
+    expect run_command("pack --text n.csv n.rows").exit_code == 0
+    expect run_command("set n.rows 0 a=b a=b=c a=b=c== ==") == CommandResult {}
+    expect run_command("get n.rows 0").stdout == "a,a=b,a=b=c,\nb,c,=,=\n"
+  })
+}
+
+test "whatever fails, set changes all of its texts or none" with scenarios {
+  with_packed_labels(() => {
+    long = "x".repeat(1000)
+    check_all_or_nothing("set s.rows 1 store=TX_2 units=5 note={long} sold=new", reads: [
+      "unpack s.rows",
+    ])
+  })
+}
+
+table WithText  | arguments: Str {
+  set_one       | "set s.rows 1 store=one note=same"
+  set_same_row  | "set s.rows 1 store=two units=same"
+  set_other_row | "set s.rows 2 store=three note=same"
+  get           | "get s.rows 1 -n 2"
+  pack          | "pack --text s.csv s.rows"
+}
+
+test "two commands at once on a file with text act as if one ran after the other" (
+  first: WithText,
+  second: WithText,
+) with scenarios {
+  with_packed_labels(() => {
+    check_concurrent(first.arguments, second.arguments, reads: ["unpack s.rows"])
+  })
+}

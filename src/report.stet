@@ -6,15 +6,15 @@ import ./row_file { RowFile }
 
 pub const outgrown = "updates have outgrown the plain layout, so unpack the file and pack it again"
 
-pub fn describe_plan(planned: Header) -> Text { describe(planned, 0, planned.sections().end) }
+pub fn describe_plan(planned: Header) -> Text { describe(planned, 0, 0, planned.sections().end) }
 
 // The total is measured, because an update that was cut short may not have added its entries yet.
 pub fn describe_file(packed: RowFile) -> Text {
-  describe(packed.header, packed.additions.size, packed.size_on_disk())
+  describe(packed.header, packed.additions.size, packed.added_text_bytes(), packed.size_on_disk())
 }
 
 // `additions` counts the entries that updates have added to the side table.
-fn describe(packed: Header, additions: Size, total: Size) -> Text {
+fn describe(packed: Header, additions: Size, added_text_bytes: Size, total: Size) -> Text {
   sections = packed.sections()
   var fields: List<List<Text>> = [["field", "offset", "bytes", "exceptions", "stored as"]]
   for index, field in packed.fields {
@@ -28,7 +28,7 @@ fn describe(packed: Header, additions: Size, total: Size) -> Text {
   entries = sections.side_entries + additions
   side_bytes = entries * sections.entry.size()
   added = if additions > 0 { ", with {additions.with_commas()} added by updates" } else { "" }
-  text_bytes = packed.text_tables().sum(each => each.text_bytes)
+  text_bytes = packed.text_tables().sum(each => each.text_bytes) + added_text_bytes
   var sizes: List<List<Text>> = [
     size_line(
       "rows",
@@ -39,7 +39,16 @@ fn describe(packed: Header, additions: Size, total: Size) -> Text {
     size_line("code tables", table_bytes),
   ]
 
-  if packed.keeps_text() { sizes.push(size_line("text", text_bytes)) }
+  if packed.keeps_text() {
+    note = if added_text_bytes > 0 {
+      "with {added_text_bytes.with_commas()} added by updates"
+    } else {
+      ""
+    }
+
+    sizes.push(size_line("text", text_bytes, note))
+  }
+
   sizes += [
     size_line("overhead", total - row_bytes - side_bytes - table_bytes - text_bytes),
     size_line("total", total),

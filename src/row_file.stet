@@ -2,6 +2,7 @@
 import cores
 import csv
 import io
+import ./added_texts
 import ./checksums { Blocks, Seal, Stored, seal_bytes }
 import ./header { Damaged, Header, Sections }
 import ./journal { JournaledFile }
@@ -11,6 +12,8 @@ import ./rows { Packed }
 import ./side_table { Entry }
 import ./text_reader { TextReader }
 import ./text_records
+import ./text_table { DamagedBlock, TextTable }
+import ./texts
 import ./updates { Assignment, Target }
 
 // Rows are printed in batches of about this many cells, which fit in a core's cache.
@@ -38,6 +41,9 @@ pub data DamagedRows { first: Size, last: Size }
 // The row is sound, but the text that it has in this field isn't.
 pub data DamagedText { row: Size, field: Text }
 
+// An update couldn't tell whether the field has its text already.
+pub data DamagedTextTable { field: Text }
+
 // Updates wait until the result is dropped.
 pub fn open(path: Path) -> RowFile { load(locks.open(path, :reading)) }
 
@@ -52,7 +58,12 @@ fn load(take plain_file: io.File) -> RowFile {
     fail Damaged { reason: "its unfinished update is damaged" }
   }
 
-  RowFile { additions: read_additions(file, sections), file, header: packed, sections }
+  RowFile {
+    additions: read_additions(file, sections, packed.keeps_text()),
+    file,
+    header: packed,
+    sections,
+  }
 }
 
 fn read_header(file: io.File, file_size: Size) -> Header {
@@ -61,7 +72,7 @@ fn read_header(file: io.File, file_size: Size) -> Header {
   header.decode(file.read_exact(0, size) else fail file.error(:changed), file_size)
 }
 
-fn read_additions(file: JournaledFile, sections: Sections) -> List<Addition> {
+fn read_additions(file: JournaledFile, sections: Sections, keeps_text: Bool) -> List<Addition> {
   claim if succeeds { sections.end <= file.size }
   claim if succeeds {
     every added in result { updates.is_among_entries(added.at, sections, file.size) }
@@ -88,6 +99,10 @@ fn read_additions(file: JournaledFile, sections: Sections) -> List<Addition> {
     at: sections.end + index * format.size(),
   })
 
+  if keeps_text {
+    additions.retain(added => not added_texts.is_piece(added.entry))
+  }
+
   additions.sort_by_int(added => added.entry.cell)
   additions
 }
@@ -95,6 +110,11 @@ fn read_additions(file: JournaledFile, sections: Sections) -> List<Addition> {
 pub fn RowFile.size(self) -> Size { @file.size }
 
 pub fn RowFile.size_on_disk(self) -> Size { @file.size_on_disk() }
+
+// The space that's taken by the texts that updates have added.
+pub fn RowFile.added_text_bytes(self) -> Size {
+  @file.size - @sections.end - @additions.size * @sections.entry.size()
+}
 
 fn RowFile.check_rows(self, first: Size, count: Size) {
   rows_held = @header.rows
@@ -216,7 +236,7 @@ pub fn RowFile.write_csv(self, first: Size, count: Size, add: fn([u8]) fails io.
   add(names)
 
   notations = @header.fields.map(field => field.notation)
-  reader = TextReader.new(@file, @header.text_tables(), count)
+  reader = TextReader.new(@file, @sections, @header.text_tables(), count)
   batch_rows = batch_cells.ceil_div(notations.size)
   starts = List.filled_by(count.ceil_div(batch_rows), batch => first + batch * batch_rows)
   for group in starts.chunks(batches_at_once) {
@@ -290,7 +310,49 @@ pub fn RowFile.update(edit self, row: Size, changes: Map<Size, Int?>) {
   }
 
   @file.commit(patches)
-  @additions = read_additions(@file, @sections)
+  @additions = read_additions(@file, @sections, @header.keeps_text())
+}
+
+// Does as `update`, in a file that keeps text. Each value has to pass `texts.check`.
+pub fn RowFile.update_as_written(edit self, row: Size, changes: Map<Size, List<u8>>) {
+  claim never uses files except [files.read, JournaledFile.append, RowFile.update]
+
+  // New texts are added only for a row that was found to be sound, and before its update.
+  claim before JournaledFile.append {
+    RowFile.update never called and last RowFile.read_block returned some(_)
+  }
+
+  @check_rows(row, 1)
+  blocks = @header.blocks() else panic("a file that keeps text has checksums")
+  number = blocks.holding(row)
+  if @read_block(blocks, number) is none { fail @damage_around(blocks, number) }
+
+  tables = @header.text_tables()
+  stored = @file.size - @sections.end
+  var additions = @file.read(@sections.end, stored), cells = Map<Size, Int?>()
+  for field, text in changes {
+    cells[field] = @cell_for(text, field, tables[field], edit additions)
+  }
+
+  if additions.size > stored { @file.append(additions[stored..]) }
+  @update(row, cells)
+}
+
+fn RowFile.cell_for(
+  self,
+  text: [u8],
+  field: Size,
+  packed: TextTable,
+  edit additions: List<u8>,
+) -> Int? {
+  if text.is_empty() { return none }
+  if @header.fields[field].style().read(text) is some(number) { return number }
+  found = packed.find(@file, text) catch DamagedBlock(_) {
+    fail DamagedTextTable { field: @header.fields[field].name }
+  }
+
+  if found is some(position) { return texts.first_packed + position }
+  added_texts.find_or_add(text, edit additions, @sections.entry.size())
 }
 
 fn RowFile.assignments(self, row: Size, changes: Map<Size, Int?>) -> List<Assignment> {

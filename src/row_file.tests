@@ -678,3 +678,49 @@ test "numbers stay narrow among texts, and late labels have codes like any other
   pack.save(input, planned, "rows")
   expect unpacked() == text
 }
+
+data Rewrite { row: u8, cells: [Written?; 3] }
+
+// Updates the file, and then the model of it.
+fn Rewrite.apply(self, edit model: [WrittenRow]) {
+  row = Int(@row) % min(model.size, 4)
+  var changes = Map<Size, List<u8>>(), packed = open_to_update("rows")
+  for field, change in @cells {
+    if change is some(cell) { changes[field] = cell.text().into_bytes() }
+  }
+
+  packed.update_as_written(row, changes)
+  for field, change in @cells {
+    if change is some(cell) { model[row][field] = cell }
+  }
+}
+
+test "cells read back as they were set, and setting them again takes no more space" (
+  first: WrittenRow,
+  more: List<WrittenRow>,
+  rewrites: List<Rewrite>,
+  is_sampled: Bool,
+) {
+  var model = [first] + more
+  _ = pack_as_written(written_csv(model), is_sampled)
+  for rewrite in rewrites {
+    rewrite.apply(edit model)
+    expect unpacked() == written_csv(model)
+  }
+
+  size = io.read("rows").size
+  expect reported_total() == size
+  for rewrite in rewrites { rewrite.apply(edit model) }
+  expect io.read("rows").size == size and unpacked() == written_csv(model)
+}
+
+test "setting a label that the field was packed with takes no space" {
+  var model = List<WrittenRow>.filled_by(200, row => [:label(u8(row)), :whole(row), :label(1)])
+  size = pack_as_written(written_csv(model), false).sections().end
+  for label in 0..u8(200) {
+    Rewrite { row: 0, cells: [some(:label(label)), some(:whole(7)), none] }.apply(edit model)
+    expect printed_rows(0, 1) == written_csv(model[..1])
+  }
+
+  expect io.read("rows").size == size
+}

@@ -1,5 +1,7 @@
 // Prints the texts that a packed file's cells stand for.
 import cores
+import ./added_texts
+import ./header { Sections }
 import ./journal { JournaledFile }
 import ./text_records
 import ./text_table { Block, TextTable, block_texts }
@@ -8,13 +10,19 @@ import ./texts
 // `loaded` has either all of a field's blocks or none of them.
 pub type TextReader {
   file: read JournaledFile,
+  sections: read Sections,
   tables: List<TextTable>,
   loaded: List<List<Block?>>,
 }
 
 // A table is loaded whole if that takes fewer reads than a block for each row would. A damaged
 // block matters only once a cell needs it.
-pub fn TextReader.new(file: JournaledFile, take tables: List<TextTable>, rows: Size) -> TextReader {
+pub fn TextReader.new(
+  file: JournaledFile,
+  sections: Sections,
+  take tables: List<TextTable>,
+  rows: Size,
+) -> TextReader {
   loaded = tables.map(each => {
     count = if each.block_count() < rows { each.block_count() } else { 0 }
     cores.map(
@@ -23,12 +31,18 @@ pub fn TextReader.new(file: JournaledFile, take tables: List<TextTable>, rows: S
     )
   })
 
-  TextReader { file, tables, loaded }
+  TextReader { file, sections, tables, loaded }
 }
 
 // Returns false if the text is damaged.
 pub inline fn TextReader.write(self, field: Size, value: Int, edit out: List<u8>) -> Bool {
   require value < texts.first_number
+
+  if value >= texts.first_added {
+    text = added_texts.read(@file, @sections, value) else return false
+    text_records.write_text(text, edit out)
+    return true
+  }
 
   position = value - texts.first_packed
   if position >= @tables[field].count { return false }
