@@ -253,10 +253,14 @@ fn is_refused<E>(command: fn() fails E | io.Error) -> Bool {
 }
 
 // Whatever is printed, of the whole file or of one row, is right. Less than all of it is a refusal.
-fn check_right_or_refused(model: [Row]) {
-  for (first, count) in [(0, model.size)] + List.filled_by(model.size, row => (row, 1)) {
+fn check_right_or_refused(model: [Row]) { check_lines_or_refused(csv_of(model)) }
+
+fn check_lines_or_refused(whole: Str) {
+  lines = whole.lines().map(line => "{line}\n")
+  row_count = lines.size - 1
+  for (first, count) in [(0, row_count)] + List.filled_by(row_count, row => (row, 1)) {
     var printed = List<u8>()
-    expected = csv_of(model[first..first + count])
+    expected = lines[0] + lines[1 + first..][..count].join("")
     if is_refused(() => open("rows").write_csv(first, count, piece => printed.extend(piece))) {
       expect expected.bytes.starts_with(printed)
     } else {
@@ -723,4 +727,86 @@ test "setting a label that the field was packed with takes no space" {
   }
 
   expect io.read("rows").size == size
+}
+
+test "damage never gives a wrong text, whatever is set before it or after" (
+  first: WrittenRow,
+  more: List<WrittenRow>,
+  earlier: List<Rewrite>,
+  damage: Damage,
+  later: List<Rewrite>,
+) {
+  var model = [first] + more
+  _ = pack_as_written(written_csv(model), true)
+  for rewrite in earlier { rewrite.apply(edit model) }
+  damage.apply()
+  check_lines_or_refused(written_csv(model))
+  for rewrite in later {
+    before = io.read("rows")
+    if is_refused(() => rewrite.apply(edit model)) { expect io.read("rows") == before }
+  }
+
+  check_lines_or_refused(written_csv(model))
+}
+
+fn set_first_field(row: u8, text: Str, edit model: [WrittenRow]) {
+  Rewrite { row, cells: [some(:other(text)), none, none] }.apply(edit model)
+}
+
+test "no byte of a file with both kinds of text can be damaged into a wrong one" {
+  var model = List<WrittenRow>.filled_by(3, row => [:label(u8(row)), :whole(row), :alike(:comma)])
+  _ = pack_as_written(written_csv(model), false)
+  set_first_field(1, "a text of three pieces", edit model)
+  sound = io.read("rows")
+  for back in 0..u16(sound.size) {
+    for damage in [Damage.flip(back, 0x01), :flip(back, 0x80), :zero(back, 16)] {
+      io.save("rows", sound)
+      damage.apply()
+      check_lines_or_refused(written_csv(model))
+    }
+  }
+}
+
+test "a text that's added where another was lost isn't taken for it" {
+  var model = List<WrittenRow>.filled(2, [:label(1), :label(2), :label(3)])
+  _ = pack_as_written(written_csv(model), false)
+
+  // The second update uses the first one's entry, so cutting off its text leaves the block sound.
+  set_first_field(0, "one", edit model)
+  size = io.read("rows").size
+  set_first_field(0, "two", edit model)
+  io.open_to_write("rows").resize(size)
+  expect printed_rows(0, 1) fails DamagedText { row: 0, field: "a" }
+
+  set_first_field(1, "six", edit model)
+  expect printed_rows(0, 1) fails DamagedText { row: 0, field: "a" }
+  expect printed_rows(1, 1) == written_csv(model[1..])
+
+  set_first_field(0, "two", edit model)
+  expect unpacked() == written_csv(model)
+}
+
+test "a set that meets damage adds no text" {
+  var model = List<WrittenRow>.filled(2, [:label(1), :label(2), :label(3)])
+  planned = pack_as_written(written_csv(model), false)
+  var bytes = io.read("rows")
+  bytes[each(planned.text_tables()[1].at, planned.sections().rows_at)] ^= 1
+  io.save("rows", bytes)
+  rewrite = Rewrite { row: 1, cells: [some(:label(8)), some(:label(9)), none] }
+  expect is_refused(() => rewrite.apply(edit model)) and io.read("rows") == bytes
+}
+
+test "a power loss while a text is set isn't damage, and can't confuse it with the next" {
+  given = List<WrittenRow>.filled(2, [:label(1), :label(2), :label(3)])
+  _ = pack_as_written(written_csv(given), false)
+  rewrite = Rewrite { row: 0, cells: [some(:long(1)), some(:whole(5)), some(:label(9))] }
+  var model = given
+  Disk.power_loss_after = each(0..18)
+  rewrite.apply(edit model) catch io.Error(_) {}
+  Disk.restart(each(0..4))
+
+  if unpacked() != written_csv(model) { model[0] = [:long(1), :whole(5), :label(9)] }
+  expect unpacked() == written_csv(model) and reported_total() == io.read("rows").size
+  Rewrite { row: 1, cells: [some(:long(each(u8(1), 2))), none, none] }.apply(edit model)
+  expect unpacked() == written_csv(model) and reported_total() == io.read("rows").size
 }
