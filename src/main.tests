@@ -67,6 +67,16 @@ test "bad input is refused with its line" with scenarios {
   })
 }
 
+const try_text = ". To keep cells as they're written, use --text"
+
+test "a label is refused, with the suggestion of --text" with scenarios {
+  with_tool(() => {
+    write_file("l.csv", "store,units\nCA_1,3\n")
+    expect run_command(each("plan l.csv", "pack l.csv l.rows"))
+      == refusal("line 2: store: \"CA_1\" isn't a number or a date{try_text}")
+  })
+}
+
 test "a cell that's too large for another's decimal places is refused along with it"
     with scenarios {
   with_tool(() => {
@@ -74,12 +84,12 @@ test "a cell that's too large for another's decimal places is refused along with
       "price: \"129.99\" doesn't fit in 64 bits at the 17 decimal places of \"0.30000000000000004\""
     command = each("plan p.csv", "pack p.csv p.rows")
     write_file("p.csv", "price\n0.30000000000000004\n19.99\n129.99\n")
-    expect run_command(command) == refusal("line 4: {reason} on line 2")
+    expect run_command(command) == refusal("line 4: {reason} on line 2{try_text}")
     write_file(
       "p.csv",
       "rate,price\n0.000000000000000001,129.99\n0.5,19.99\n0.25,0.30000000000000004\n",
     )
-    expect run_command(command) == refusal("line 2: {reason} on line 4")
+    expect run_command(command) == refusal("line 2: {reason} on line 4{try_text}")
   })
 }
 

@@ -213,11 +213,13 @@ fn Source.check_room(self, found: [Dictionary]) {
 
 fn line_of(row: Size) -> Int { row + 2 }
 
+const try_text = ". To keep cells as they're written, use --text"
+
 fn Source.explain(self, bad: BadRow) -> BadInput {
   message = match bad.problem {
     :cell_count(count) => "expected {@names.size.with_noun("cell")}, but found {count}"
     :misfit(field, text, reason) =>
-      "{@names[field]}: \"{text.first_bytes(40)}\" {@why_refused(field, text, reason)}"
+      "{@names[field]}: \"{text.first_bytes(40)}\" {@why_refused(field, text, reason)}{try_text}"
     :flawed(field, flaw) => "{@names[field]}: {flaw.message}"
     :new_text => fail @changed()
   }

@@ -49,7 +49,7 @@ test "the first bad line is the one that's reported" {
   input = source_of("a\n{"1\n".repeat(50)}x\n{"y\n".repeat(50)}", Sizes { block: each(7, 1000) })
   expect first_column(input) fails BadInput {
     line: 52,
-    message: "a: \"x\" isn't a number or a date",
+    message: "a: \"x\" isn't a number or a date. To keep cells as they're written, use --text",
   }
 }
 

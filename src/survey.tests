@@ -5,6 +5,8 @@ import ./source { BadInput, Sizes }
 
 with Fs, Disk, FileInfo, FileControl = FakeDisk.new()
 
+const try_text = ". To keep cells as they're written, use --text"
+
 // Only about one line in ten of a thousand is sampled.
 const small_sample = Sizes { block: 200, sample: 400 }
 
@@ -85,7 +87,7 @@ test "a cell that fits by itself is refused only along with the cell that it doe
     expect not refused.fits_at(most_places)
     at = cells.find_where(cell => cell?.places == most_places) else panic("a cell has the most")
     expect bad.message.contains("\"{refused.text()}\"")
-    expect bad.message.ends_with("\"{cells[at]?.text() else ""}\" on line {at + 2}")
+    expect bad.message.ends_with("\"{cells[at]?.text() else ""}\" on line {at + 2}{try_text}")
     return
   }
 
@@ -95,11 +97,11 @@ test "a cell that fits by itself is refused only along with the cell that it doe
 test "a cell that's too large by itself is blamed alone, and a bad cell is never the cause" {
   expect plan_lines("a", ["0.5", "9223372036854775808"]) fails BadInput {
     line: 3,
-    message: "a: \"9223372036854775808\" doesn't fit in 64 bits at this field's number of decimal places",
+    message: "a: \"9223372036854775808\" doesn't fit in 64 bits at this field's number of decimal places. To keep cells as they're written, use --text",
   }
 
   expect plan_lines("a", ["0.5", "9223372036854775807", "+0.25", "0.25,1", "0.2x"]) fails BadInput {
     line: 3,
-    message: "a: \"9223372036854775807\" doesn't fit in 64 bits at the 1 decimal place of \"0.5\" on line 2",
+    message: "a: \"9223372036854775807\" doesn't fit in 64 bits at the 1 decimal place of \"0.5\" on line 2. To keep cells as they're written, use --text",
   }
 }
