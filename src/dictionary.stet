@@ -1,6 +1,7 @@
 // A field's different texts, each with a position. They're kept end to end, since there may be
 // millions.
 import parallel
+import splitmix
 import xxh
 
 // `slots` is a hash table of the positions, with linear probing. It's at least half empty.
@@ -18,7 +19,7 @@ pub inline fn Dictionary.text(self, position: Size) -> [u8] {
   @bytes[if position == 0 { 0 } else { @ends[position - 1] }..@ends[position]]
 }
 
-pub fn Dictionary.find(self, text: [u8]) -> Size? {
+pub inline fn Dictionary.find(self, text: [u8]) -> Size? {
   // A text is never taken for another.
   claim if result is some(position) { position < @count() and @text(position) == text }
 
@@ -35,7 +36,12 @@ pub fn Dictionary.find(self, text: [u8]) -> Size? {
 pub fn Dictionary.add(edit self, text: [u8]) -> Bool {
   if @find(text) is not none { return false }
   @push(text)
-  if 2 * @count() > @slots.size { @index(4 * @count()) } else { @place(@count() - 1) }
+  if slots_for(@count()) > @slots.size {
+    @index(2 * slots_for(@count()))
+  } else {
+    @place(@count() - 1)
+  }
+
   true
 }
 
@@ -53,7 +59,7 @@ pub fn Dictionary.sorted(take self) -> Dictionary {
   in_order.bytes.reserve(@bytes.size)
   in_order.ends.reserve(order.size)
   for position in order { in_order.push(@text(position)) }
-  in_order.index(2 * in_order.count() + 1)
+  in_order.index(slots_for(in_order.count()))
   in_order
 }
 
@@ -76,8 +82,27 @@ fn Dictionary.place(edit self, position: Size) {
 }
 
 inline fn Dictionary.first_slot(self, text: [u8]) -> Size {
-  Int(xxh.xxh64(text).mul_high(u64(@slots.size)))
+  Int(hash(text).mul_high(u64(@slots.size)))
 }
+
+// Most labels are short, and their sizes come at random, so those take few branches here.
+inline fn hash(text: [u8]) -> u64 {
+  size = text.size
+  if not (1 <= size <= 16) { return xxh.xxh64(text) }
+  if size < 4 {
+    return splitmix.mix(
+      (u64(text[0]) << 24) | (u64(text[size / 2]) << 16) | (u64(text[size - 1]) << 8) | u64(size)
+    )
+  }
+
+  inner = size / 8 * 4
+  front = (u64(text.load_le32(0)) << 32) | u64(text.load_le32(inner))
+  back = (u64(text.load_le32(size - 4)) << 32) | u64(text.load_le32(size - 4 - inner))
+  splitmix.mix(splitmix.mix(front +% u64(size)) ^ back)
+}
+
+// A small table is mostly empty, so that a search nearly always ends at its first slot.
+fn slots_for(count: Size) -> Size { max(2 * count + 1, min(16 * count, 1 << 16)) }
 
 inline fn Dictionary.next_slot(self, at: Size) -> Size {
   if at + 1 < @slots.size { at + 1 } else { 0 }

@@ -26,6 +26,7 @@ pub type Source {
   opened_as: io.Stat,
   body_at: Size,
   sizes: Sizes,
+  sampled: List<u8>? = none,  // if the sample has been taken already
   pub readonly names: List<Text>,
   pub readonly text_fields: List<TextField>? = none,  // if cells are kept as written
 }
@@ -48,14 +49,15 @@ pub fn open(path: Path, sizes: Sizes = Sizes {}) -> Source {
 // Reads the whole file, to find its texts and any line that has to be refused.
 pub fn open_keeping_text(path: Path, sizes: Sizes = Sizes {}) -> Source {
   input = open(path, sizes)
-  styles = text_fields.choose_styles(input.sample(), input.names.size)
+  sampled = input.sample()
+  styles = text_fields.choose_styles(sampled, input.names.size)
   found = input.collect_texts(styles)
   var fields = List<TextField>()
   for field, each in take found {
     fields.push(TextField { style: styles[field], dictionary: each.sorted() })
   }
 
-  Source { ..input, text_fields: fields }
+  Source { ..input, sampled, text_fields: fields }
 }
 
 fn parse_names(line: [u8]) -> List<Text> {
@@ -103,6 +105,7 @@ fn Source.lines_in_block(self, start: Size) -> List<u8> {
 // Returns all the lines of a small file, and lines from all over a large one. They're picked one by
 // one, since records that are sorted by product would hide most products from a few long runs.
 pub fn Source.sample(self) -> List<u8> {
+  if @sampled is some(lines) { return lines }
   one_in = (@opened_as.size - @body_at).ceil_div(@sizes.sample)
   pieces = cores.map(@block_starts(), start => {
     lines = @lines_in_block(start)
