@@ -55,7 +55,7 @@ fn Range.value_of(self, code: u64) -> Int? {
   if code < @width.missing { Int.of(i128(@base) + i128(code) * @step) } else { none }
 }
 
-// A range that gives up its last codes to the texts that its field was packed with, one each.
+// A range that gives up its last codes to its field's usual texts, one each.
 pub data Mixed { range: Range, text_count: Size } where text_count < capacity(range.width)
 
 // How many codes are left for numbers.

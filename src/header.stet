@@ -43,11 +43,15 @@ pub data Field {
   texts: FieldTexts? = none,
 }
   where encoding is not :mixed(_)
-    or (encoding is :mixed(mixed) and mixed.text_count == texts?.count)
+    or (encoding is :mixed(mixed) and mixed.text_count == texts?.usual())
 
 // What a field has if its cells are kept as written: the rest of its style, and the size of its
 // table of texts.
-pub data FieldTexts { least_places: Places, count: Size, text_bytes: Size }
+pub data FieldTexts { least_places: Places, count: Size, rare: Size, text_bytes: Size }
+  where rare <= count
+
+// Only these can have a code.
+pub fn FieldTexts.usual(self) -> Size { @count - @rare }
 
 pub fn Field.style(self) -> Style {
   Style { notation: @notation, least_places: @texts?.least_places else notation.max_places }
@@ -114,7 +118,7 @@ pub spec fn checking_bytes(rows: Int, field_count: Int) -> Int {
 pub spec fn text_keeping_bytes(kept: FieldTexts?) -> Int { summary_bytes(kept) + table_size(kept) }
 
 spec fn summary_bytes(kept: FieldTexts?) -> Int {
-  if kept is none { 0 } else { 17 }
+  if kept is none { 0 } else { 25 }
 }
 
 fn table_size(kept: FieldTexts?) -> Int {
@@ -174,7 +178,7 @@ pub fn Header.text_tables(self) -> List<TextTable> {
   var tables = List<TextTable>(), at = @encode().size
   for field in @fields {
     kept = field.texts else break
-    tables.push(TextTable { at, count: kept.count, text_bytes: kept.text_bytes })
+    tables.push(TextTable { at, count: kept.count, rare: kept.rare, text_bytes: kept.text_bytes })
     at += table_size(kept)
   }
 
@@ -213,6 +217,7 @@ fn Field.encode(self, edit out: List<u8>) {
   if @texts is some(kept) {
     out.push(u8(kept.least_places))
     out.put_le_i64(kept.count)
+    out.put_le_i64(kept.rare)
     out.put_le_i64(kept.text_bytes)
   }
 
@@ -297,7 +302,9 @@ fn read_field(edit input: Cursor, keeps_text: Bool) -> Field {
 fn read_texts(edit input: Cursor) -> FieldTexts {
   least_places = Places.of(input.u8()) else fail invalid()
   count = read_size(edit input)
-  FieldTexts { least_places, count, text_bytes: read_size(edit input) }
+  rare = read_size(edit input)
+  if rare > count { fail invalid() }
+  FieldTexts { least_places, count, rare, text_bytes: read_size(edit input) }
 }
 
 fn read_encoding(edit input: Cursor, kept: FieldTexts?) -> Encoding {
@@ -311,9 +318,9 @@ fn read_encoding(edit input: Cursor, kept: FieldTexts?) -> Encoding {
     ('R', some(narrow)) => {
       :range(Range { width: narrow, base: first, step: Step.of(second) else fail invalid() })
     }
-    ('M', some(narrow)) if kept is some(given) and given.count < capacity(narrow) => {
+    ('M', some(narrow)) if kept is some(given) and given.usual() < capacity(narrow) => {
       range = Range { width: narrow, base: first, step: Step.of(second) else fail invalid() }
-      :mixed(Mixed { range, text_count: given.count })
+      :mixed(Mixed { range, text_count: given.usual() })
     }
     ('T', some(narrow)) if narrow is not :four and 0 <= first <= capacity(narrow) => {
       :listed(CodeTable.new(narrow, input.bytes(8 * first).load_le64s(bits => Int.wrap(bits))))

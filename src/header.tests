@@ -17,7 +17,7 @@ fn decode_file(bytes: [u8], file_size: Size) -> Header {
 
 fn text_header() -> Header {
   var fields = sample_header().fields.map(field => {
-    Field { ..field, texts: FieldTexts { least_places: 1, count: 65, text_bytes: 300 } }
+    Field { ..field, texts: FieldTexts { least_places: 1, count: 67, rare: 2, text_bytes: 300 } }
   })
 
   range = Range { width: :two, base: -5, step: 5 }

@@ -4,7 +4,7 @@ import cli
 import io
 import system
 import ./added_texts { TooManyAdditions }
-import ./header { Damaged, Field }
+import ./header { Damaged, Field, Header }
 import ./journal
 import ./locks
 import ./pack
@@ -99,7 +99,8 @@ fn run(command: Command) {
 
   match command {
     :plan(csv, options) => {
-      io.write_stdout(report.describe_plan(survey.plan(open_csv(csv.path(), options.text))))
+      var input = source.open(csv.path())
+      io.write_stdout(report.describe_plan(plan(edit input, options.text)))
     }
     :pack(csv, file, options) => pack_file(csv.path(), file.path(), options)
     :get(file, row, get) => {
@@ -112,8 +113,10 @@ fn run(command: Command) {
   }
 }
 
-fn open_csv(csv: Path, keeps_text: Bool) -> Source {
-  if keeps_text { source.open_keeping_text(csv) } else { source.open(csv) }
+fn plan(edit input: Source, keeps_text: Bool) -> Header {
+  claim if succeeds { result.is_no_larger_than_plain() }
+
+  if keeps_text { survey.plan_keeping_text(edit input) } else { survey.plan(input) }
 }
 
 fn check_distinct(input: Path, output: Path) {
@@ -124,8 +127,8 @@ fn check_distinct(input: Path, output: Path) {
 
 fn pack_file(csv: Path, file: Path, options: Pack) {
   check_distinct(csv, file)
-  input = open_csv(csv, options.text)
-  planned = survey.plan(input)
+  var input = source.open(csv)
+  planned = plan(edit input, options.text)
   signals.cancel_save(() => pack.save(input, planned, file))
   if not options.quiet { io.write_stdout(report.describe_plan(planned)) }
 }

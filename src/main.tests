@@ -465,16 +465,16 @@ test "with --text, the report has a line for text, which counts in both totals" 
       side table        0 bytes  0 x 9
       code tables       0 bytes
       text            140 bytes
-      overhead        787 bytes
-      total           959 bytes
-      plain layout  1,119 bytes
-      saved           160 bytes  14.3%
+      overhead        835 bytes
+      total         1,007 bytes
+      plain layout  1,167 bytes
+      saved           160 bytes  13.7%
 
       """
 
     expect run_command(each("plan --text s.csv", "pack --text s.csv s.rows", "report s.rows"))
       == CommandResult { stdout: expected }
-    expect read_file_bytes("s.rows")?.size == 959
+    expect read_file_bytes("s.rows")?.size == 1007
   })
 }
 
@@ -521,8 +521,8 @@ test "in a file with text, set takes any value literally" with scenarios {
     report = run_command("report s.rows").stdout
     expect report.contains("text            185 bytes  with 45 added by updates\n")
     expect report.contains("4 x 9, with 4 added by updates")
-      and report.contains("overhead        787")
-    expect report.contains("total         1,040 bytes") and read_file_bytes("s.rows")?.size == 1040
+      and report.contains("overhead        835")
+    expect report.contains("total         1,088 bytes") and read_file_bytes("s.rows")?.size == 1088
   })
 }
 

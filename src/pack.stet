@@ -43,6 +43,7 @@ pub fn save(input: Source, planned: Header, path: Path) {
     is_as_planned = written.rows == planned.rows
       and written.total.entries == sections.side_entries
       and written.notations == notations
+      and written.missed.all(missed => missed.cells == 0)
 
     writer = take written.total.writer
     if not is_as_planned { fail input.changed() }

@@ -45,3 +45,15 @@ test "a file isn't replaced while another command has it open" {
 
   expect io.read("out").size == planned.sections().end
 }
+
+test "a text that turns up after the plan was made leaves the old file" {
+  io.save("in.csv", "a\nx\ny\n")
+  var input = source.open("in.csv")
+  planned = survey.plan_keeping_text(edit input)
+  io.save("in.csv", "a\nx\nz\n")
+  io.save("out", "old")
+  var changed = source.open("in.csv")
+  changed.keep_text("x\ny\n")
+  expect save(changed, planned, "out") fails io.Error { reason: :changed, .. }
+  expect io.read_text("out") == "old"
+}

@@ -20,20 +20,21 @@ data Fit { encoding: Encoding, covered: Size }
 
 // Returns the plain encoding, the best range of each width, and each code table that holds more of
 // the sample than the others of its width or less. A field that has texts also gets a range that
-// leaves codes for all of them, in each width that has enough.
-pub fn encodings_for(sample: [Int], text_count: Size = 0) -> List<Encoding> {
+// leaves codes for all of them, in each width that has enough. None has a code for another text.
+pub fn encodings_for(sample: [Int], usual_texts: Size? = none) -> List<Encoding> {
   tallies = tally(sample)
-  lowest_number = if text_count > 0 { texts.first_number } else { Int.min_value() }
-  numbers = sample.filter(value => value >= lowest_number)
-  number_tallies = tallies[tallies.partition_point(each => each.value < lowest_number)..]
+  lowest = if usual_texts is none { Int.min_value() } else { texts.first_number }
+  numbers = sample.filter(value => value >= lowest)
+  number_tallies = tallies[tallies.partition_point(each => each.value < lowest)..]
   grids = likely_grids(numbers, number_tallies)
   var proposed: List<Encoding> = [:plain], most_covered = 0
   for width in [Width.one, :two, :four] {
-    (range, covered) = best_range(width, capacity(width), grids, number_tallies)
+    (range, covered) = best_range(width, capacity(width), lowest, grids, number_tallies)
     proposed.push(:range(range))
     most_covered = max(most_covered, covered)
-    if 0 < text_count < capacity(width) {
-      (shorter, held) = best_range(width, capacity(width) - text_count, grids, number_tallies)
+    if usual_texts is some(text_count) and 0 < text_count < capacity(width) {
+      (shorter, held) =
+        best_range(width, capacity(width) - text_count, lowest, grids, number_tallies)
       proposed.push(:mixed(Mixed { range: shorter, text_count }))
       most_covered = max(most_covered, held + sample.size - numbers.size)
     }
@@ -116,7 +117,13 @@ fn grid_through(values: [Int]) -> Grid? {
 
 // Returns the range whose first `room` codes hold the most values, and how many that is. A tie goes
 // to the finest grid, which has the most room for later updates.
-fn best_range(width: NarrowWidth, room: Size, grids: [Grid], tallies: [Tally]) -> (Range, Size) {
+fn best_range(
+  width: NarrowWidth,
+  room: Size,
+  lowest: Int,
+  grids: [Grid],
+  tallies: [Tally],
+) -> (Range, Size) {
   var best = Range { width, base: 0, step: 1 }, most_covered = 0
   for grid in grids {
     on_grid = tallies.filter(each => each.value.floor_mod(grid.step) == grid.remainder)
@@ -132,7 +139,7 @@ fn best_range(width: NarrowWidth, room: Size, grids: [Grid], tallies: [Tally]) -
       }
 
       if covered > most_covered {
-        best = range_around(width, room, grid.step, on_grid[low].value, high.value)
+        best = range_around(width, room, lowest, grid.step, on_grid[low].value, high.value)
         most_covered = covered
       }
     }
@@ -142,13 +149,21 @@ fn best_range(width: NarrowWidth, room: Size, grids: [Grid], tallies: [Tally]) -
 }
 
 // Returns a range that holds `low` and `high`. Its spare codes are for values that the sample
-// missed, and for updates. It starts near zero if it can, and otherwise has room on both sides.
-fn range_around(width: NarrowWidth, room: Size, step: Step, low: Int, high: Int) -> Range {
+// missed, and for updates. It starts near zero if it can, and otherwise has room on both sides,
+// down to `lowest`.
+fn range_around(
+  width: NarrowWidth,
+  room: Size,
+  lowest: Int,
+  step: Step,
+  low: Int,
+  high: Int,
+) -> Range {
   spare = room - 1 - (i128(high) - low) / step
   steps_below = if low >= 0 and low / step <= spare {
     i128(low / step)
   } else {
-    min(spare / 2, (i128(low) - Int.min_value()) / step)
+    min(spare / 2, (i128(low) - lowest) / step)
   }
 
   Range { width, base: Int(low - steps_below * step), step }

@@ -84,3 +84,12 @@ test "numbers keep their range beside texts, even those that the sample missed" 
   widths = encodings_for(sample, 254).filter(each => each is :mixed(_)).map(each => each.width())
   expect widths == [:two, :four]
 }
+
+test "no encoding has a code for a text that isn't a usual one" (drawn: List<u8>, step: u8) {
+  sample = drawn.map(number => texts.first_number + Int(number) * Int(step)) + [texts.first_packed]
+  for proposed in encodings_for(sample, 1) {
+    for value in [texts.first_packed + 1, texts.first_number - max(Int(step), 1)] {
+      expect proposed is :plain or proposed.encode(value) == proposed.width().marker
+    }
+  }
+}

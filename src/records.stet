@@ -16,7 +16,6 @@ pub type Problem =
   | cell_count(Size)
   | misfit(field: Size, text: Text, reason: Misfit)
   | flawed(field: Size, flaw: Flaw)
-  | new_text  // It wasn't there when the file's texts were collected.
 
 // `row` counts from the first of the lines that were being parsed.
 pub data BadRow { row: Size, problem: Problem }

@@ -629,11 +629,23 @@ fn written_csv(table_rows: [WrittenRow], quotes_all: Bool = false) -> Text {
   "a,b,c\n" + lines.join("")
 }
 
-fn pack_as_written(text: Str, is_sampled: Bool) -> Header {
+// The texts that a small sample misses are either given codes or left as rare ones.
+table Sampling | sample: Size | rows_per_rare_text: Size {
+  whole        | 32 << 20     | 4096
+  twice        | 300          | 4096
+  with_rare    | 300          | 1
+}
+
+fn pack_as_written(text: Str, sampling: Sampling) -> Header {
   io.save("in.csv", text)
-  sizes = if is_sampled { Sizes { block: 500, sample: 300 } } else { Sizes {} }
-  input = source.open_keeping_text("in.csv", sizes)
-  planned = survey.plan(input)
+  sizes = Sizes {
+    block: 500,
+    sample: sampling.sample,
+    rows_per_rare_text: sampling.rows_per_rare_text,
+  }
+
+  var input = source.open("in.csv", sizes)
+  planned = survey.plan_keeping_text(edit input)
   pack.save(input, planned, "rows")
   planned
 }
@@ -647,9 +659,9 @@ fn printed_rows(first: Size, count: Size) -> Text {
 test "cells that are kept as written read back, from a file no larger than a plain one" (
   given: List<WrittenRow>,
   quotes_all: Bool,
-  is_sampled: Bool,
+  sampling: Sampling,
 ) {
-  planned = pack_as_written(written_csv(given, quotes_all), is_sampled)
+  planned = pack_as_written(written_csv(given, quotes_all), sampling)
   expect unpacked() == written_csv(given)
   for number, row in given { expect printed_rows(number, 1) == written_csv([row]) }
 
@@ -661,7 +673,7 @@ test "every lookalike reads back, whatever style its field has" {
   usual = each(Lookalike.all)
   var given = List<WrittenRow>.filled(30, [:alike(usual), :label(1), :whole(1 << 62)])
   for cell in Lookalike.all { given.push([:alike(cell), :alike(cell), :alike(cell)]) }
-  _ = pack_as_written(written_csv(given), false)
+  _ = pack_as_written(written_csv(given), :whole)
   expect unpacked() == written_csv(given)
 }
 
@@ -674,8 +686,8 @@ test "numbers stay narrow among texts, and late labels have codes like any other
 
   text = "units,price,note,store\n" + lines.join("")
   io.save("in.csv", text)
-  input = source.open_keeping_text("in.csv", Sizes { sample: 10_000 })
-  planned = survey.plan(input)
+  var input = source.open("in.csv", Sizes { sample: 10_000 })
+  planned = survey.plan_keeping_text(edit input)
   expect planned.fields.map(
     field => (field.encoding.width().bytes, field.exceptions, field.texts?.count else 0)
   ) == [(2, 0, 1), (2, 0, 0), (1, 0, 101), (1, 0, 7)]
@@ -703,10 +715,10 @@ test "cells read back as they were set, and setting them again takes no more spa
   first: WrittenRow,
   more: List<WrittenRow>,
   rewrites: List<Rewrite>,
-  is_sampled: Bool,
+  sampling: Sampling,
 ) {
   var model = [first] + more
-  _ = pack_as_written(written_csv(model), is_sampled)
+  _ = pack_as_written(written_csv(model), sampling)
   for rewrite in rewrites {
     rewrite.apply(edit model)
     expect unpacked() == written_csv(model)
@@ -720,7 +732,7 @@ test "cells read back as they were set, and setting them again takes no more spa
 
 test "setting a label that the field was packed with takes no space" {
   var model = List<WrittenRow>.filled_by(200, row => [:label(u8(row)), :whole(row), :label(1)])
-  size = pack_as_written(written_csv(model), false).sections().end
+  size = pack_as_written(written_csv(model), :whole).sections().end
   for label in 0..u8(200) {
     Rewrite { row: 0, cells: [some(:label(label)), some(:whole(7)), none] }.apply(edit model)
     expect printed_rows(0, 1) == written_csv(model[..1])
@@ -737,7 +749,7 @@ test "damage never gives a wrong text, whatever is set before it or after" (
   later: List<Rewrite>,
 ) {
   var model = [first] + more
-  _ = pack_as_written(written_csv(model), true)
+  _ = pack_as_written(written_csv(model), :with_rare)
   for rewrite in earlier { rewrite.apply(edit model) }
   damage.apply()
   check_lines_or_refused(written_csv(model))
@@ -755,7 +767,7 @@ fn set_first_field(row: u8, text: Str, edit model: [WrittenRow]) {
 
 test "no byte of a file with both kinds of text can be damaged into a wrong one" {
   var model = List<WrittenRow>.filled_by(3, row => [:label(u8(row)), :whole(row), :alike(:comma)])
-  _ = pack_as_written(written_csv(model), false)
+  _ = pack_as_written(written_csv(model), :whole)
   set_first_field(1, "a text of three pieces", edit model)
   sound = io.read("rows")
   for back in 0..u16(sound.size) {
@@ -769,7 +781,7 @@ test "no byte of a file with both kinds of text can be damaged into a wrong one"
 
 test "a text that's added where another was lost isn't taken for it" {
   var model = List<WrittenRow>.filled(2, [:label(1), :label(2), :label(3)])
-  _ = pack_as_written(written_csv(model), false)
+  _ = pack_as_written(written_csv(model), :whole)
 
   // The second update uses the first one's entry, so cutting off its text leaves the block sound.
   set_first_field(0, "one", edit model)
@@ -788,7 +800,7 @@ test "a text that's added where another was lost isn't taken for it" {
 
 test "a set that meets damage adds no text" {
   var model = List<WrittenRow>.filled(2, [:label(1), :label(2), :label(3)])
-  planned = pack_as_written(written_csv(model), false)
+  planned = pack_as_written(written_csv(model), :whole)
   var bytes = io.read("rows")
   bytes[each(planned.text_tables()[1].at, planned.sections().rows_at)] ^= 1
   io.save("rows", bytes)
@@ -798,7 +810,7 @@ test "a set that meets damage adds no text" {
 
 test "a power loss while a text is set isn't damage, and can't confuse it with the next" {
   given = List<WrittenRow>.filled(2, [:label(1), :label(2), :label(3)])
-  _ = pack_as_written(written_csv(given), false)
+  _ = pack_as_written(written_csv(given), :whole)
   rewrite = Rewrite { row: 0, cells: [some(:long(1)), some(:whole(5)), some(:label(9))] }
   var model = given
   Disk.power_loss_after = each(0..18)
@@ -809,4 +821,18 @@ test "a power loss while a text is set isn't damage, and can't confuse it with t
   expect unpacked() == written_csv(model) and reported_total() == io.read("rows").size
   Rewrite { row: 1, cells: [some(:long(each(u8(1), 2))), none, none] }.apply(edit model)
   expect unpacked() == written_csv(model) and reported_total() == io.read("rows").size
+}
+
+test "rare texts read back from the side table, and set finds them" {
+  var model = List<WrittenRow>.filled(300, [:label(100), :whole(1), :whole(2)])
+  for row in [50, 120, 250] { model[row] = [:label(u8(row)), :label(u8(row)), :whole(2)] }
+  planned = pack_as_written(written_csv(model), :with_rare)
+  expect planned.fields.map(field => (field.texts?.rare else 0, field.exceptions))
+    == [(3, 3), (3, 3), (0, 0)]
+  expect unpacked() == written_csv(model)
+
+  for label in [u8(50), 120, 250] {
+    Rewrite { row: 0, cells: [some(:label(label)), none, none] }.apply(edit model)
+    expect unpacked() == written_csv(model) and open("rows").added_text_bytes() == 0
+  }
 }

@@ -4,16 +4,15 @@ import cores
 import csv
 import io
 import random
-import ./dictionary { Dictionary }
 import ./notation { Misfit, Notation }
 import ./records { BadRow, Batch, NumberCell }
-import ./style { Style }
-import ./text_fields { TextField }
+import ./text_fields { Missed, TextField }
 
 // Tests make these small.
 pub data Sizes {
   block: Size = 256 << 10,  // The cells of one block should fit in a core's cache.
   sample: Size = 32 << 20,  // About a million typical rows, enough to fill a two-byte code table.
+  rows_per_rare_text: Size = 4096,  // Fewer exceptions than this aren't worth another pass.
 
   // A file's different texts are all held in memory. A label counts once for each field that has
   // it.
@@ -26,7 +25,6 @@ pub type Source {
   opened_as: io.Stat,
   body_at: Size,
   sizes: Sizes,
-  sampled: List<u8>? = none,  // if the sample has been taken already
   pub readonly names: List<Text>,
   pub readonly text_fields: List<TextField>? = none,  // if cells are kept as written
 }
@@ -46,18 +44,23 @@ pub fn open(path: Path, sizes: Sizes = Sizes {}) -> Source {
   Source { file, opened_as, body_at, sizes, names }
 }
 
-// Reads the whole file, to find its texts and any line that has to be refused.
-pub fn open_keeping_text(path: Path, sizes: Sizes = Sizes {}) -> Source {
-  input = open(path, sizes)
-  sampled = input.sample()
-  styles = text_fields.choose_styles(sampled, input.names.size)
-  found = input.collect_texts(styles)
-  var fields = List<TextField>()
-  for field, each in take found {
-    fields.push(TextField { style: styles[field], dictionary: each.sorted() })
+// From now on, cells are read as they're written. At first, only the sample's texts are known.
+pub fn Source.keep_text(edit self, sample: [u8]) {
+  @text_fields = text_fields.from_sample(sample, @names.size)
+}
+
+// Learns the texts that a pass missed. Returns true if they're rare enough to go without codes, and
+// then the other texts keep their Ints. Otherwise they all get new ones.
+pub fn Source.add_texts(edit self, take missed: List<Missed>, rows: Size) -> Bool {
+  edit fields = @text_fields else panic("only a file that keeps text can miss any")
+  are_rare = missed.sum(each => each.cells) <= rows / @sizes.rows_per_rare_text
+  if are_rare {
+    text_fields.add_rare(edit fields, missed)
+  } else {
+    text_fields.add_usual(edit fields, missed)
   }
 
-  Source { ..input, sampled, text_fields: fields }
+  are_rare
 }
 
 fn parse_names(line: [u8]) -> List<Text> {
@@ -105,7 +108,6 @@ fn Source.lines_in_block(self, start: Size) -> List<u8> {
 // Returns all the lines of a small file, and lines from all over a large one. They're picked one by
 // one, since records that are sorted by product would hide most products from a few long runs.
 pub fn Source.sample(self) -> List<u8> {
-  if @sampled is some(lines) { return lines }
   one_in = (@opened_as.size - @body_at).ceil_div(@sizes.sample)
   pieces = cores.map(@block_starts(), start => {
     lines = @lines_in_block(start)
@@ -122,21 +124,10 @@ pub fn Source.sample(self) -> List<u8> {
   pieces.flatten()
 }
 
-// The notations that are known before any cell is parsed.
-pub fn Source.first_notations(self) -> List<Notation?> {
-  fields = @text_fields else return List<Notation?>.filled(@names.size, none)
-  fields.map(field => some(field.style.notation))
-}
-
-// Does as `records.parse`. If cells are kept as written, the notations never have to be widened.
-pub fn Source.parse(self, lines: [u8], edit notations: [Notation?]) -> Batch {
-  fields = @text_fields else return records.parse(lines, edit notations)
-  text_fields.parse(lines, fields)
-}
-
 // What a pass over the whole file made, and the notations that its cells turned out to need.
-// Careful: if they aren't the ones that it was given, `total` is meaningless.
-pub data Pass<S> { total: S, rows: Size, notations: List<Notation?> }
+// Careful: if they aren't the ones that it was given, `total` is meaningless. Where cells are kept
+// as written the notations never change, but it may meet texts that the fields don't have.
+pub data Pass<S> { total: S, rows: Size, notations: List<Notation?>, missed: List<Missed> }
 
 type Parsed<R> = done(Pass<R>) | bad(BadRow)
 
@@ -152,12 +143,12 @@ pub fn Source.fold<S: Owned, R: Copy + Owned>(
   whole = cores.fold(
     @block_starts(),
     :in_order,
-    Pass { total: initial, rows: 0, notations: copy notations },
+    Pass { total: initial, rows: 0, notations: copy notations, missed: @none_missed() },
     start => {
-      var needed = copy notations
+      var needed = copy notations, missed = @none_missed()
       lines = @lines_in_block(start)
-      batch = @parse(lines, edit needed) catch bad { return Parsed<R>.bad(bad) }
-      Parsed<R>.done(Pass { total: work(batch), rows: batch.rows, notations: needed })
+      batch = @parse(lines, edit needed, edit missed) catch bad { return Parsed<R>.bad(bad) }
+      Parsed<R>.done(Pass { total: work(batch), rows: batch.rows, notations: needed, missed })
     },
     (edit pass, take parsed) => match take parsed {
       :bad(bad) => fail BadRow { ..bad, row: pass.rows + bad.row }
@@ -168,6 +159,12 @@ pub fn Source.fold<S: Owned, R: Copy + Owned>(
           }
         }
 
+        for field, more in part.missed {
+          pass.missed[field].dictionary.add_all(more.dictionary)
+          pass.missed[field].cells += more.cells
+        }
+
+        @check_room(pass.missed)
         add(edit pass.total, pass.rows, part.total)
         pass.rows += part.rows
       }
@@ -180,36 +177,22 @@ pub fn Source.fold<S: Owned, R: Copy + Owned>(
   whole
 }
 
-type Collected = done(rows: Size, found: List<Dictionary>) | bad(BadRow)
+fn Source.none_missed(self) -> List<Missed> { text_fields.none_missed(@text_fields?.size else 0) }
 
-fn Source.collect_texts(self, styles: [Style]) -> List<Dictionary> {
-  whole = cores.fold(
-    @block_starts(),
-    :in_order,
-    Pass { total: List.filled(styles.size, Dictionary.new()), rows: 0, notations: [] },
-    start => {
-      lines = @lines_in_block(start)
-      (rows, found) = text_fields.collect(lines, styles) catch bad { return Collected.bad(bad) }
-      Collected.done(rows, found)
-    },
-    (edit pass, take collected) => match collected {
-      :bad(bad) => fail BadRow { ..bad, row: pass.rows + bad.row }
-      :done(rows, found) => {
-        for field, more in found { pass.total[field].add_all(more) }
-        @check_room(pass.total)
-        pass.rows += rows
-      }
-    },
-  ) catch BadRow(bad) {
-    fail @explain(bad)
-  }
-
-  whole.total
+fn Source.parse(self, lines: [u8], edit notations: [Notation?], edit missed: [Missed]) -> Batch {
+  fields = @text_fields else return records.parse(lines, edit notations)
+  text_fields.parse(lines, fields, edit missed)
 }
 
-fn Source.check_room(self, found: [Dictionary]) {
-  if found.sum(each => each.count()) > @sizes.most_texts
-      or found.sum(each => each.text_bytes()) > @sizes.most_text_bytes {
+fn Source.check_room(self, missed: [Missed]) {
+  fields = @text_fields else return
+  var count = 0, bytes = 0
+  for field, more in missed {
+    count += fields[field].dictionary.count() + more.dictionary.count()
+    bytes += fields[field].dictionary.text_bytes() + more.dictionary.text_bytes()
+  }
+
+  if count > @sizes.most_texts or bytes > @sizes.most_text_bytes {
     fail TooMuchText { most_texts: @sizes.most_texts, most_bytes: @sizes.most_text_bytes }
   }
 }
@@ -224,7 +207,6 @@ fn Source.explain(self, bad: BadRow) -> BadInput {
     :misfit(field, text, reason) =>
       "{@names[field]}: \"{text.first_bytes(40)}\" {@why_refused(field, text, reason)}{try_text}"
     :flawed(field, flaw) => "{@names[field]}: {flaw.message}"
-    :new_text => fail @changed()
   }
 
   BadInput { line: line_of(bad.row), message }

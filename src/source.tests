@@ -1,4 +1,5 @@
 import system { FakeDisk }
+import ./survey
 import ./texts
 
 with Fs, Disk, FileInfo, FileControl = FakeDisk.new()
@@ -67,8 +68,9 @@ test "a file that changes after it's opened is refused" {
 }
 
 fn keeping_text(text: [u8], sizes: Sizes = Sizes {}) -> Source {
-  io.save("in.csv", text)
-  open_keeping_text("in.csv", sizes)
+  var input = source_of(text, sizes)
+  _ = survey.plan_keeping_text(edit input)
+  input
 }
 
 test "texts are numbered in the order of their bytes, wherever they first appear" {
@@ -108,8 +110,13 @@ test "more different text than the limits allow is refused" {
   ) fails TooMuchText { .. }
 }
 
-test "a text that turns up after they were collected means that the file has changed" {
-  input = keeping_text("a\nx\ny\n")
-  io.open_to_write("in.csv").write_at(2, "z")
-  expect first_column(input) fails io.Error { reason: :changed, .. }
+test "a few texts that the sample missed come after the others, which keep their Ints" {
+  var input = source_of("a\nm\nz\nm\nb\n", Sizes { rows_per_rare_text: each(2, 3) })
+  input.keep_text("m\n")
+  pass = input.fold([none], 0, _ => 0, (edit _, _, take _) => {})
+  expect pass.missed[0].cells == 2
+  are_rare = input.add_texts(pass.missed, pass.rows)
+  expect are_rare == (input.sizes.rows_per_rare_text == 2)
+  expect first_column(input).filter_map(cell => cell).map(value => value - texts.first_packed)
+    == if are_rare { [0, 2, 0, 1] } else { [1, 2, 1, 0] }
 }

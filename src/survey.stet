@@ -11,6 +11,7 @@ import ./propose
 import ./records { Batch }
 import ./side_table { EntryFormat }
 import ./source { Pass, Source }
+import ./text_fields { TextField }
 import ./text_table
 
 // For each field, a count for each of its proposed encodings.
@@ -21,8 +22,7 @@ pub fn plan(input: Source) -> Header {
   claim if succeeds { result.is_no_larger_than_plain() }
 
   sample = input.sample()
-  kept = texts_of(input)
-  var notations = input.first_notations()
+  var notations = List<Notation?>.filled(input.names.size, none)
 
   // A cell may turn out to need more decimal places than were assumed. That changes its field's
   // units, so the work starts again. Notations only widen, so this ends, usually at once.
@@ -30,32 +30,67 @@ pub fn plan(input: Source) -> Header {
     assumed = copy notations
 
     // A bad line is reported by the full pass, which knows its number.
-    batch = input.parse(sample, edit notations) catch _ { Batch.empty(notations.size) }
+    batch = records.parse(sample, edit notations) catch _ { Batch.empty(notations.size) }
     if notations != assumed { continue }
 
-    proposed = parallel.filled_by(kept.size, field => {
-      propose.encodings_for(
-        batch.columns[field].filter_map(cell => cell),
-        kept[field]?.count else 0,
-      )
+    proposed = parallel.map(batch.columns, cells => {
+      propose.encodings_for(cells.filter_map(cell => cell))
     })
 
     measured = count_exceptions(input, notations, proposed)
     if measured.notations == notations {
-      return smallest_file(input.names, kept, proposed, measured)
+      no_texts = List<FieldTexts?>.filled(input.names.size, none)
+      return smallest_file(input.names, no_texts, proposed, measured)
     }
 
     notations = measured.notations
   }
 }
 
-fn texts_of(input: Source) -> List<FieldTexts?> {
-  fields = input.text_fields else return List<FieldTexts?>.filled(input.names.size, none)
-  fields.map(field => some(FieldTexts {
+// Does the same for a file that keeps every cell as it's written, and leaves its texts in `input`.
+pub fn plan_keeping_text(edit input: Source) -> Header {
+  claim if succeeds { result.is_no_larger_than_plain() }
+
+  sample = input.sample()
+  input.keep_text(sample)
+
+  // A text that the sample missed has no code in any encoding, so it's counted as an exception. If
+  // there are many, they're given codes and the work starts again, with none left to miss.
+  loop {
+    proposed = propose_with_texts(sample, fields_of(input))
+    notations = fields_of(input).map(field => some(field.style.notation))
+    var measured = count_exceptions(input, notations, proposed)
+    if input.add_texts(replace(edit measured.missed, []), measured.rows) {
+      return smallest_file(
+        input.names,
+        fields_of(input).map(field => some(texts_of(field))),
+        proposed,
+        measured,
+      )
+    }
+  }
+}
+
+fn fields_of(input: Source) -> [TextField] { input.text_fields else panic("it keeps text") }
+
+fn propose_with_texts(sample: [u8], fields: [TextField]) -> List<List<Encoding>> {
+  var missed = text_fields.none_missed(fields.size)
+  batch = text_fields.parse(sample, fields, edit missed) catch _ { Batch.empty(fields.size) }
+  parallel.filled_by(fields.size, field => {
+    propose.encodings_for(
+      batch.columns[field].filter_map(cell => cell),
+      fields[field].dictionary.count(),
+    )
+  })
+}
+
+fn texts_of(field: TextField) -> FieldTexts {
+  FieldTexts {
     least_places: field.style.least_places,
     count: field.dictionary.count(),
+    rare: field.rare,
     text_bytes: text_table.text_bytes_for(field.dictionary),
-  }))
+  }
 }
 
 fn count_exceptions(

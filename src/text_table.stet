@@ -1,6 +1,7 @@
-// The texts that a field was packed with, which never change. They're sorted by their bytes, so
-// that an update can find one without reading them all, and each comes after its size, in LEB128.
-// Then there's a seal for each block of 64:
+// The texts that a field was packed with, which never change. They're in two runs, the usual ones
+// and then the rare ones that the sample missed. Each run is sorted by its bytes, so that an update
+// can find a text without reading them all. A text comes after its size, in LEB128. Then there's a
+// seal for each block of 64:
 //
 //   4 bytes  a CRC-32 of the seal's own offset in the file, as 8 bytes, and then of the block
 //   4 bytes  the block's size
@@ -16,8 +17,8 @@ import ./journal { JournaledFile }
 pub const block_texts = 64
 const seal_bytes = 16
 
-// `text_bytes` leaves out the seals.
-pub data TextTable { at: Size, count: Size, text_bytes: Size }
+// `count` includes the rare texts, and `text_bytes` leaves out the seals.
+pub data TextTable { at: Size, count: Size, rare: Size, text_bytes: Size } where rare <= count
 
 // A block doesn't match its seal.
 pub data DamagedBlock {}
@@ -68,8 +69,6 @@ pub type Block { bytes: List<u8>, bounds: List<u32> }
 
 pub inline fn Block.text(self, index: Size) -> [u8] { @bytes[@bounds[index]..@bounds[index + 1]] }
 
-fn Block.count(self) -> Size { @bounds.size - 1 }
-
 // Returns none if the block is damaged.
 pub fn TextTable.read_block(self, file: JournaledFile, number: Size) -> Block? {
   seal = file.read(@seal_at(number), seal_bytes)
@@ -95,22 +94,15 @@ fn split(bytes: [u8], count: Size) -> Block? {
 
 // Returns the text's position, if the table has it.
 pub fn TextTable.find(self, file: JournaledFile, text: [u8]) -> Size? {
-  var low = 0, high = @block_count()
-  while low < high {
-    number = (low + high) / 2
-    block = @read_block(file, number) else fail DamagedBlock {}
-    if text < block.text(0) {
-      high = number
-    } else if text > block.text(block.count() - 1) {
-      low = number + 1
-    } else {
-      for index in 0..block.count() {
-        if block.text(index) == text { return number * block_texts + index }
-      }
-
-      break
-    }
+  for (from, to) in [(0, @count - @rare), (@count - @rare, @count)] {
+    position = from + (to - from).partition_point(index => @read(file, from + index) < text)
+    if position < to and @read(file, position) == text { return position }
   }
 
   none
+}
+
+fn TextTable.read(self, file: JournaledFile, position: Size) -> List<u8> {
+  block = @read_block(file, position / block_texts) else fail DamagedBlock {}
+  copy block.text(position % block_texts)
 }

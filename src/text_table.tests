@@ -6,12 +6,17 @@ with Fs, Disk, FileInfo, FileControl = FakeDisk.new()
 
 const slot = Slot.new(0, 0)
 
-fn save(given: [Text]) -> TextTable {
+fn save(given: [Text], rare: Size = 0) -> TextTable {
   var found = Dictionary.new(), bytes = List.filled(slot.size, u8(0))
   for text in given { _ = found.add(text) }
-  sorted = found.sorted()
-  saved = TextTable { at: bytes.size, count: sorted.count(), text_bytes: text_bytes_for(sorted) }
-  saved.write(sorted, piece => bytes.extend(piece))
+  saved = TextTable {
+    at: bytes.size,
+    count: found.count(),
+    rare,
+    text_bytes: text_bytes_for(found),
+  }
+
+  saved.write(found, piece => bytes.extend(piece))
   expect bytes.size == saved.at + size_for(saved.count, saved.text_bytes)
   io.save("file", bytes)
   saved
@@ -26,8 +31,9 @@ fn opened() -> JournaledFile {
 fn labels(count: Size) -> List<Text> { List.filled_by(count, number => "L{number.zero_pad(3)}") }
 
 test "each text is found at its position, and no other is found" {
-  given = labels(each(0, 1, 63, 64, 65, 300)) + ["é".repeat(each(1, 64, 500))]
-  saved = save(given.reversed())
+  rare = labels(each(0, 70)).map(label => "{label}!")
+  given = labels(each(0, 1, 63, 64, 65, 300)) + ["é".repeat(each(1, 64, 500))] + rare
+  saved = save(given, rare.size)
   file = opened()
   for position, text in given {
     expect saved.find(file, text) == position and saved.find(file, text + "x") is none
@@ -47,7 +53,7 @@ test "any changed byte costs just its own block" {
     is_second = saved.at + 64 * 5 <= at < saved.seal_at(0) or at >= saved.seal_at(1)
     expect (saved.read_block(opened(), 0) is none) == not is_second
     expect (saved.read_block(opened(), 1) is none) == is_second
-    expect saved.find(opened(), "L000") fails DamagedBlock {}
+    expect saved.find(opened(), if is_second { "L069" } else { "L000" }) fails DamagedBlock {}
   }
 }
 
