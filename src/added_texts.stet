@@ -32,6 +32,7 @@ fn pieces_of(text: [u8], piece_size: Size) -> List<u8> {
 // Returns the Int for a text, and puts it at the end of the additions unless they have it.
 pub fn find_or_add(text: [u8], edit additions: List<u8>, piece_size: Size) -> Int {
   claim (old additions).is_prefix_of(additions)
+  claim if succeeds { first_added <= result < first_number }
 
   pieces = pieces_of(text, piece_size)
   var at = 0

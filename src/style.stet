@@ -1,5 +1,7 @@
 // How a field's numbers or dates are written, where cells are kept as written. A cell is held as a
 // number only if its field's style would print just that text, and any other is held as a text.
+part proofs/style
+
 import ./fast_cells { Scanned }
 import ./notation { Notation, Places }
 import ./texts
@@ -8,10 +10,40 @@ import ./texts
 // along with 19.9 and 20, as R writes them, or with 19.9 and 20.0, or with 19.90 and 20.00.
 pub data Style { notation: Notation, least_places: Places }
 
+// The one way that a value is written.
+pub spec fn Style.spelling(self, value: Int) -> [u8] {
+  :number(places) = @notation else return @notation.spelling(value)
+  (digits, left) = shortened(value, places, @least_places)
+  notation.number_text(digits, left)
+}
+
+spec fn shortened(value: Int, places: Int, least_places: Int) -> (Int, Int) {
+  decreases places
+
+  if places > max(least_places, 0) and value % 10 == 0 {
+    shortened(value / 10, places - 1, least_places)
+  } else {
+    (value, places)
+  }
+}
+
+// Whether a cell is printed as just this text, and can't be taken for one that stands for a text.
+pub spec fn Style.prints_as(self, cell: Int?, text: [u8]) -> Bool {
+  value = cell else return text.size == 0
+  value >= texts.first_number and @notation.can_write(value) and @spelling(value) == text
+}
+
 // Returns the same number without the zeros that are left out.
 inline fn shorten(value: Int, places: Places, least_places: Places) -> (Int, Places) {
+  claim result.0 == shortened(value, places, least_places).0
+  claim result.1 == shortened(value, places, least_places).1
+  claim result.1 <= places and value == result.0 * pow10(places - result.1)
+
   var digits = value, left: Places = places
   while left > least_places and digits % 10 == 0 {
+    invariant shortened(digits, left, least_places) == shortened(value, places, least_places)
+    invariant left <= places and value == digits * pow10(places - left)
+
     digits /= 10
     left -= 1
   }
@@ -21,6 +53,7 @@ inline fn shorten(value: Int, places: Places, least_places: Places) -> (Int, Pla
 
 pub inline fn Style.write(self, value: Int, edit out: List<u8>) {
   require @notation.can_write(value)
+  claim out == old out + @spelling(value)
 
   :number(places) = @notation else return @notation.write(value, edit out)
   (digits, left) = shorten(value, places, @least_places)
@@ -40,6 +73,18 @@ pub fn Style.format(self, value: Int) -> Text {
 pub inline fn Style.scan(self, text: [u8], at: Size) -> Scanned? {
   require at + fast_cells.lookahead <= text.size
 
+  // A cell is held as a number only if it will be printed as it was written, apart from its quotes.
+  claim if result is some(scanned) {
+    at <= scanned.end <= text.size
+      and if text[at] == '"' {
+        at + 2 <= scanned.end
+          and text[scanned.end - 1] == '"'
+          and @prints_as(scanned.cell, text[at + 1..scanned.end - 1])
+      } else {
+        @prints_as(scanned.cell, text[at..scanned.end])
+      }
+  }
+
   is_quoted = text[at] == '"'
   start = at + Int(is_quoted)
   scanned = try @scan_bare(text, start)
@@ -48,23 +93,38 @@ pub inline fn Style.scan(self, text: [u8], at: Size) -> Scanned? {
 }
 
 inline fn Style.scan_bare(self, text: [u8], at: Size) -> Scanned? {
+  claim if result is some(scanned) {
+    at <= scanned.end <= text.size and @prints_as(scanned.cell, text[at..scanned.end])
+  }
+
   scanned = try fast_cells.scan_bare(text, at, @notation)
   value = scanned.cell else return scanned
   if value < texts.first_number { return none }
   if @notation is :number(places) and places > 0 {
     (_, left) = shorten(value, places, @least_places)
     if not has_places(text[at..scanned.end], left) { return none }
+    proof is_shortened_text(
+      text[at..scanned.end],
+      value,
+      places,
+      shorten(value, places, @least_places).0,
+      left,
+    )
   }
 
   scanned
 }
 
 inline fn has_places(number: [u8], places: Places) -> Bool {
+  claim result == shows_places(number, places)
+
   if places == 0 { not number.has('.') } else { number.get(number.size - places - 1) == '.' }
 }
 
 // Returns the number or date that's printed as just this text.
 pub fn Style.read(self, text: [u8]) -> Int? {
+  claim if result is not none { @prints_as(result, text) }
+
   scanned = try @scan_bare(concat([text, [u8(0); fast_cells.lookahead]]), 0)
   if scanned.end == text.size { scanned.cell } else { none }
 }
