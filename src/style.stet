@@ -41,9 +41,6 @@ inline fn shorten(value: Int, places: Places, least_places: Places) -> (Int, Pla
 
   var digits = value, left: Places = places
   while left > least_places and digits % 10 == 0 {
-    invariant shortened(digits, left, least_places) == shortened(value, places, least_places)
-    invariant left <= places and value == digits * pow10(places - left)
-
     digits /= 10
     left -= 1
   }

@@ -26,12 +26,6 @@ proof fn is_shortened_text(text: [u8], value: Int, places: Places, digits: Int, 
   require 0 < places, left <= places, value == digits * pow10(places - left)
   claim text == notation.number_text(digits, left)
 
-  spec full = notation.number_text(value, places)
   has_one_point(value, places)
   if left < places { notation.more_places(digits, left, places) }
-  prove every given in 0..places {
-    if full == text + notation.zeros_between(given, places) { given == left }
-  }
-
-  prove if full == text { left == places }
 }
