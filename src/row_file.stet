@@ -20,6 +20,10 @@ import ./updates { Assignment, Target }
 const batch_cells = 1 << 15
 const batches_at_once = 64
 
+// A batch of the longest texts prints as 32 MB or more.
+const long_batches_at_once = 8
+const long_text_bytes = 64
+
 // A cell has at most one entry, in the sorted side table or among the additions. It stays when the
 // cell gets a value that fits, and is used again for the next that doesn't.
 pub type RowFile {
@@ -239,7 +243,9 @@ pub fn RowFile.write_csv(self, first: Size, count: Size, add: fn([u8]) fails io.
   reader = TextReader.new(@file, @sections, @header.text_tables(), count)
   batch_rows = batch_cells.ceil_div(notations.size)
   starts = List.filled_by(count.ceil_div(batch_rows), batch => first + batch * batch_rows)
-  for group in starts.chunks(batches_at_once) {
+  is_long = @header.text_tables().any(each => each.text_bytes > long_text_bytes * each.count)
+  at_once = if is_long { long_batches_at_once } else { batches_at_once }
+  for group in starts.chunks(at_once) {
     pieces = cores.map(group, start => {
       batch = @read(start, min(batch_rows, first + count - start))
       if @header.keeps_text() {
