@@ -836,3 +836,45 @@ test "rare texts read back from the side table, and set finds them" {
     expect unpacked() == written_csv(model) and open("rows").added_text_bytes() == 0
   }
 }
+
+// As with `file_worked_by_hand`, this follows the format and not the writer. It has a usual text, a
+// rare one and an added one.
+test "a file that keeps text goes on reading the same" {
+  head = concat([
+    "NARROW03",
+    from_hex("""
+      9800000000000000
+      0400000000000000 e803000000000000 0200000000000000
+      0161 02 0100000000000000 01 0200000000000000 0100000000000000 0700000000000000
+        01 4d e803000000000000 0500000000000000
+      0162 ff 0000000000000000 00 0000000000000000 0000000000000000 0000000000000000
+        02 52 0000000000000000 0100000000000000
+      """),
+  ])
+
+  packed_texts = from_hex("02 4e41  03 612c62  61c1cd8f 07000000 0000000000000000")
+  slot = List.filled(132, u8(0))
+  seals = from_hex("612eef97 01000000 0000000000000000")
+  side_table = from_hex("04 0100000000000080  00000000")
+  row_bytes = from_hex("5951 02 00  feff fd 00  0000 ff 00  ffff fe 00  000000")
+  additions = from_hex("0c00 736f6f6e206f 81  72206c617465 0000 81  07 43efad1200000082")
+  checksum = crc.crc32(0, head).le_bytes()
+  io.save("rows", concat([
+    head,
+    checksum,
+    packed_texts,
+    slot,
+    seals,
+    side_table,
+    row_bytes,
+    additions,
+  ]))
+  expect unpacked() == """
+    a,b
+    10.1,2027-01-07
+    NA,
+    "a,b",1970-01-01
+    ,soon or late
+
+    """
+}
