@@ -328,6 +328,10 @@ pub fn RowFile.update_as_written(edit self, row: Size, changes: Map<Size, List<u
     RowFile.update never called and last RowFile.read_block returned some(_)
   }
 
+  claim before RowFile.update {
+    JournaledFile.append never called or JournaledFile.append returned _
+  }
+
   @check_rows(row, 1)
   blocks = @header.blocks() else panic("a file that keeps text has checksums")
   number = blocks.holding(row)
