@@ -37,4 +37,4 @@ None.
 - A cell that's set to an added text always takes an entry in the side table.
 - Packed texts are checked 64 at a time, and an added one by itself. Damage costs the rows that have those texts, and the first such row is named. `set` can replace a damaged text, but is refused if it meets damage as it looks for the new one.
 - The report's `text` line counts each text with its length. The checksums of packed texts count as overhead.
-- A text that the sample missed goes to the side table, like a number that it missed, while no more than one row in 4,096 has one. Beyond that, all of them get codes, and planning takes another pass.
+- A text that the sample missed goes to the side table, like a number that it missed, while such cells are no more than one for each 4,096 rows. Beyond that, all of them get codes, and planning takes another pass.

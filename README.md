@@ -32,53 +32,80 @@ Your numbers may differ a little, since each awk has its own random numbers.
 
 | Command | What it does |
 |-|-|
-| `plan CSV` | Reports the layout and the savings, and writes nothing |
-| `pack CSV FILE [-q]` | Writes the rows, and prints the same report unless `-q` is given |
+| `plan CSV [--text]` | Reports the layout and the savings, and writes nothing |
+| `pack CSV FILE [--text] [-q]` | Writes the rows, and prints the same report unless `-q` is given |
 | `get FILE ROW [-n COUNT]` | Prints rows as CSV. The first is row 0 |
 | `set FILE ROW FIELD=VALUE...` | Updates a row in place. `FIELD=` makes a value missing |
 | `unpack FILE [-o CSV]` | Prints or saves all the rows |
 | `report FILE` | Reports on a packed file as it is now |
 
-The input has a header, and each field holds whole numbers of up to 64 bits, decimals, or dates such as 2027-01-07. An empty cell is a missing value. The exit code is 1 if the data or the request is refused, and 2 for a wrong option or a file that can't be read or written.
+The input has a header, and each field holds whole numbers of up to 64 bits, decimals, or dates such as 2027-01-07. With `--text` it may hold anything. An empty cell is a missing value. The exit code is 1 if the data or the request is refused, and 2 for a wrong option or a file that can't be read or written.
+
+## Labels and other text
+With `--text`, every cell reads back as it was written. The file remembers that, so the other commands need no option.
+
+    $ cat labels.csv
+    store,barcode,sold,units,price,note
+    CA_1,007,2027-01-07,3,19.9,"Tea, green"
+    TX_2,0412,2027-01-07 08:26:00,NA,19.99,
+    $ narrow pack --text -q labels.csv labels.rows
+    $ narrow set labels.rows 1 store=WI_3 'note=12" pizza'
+    $ narrow unpack labels.rows
+    store,barcode,sold,units,price,note
+    CA_1,007,2027-01-07,3,19.9,"Tea, green"
+    WI_3,0412,2027-01-07 08:26:00,NA,19.99,"12"" pizza"
+
+- **A value is any UTF-8 of up to 1,000 bytes, without CR or LF.** `7`, `007`, `7.0` and ` 7` are four values. Only an empty cell is missing, so `NA` is a text.
+- **Quotes around a cell aren't part of its value.** Inside them it may have commas and doubled quotes, and it's printed in quotes just when it has either. Any other use of a quote is refused, with its line.
+- **`set` takes any value for any field, literally.** The field is the one with the longest name that begins the argument and is followed by `=`.
+- **Each field stores each of its different texts once,** and its rows hold codes. The report's `text` line gives their bytes, including what updates added. Packed text counts in the plain layout too.
+
+Numbers stay narrow among texts. test/labels.awk gives the sales above `NA` for empty cells, an `S` before each store and one `unknown` sale, and they still take 16.3 MB.
 
 ## Damage
 Each block of about 2,048 cells has a checksum, which covers its rows and their entries in the side table. `get`, `unpack` and `set` check every block that they use. If one is damaged, they exit with 1 and name the rows:
 
     narrow: can't use rows 499968 to 500479: they're damaged
 
-Any rows that were printed before that are right, and `get` still reads the others. Damage in several places is reported a range at a time. A damaged header makes the whole file unreadable. `report` doesn't read the rows, so to check a whole file, run `narrow unpack FILE > /dev/null`. Checksums find damage and can't repair it. They count as overhead, in the plain layout too, and add 0.39% to the sales above.
+Texts have checksums of their own, and a damaged one is refused with its row and field. Any rows that were printed before that are right, and `get` still reads the others. Damage in several places is reported a range at a time. A damaged header makes the whole file unreadable. `report` doesn't read the rows, so to check a whole file, run `narrow unpack FILE > /dev/null`. Checksums find damage and can't repair it. They count as overhead, in the plain layout too, and add 0.39% to the sales above.
 
-**Files that were packed before there were checksums still work, unchecked,** so a flipped bit in one can give a wrong value. They begin with `NARROW01`, and new ones with `NARROW02`. `set` doesn't add checksums. To get them, unpack the file and pack it again.
+**Files that were packed before there were checksums still work, unchecked,** so a flipped bit in one can give a wrong value. They begin with `NARROW01`, and new ones with `NARROW02`, or `NARROW03` if they keep text. `set` doesn't add checksums. To get them, unpack the file and pack it again.
 
 ## Limits
-- **Types are learned from the cells, and can't be declared.** A field that's empty at packing holds whole numbers, so it can never be `set` to 1.5 or a date. Nor can `set` give a field more decimal places than it was packed with. Unpack the file, edit it and pack it again.
-- **A field keeps the most decimal places that any of its cells has,** so 19.9 may read back as 19.90. One stray 0.30000000000000004 gives its field 17 places, at which nothing above 92.23 fits. The file is then refused, with the line and text of both cells.
+- **Without `--text`, types are learned from the cells, and can't be declared.** A field that's empty at packing holds whole numbers, so it can never be `set` to 1.5 or a date. Nor can `set` give a field more decimal places than it was packed with. Unpack the file, edit it and pack it again.
+- **Without `--text`, a field keeps the most decimal places that any of its cells has,** so 19.9 may read back as 19.90. One stray 0.30000000000000004 gives its field 17 places, at which nothing above 92.23 fits. The file is then refused, with the line and text of both cells.
+- **With `--text`, a file may have 150 million different texts, of 4 GB in all.** A text counts once for each field that has it. More than that is refused with exit code 1.
+- **Different texts take memory.** `plan` and `pack` need up to about 30 bytes for each and twice its size, on top of the usual 160 MB. Five million order numbers such as `ORD-0000001` take 320 MB in all, and a file at both limits takes 11 GB and three minutes. `unpack` holds the texts too: 115 MB and 5 GB for those two. `get` and `set` read only the few that they need.
+- **A field holds its numbers in one style,** which is the commonest in the sample: dates, or decimals with or without their last zeros. A number in any other style is stored as a text, which costs only space.
+- **Texts that `set` adds are never removed,** until the file is unpacked and packed again, and every command reads them when it opens the file. After about a gigabyte of additions, a new text is refused with exit code 1.
 - **The sample is 32 MB, however wide the rows are,** and a code table lists only values that are in it. So wide rows can pack less well: 60,000 product codes take 2 bytes each in a file of 10 fields, and 8 in one of 200.
 - **`set` doesn't choose the layout again.** Enough oversized updates can make a file larger than the plain layout, until it's unpacked and packed again. `set` and `report` say when that has happened.
 
 ## How it chooses
-A field takes 1, 2 or 4 bytes as a range (`base + code * step`), 1 or 2 as a position in a code table, or a plain 8. Every width reserves one code for a missing value and one for the exception marker. A sample suggests the bases, steps and tables, and then every row is read to count the exceptions that each would have. Fields are aligned, so the widths are chosen together, for the smallest total of rows, padding, code tables and side table. The file's format is at the top of src/header.stet.
+A field takes 1, 2 or 4 bytes as a range (`base + code * step`), 1 or 2 as a position in a code table, or a plain 8. A range may leave its last codes for the field's texts. Every width reserves one code for a missing value and one for the exception marker. A sample suggests the bases, steps and tables, and then every row is read to count the exceptions that each would have. Fields are aligned, so the widths are chosen together, for the smallest total of rows, padding, code tables and side table. The file's format is at the top of src/header.stet.
 
-On four cores, a hundred million of those sales (5.8 GB of CSV) are packed in 23 s and 160 MB of memory, into 1.6 GB where the plain layout takes 6.4 GB. Unpacking them takes 13 s, and a `get` or a `set` about 5 ms.
+On four cores, a hundred million of those sales (5.8 GB of CSV) are packed in 23 s and 160 MB of memory, into 1.6 GB where the plain layout takes 6.4 GB. Unpacking them takes 13 s, and a `get` or a `set` about 5 ms. With test/labels.awk's changes and `--text`, packing and unpacking take about 1.4 times as long. `get` and `set` take as little as ever among five million different texts.
 
 ## How sure it is
 **Proved,** for every input on which the code doesn't panic, and where each proof stops:
-- **Text.** A cell that's accepted is printed as the text that it came from, apart from its quotes and any zeros that fill out its field's decimal places. That holds for both parsers, and for the values given to `set`. Whatever is printed parses back to the same value. Splitting and joining lines, and settling on each field's decimal places, are only tested.
+- **Numbers and dates.** Without `--text`, a cell that's accepted is printed as the text that it came from, apart from its quotes and any zeros that fill out its field's decimal places. That holds for both parsers, and for the values given to `set`. Whatever is printed parses back to the same value. Splitting and joining lines, and settling on each field's decimal places, are only tested.
+- **Cells kept as written.** With `--text`, a cell or a value given to `set` is held as a number or date only if it's printed as just what was written, and never as one of the integers that stand for texts. While packing, looking up a text never gives another's position. Splitting lines, quoting, that only an empty cell is missing, storing texts, fetching them again and looking them up for `set` are only tested.
 - **Codes.** A cell's code stands for that same value, or for a missing value if it was missing, or else is the marker that sends the reader to the side table. A value gets the marker just when its field has no code for it.
 - **Rows.** Fields stay inside their row and don't overlap. Unpacking a batch of rows gives back the cells that were packed: every marker has its entry and finds it, and there are no other entries. An entry reads back from its bytes, however many cells the file has. Putting the batches in a file, fetching a batch's rows and entries from it, and reading the header back are only tested.
-- **Size.** The planned file is smaller than the plain one, counting the header, checksums, padding, code tables and side table, or else it is the plain one. The exceptions that are counted in a batch are just the cells that would get the marker. Adding up the batches' counts is only tested.
-- **Updates.** An update writes the code of each cell that it's given, an entry for each marker, its block's checksum and the journal's slot, and nothing else but what's left of an earlier update. So the header and the other cells' codes are untouched. An entry goes over one that was read for that same cell, or else at the end of the file. A checksum is written only for the row's own block, and only after that block has matched its old one. That the new checksum is the right one, that a cell's existing entry is always found, and that `set` matches names to the right fields, are only tested.
-- **Order of writes.** No code, entry or checksum is written until the whole update is durable in the journal's slot, and the slot isn't cleared until they're durable too. That this makes an update safe through a crash is only tested.
+- **Size.** The planned file is smaller than the plain one, counting the header, checksums, padding, code tables, side table and text, or else it is the plain one. The exceptions that are counted in a batch are just the cells that would get the marker. Adding up the batches' counts is only tested.
+- **Updates.** An update writes the code of each cell that it's given, an entry for each marker, its block's checksum and the journal's slot, and nothing else but what's left of an earlier update, and any new texts at the end of the file. So the header, the packed texts and the other cells' codes are untouched. An entry goes over one that was read for that same cell, or else at the end of the file. A checksum is written only for the row's own block, and only after that block has matched its old one. That the new checksum is the right one, that a cell's existing entry is always found, and that `set` matches names to the right fields, are only tested.
+- **Order of writes.** No code, entry or checksum is written until the whole update is durable in the journal's slot, and the slot isn't cleared until they're durable too. A new text isn't written until the slot durably hides it, and is durable before its update begins. That this makes an update safe through a crash is only tested.
 
 **Only tested,** besides those:
-- That whole files read back exactly, including one that was worked out by hand from the format, and files of more than 2^32 cells.
+- That whole files read back exactly, including one in each format that was worked out by hand, and files of more than 2^32 cells.
 - That fields are aligned, and that no other mix of the suggested encodings is smaller. A better base, step or code table than the sample suggests may exist.
 - That the report prints the file's size.
 - That `set` and `pack` are all or nothing through kills, power cuts, disk errors and other commands at the same time, and that a crash never makes a file look damaged.
-- That a changed byte, a zeroed block or a lost entry gives no wrong value, before or after an update, and that the rows that are named are the ones that can't be read. The checksum is a CRC-32, so about one damaged block in four billion would still match it.
+- That a changed byte, a zeroed block or a lost entry gives no wrong value or text, before or after an update, and that the rows that are named are the ones that can't be read. The checksum is a CRC-32, so about one damaged block in four billion would still match it.
+- That a text that's lost from the end of a file isn't replaced by a later one, and that labels add under 1% to the sales.
 - That files from before checksums read and update as they did.
 - That no command prints to the file that it reads, that a wait is announced once, and that a signal leaves no temporary file.
 
-**Checked as it runs:** that `pack` wrote just as many rows, entries and bytes as it planned, and that the CSV file didn't change meanwhile; and on reading, the checksums of the header and of each block, that the file is long enough for its rows, and that its size and time haven't changed since it was opened. If a file has lost whole entries that updates added, that's noticed only when their rows are read.
+**Checked as it runs:** that `pack` wrote just as many rows, entries and bytes as it planned, and that the CSV file didn't change meanwhile; and on reading, the checksums of the header, of each block and of the texts that are printed, that the file is long enough for its rows, and that its size and time haven't changed since it was opened. If a file has lost whole entries that updates added, that's noticed only when their rows are read.
 
-`stet prove --list-claims` lists the claims, and the longer proofs are in src/proofs/. The scripts in slow/ check the built program on a hundred million rows, of 8 fields and of 43.
+`stet prove --list-claims` lists the claims, and the longer proofs are in src/proofs/. The scripts in slow/ check the built program on a hundred million rows, of 8 fields with and without labels, and of 43.
