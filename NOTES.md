@@ -1,11 +1,11 @@
 # Notes
 
 ## Open questions
-None.
+- **What should `--missing` do with a real value that's spelled just like the word,** such as -999 units with `--missing=-999`, or the text `NA` with `--missing NA`? The ticket doesn't say, and printing both alike would break rule 2. So the real value is printed in quotes, as `"-999"`, and only a missing one is the bare word. A tool that ignores quotes will still confuse them. Refusing the file would stop that, but the option is to work on every file.
 
 ## Rules that must always hold
-1. Every value reads back exactly as I gave it, including missing values and outliers, apart from zeros that fill out its decimal places. One that couldn't is refused. With `--text`, every cell reads back as I wrote it or set it, with no zeros added.
-2. An ordinary value is never mistaken for the exception marker, or for a missing value. A text is never taken for a number, a missing value or another text.
+1. Every value reads back exactly as I gave it, including missing values and outliers, apart from zeros that fill out its decimal places. One that couldn't is refused. With `--text`, every cell reads back as I wrote it or set it, with no zeros added. A missing value is printed as an empty cell, or as my word if I give `--missing`.
+2. An ordinary value is never mistaken for the exception marker, or for a missing value. A text is never taken for a number, a missing value or another text. So with `--missing`, only a missing value is printed as my bare word.
 3. Packing never gives me a larger file than the plain layout would, counting checksums, padding, code tables, the side table and text.
 4. The size in the report is the size of my file.
 5. An update changes the values that I named, and no others.
@@ -19,6 +19,7 @@ None.
 - Without `--text`, `007`, `+7` and `-0` are refused, since they wouldn't read back that way. So are `NA`, `1e3`, spaces around a value, and dates mixed with numbers. The refusal of a cell suggests `--text`. That of a line with too many or too few cells doesn't.
 - Quotes around cells, CR LF and a byte-order mark are accepted, and aren't kept.
 - A blank line is a missing value in a file with one field, and an error in any other.
+- The argument after `--missing` is always its word, even if it's `--` or looks like an option. If the option is given twice, the last one counts.
 - The header is one line, and no two fields may have the same name. The first line is always taken as the header, even if it's all numbers.
 - The CSV has to be a regular file and not a pipe, because it's read more than once.
 - Every field takes at least a byte, even if it's constant, so that it can be updated.
