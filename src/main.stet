@@ -7,6 +7,7 @@ import ./added_texts { TooManyAdditions }
 import ./header { Damaged, Field, Header }
 import ./journal
 import ./locks
+import ./missing_word { MissingWord }
 import ./pack
 import ./report
 import ./row_file { DamagedRows, DamagedText, DamagedTextTable, NoSuchRow }
@@ -37,18 +38,20 @@ data Pack {
 }
 
 data Get {
-  count: Size = 1,  // how many rows to print
+  count: Size = 1,        // how many rows to print
+  missing: cli.AnyText?,  // print each missing value as WORD, such as NA
 }
 
 data Unpack {
-  out: cli.File?,  // save them here instead
+  out: cli.File?,         // save them here instead
+  missing: cli.AnyText?,  // print each missing value as WORD, such as NA
 }
 
 Command is cli.Cli
 Plan is cli.Cli
 Pack is cli.Cli { quiet as "-q --quiet" }
-Get is cli.Cli { count as "-n --count" }
-Unpack is cli.Cli { out as "-o --out" }
+Get is cli.Cli { count as "-n --count", missing as "--missing WORD" }
+Unpack is cli.Cli { out as "-o --out", missing as "--missing WORD" }
 
 // A packed file is changed in place only by `RowFile.update`, through its journal. The texts that
 // it needs are added to the end first.
@@ -65,6 +68,7 @@ claim never uses files except [
 ]
 
 data Refused { message: Text }
+data BadMissingWord {}
 
 // The file that the command reads.
 fn Command.input(self) -> Path {
@@ -87,12 +91,26 @@ fn Command.prints(self) -> Bool {
   }
 }
 
+fn Command.missing_word(self) -> MissingWord {
+  given = match self {
+    :get(_, _, get) => get.missing
+    :unpack(_, unpack) => unpack.missing
+    else => none
+  }
+
+  word = given else return missing_word.empty
+
+  // An argument comes with escapes for any bytes that aren't UTF-8.
+  missing_word.parse(system.raw_name_bytes(word.text())) else fail BadMissingWord {}
+}
+
 // A file that can't be looked at is reported when the command opens it.
 fn is_redirected_to(stream: Path, file: Path) -> Bool {
   (io.stat(file)?.kind == :file and io.is_same_file(stream, file)) catch _ { false }
 }
 
 fn run(command: Command) {
+  missing = command.missing_word()
   if command.prints() and is_redirected_to("/dev/stdout", command.input()) {
     fail Refused { message: "standard output is the file that's being read" }
   }
@@ -105,10 +123,10 @@ fn run(command: Command) {
     :pack(csv, file, options) => pack_file(csv.path(), file.path(), options)
     :get(file, row, get) => {
       packed = row_file.open(file.path())
-      io.with_stdout(add => packed.write_csv(row, get.count, add))
+      io.with_stdout(add => packed.write_csv(row, get.count, missing, add))
     }
     :set(file, row, changes) => update_row(file.path(), row, changes)
-    :unpack(file, unpack) => unpack_file(file.path(), unpack.out?.path())
+    :unpack(file, unpack) => unpack_file(file.path(), unpack.out?.path(), missing)
     :report(file) => io.write_stdout(report.describe_file(row_file.open(file.path())))
   }
 }
@@ -200,10 +218,10 @@ fn longest_name_in(change: [u8], fields: [Field]) -> Size? {
     .max_by(index => fields[index].name.size)
 }
 
-fn unpack_file(file: Path, out: Path?) {
+fn unpack_file(file: Path, out: Path?, missing: MissingWord) {
   if out is some(path) { check_distinct(file, path) }
   packed = row_file.open(file)
-  signals.save_or_print(out, add => packed.write_csv(0, packed.header.rows, add))
+  signals.save_or_print(out, add => packed.write_csv(0, packed.header.rows, missing, add))
 }
 
 fn complain(exit_code: u8, message: Str) -> u8 {
@@ -214,6 +232,10 @@ fn run_and_report(command: Command) -> u8 {
   run(command) catch failure {
     return match failure {
       BadInput(bad) => complain(1, "line {bad.line}: {bad.message}")
+      BadMissingWord(_) => {
+        rule = "UTF-8 of up to {missing_word.max_bytes} bytes"
+        complain(2, "--missing has to be {rule}, without a comma, a double quote, CR or LF")
+      }
       Damaged(damage) => complain(1, "can't use the file: {damage.reason}")
       DamagedRows(e) => complain(1, "can't use rows {e.first} to {e.last}: they're damaged")
       DamagedText(e) => complain(1, "can't use row {e.row}: its text in {e.field} is damaged")

@@ -579,3 +579,100 @@ test "two commands at once on a file with text act as if one ran after the other
     check_concurrent(first.arguments, second.arguments, reads: ["unpack s.rows"])
   })
 }
+
+// Packs the text as m.rows.
+fn with_packed(text: Str, options: Str = "", scene: fn()) {
+  with_tool(() => {
+    write_file("m.csv", text)
+    expect run_command("pack -q {options} m.csv m.rows") == CommandResult {}
+    scene()
+  })
+}
+
+const gaps = "day,units,price\n2027-01-07,,19.9\n,0,\n,,\n2027-01-09,-2,4.25\n"
+
+test "unpack prints or saves the word in every kind of field, and doesn't remember it"
+    with scenarios {
+  with_packed(gaps, () => {
+    before = read_file_bytes("m.rows")
+    option = each("--missing=-999", "--missing -999")
+    expected =
+      "day,units,price\n2027-01-07,-999,19.90\n-999,0,-999\n-999,-999,-999\n2027-01-09,-2,4.25\n"
+    expect run_command("unpack m.rows {option}") == CommandResult { stdout: expected }
+    expect run_command("unpack m.rows {option} -o out.csv") == CommandResult {}
+    expect read_file("out.csv") == expected
+    expect read_file_bytes("m.rows") == before
+  })
+}
+
+test "get prints the word, even for a value that set made missing" with scenarios {
+  with_packed(gaps, each("", "--text"), () => {
+    expect run_command("set m.rows 3 units=") == CommandResult {}
+    expect run_command("get m.rows 2 -n 2 --missing NA")
+      == CommandResult { stdout: "day,units,price\nNA,NA,NA\n2027-01-09,NA,4.25\n" }
+  })
+}
+
+test "an empty word is the same as no --missing" with scenarios {
+  with_packed(gaps, () => {
+    option = each("", "--missing ''", "--missing=")
+    expect run_command("get m.rows 1 {option}")
+      == CommandResult { stdout: "day,units,price\n,0,\n" }
+  })
+}
+
+test "--missing leaves the commas inside a text alone" with scenarios {
+  with_packed("store,note,units\nCA_1,\"Tea,, green\",\n\"\",007,3\n", "--text", () => {
+    expect run_command(`unpack m.rows --missing '\N'`)
+      == CommandResult { stdout: "store,note,units\nCA_1,\"Tea,, green\",\\N\n\\N,007,3\n" }
+  })
+}
+
+test "any word fills the blank lines of one field as it was typed, but not its blank name"
+    with scenarios {
+  with_packed("\"\"\n\n1\n\n", each("", "--text"), () => {
+    for word in ["NA", " ", "-", "--", "-inf", "--help", "=a=", "é".repeat(16)] {
+      for option in ["--missing '{word}'", "'--missing={word}'"] {
+        expect run_command("unpack {option} m.rows")
+          == CommandResult { stdout: "\"\"\n{word}\n1\n{word}\n" }
+      }
+    }
+  })
+}
+
+test "--missing works on a file that was packed before checksums" with scenarios {
+  with_tool(() => {
+    write_file("old.rows", old_file())
+    expect run_command("set old.rows 3 till=") == CommandResult {}
+    expect run_command("get old.rows 3 --missing NA")
+      == CommandResult { stdout: "till,units\nNA,21\n" }
+  })
+}
+
+test "a wrong word is a wrong option, and nothing is printed or saved" with scenarios {
+  with_packed(gaps, () => {
+    rule = "UTF-8 of up to 32 bytes, without a comma, a double quote, CR or LF"
+    names = file_names()
+    command = each("get m.rows 0", "unpack m.rows", "unpack m.rows -o out.csv")
+    for word in ["N,A", "\"NA\"", "N\rA", "NA\n", "x".repeat(33)] {
+      expect run_command("{command} --missing '{word}'")
+        == CommandResult { exit_code: 2, stderr: "narrow: --missing has to be {rule}\n" }
+    }
+
+    expect file_names() == names
+  })
+}
+
+test "only get and unpack take --missing, and their help has it" with scenarios {
+  with_packed(gaps, () => {
+    for command in ["plan m.csv", "pack m.csv m.rows", "set m.rows 0 units=", "report m.rows"] {
+      refused = run_command("{command} --missing NA")
+      expect refused.exit_code == 2 and refused.stdout == ""
+      expect refused.stderr.contains("unknown option --missing")
+    }
+
+    for command in ["get", "unpack"] {
+      expect run_command("{command} --help").stdout.contains("--missing WORD")
+    }
+  })
+}

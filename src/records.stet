@@ -2,6 +2,7 @@
 //
 // No cell that's accepted has a comma or a line break in it, so lines can be parsed in any order.
 import ./fast_cells
+import ./missing_word { MissingWord }
 import ./notation { Misfit, Notation, Places }
 import ./texts { Flaw }
 
@@ -125,11 +126,16 @@ pub fn most_precise(lines: [u8], field: Size, field_count: Size) -> NumberCell? 
   found
 }
 
-pub fn format(batch: Batch, notations: [Notation]) -> List<u8> {
+pub fn format(batch: Batch, notations: [Notation], missing: MissingWord) -> List<u8> {
   var lines = List<u8>()
   for row in 0..batch.rows {
     for field, written_as in notations {
-      if batch.columns[field][row] is some(value) { written_as.write(value, edit lines) }
+      if batch.columns[field][row] is some(value) {
+        written_as.write(value, edit lines)
+      } else {
+        lines.extend(missing.bytes)
+      }
+
       lines.push(if field + 1 < notations.size { ',' } else { '\n' })
     }
   }

@@ -7,6 +7,7 @@ import ./checksums { Blocks, Seal, Stored, seal_bytes }
 import ./header { Damaged, Header, Sections }
 import ./journal { JournaledFile }
 import ./locks
+import ./missing_word { MissingWord }
 import ./records { Batch }
 import ./rows { Packed }
 import ./side_table { Entry }
@@ -233,7 +234,13 @@ fn RowFile.read_entries(self, start: Size, count: Size) -> List<Entry> {
 }
 
 // Passes `add` a line with the fields' names, and then the rows.
-pub fn RowFile.write_csv(self, first: Size, count: Size, add: fn([u8]) fails io.Error) {
+pub fn RowFile.write_csv(
+  self,
+  first: Size,
+  count: Size,
+  missing: MissingWord = missing_word.empty,
+  add: fn([u8]) fails io.Error,
+) {
   @check_rows(first, count)
   var names = ""
   csv.add_exact_row(edit names, @header.fields.map(field => field.name), ',', :lf)
@@ -249,9 +256,9 @@ pub fn RowFile.write_csv(self, first: Size, count: Size, add: fn([u8]) fails io.
     pieces = cores.map(group, start => {
       batch = @read(start, min(batch_rows, first + count - start))
       if @header.keeps_text() {
-        @format_as_written(batch, start, reader)
+        @format_as_written(batch, start, reader, missing)
       } else {
-        records.format(batch, notations)
+        records.format(batch, notations, missing)
       }
     })
 
@@ -259,9 +266,15 @@ pub fn RowFile.write_csv(self, first: Size, count: Size, add: fn([u8]) fails io.
   }
 }
 
-fn RowFile.format_as_written(self, batch: Batch, first: Size, reader: TextReader) -> List<u8> {
+fn RowFile.format_as_written(
+  self,
+  batch: Batch,
+  first: Size,
+  reader: TextReader,
+  missing: MissingWord,
+) -> List<u8> {
   styles = @header.fields.map(field => field.style())
-  text_records.format(batch, styles, (row, field, value, edit out) => {
+  text_records.format(batch, styles, missing, (row, field, value, edit out) => {
     if not reader.write(field, value, edit out) {
       fail DamagedText { row: first + row, field: @header.fields[field].name }
     }

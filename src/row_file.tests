@@ -317,8 +317,8 @@ fn pack_ten_blocks() -> List<Text> {
 }
 
 fn line_of(packed: RowFile, row: Size) -> Text {
-  records.format(packed.read(row, 1), packed.header.fields.map(field => field.notation))
-    .into_text_lossy()
+  notations = packed.header.fields.map(field => field.notation)
+  records.format(packed.read(row, 1), notations, missing_word.empty).into_text_lossy()
 }
 
 // Checks that just the rows `first..=last` are refused, each with that range.

@@ -1,6 +1,7 @@
 // Converts between the lines of CSV below the header and columns of Ints, where cells are kept as
 // written. No cell that's accepted has a line break in it, so lines can be parsed in any order.
 import ./fast_cells
+import ./missing_word { MissingWord }
 import ./records { BadRow, Batch, Problem }
 import ./style { Style }
 import ./texts { Flaw }
@@ -120,6 +121,7 @@ pub fn write_text(text: [u8], edit out: List<u8>) {
 pub fn format<E>(
   batch: Batch,
   styles: [Style],
+  missing: MissingWord,
   add_text: fn(Size, Size, Int, edit List<u8>) fails E,
 ) -> List<u8> {
   var lines = List<u8>()
@@ -131,6 +133,8 @@ pub fn format<E>(
         } else {
           written_as.write(value, edit lines)
         }
+      } else {
+        lines.extend(missing.bytes)
       }
 
       lines.push(if field + 1 < styles.size { ',' } else { '\n' })

@@ -11,7 +11,7 @@ fn reprinted(lines: [u8], field_count: Size) -> List<u8> {
     texts.first_packed + (found.size - 1)
   })
 
-  format(batch, List.filled(field_count, tenths), (_, _, value, edit out) => {
+  format(batch, List.filled(field_count, tenths), missing_word.empty, (_, _, value, edit out) => {
     write_text(found[value - texts.first_packed], edit out)
   })
 }
