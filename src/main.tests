@@ -640,6 +640,28 @@ test "any word fills the blank lines of one field as it was typed, but not its b
   })
 }
 
+test "a value that would be printed just like the word is printed in quotes" with scenarios {
+  with_packed(gaps, () => {
+    for (word, line) in [
+      ("2027-01-07", `"2027-01-07",2027-01-07,19.90`),
+      ("19.90", `2027-01-07,19.90,"19.90"`),
+      ("19.9", "2027-01-07,19.9,19.90"),
+      ("9.90", "2027-01-07,9.90,19.90"),
+    ] {
+      expect run_command("get m.rows 0 --missing {word}")
+        == CommandResult { stdout: "day,units,price\n{line}\n" }
+    }
+  })
+}
+
+test "a text that's the word is printed in quotes, whether it was packed or set" with scenarios {
+  with_packed("a,b,c,d\nNA,,na,1\n", "--text", () => {
+    expect run_command("set m.rows 0 d=NA").exit_code == 0
+    expect run_command("unpack m.rows --missing NA")
+      == CommandResult { stdout: "a,b,c,d\n\"NA\",NA,na,\"NA\"\n" }
+  })
+}
+
 test "--missing works on a file that was packed before checksums" with scenarios {
   with_tool(() => {
     write_file("old.rows", old_file())

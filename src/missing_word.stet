@@ -12,3 +12,11 @@ pub fn parse(typed: [u8]) -> MissingWord? {
   if typed.any(byte => byte is ',' | '"' | '\r' | '\n') { return none }
   MissingWord { bytes: typed }
 }
+
+// A value has just been written from `start` on. If it looks like a missing one, this quotes it.
+pub inline fn MissingWord.quote_lookalike(self, start: Size, edit out: List<u8>) {
+  if out[start..] == @bytes {
+    out.insert(start, '"')
+    out.push('"')
+  }
+}

@@ -130,15 +130,17 @@ pub fn format(batch: Batch, notations: [Notation], missing: MissingWord) -> List
   var lines = List<u8>()
   for row in 0..batch.rows {
     for field, written_as in notations {
-      if batch.columns[field][row] is some(value) {
-        written_as.write(value, edit lines)
-      } else {
-        lines.extend(missing.bytes)
-      }
-
+      write_cell(batch.columns[field][row], written_as, missing, edit lines)
       lines.push(if field + 1 < notations.size { ',' } else { '\n' })
     }
   }
 
   lines
+}
+
+inline fn write_cell(cell: Int?, written_as: Notation, missing: MissingWord, edit out: List<u8>) {
+  value = cell else return out.extend(missing.bytes)
+  start = out.size
+  written_as.write(value, edit out)
+  missing.quote_lookalike(start, edit out)
 }

@@ -71,10 +71,11 @@ fn remove_checksums() -> Header {
   unchecked
 }
 
-fn unpacked() -> Text {
+fn unpacked(word: Str = "") -> Text {
   var text = List<u8>()
   packed = open("rows")
-  packed.write_csv(0, packed.header.rows, piece => text.extend(piece))
+  missing = missing_word.parse(word) else panic("the word is allowed")
+  packed.write_csv(0, packed.header.rows, missing, piece => text.extend(piece))
   text.into_text_lossy()
 }
 
@@ -877,4 +878,47 @@ test "a file that keeps text goes on reading the same" {
     ,soon or late
 
     """
+}
+
+// What `--missing` should print for these cells.
+fn csv_with_word(table_rows: [List<Text>], word: Str) -> Text {
+  lines = table_rows.map(row => {
+    cells = row.map(text => {
+      if text.is_empty() { return "{word}" }
+      needs_quotes = text == word or text.has(',') or text.has('"')
+      if needs_quotes { "\"{text.replace("\"", "\"\"")}\"" } else { text }
+    })
+
+    cells.join(",") + "\n"
+  })
+
+  "a,b,c\n" + lines.join("")
+}
+
+// The first row's cells are tried as words too, so that some values look like missing ones.
+fn check_words(cells: [List<Text>]) {
+  var words: List<Text> = ["NA", "-999"]
+  if cells.first() is some(row) { words.extend(row) }
+  for word in words.filter(text => missing_word.parse(text) is not none) {
+    expect unpacked(word) == csv_with_word(cells, word)
+  }
+}
+
+test "just the missing values are printed as the bare word" (
+  given: List<Row>,
+  is_sampled: Bool,
+  is_old: Bool,
+) {
+  _ = pack_rows(given, is_sampled)
+  if is_old { _ = remove_checksums() }
+  check_words(given.map(row => row.map(cell => cell.value().map(value => "{value}") else "")))
+}
+
+test "among texts too, just the missing values are printed as the bare word" (
+  given: List<[Written?; 3]>,
+  sampling: Sampling,
+) {
+  cells = given.map(row => row.map(cell => cell?.text() else ""))
+  _ = pack_as_written(csv_with_word(cells, ""), sampling)
+  check_words(cells)
 }

@@ -128,11 +128,14 @@ pub fn format<E>(
   for row in 0..batch.rows {
     for field, written_as in styles {
       if batch.columns[field][row] is some(value) {
+        start = lines.size
         if value < texts.first_number {
           add_text(row, field, value, edit lines)
         } else {
           written_as.write(value, edit lines)
         }
+
+        missing.quote_lookalike(start, edit lines)
       } else {
         lines.extend(missing.bytes)
       }
