@@ -139,6 +139,16 @@ pub fn format(batch: Batch, notations: [Notation], missing: MissingWord) -> List
 }
 
 inline fn write_cell(cell: Int?, written_as: Notation, missing: MissingWord, edit out: List<u8>) {
+  claim if cell is some(number) {
+    text = written_as.spelling(number)
+    out == old out + if text == missing.bytes { ['"'] + text + ['"'] } else { text }
+  } else {
+    out == old out + missing.bytes
+  }
+
+  // A cell is printed as the bare word just when it's missing.
+  claim (out[old out.size..] == missing.bytes) == (cell is none)
+
   value = cell else return out.extend(missing.bytes)
   start = out.size
   written_as.write(value, edit out)
