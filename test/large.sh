@@ -23,6 +23,10 @@ cmp again.csv sales.csv
 last=$((rows - 1))
 [ "$("$PROGRAM" get sales.rows $last | tail -n 1)" = "$(tail -n 1 sales.csv)" ]
 
+# Only units and discounts are ever missing.
+filled=$(awk -F , -v OFS=, '$5 == "" { $5 = -999 } $7 == "" { $7 = -999 } 1' sales.csv | cksum)
+[ "$("$PROGRAM" unpack sales.rows --missing -999 | cksum)" = "$filled" ]
+
 cp sales.rows backup.rows
 
 # Twenty updates at once each add to the side table, and none may overwrite another's entry.

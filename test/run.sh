@@ -52,6 +52,17 @@ for command in 'plan $1.csv' 'pack $1.csv new.rows' 'get $1.rows 0' 'get $1.rows
   done
 done
 
+# The word for missing values is taken as its bytes. U+10FEFF is what the runtime would escape the
+# first one as.
+expect_exit 2 "$PROGRAM" unpack in.rows --missing "$(printf '\377')"
+expect_text err --missing
+[ ! -s out ]
+odd=$(printf '\364\217\273\277%028d' 0)
+expect_exit 0 "$PROGRAM" get in.rows 1 --missing "$odd"
+[ "$(tail -n 1 out)" = "$odd,2.50" ]
+expect_exit 2 sh -c '"$PROGRAM" unpack in.rows --missing N,A >> in.rows 2>&1'
+cmp in.rows kept.rows
+
 # Commands that print nothing go ahead, and their messages stay out of the file too.
 expect_exit 0 sh -c '"$PROGRAM" unpack in.rows -o again.csv >> in.rows'
 cmp again.csv in.csv
