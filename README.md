@@ -34,9 +34,9 @@ Your numbers may differ a little, since each awk has its own random numbers.
 |-|-|
 | `plan CSV [--text]` | Reports the layout and the savings, and writes nothing |
 | `pack CSV FILE [--text] [-q]` | Writes the rows, and prints the same report unless `-q` is given |
-| `get FILE ROW [-n COUNT]` | Prints rows as CSV. The first is row 0 |
+| `get FILE ROW [-n COUNT] [--missing WORD]` | Prints rows as CSV. The first is row 0 |
 | `set FILE ROW FIELD=VALUE...` | Updates a row in place. `FIELD=` makes a value missing |
-| `unpack FILE [-o CSV]` | Prints or saves all the rows |
+| `unpack FILE [-o CSV] [--missing WORD]` | Prints or saves all the rows |
 | `report FILE` | Reports on a packed file as it is now |
 
 The input has a header, and each field holds whole numbers of up to 64 bits, decimals, or dates such as 2027-01-07. With `--text` it may hold anything. An empty cell is a missing value. The exit code is 1 if the data or the request is refused, and 2 for a wrong option or a file that can't be read or written.
@@ -56,11 +56,24 @@ With `--text`, every cell reads back as it was written. The file remembers that,
     WI_3,0412,2027-01-07 08:26:00,NA,19.99,"12"" pizza"
 
 - **A value is any UTF-8 of up to 1,000 bytes, without CR or LF.** `7`, `007`, `7.0` and ` 7` are four values. Only an empty cell is missing, so `NA` is a text.
-- **Quotes around a cell aren't part of its value.** Inside them it may have commas and doubled quotes, and it's printed in quotes just when it has either. Any other use of a quote is refused, with its line.
+- **Quotes around a cell aren't part of its value.** Inside them it may have commas and doubled quotes, and it's printed in quotes just when it has either, or is the word given to `--missing`. Any other use of a quote is refused, with its line.
 - **`set` takes any value for any field, literally.** The field is the one with the longest name that begins the argument and is followed by `=`.
 - **Each field stores each of its different texts once,** and its rows hold codes. The report's `text` line gives their bytes, including what updates added. Packed text counts in the plain layout too.
 
 Numbers stay narrow among texts. test/labels.awk gives the sales above `NA` for empty cells, an `S` before each store and one `unknown` sale, and they still take 16.3 MB.
+
+## A word for missing values
+With `--missing WORD` or `--missing=WORD`, `get` and `unpack` print each missing value as WORD in place of an empty cell. It works on every packed file, and the file doesn't remember the word.
+
+    $ narrow get sales.rows 17 --missing '\N'
+    sale,day,store,product,units,price,discount,till_time
+    500000017,2024-01-01,855848,4888088867354,250000,44.49,\N,39000
+
+- **WORD is printed as you typed it,** without quotes, in every kind of field. The header line doesn't change.
+- **It may be any UTF-8 of up to 32 bytes, without a comma, a double quote, CR or LF.** Any other is refused with exit code 2. An empty one is the same as leaving the option out.
+- **A real value that's spelled just like WORD is printed in quotes.** So with `--missing=-999`, a missing value is `-999` and the number is `"-999"`. A tool that ignores quotes will take both as missing, so give such a tool a word that isn't among your values.
+
+Unpacking is about as fast with it as without.
 
 ## Damage
 Each block of about 2,048 cells has a checksum, which covers its rows and their entries in the side table. `get`, `unpack` and `set` check every block that they use. If one is damaged, they exit with 1 and name the rows:
@@ -90,6 +103,7 @@ On four cores, a hundred million of those sales (5.8 GB of CSV) are packed in 23
 **Proved,** for every input on which the code doesn't panic, and where each proof stops:
 - **Numbers and dates.** Without `--text`, a cell that's accepted is printed as the text that it came from, apart from its quotes and any zeros that fill out its field's decimal places. That holds for both parsers, and for the values given to `set`. Whatever is printed parses back to the same value. Splitting and joining lines, and settling on each field's decimal places, are only tested.
 - **Cells kept as written.** With `--text`, a cell or a value given to `set` is held as a number or date only if it's printed as just what was written, and never as one of the integers that stand for texts. While packing, looking up a text never gives another's position. Splitting lines, quoting, that only an empty cell is missing, storing texts, fetching them again and looking them up for `set` are only tested.
+- **The word for missing values.** Just the words described above are accepted. In a file without `--text`, a cell is printed as the bare word just when it's missing, and any other is printed as usual, in quotes if it's spelled like the word. That the same holds in a file with text, passing the word on from the command line, and joining the cells into lines are only tested.
 - **Codes.** A cell's code stands for that same value, or for a missing value if it was missing, or else is the marker that sends the reader to the side table. A value gets the marker just when its field has no code for it.
 - **Rows.** Fields stay inside their row and don't overlap. Unpacking a batch of rows gives back the cells that were packed: every marker has its entry and finds it, and there are no other entries. An entry reads back from its bytes, however many cells the file has. Putting the batches in a file, fetching a batch's rows and entries from it, and reading the header back are only tested.
 - **Size.** The planned file is smaller than the plain one, counting the header, checksums, padding, code tables, side table and text, or else it is the plain one. The exceptions that are counted in a batch are just the cells that would get the marker. Adding up the batches' counts is only tested.
