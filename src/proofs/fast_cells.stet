@@ -74,6 +74,8 @@ proof fn number_was_read(
   notation.digits_join(whole, fraction)
   pow10_of_sum(fraction.size, places - fraction.size)
   notation.digits_spell(whole, fraction, signed)
+
+  // The text spells the number at its own places, and the field may have more.
   prove notation.number_text(signed, fraction.size) == text[at..end]
   if fraction.size < places { notation.more_places(signed, fraction.size, places) }
 }
