@@ -100,15 +100,15 @@ A field takes 1, 2 or 4 bytes as a range (`base + code * step`), 1 or 2 as a pos
 On four cores, a hundred million of those sales (5.8 GB of CSV) are packed in 23 s and 160 MB of memory, into 1.6 GB where the plain layout takes 6.4 GB. Unpacking them takes 13 s, and a `get` or a `set` about 5 ms. With test/labels.awk's changes and `--text`, packing and unpacking take about 1.4 times as long. `get` and `set` take as little as ever among five million different texts.
 
 ## How sure it is
-**Proved,** for every input on which the code doesn't panic, and where each proof stops:
-- **Numbers and dates.** Without `--text`, a cell that's accepted is printed as the text that it came from, apart from its quotes and any zeros that fill out its field's decimal places. That holds for both parsers, and for the values given to `set`. Whatever is printed parses back to the same value. Splitting and joining lines, and settling on each field's decimal places, are only tested.
-- **Cells kept as written.** With `--text`, a cell or a value given to `set` is held as a number or date only if it's printed as just what was written, and never as one of the integers that stand for texts. While packing, looking up a text never gives another's position. Splitting lines, quoting, that only an empty cell is missing, storing texts, fetching them again and looking them up for `set` are only tested.
-- **The word for missing values.** Just the words described above are accepted. In a file without `--text`, a cell is printed as the bare word just when it's missing, and any other is printed as usual, in quotes if it's spelled like the word. That the same holds in a file with text, passing the word on from the command line, and joining the cells into lines are only tested.
-- **Codes.** A cell's code stands for that same value, or for a missing value if it was missing, or else is the marker that sends the reader to the side table. A value gets the marker just when its field has no code for it.
-- **Rows.** Fields stay inside their row and don't overlap. Unpacking a batch of rows gives back the cells that were packed: every marker has its entry and finds it, and there are no other entries. An entry reads back from its bytes, however many cells the file has. Putting the batches in a file, fetching a batch's rows and entries from it, and reading the header back are only tested.
-- **Size.** The planned file is smaller than the plain one, counting the header, checksums, padding, code tables, side table and text, or else it is the plain one. The exceptions that are counted in a batch are just the cells that would get the marker. Adding up the batches' counts is only tested.
-- **Updates.** An update writes the code of each cell that it's given, an entry for each marker, its block's checksum and the journal's slot, and nothing else but what's left of an earlier update, and any new texts at the end of the file. So the header, the packed texts and the other cells' codes are untouched. An entry goes over one that was read for that same cell, or else at the end of the file. A checksum is written only for the row's own block, and only after that block has matched its old one. That the new checksum is the right one, that a cell's existing entry is always found, and that `set` matches names to the right fields, are only tested.
-- **Order of writes.** No code, entry or checksum is written until the whole update is durable in the journal's slot, and the slot isn't cleared until they're durable too. A new text isn't written until the slot durably hides it, and is durable before its update begins. That this makes an update safe through a crash is only tested.
+**Proved,** for every input on which the code doesn't panic. The proofs are about single cells, batches of rows in memory, and the writes that an update makes. What joins those into a command is only tested: passing on the arguments, splitting and joining lines, putting the batches and texts in a file, and reading them and the header back.
+- **Numbers and dates.** Without `--text`, a cell or a value given to `set` is accepted only if it will be printed as it was written, apart from its quotes and any zeros that fill out its field's decimal places. A number or date that's printed is accepted again, as the same value. Choosing each field's decimal places is only tested.
+- **Cells kept as written.** With `--text`, a cell or a value given to `set` is held as a number or date only if it will be printed just as it was written, and such a number can't be taken for a text. While packing, looking up a text never finds a different one. Quoting, that only an empty cell is missing, and looking up a text for `set` are only tested.
+- **The word for missing values.** Just the words described above are accepted. In a file without `--text`, a missing value is printed as the bare word and no other cell is. The others are printed as usual, in quotes if they're spelled like the word. For a file with text, that's only tested.
+- **Codes.** A row holds a code for each cell. It stands for that cell's own value, or for a missing value if it was missing, or else it's the exception marker, which says that the value has an entry in the side table. A value gets the marker just when its field has no code for it.
+- **Rows.** Fields stay inside their row and don't overlap. Unpacking a batch of rows gives back the cells that were packed. Every marker has its entry and finds it, and there are no other entries. An entry reads back as it was written, however many cells the file has.
+- **Size.** The planned file is smaller than the plain one, or else it is the plain one. That counts the header, checksums, padding, code tables, side table and text. Each batch's exceptions are counted exactly. Adding up those counts, and that a smaller layout is found when there is one, are only tested.
+- **Updates.** An update writes the new code of each cell that it's given, an entry for each marker, and its block's checksum. None of those lands on the header, the packed texts, or another cell's code or entry. The checksum is written only if the block matched its old one. That `set` hands on the row and fields that you named, that the new checksum is right, and that a cell's existing entry is always found, are only tested.
+- **Order of writes.** An update first writes to the journal, a small area of the file that records the change in progress. It changes no code, entry or checksum until that write is safely on disk, and doesn't clear the journal until those changes are too. A new text is added at the end of the file, after a write to the journal is on disk, and is on disk itself before its update begins. An update writes nothing else, except to finish one that was cut short. That the journal is in the right place, records the whole update and is read back correctly is only tested, and so is safety through a crash.
 
 **Only tested,** besides those:
 - That whole files read back exactly, including one in each format that was worked out by hand, and files of more than 2^32 cells.
