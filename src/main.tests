@@ -698,3 +698,29 @@ test "only get and unpack take --missing, and their help has it" with scenarios 
     }
   })
 }
+
+// Returns the packed file for a month of sales. Each month's has the same size and layout.
+fn packed_month(month: Int, options: Str) -> List<u8> {
+  lines = List.filled_by(100, row => {
+    "2027-0{month}-{(1 + row % (26 + month)).zero_pad(2)},{row % (5 + month)}\n"
+  })
+
+  write_file("month.csv", "day,units\n" + lines.join(""))
+  expect run_command("pack -q {options} month.csv month.rows") == CommandResult {}
+  read_file_bytes("month.rows") else panic("it was packed")
+}
+
+test "January's header before February's rows is refused as damage" with scenarios {
+  with_tool(() => {
+    options = each("", "--text")
+    (january, february) = (packed_month(1, options), packed_month(2, options))
+    join = sections_of(january).slot.at
+    mixed = concat([january[..join], february[join..]])
+    write_file("mix.rows", mixed)
+    damaged = refusal("can't use rows 0 to 99: they're damaged")
+    expect run_command(each("get mix.rows 90", "unpack mix.rows"))
+      == CommandResult { ..damaged, stdout: "day,units\n" }
+    expect run_command("set mix.rows 90 units=1") == damaged
+    expect read_file_bytes("mix.rows") == mixed
+  })
+}
