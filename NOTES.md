@@ -13,6 +13,7 @@
 7. If another program writes over a file while I'm reading it, I get an error and not a mix of the two.
 8. A damaged file never gives me a wrong value or text as if it were right, and `set` never makes damage look sound. Files from before checksums are the exception.
 9. A sound file is never called damaged, even after a crash during `set`.
+10. A file never gives me a row that mixes two packs, wherever they're joined. Files from before fingerprints are the exception.
 
 ## Other rules
 - Without `--text`, a field keeps up to 18 decimal places. A cell that doesn't fit at another's places is refused along with the first cell that has the field's most.
@@ -36,6 +37,7 @@
 - A CR at the very end of the CSV ends its last line, with or without `--text`.
 - `set` uses a text again if its field was packed with it, or if any update has added it. Any other is added to the file, and stays there when no cell has it any more. A `set` that's cut short may leave such a text too.
 - A cell that's set to an added text always takes an entry in the side table.
-- Packed texts are checked 64 at a time, and an added one by itself. Damage costs the rows that have those texts, and the first such row is named. `set` can replace a damaged text, but is refused if it meets damage as it looks for the new one.
+- Packed texts are checked 64 at a time, and an added one by itself. Damage costs the rows that have those texts, and the first such row is named. `set` can replace a damaged text, but is refused if it meets damage as it looks for the new one. In a file with a fingerprint, it's also refused if it would leave a damaged text in its row, since that may be another pack's.
+- The same CSV and options always give the same file. So two packs of it count as one, and a join of them is refused only where their updates clash. Each row that's printed is whole, from one or the other.
 - The report's `text` line counts each text with its length. The checksums of packed texts count as overhead.
 - A text that the sample missed goes to the side table, like a number that it missed, while such cells are no more than one for each 4,096 rows. Beyond that, all of them get codes, and planning takes another pass.

@@ -19,9 +19,9 @@ Build it with `stet build -o tmp/narrow`, and put tmp/ on your PATH. Then try it
     rows          16,000,000 bytes  1,000,000 x 16, with 0 of padding
     side table         7,557 bytes  687 x 11
     code tables      241,368 bytes
-    overhead          63,253 bytes
-    total         16,312,178 bytes
-    plain layout  64,063,253 bytes
+    overhead          63,261 bytes
+    total         16,312,186 bytes
+    plain layout  64,063,261 bytes
     saved         47,751,075 bytes  74.5%
     $ narrow set sales.rows 17 units=250000 discount=
     $ narrow get sales.rows 17
@@ -82,7 +82,15 @@ Each block of about 2,048 cells has a checksum, which covers its rows and their 
 
 Texts have checksums of their own, and a damaged one is refused with its row and field. Any rows that were printed before that are right, and `get` still reads the others. Damage in several places is reported a range at a time. A damaged header makes the whole file unreadable. `report` doesn't read the rows, so to check a whole file, run `narrow unpack FILE > /dev/null`. Checksums find damage and can't repair it. They count as overhead, in the plain layout too, and add 0.39% to the sales above.
 
-**Files that were packed before there were checksums still work, unchecked,** so a flipped bit in one can give a wrong value. They begin with `NARROW01`, and new ones with `NARROW02`, or `NARROW03` if they keep text. `set` doesn't add checksums. To get them, unpack the file and pack it again.
+A file that's part one pack and part another, as an interrupted copy or a resumed download can leave, is damaged too. The header has a fingerprint of the CSV, and the checksums of the rows and the packed texts depend on the header, so the other pack's don't match.
+
+**Older files still read and update, with less protection.** A file's first eight bytes are its mark, which says what it has. `set` adds no protection. To get it, unpack the file and pack it again.
+
+| Mark | Packed | What can give a wrong value |
+|-|-|-|
+| `NARROW01` | before checksums | a flipped bit or any other damage, and a join with any other pack |
+| `NARROW02`, or `NARROW03` with text | before fingerprints | a join with another such pack |
+| `NARROW04`, or `NARROW05` with text | now | none of those |
 
 ## Limits
 - **Without `--text`, types are learned from the cells, and can't be declared.** A field that's empty at packing holds whole numbers, so it can never be `set` to 1.5 or a date. Nor can `set` give a field more decimal places than it was packed with. Unpack the file, edit it and pack it again.
@@ -116,8 +124,9 @@ On four cores, a hundred million of those sales (5.8 GB of CSV) are packed in 23
 - That the report prints the file's size.
 - That `set` and `pack` are all or nothing through kills, power cuts, disk errors and other commands at the same time, and that a crash never makes a file look damaged.
 - That a changed byte, a zeroed block or a lost entry gives no wrong value or text, before or after an update, and that the rows that are named are the ones that can't be read. The checksum is a CRC-32, so about one damaged block in four billion would still match it.
+- That a file that joins two packs, at any byte, gives and updates no row that mixes them. About one pair of packs in four billion would still match each other's checksums.
 - That a text that's lost from the end of a file isn't replaced by a later one, and that labels add under 1% to the sales.
-- That files from before checksums read and update as they did.
+- That files from before checksums or fingerprints read and update as they did.
 - That no command prints to the file that it reads, that a wait is announced once, and that a signal leaves no temporary file.
 
 **Checked as it runs:** that `pack` wrote just as many rows, entries and bytes as it planned, and that the CSV file didn't change meanwhile; and on reading, the checksums of the header, of each block and of the texts that are printed, that the file is long enough for its rows, and that its size and time haven't changed since it was opened. If a file has lost whole entries that updates added, that's noticed only when their rows are read.

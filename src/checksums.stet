@@ -2,7 +2,8 @@
 // block has a seal:
 //
 //   4 bytes  a CRC-32 of its rows, and then of its entries in the order of their cells, each as 8
-//            bytes for the cell and 8 for the value. That includes the entries that updates added
+//            bytes for the cell and 8 for the value. That includes the entries that updates added.
+//            It starts from the file's seed (header.stet)
 //   4 bytes  how many entries it has in the sorted side table
 //   8 bytes  how many come before them there
 //
@@ -53,14 +54,14 @@ pub fn Stored.put(edit self, entry: Entry) {
   }
 }
 
-pub fn checksum(row_bytes: [u8], entries: [Entry]) -> u32 {
+pub fn checksum(seed: u32, row_bytes: [u8], entries: [Entry]) -> u32 {
   var entry_bytes = List<u8>()
   for entry in entries {
     entry_bytes.put_le_i64(entry.cell)
     entry_bytes.put_le_i64(entry.value)
   }
 
-  crc.crc32(crc.crc32(0, row_bytes), entry_bytes)
+  crc.crc32(crc.crc32(seed, row_bytes), entry_bytes)
 }
 
 pub data Seal { checksum: u32, entries: u32, entries_before: Size }
@@ -83,6 +84,7 @@ pub fn decode(bytes: [u8], side_entries: Size) -> Seal? {
 // Makes the seals for a new file's rows, which come in batches of any size.
 pub data Sealer {
   blocks: Blocks,
+  seed: u32,
   row_size: Size,
   field_count: Size,
   sealed: Size = 0,  // how many blocks
@@ -103,7 +105,7 @@ pub fn Sealer.add(edit self, row_bytes: [u8], entries: [Entry]) -> List<u8> {
 
     count =
       @waiting.entries[entry_at..].partition_point(entry => entry.cell < end_row * @field_count)
-    sum = checksum(@waiting.bytes[byte_at..][..size], @waiting.entries[entry_at..][..count])
+    sum = checksum(@seed, @waiting.bytes[byte_at..][..size], @waiting.entries[entry_at..][..count])
     seals.append(
       Seal { checksum: sum, entries: u32(count), entries_before: @entries_sealed }.encode()
     )

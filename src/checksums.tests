@@ -24,5 +24,5 @@ test "a seal reads back, unless its entries are past the side table's end" (
 // A block has fewer than twice `block_cells` cells, unless it's a single row.
 test "rows of zeros never match a seal of zeros" {
   zeros = List.filled(2 * 8 * block_cells, u8(0))
-  for size in 1..=zeros.size { expect checksum(zeros[..size], []) != 0 }
+  for size in 1..=zeros.size { expect checksum(0, zeros[..size], []) != 0 }
 }

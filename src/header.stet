@@ -11,8 +11,11 @@
 // Seven bytes are set aside to align the rows, and those that aren't needed come after them. So the
 // overhead is the same for every layout, and can't affect which is the smallest.
 //
-// Files from before checksums have another magic number, no seals and a smaller slot. Files that
-// keep text have a third, and more about each field in their header.
+// The header has a fingerprint of the CSV, and its checksum is where those of the rows and the
+// packed texts start from. So a part of one pack doesn't match its checksum in another.
+//
+// The file begins with its format's mark. Files that keep text have more about each field in their
+// header. Older ones have no fingerprint, and the oldest have no seals and a smaller slot.
 import crc
 import cursor { Cursor }
 import leb128
@@ -26,12 +29,18 @@ import ./style { Style }
 import ./text_table { TextTable }
 import ./texts
 
-const magic = "NARROW02"
-const unchecked_magic = "NARROW01"
-const text_magic = "NARROW03"
+table Format  | mark: Str  | keeps_text: Bool | has_fingerprint: Bool {
+  unchecked   | "NARROW01" | false            | false
+  old_numbers | "NARROW02" | false            | false
+  old_text    | "NARROW03" | true             | false
+  numbers     | "NARROW04" | false            | true
+  text        | "NARROW05" | true             | true
+}
+
+const mark_bytes = 8
 const date_tag = 255
 
-// The magic number and the header's size.
+// The mark and the header's size.
 pub const prefix_bytes = 16
 
 // `exceptions` counts the field's entries in the side table when it was packed.
@@ -61,13 +70,34 @@ pub fn Field.can_hold(self, value: Int) -> Bool {
   @notation.can_write(value) or (value < texts.first_number and @texts is not none)
 }
 
-// `plain_bytes` is the size that the file would have had in the plain layout.
-pub data Header { fields: List<Field>, rows: Size, plain_bytes: Size, is_checked: Bool }
+pub data Header {
+  fields: List<Field>,
+  rows: Size,
+  plain_bytes: Size,  // the size that the file would have had in the plain layout
+  is_checked: Bool,
+  fingerprint: u64?,  // of the CSV's lines after its first
+}
   where fields.size > 0,
     every field in fields { (field.texts is none) == (fields[0].texts is none) },
-    is_checked or fields[0].texts is none
+    is_checked or (fields[0].texts is none and fingerprint is none)
 
 pub fn Header.keeps_text(self) -> Bool { @fields[0].texts is not none }
+
+fn Header.format(self) -> Format {
+  if not @is_checked { return :unchecked }
+  if @fingerprint is none {
+    return if @keeps_text() { :old_text } else { :old_numbers }
+  }
+
+  if @keeps_text() { :text } else { :numbers }
+}
+
+// What the checksums of the rows and the packed texts start from.
+pub fn Header.seed(self) -> u32 {
+  if @fingerprint is none { return 0 }
+  bytes = @encode()
+  bytes.load_le32(bytes.size - 4)
+}
 
 pub data Damaged { reason: Text }
 
@@ -92,6 +122,7 @@ pub spec fn Header.widths(self) -> [Width] { @fields.map(field => field.encoding
 pub spec fn Header.file_bytes(self) -> Int {
   overhead_bytes(@fields.map(field => field.name))
     + (if @is_checked { checking_bytes(@rows, @fields.size) } else { 0 })
+    + @fingerprint_bytes()
     + @fields.sum(field => text_keeping_bytes(field.texts))
     + @rows * layout.padded_size(@widths())
     + @fields.sum(field => field.encoding.table_bytes())
@@ -129,8 +160,13 @@ spec fn Header.seals_bytes(self) -> Int {
   if @is_checked { checksums.bytes_for(@rows, @fields.size) } else { 0 }
 }
 
+spec fn Header.fingerprint_bytes(self) -> Int {
+  if @fingerprint is none { 0 } else { 8 }
+}
+
 spec fn Header.encoded_bytes(self) -> Int {
   44
+    + @fingerprint_bytes()
     + @fields.sum(field => field_bytes(field.name))
     + @fields.sum(field => summary_bytes(field.texts))
     + @fields.sum(field => field.encoding.table_bytes())
@@ -176,9 +212,17 @@ pub fn Header.sections(self) -> Sections {
 // Returns each field's table, or nothing if the file doesn't keep text.
 pub fn Header.text_tables(self) -> List<TextTable> {
   var tables = List<TextTable>(), at = @encode().size
+  seed = @seed()
   for field in @fields {
     kept = field.texts else break
-    tables.push(TextTable { at, count: kept.count, rare: kept.rare, text_bytes: kept.text_bytes })
+    tables.push(TextTable {
+      at,
+      count: kept.count,
+      rare: kept.rare,
+      text_bytes: kept.text_bytes,
+      seed,
+    })
+
     at += table_size(kept)
   }
 
@@ -191,9 +235,11 @@ pub fn Header.encode(self) -> List<u8> {
 
   var body = List<u8>()
   for number in [@rows, @plain_bytes, @fields.size] { body.put_le_i64(number) }
+  if @fingerprint is some(fingerprint) { body.put_le64(fingerprint) }
   for index, field in @fields {
     invariant body.size
       == 24
+        + @fingerprint_bytes()
         + @fields[..index].sum(done => field_bytes(done.name))
         + @fields[..index].sum(done => summary_bytes(done.texts))
         + @fields[..index].sum(done => done.encoding.table_bytes())
@@ -201,8 +247,7 @@ pub fn Header.encode(self) -> List<u8> {
     field.encode(edit body)
   }
 
-  start = if @keeps_text() { text_magic } else if @is_checked { magic } else { unchecked_magic }
-  var bytes = concat([start, u64(prefix_bytes + body.size + 4).le_bytes(), body])
+  var bytes = concat([@format().mark, u64(prefix_bytes + body.size + 4).le_bytes(), body])
   bytes.put_le32(crc.crc32(0, bytes))
   bytes
 }
@@ -236,13 +281,15 @@ fn Field.encode(self, edit out: List<u8>) {
   }
 }
 
+fn format_of(start: [u8]) -> Format {
+  Format.all.first_where(each => start.starts_with(each.mark))
+    else fail Damaged { reason: "it isn't a packed file" }
+}
+
 // Returns the size of the header that a file starts with, given its first `prefix_bytes`.
 pub fn size_from_prefix(prefix: [u8], file_size: Size) -> Size {
-  if not [magic, unchecked_magic, text_magic].any(start => prefix.starts_with(start)) {
-    fail Damaged { reason: "it isn't a packed file" }
-  }
-
-  size = prefix.le_i64(magic.size) else fail cut_short()
+  _ = format_of(prefix)
+  size = prefix.le_i64(mark_bytes) else fail cut_short()
   if not (prefix_bytes + 4 <= size <= file_size) { fail cut_short() }
   size
 }
@@ -257,7 +304,7 @@ pub fn decode(bytes: [u8], file_size: Size) -> Header {
 
   checked = bytes[..bytes.size - 4]
   if crc.crc32(0, checked) != bytes.load_le32(checked.size) { fail invalid() }
-  header = read_header(checked[prefix_bytes..], bytes[..magic.size]) catch cursor.Error(_) {
+  header = read_header(checked[prefix_bytes..], format_of(bytes)) catch cursor.Error(_) {
     fail invalid()
   }
 
@@ -272,15 +319,16 @@ pub fn decode(bytes: [u8], file_size: Size) -> Header {
   header
 }
 
-fn read_header(body: [u8], start: [u8]) -> Header {
-  keeps_text = start == text_magic.bytes
+fn read_header(body: [u8], format: Format) -> Header {
   var input = cursor.new(body), fields = List<Field>()
   rows = read_size(edit input)
   plain_bytes = read_size(edit input)
-  for _ in 0..read_size(edit input) { fields.push(read_field(edit input, keeps_text)) }
+  field_count = read_size(edit input)
+  fingerprint: u64? = if format.has_fingerprint { input.le64() } else { none }
+  for _ in 0..field_count { fields.push(read_field(edit input, format.keeps_text)) }
   if fields.is_empty() or not input.is_at_end() { fail invalid() }
   if fields.any(field => field.exceptions > rows) { fail invalid() }
-  Header { fields, rows, plain_bytes, is_checked: start != unchecked_magic.bytes }
+  Header { fields, rows, plain_bytes, is_checked: format is not :unchecked, fingerprint }
 }
 
 fn read_size(edit input: Cursor) -> Size { Size.of(Int.wrap(input.le64())) else fail invalid() }

@@ -7,7 +7,7 @@ fn sample_header() -> Header {
     Field { name: "", notation: :date, encoding: :plain, exceptions: 1 },
   ]
 
-  Header { fields, rows: 100, plain_bytes: 3000, is_checked: true }
+  Header { fields, rows: 100, plain_bytes: 3000, is_checked: true, fingerprint: 7 }
 }
 
 fn decode_file(bytes: [u8], file_size: Size) -> Header {
@@ -61,10 +61,18 @@ test "any header reads back" (
   spare_rows: u32,
   plain_bytes: Size,
   is_checked: Bool,
+  given: u64?,
 ) {
   fields = ([first] + more).map(drawn => drawn.field())
   rows = (fields.map(field => field.exceptions).max() else 0) + spare_rows
-  written = Header { fields, rows, plain_bytes, is_checked }
+  written = Header {
+    fields,
+    rows,
+    plain_bytes,
+    is_checked,
+    fingerprint: if is_checked { given } else { none },
+  }
+
   expect decode_file(written.encode(), written.sections().end) == written
 }
 
@@ -96,7 +104,7 @@ test "a header with any byte changed is refused" {
 
 test "a changed magic number can't turn the checksums off" {
   var bytes = each(sample_header(), text_header()).encode()
-  bytes[..unchecked_magic.size].copy_from(unchecked_magic)
+  bytes[..mark_bytes].copy_from(Format.unchecked.mark)
   expect decode_file(bytes, 10_000) fails Damaged { .. }
 }
 

@@ -38,10 +38,10 @@ const sales_report = """
   rows            320 bytes  40 x 8, with 0 of padding
   side table        9 bytes  1 x 9
   code tables      24 bytes
-  overhead        506 bytes
-  total           859 bytes
-  plain layout  2,106 bytes
-  saved         1,247 bytes  59.2%
+  overhead        514 bytes
+  total           867 bytes
+  plain layout  2,114 bytes
+  saved         1,247 bytes  59.0%
 
   """
 
@@ -96,7 +96,7 @@ test "a cell that's too large for another's decimal places is refused along with
 test "pack writes a file of the size that it reports" with scenarios {
   with_tool(() => {
     expect run_command("pack sales.csv sales.rows") == CommandResult { stdout: sales_report }
-    expect read_file_bytes("sales.rows")?.size == 859
+    expect read_file_bytes("sales.rows")?.size == 867
   })
 }
 
@@ -201,8 +201,8 @@ test "set stores values that fit, that don't and that are missing" with scenario
     expect run_command("set sales.rows 0 units=255 order=-1") == CommandResult {}
     expect run_command("get sales.rows 0") == printed_sales("-1,2027-01-01,5,255,10.25")
     expect run_command("report sales.rows").stdout.contains("5 x 9, with 4 added by updates")
-    expect run_command("report sales.rows").stdout.contains("total           895 bytes")
-    expect read_file_bytes("sales.rows")?.size == 895
+    expect run_command("report sales.rows").stdout.contains("total           903 bytes")
+    expect read_file_bytes("sales.rows")?.size == 903
   })
 }
 
@@ -241,6 +241,24 @@ test "a file that was packed before checksums works as it did" with scenarios {
       saved         103 bytes  29.3%
 
       """
+  })
+}
+
+test "a file that was packed before fingerprints reads and updates" with scenarios {
+  with_tool(() => {
+    head = [
+      "4e4152524f5730326e00000000000000110000000000000019020000000000000200000000000000",
+      "0573746f7265000000000000000000015200000000000000000100000000000000",
+      "056974656d73000000000000000000015200000000000000000100000000000000111e7807",
+    ]
+
+    rows = "010d02060307040d01120206030d0412010c0201030504120100020603030401010900"
+    hex = head.join("") + "00".repeat(132) + "32576c15" + "00".repeat(18) + rows
+    write_file("today.rows", codec.from_hex(hex) else panic("the text is hex"))
+    expect run_command("set today.rows 5 items=250000 store=") == CommandResult {}
+    lines = "1,13 2,6 3,7 4,13 1,18 ,250000 3,13 4,18 1,12 2,1 3,5 4,18 1,0 2,6 3,3 4,1 1,9 "
+    expect run_command("unpack today.rows")
+      == CommandResult { stdout: "store,items\n" + lines.replace(" ", "\n") }
   })
 }
 
@@ -465,16 +483,16 @@ test "with --text, the report has a line for text, which counts in both totals" 
       side table        0 bytes  0 x 9
       code tables       0 bytes
       text            140 bytes
-      overhead        835 bytes
-      total         1,007 bytes
-      plain layout  1,167 bytes
-      saved           160 bytes  13.7%
+      overhead        843 bytes
+      total         1,015 bytes
+      plain layout  1,175 bytes
+      saved           160 bytes  13.6%
 
       """
 
     expect run_command(each("plan --text s.csv", "pack --text s.csv s.rows", "report s.rows"))
       == CommandResult { stdout: expected }
-    expect read_file_bytes("s.rows")?.size == 1007
+    expect read_file_bytes("s.rows")?.size == 1015
   })
 }
 
@@ -521,8 +539,8 @@ test "in a file with text, set takes any value literally" with scenarios {
     report = run_command("report s.rows").stdout
     expect report.contains("text            185 bytes  with 45 added by updates\n")
     expect report.contains("4 x 9, with 4 added by updates")
-      and report.contains("overhead        835")
-    expect report.contains("total         1,088 bytes") and read_file_bytes("s.rows")?.size == 1088
+      and report.contains("overhead        843")
+    expect report.contains("total         1,096 bytes") and read_file_bytes("s.rows")?.size == 1096
   })
 }
 

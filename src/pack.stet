@@ -20,7 +20,13 @@ pub fn save(input: Source, planned: Header, path: Path) {
   sections = planned.sections()
   notations = planned.fields.map(field => some(field.notation))
   blocks = planned.blocks() else panic("every new file has checksums")
-  sealer = Sealer { blocks, row_size: sections.row.size, field_count: planned.fields.size }
+  sealer = Sealer {
+    blocks,
+    seed: planned.seed(),
+    row_size: sections.row.size,
+    field_count: planned.fields.size,
+  }
+
   _old_file = locks.before_replacing(path)
   file_changes.save_by_writer(path, (edit writer) => {
     writer.add(planned.encode())
@@ -42,6 +48,7 @@ pub fn save(input: Source, planned: Header, path: Path) {
 
     is_as_planned = written.rows == planned.rows
       and written.total.entries == sections.side_entries
+      and written.fingerprint == planned.fingerprint
       and written.notations == notations
       and written.missed.all(missed => missed.cells == 0)
 

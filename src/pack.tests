@@ -21,7 +21,10 @@ test "the file is the same however the input is divided into blocks" {
 test "input that no longer matches the plan leaves the old file" {
   io.save("in.csv", "a\n1\n2\n3\n")
   planned = survey.plan(source.open("in.csv"))
-  io.save("in.csv", each("a\n1\n2\n", "a\n1\n2\n3\n4\n", "a\n1\n2\n999\n", "a\n1\n2\n0.1\n"))
+  io.save(
+    "in.csv",
+    each("a\n1\n2\n", "a\n1\n2\n3\n4\n", "a\n1\n2\n999\n", "a\n1\n2\n0.1\n", "a\n1\n2\n4\n"),
+  )
   io.save("out", "old")
   expect save(source.open("in.csv"), planned, "out") fails io.Error { reason: :changed, .. }
   expect io.read_text("out") == "old"

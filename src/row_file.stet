@@ -31,6 +31,7 @@ pub type RowFile {
   file: JournaledFile,
   pub readonly header: Header,
   sections: Sections,
+  seed: u32,                               // the header's, which is slow to work out
   pub readonly additions: List<Addition>,  // These are sorted by cell.
 }
   claim @sections.suit(@header) and @sections.end <= @file.size
@@ -66,6 +67,7 @@ fn load(take plain_file: io.File) -> RowFile {
   RowFile {
     additions: read_additions(file, sections, packed.keeps_text()),
     file,
+    seed: packed.seed(),
     header: packed,
     sections,
   }
@@ -164,14 +166,15 @@ fn RowFile.read_checked(self, blocks: Blocks, from: Size, to: Size) -> Stored {
 fn RowFile.read_block(self, blocks: Blocks, number: Size) -> Stored? {
   claim if succeeds and result is some(block) {
     any RowFile.read_seal(_, of_block) returned found {
-      of_block == number and found?.checksum == checksums.checksum(block.bytes, block.entries)
+      of_block == number
+        and found?.checksum == checksums.checksum(@seed, block.bytes, block.entries)
     }
   }
 
   seal = try @read_seal(number)
   from_side = @read_entries(seal.entries_before, seal.entries)
   block = @read_rows(blocks.start(number), blocks.start(number + 1), from_side)
-  if checksums.checksum(block.bytes, block.entries) == seal.checksum { block } else { none }
+  if checksums.checksum(@seed, block.bytes, block.entries) == seal.checksum { block } else { none }
 }
 
 fn RowFile.read_seal(self, number: Size) -> Seal? {
@@ -351,6 +354,7 @@ pub fn RowFile.update_as_written(edit self, row: Size, changes: Map<Size, List<u
   if @read_block(blocks, number) is none { fail @damage_around(blocks, number) }
 
   tables = @header.text_tables()
+  if @header.fingerprint is not none { @check_kept_texts(row, changes, tables) }
   stored = @file.size - @sections.end
   var additions = @file.read(@sections.end, stored), cells = Map<Size, Int?>()
   for field, text in changes {
@@ -359,6 +363,14 @@ pub fn RowFile.update_as_written(edit self, row: Size, changes: Map<Size, List<u
 
   if additions.size > stored { @file.append(additions[stored..]) }
   @update(row, cells)
+}
+
+// A text from another pack looks like any other damage, so an update may leave none in its row.
+fn RowFile.check_kept_texts(self, row: Size, changes: Map<Size, List<u8>>, tables: [TextTable]) {
+  var kept = @read(row, 1)
+  for field, _ in changes { kept.columns[field][0] = none }
+  reader = TextReader.new(@file, @sections, copy tables, 1)
+  _ = @format_as_written(kept, row, reader, missing_word.empty)
 }
 
 fn RowFile.cell_for(

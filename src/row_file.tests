@@ -59,7 +59,7 @@ fn remove_checksums() -> Header {
   bytes = io.read("rows")
   opened = open("rows")
   packed = opened.header
-  unchecked = Header { ..packed, is_checked: false }
+  unchecked = Header { ..packed, is_checked: false, fingerprint: none }
   (from, to) = (packed.sections(), unchecked.sections())
   var old_file = unchecked.encode()
   old_file.grow_to(to.side_at, 0)
@@ -167,7 +167,7 @@ test "a file is the size that was planned, and no larger than a plain one" (
     cell.value() is some(value) and u64.wrap(value) >> 1 == Width.eight.marker >> 1
   }))
 
-  plain = 318
+  plain = 326
     + 16 * given.size.ceil_div(683)
     + 24 * given.size
     + reserved * if 3 * given.size <= 256 { 9 } else { 10 }
@@ -840,7 +840,7 @@ test "rare texts read back from the side table, and set finds them" {
 
 // As with `file_worked_by_hand`, this follows the format and not the writer. It has a usual text, a
 // rare one and an added one.
-test "a file that keeps text goes on reading the same" {
+fn text_file_worked_by_hand() -> List<u8> {
   head = concat([
     "NARROW03",
     from_hex("""
@@ -860,16 +860,11 @@ test "a file that keeps text goes on reading the same" {
   row_bytes = from_hex("5951 02 00  feff fd 00  0000 ff 00  ffff fe 00  000000")
   additions = from_hex("0c00 736f6f6e206f 81  72206c617465 0000 81  07 43efad1200000082")
   checksum = crc.crc32(0, head).le_bytes()
-  io.save("rows", concat([
-    head,
-    checksum,
-    packed_texts,
-    slot,
-    seals,
-    side_table,
-    row_bytes,
-    additions,
-  ]))
+  concat([head, checksum, packed_texts, slot, seals, side_table, row_bytes, additions])
+}
+
+test "a file that keeps text goes on reading the same" {
+  io.save("rows", text_file_worked_by_hand())
   expect unpacked() == """
     a,b
     10.1,2027-01-07
@@ -878,6 +873,51 @@ test "a file that keeps text goes on reading the same" {
     ,soon or late
 
     """
+}
+
+test "a file with text and no fingerprint can be updated, even beside a damaged text" {
+  var bytes = text_file_worked_by_hand()
+  bytes[bytes.find_bytes("soon") else panic("the text is stored")] ^= 1
+  io.save("rows", bytes)
+  for field, text in ["a,b", "never"] {
+    var packed = open_to_update("rows")
+    packed.update_as_written(3, Map.of_pairs([(field, copy text.bytes)]))
+  }
+
+  expect printed_rows(3, 1) == "a,b\n\"a,b\",never\n"
+}
+
+test "a file with a fingerprint goes on reading the same" {
+  numbers = concat([
+    "NARROW04",
+    from_hex("""
+      5100000000000000
+      0200000000000000 e803000000000000 0100000000000000 62feb4f7899ef94d
+      0161 00 0000000000000000 01 52 0000000000000000 0100000000000000
+      b95f4aa7
+      """),
+    List.filled(84, u8(0)),
+    from_hex("412a433a 00000000 0000000000000000  000000  03 07  00000000"),
+  ])
+
+  with_text = concat([
+    "NARROW05",
+    from_hex("""
+      6a00000000000000
+      0200000000000000 e803000000000000 0100000000000000 7701ba1897d6a626
+      0161 00 0000000000000000 00 0100000000000000 0000000000000000 0200000000000000
+        01 4d 0000000000000000 0100000000000000
+      d5e52953
+      01 78  394e0952 02000000 0000000000000000
+      """),
+    List.filled(84, u8(0)),
+    from_hex("286c8052 00000000 0000000000000000  fd 07  00000000000000"),
+  ])
+
+  (bytes, text) = each((numbers, "a\n3\n7\n"), (with_text, "a\nx\n7\n"))
+  fingerprint = pack_as_written(text, :whole).fingerprint
+  io.save("rows", bytes)
+  expect unpacked() == text and open("rows").header.fingerprint == fingerprint
 }
 
 // What `--missing` should print for these cells.

@@ -1,6 +1,7 @@
 // A CSV file that's read in blocks, on all cores. It's read more than once, so that it needn't fit
 // in memory.
 import cores
+import crc
 import csv
 import io
 import random
@@ -127,9 +128,18 @@ pub fn Source.sample(self) -> List<u8> {
 // What a pass over the whole file made, and the notations that its cells turned out to need.
 // Careful: if they aren't the ones that it was given, `total` is meaningless. Where cells are kept
 // as written the notations never change, but it may meet texts that the fields don't have.
-pub data Pass<S> { total: S, rows: Size, notations: List<Notation?>, missed: List<Missed> }
+pub data Pass<S> {
+  total: S,
+  rows: Size,
+  notations: List<Notation?>,
+  missed: List<Missed>,
+  fingerprint: u64,  // the CRC-64 of the lines
+}
 
-type Parsed<R> = done(Pass<R>) | bad(BadRow)
+type Parsed<R> = done(Pass<R>, line_bytes: Size) | bad(BadRow)
+
+// The one that `crc.crc64` uses.
+const xz_crc = crc.Crc64.of(0xc96c_5795_d787_0f42)
 
 // Calls `work` on each batch of rows, on any core. Then passes each result to `add`, in order, with
 // the number of its batch's first row.
@@ -143,16 +153,24 @@ pub fn Source.fold<S: Owned, R: Copy + Owned>(
   whole = cores.fold(
     @block_starts(),
     :in_order,
-    Pass { total: initial, rows: 0, notations: copy notations, missed: @none_missed() },
+    Pass {
+      total: initial,
+      rows: 0,
+      notations: copy notations,
+      missed: @none_missed(),
+      fingerprint: 0,
+    },
     start => {
       var needed = copy notations, missed = @none_missed()
       lines = @lines_in_block(start)
       batch = @parse(lines, edit needed, edit missed) catch bad { return Parsed<R>.bad(bad) }
-      Parsed<R>.done(Pass { total: work(batch), rows: batch.rows, notations: needed, missed })
+      fingerprint = crc.crc64(0, lines)
+      part = Pass { total: work(batch), rows: batch.rows, notations: needed, missed, fingerprint }
+      Parsed<R>.done(part, lines.size)
     },
     (edit pass, take parsed) => match take parsed {
       :bad(bad) => fail BadRow { ..bad, row: pass.rows + bad.row }
-      :done(part) => {
+      :done(part, line_bytes) => {
         for field, needed in part.notations {
           if needed is some(next) {
             pass.notations[field] = notation.widen(pass.notations[field], next)
@@ -167,6 +185,7 @@ pub fn Source.fold<S: Owned, R: Copy + Owned>(
         @check_room(pass.missed)
         add(edit pass.total, pass.rows, part.total)
         pass.rows += part.rows
+        pass.fingerprint = xz_crc.combine(pass.fingerprint, part.fingerprint, line_bytes)
       }
     },
   ) catch BadRow(bad) {

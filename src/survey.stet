@@ -124,6 +124,7 @@ fn smallest_file(
   claim result.plain_bytes
     == header.overhead_bytes(names)
       + header.checking_bytes(measured.rows, names.size)
+      + 8  // the fingerprint
       + kept.sum(each => header.text_keeping_bytes(each))
       + 8 * measured.rows * names.size
       + range_list(0, names.size).sum(field => measured.total[field][0]) * side_table.entry_bytes(
@@ -181,5 +182,11 @@ fn header_for(
     texts: kept[field],
   })
 
-  Header { fields, rows: measured.rows, plain_bytes: 0, is_checked: true }
+  Header {
+    fields,
+    rows: measured.rows,
+    plain_bytes: 0,
+    is_checked: true,
+    fingerprint: measured.fingerprint,
+  }
 }

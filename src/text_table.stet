@@ -3,7 +3,8 @@
 // can find a text without reading them all. A text comes after its size, in LEB128. Then there's a
 // seal for each block of 64:
 //
-//   4 bytes  a CRC-32 of the seal's own offset in the file, as 8 bytes, and then of the block
+//   4 bytes  a CRC-32 of the seal's own offset in the file, as 8 bytes, and then of the block. It
+//            starts from the file's seed (header.stet)
 //   4 bytes  the block's size
 //   8 bytes  how many bytes come before the block in the table
 //
@@ -18,7 +19,8 @@ pub const block_texts = 64
 const seal_bytes = 16
 
 // `count` includes the rare texts, and `text_bytes` leaves out the seals.
-pub data TextTable { at: Size, count: Size, rare: Size, text_bytes: Size } where rare <= count
+pub data TextTable { at: Size, count: Size, rare: Size, text_bytes: Size, seed: u32 }
+  where rare <= count
 
 // A block doesn't match its seal.
 pub data DamagedBlock {}
@@ -43,7 +45,7 @@ pub fn TextTable.block_count(self) -> Size { @count.ceil_div(block_texts) }
 fn TextTable.seal_at(self, block: Size) -> Size { @at + @text_bytes + block * seal_bytes }
 
 fn TextTable.checksum(self, block: Size, bytes: [u8]) -> u32 {
-  crc.crc32(crc.crc32(0, u64(@seal_at(block)).le_bytes()), bytes)
+  crc.crc32(crc.crc32(@seed, u64(@seal_at(block)).le_bytes()), bytes)
 }
 
 pub fn TextTable.write<E>(self, texts: Dictionary, add: fn([u8]) fails E) {

@@ -14,6 +14,7 @@ fn save(given: [Text], rare: Size = 0) -> TextTable {
     count: found.count(),
     rare,
     text_bytes: text_bytes_for(found),
+    seed: 7,
   }
 
   saved.write(found, piece => bytes.extend(piece))

@@ -30,11 +30,14 @@ nonzero() {
     awk -F , 'NR == 2 { for (i = 1; i <= NF; i++) if ($i != "0") printf "f%d=%s ", i - 1, $i }'
 }
 
+# A block's checksum goes on from the header's.
+zeros_sum() { { head -c $checked wide.rows; head -c "$1" /dev/zero; } | crc32; }
+
 # The numbers of these two cells are the same in their low 32 bits.
 last=4299999999
 twin=$((last - 4294967296))
-head -c $((16 * 43)) /dev/zero | crc32 | write_at $((seals_at + last / 43 / 48 * 16))
-head -c $((48 * 43)) /dev/zero | crc32 | write_at $((seals_at + twin / 43 / 48 * 16))
+zeros_sum $((16 * 43)) | write_at $((seals_at + last / 43 / 48 * 16))
+zeros_sum $((48 * 43)) | write_at $((seals_at + twin / 43 / 48 * 16))
 "$PROGRAM" set wide.rows $((last / 43)) f$((last % 43))=-1 f0=7
 "$PROGRAM" set wide.rows $((twin / 43)) f$((twin % 43))=-2
 [ "$(nonzero $((last / 43)))" = "f0=7 f42=-1 " ]

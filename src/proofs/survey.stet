@@ -15,7 +15,7 @@ proof fn totals_agree(
   picks: [Size],
 ) {
   require layout.are_picks(costs, picks), packed.fields.size == costs.size
-  require packed.is_checked
+  require packed.is_checked, packed.fingerprint is not none
   require packed.fields.map(field => field.name) == names
   require packed.fields.map(field => field.texts) == kept
   require every index, field in packed.fields {
@@ -30,6 +30,7 @@ proof fn totals_agree(
   claim packed.file_bytes()
     == header.overhead_bytes(names)
       + header.checking_bytes(packed.rows, names.size)
+      + 8  // the fingerprint
       + kept.sum(each => header.text_keeping_bytes(each))
       + layout.space_for(costs, picks, packed.rows)
 
