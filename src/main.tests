@@ -742,3 +742,26 @@ test "January's header before February's rows is refused as damage" with scenari
     expect read_file_bytes("mix.rows") == mixed
   })
 }
+
+fn kept(name: Str) -> CommandResult { refusal("won't replace {name}: it isn't a packed file") }
+
+test "pack won't replace another CSV, but does an empty or a damaged file" with scenarios {
+  with_tool(() => {
+    january = "day,units\n2027-01-07,3\n2027-01-08,\n"
+    february = "day,units\n2027-02-07,5\n"
+    write_file("jan.csv", january)
+    write_file("feb.csv", february)
+    expect run_command("pack feb.csv jan.csv") == kept("jan.csv")
+
+    write_file("empty.rows", "")
+    expect run_command("pack -q jan.csv empty.rows") == CommandResult {}
+    expect run_command("unpack empty.rows") == CommandResult { stdout: january }
+
+    write_file("ids.csv", "NARROW_ID,units\n1,2\n")
+    expect run_command("pack --text -q feb.csv ids.csv") == kept("ids.csv")
+
+    write_file("cut.rows", "NARROW02 and no more")
+    expect run_command("pack --text -q feb.csv cut.rows") == CommandResult {}
+    expect run_command("unpack cut.rows") == CommandResult { stdout: february }
+  })
+}
