@@ -765,3 +765,53 @@ test "pack won't replace another CSV, but does an empty or a damaged file" with 
     expect run_command("unpack cut.rows") == CommandResult { stdout: february }
   })
 }
+
+// Contents that are more or less like the start of a packed file.
+type Start = mark(digit: u8) | part_of_mark(size: u8) | misspelled(at: u8, byte: u8) | other
+
+fn Start.bytes(self) -> List<u8> {
+  var bytes = copy "NARROW01".bytes
+  match self {
+    :mark(digit) => bytes[7] = '0' + digit % 10
+    :part_of_mark(size) => bytes.truncate(Int(size) % 8)
+    :misspelled(at, byte) => bytes[Int(at) % 8] = byte
+    :other => bytes.clear()
+  }
+
+  bytes
+}
+
+test "pack replaces just a file that's empty or begins with a mark" (
+  start: Start,
+  rest: List<u8>,
+  keeps_text: Bool,
+) with scenarios {
+  with_tool(() => {
+    contents = concat([start.bytes(), rest])
+    write_file("out", contents)
+    names = file_names()
+    outcome = run_command("pack -q {if keeps_text { "--text" } else { "" }} sales.csv out")
+    if contents.is_empty() or "12345".chars.any(digit => contents.starts_with("NARROW0{digit}")) {
+      expect outcome == CommandResult {} and run_command("unpack out").stdout == sales()
+    } else {
+      expect outcome == kept("out") and read_file_bytes("out") == contents
+    }
+
+    expect file_names() == names
+  })
+}
+
+test "pack won't replace other data that takes the name while it's saving" with scenarios {
+  with_tool(() => {
+    if each(false, true) { write_file("out", "NARROW01") }
+    scenarios.set_disk_fault(:slow(10ms))
+    packer = start_command("pack -q sales.csv out")
+    while not main_host().edit_disk(disk => disk.files.any((name, _) => name.contains(".out."))) {
+      wait(5ms)
+    }
+
+    write_file("out", sales())
+    expect packer.wait_for_exit(5s) == 1 and packer.stderr() == kept("out").stderr
+    expect read_file("out") == sales() and file_names() == ["out", "sales.csv"]
+  })
+}
