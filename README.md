@@ -41,6 +41,8 @@ Your numbers may differ a little, since each awk has its own random numbers.
 
 The input has a header, and each field holds whole numbers of up to 64 bits, decimals, or dates such as 2027-01-07. With `--text` it may hold anything. An empty cell is a missing value. The exit code is 1 if the data or the request is refused, and 2 for a wrong option or a file that can't be read or written.
 
+`pack` replaces only an empty file, or one that begins with a packed file's mark, however damaged the rest is. Any other is named and left alone, with exit code 1, so `narrow pack *.csv` can't destroy a CSV. `unpack -o` replaces any file but its input.
+
 ## Labels and other text
 With `--text`, every cell reads back as it was written. The file remembers that, so the other commands need no option.
 
@@ -127,6 +129,7 @@ On four cores, a hundred million of those sales (5.8 GB of CSV) are packed in 23
 - That a file that joins two packs, at any byte, gives and updates no row that mixes them. About one pair of packs in four billion would still match each other's checksums.
 - That a text that's lost from the end of a file isn't replaced by a later one, and that labels add under 1% to the sales.
 - That files from before checksums or fingerprints read and update as they did.
+- That `pack` replaces no other data, even if that takes the name during the save. It looks just before its rename, so a file that arrives in that last instant is still replaced.
 - That no command prints to the file that it reads, that a wait is announced once, and that a signal leaves no temporary file.
 
 **Checked as it runs:** that `pack` wrote just as many rows, entries and bytes as it planned, and that the CSV file didn't change meanwhile; and on reading, the checksums of the header, of each block and of the texts that are printed, that the file is long enough for its rows, and that its size and time haven't changed since it was opened. If a file has lost whole entries that updates added, that's noticed only when their rows are read.

@@ -37,7 +37,7 @@ table Format  | mark: Str  | keeps_text: Bool | has_fingerprint: Bool {
   text        | "NARROW05" | true             | true
 }
 
-const mark_bytes = 8
+pub const mark_bytes = 8
 const date_tag = 255
 
 // The mark and the header's size.
@@ -281,14 +281,17 @@ fn Field.encode(self, edit out: List<u8>) {
   }
 }
 
-fn format_of(start: [u8]) -> Format {
+fn format_of(start: [u8]) -> Format? {
   Format.all.first_where(each => start.starts_with(each.mark))
-    else fail Damaged { reason: "it isn't a packed file" }
 }
+
+pub fn begins_with_mark(start: [u8]) -> Bool { format_of(start) is not none }
+
+fn not_packed() -> Damaged { Damaged { reason: "it isn't a packed file" } }
 
 // Returns the size of the header that a file starts with, given its first `prefix_bytes`.
 pub fn size_from_prefix(prefix: [u8], file_size: Size) -> Size {
-  _ = format_of(prefix)
+  if not begins_with_mark(prefix) { fail not_packed() }
   size = prefix.le_i64(mark_bytes) else fail cut_short()
   if not (prefix_bytes + 4 <= size <= file_size) { fail cut_short() }
   size
@@ -304,9 +307,8 @@ pub fn decode(bytes: [u8], file_size: Size) -> Header {
 
   checked = bytes[..bytes.size - 4]
   if crc.crc32(0, checked) != bytes.load_le32(checked.size) { fail invalid() }
-  header = read_header(checked[prefix_bytes..], format_of(bytes)) catch cursor.Error(_) {
-    fail invalid()
-  }
+  format = format_of(bytes) else fail not_packed()
+  header = read_header(checked[prefix_bytes..], format) catch cursor.Error(_) { fail invalid() }
 
   // The first tests keep the sums in `sections` from overflowing.
   least_row_bytes = header.fields.size

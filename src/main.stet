@@ -8,7 +8,7 @@ import ./header { Damaged, Field, Header }
 import ./journal
 import ./locks
 import ./missing_word { MissingWord }
-import ./pack
+import ./pack { OtherData }
 import ./report
 import ./row_file { DamagedRows, DamagedText, DamagedTextTable, NoSuchRow }
 import ./signals
@@ -145,6 +145,7 @@ fn check_distinct(input: Path, output: Path) {
 
 fn pack_file(csv: Path, file: Path, options: Pack) {
   check_distinct(csv, file)
+  pack.check_replaceable(file)
   var input = source.open(csv)
   planned = plan(edit input, options.text)
   signals.cancel_save(() => pack.save(input, planned, file))
@@ -246,6 +247,7 @@ fn run_and_report(command: Command) -> u8 {
           "there's no row {e.row}: the file has {e.rows.with_noun("row")}, numbered from 0",
         )
       }
+      OtherData(file) => complain(1, "won't replace {file.name}: it isn't a packed file")
       Refused(refused) => complain(1, refused.message)
       TooManyAdditions(limit) => {
         reason = "updates have added {limit.most.with_commas()} entries and pieces of text"

@@ -13,6 +13,18 @@ import ./source { Source }
 // added after it, so none of them has to fit in memory.
 type Output { writer: Writer, sealer: Sealer, entries: Size = 0 }
 
+// The output would replace a file that's neither empty nor packed.
+pub data OtherData { name: Text }
+
+pub fn check_replaceable(path: Path) {
+  if io.stat(path)?.kind != :file { return }
+  var start = List.filled(header.mark_bytes, u8(0))
+  size = io.open(path).read_at(0, edit start)
+  if size > 0 and not header.begins_with_mark(start[..size]) {
+    fail OtherData { name: path.display() }
+  }
+}
+
 // Replaces the file at `path` with a whole new one, or else leaves it alone.
 pub fn save(input: Source, planned: Header, path: Path) {
   proved require planned.is_no_larger_than_plain()
@@ -61,6 +73,10 @@ pub fn save(input: Source, planned: Header, path: Path) {
     }
 
     pad_to(edit writer, sections.end, path)
+
+    // Other data may have taken the name meanwhile, so this comes after all that's slow.
+    writer.sync()
+    check_replaceable(path)
   })
 }
 

@@ -6,6 +6,8 @@ import ./survey
 
 with Fs, Disk, FileInfo, FileControl = FakeDisk.new()
 
+const old_file = "NARROW01 and the rest"
+
 test "the file is the same however the input is divided into blocks" {
   lines = List.filled_by(2100, row => "{if row % 50 == 0 { -1000 * row } else { row % 254 }}\n")
   io.save("in.csv", "units\n" + lines.join(""))
@@ -25,20 +27,20 @@ test "input that no longer matches the plan leaves the old file" {
     "in.csv",
     each("a\n1\n2\n", "a\n1\n2\n3\n4\n", "a\n1\n2\n999\n", "a\n1\n2\n0.1\n", "a\n1\n2\n4\n"),
   )
-  io.save("out", "old")
+  io.save("out", old_file)
   expect save(source.open("in.csv"), planned, "out") fails io.Error { reason: :changed, .. }
-  expect io.read_text("out") == "old"
+  expect io.read_text("out") == old_file
 }
 
 test "a file isn't replaced while another command has it open" {
   io.save("in.csv", "a\n1\n")
   planned = survey.plan(source.open("in.csv"))
-  io.save("out", "old")
+  io.save("out", old_file)
   _ = tasks.all(
     () => {
       _in_use = locks.open("out", :reading)
       _ = tasks.sleep(2s)
-      expect io.read("out") == "old".bytes
+      expect io.read("out") == old_file.bytes
     },
     () => {
       _ = tasks.sleep(1s)
@@ -54,9 +56,9 @@ test "a text that turns up after the plan was made leaves the old file" {
   var input = source.open("in.csv")
   planned = survey.plan_keeping_text(edit input)
   io.save("in.csv", "a\nx\nz\n")
-  io.save("out", "old")
+  io.save("out", old_file)
   var changed = source.open("in.csv")
   changed.keep_text("x\ny\n")
   expect save(changed, planned, "out") fails io.Error { reason: :changed, .. }
-  expect io.read_text("out") == "old"
+  expect io.read_text("out") == old_file
 }

@@ -10,7 +10,7 @@ mkdir out
 # script's background job would ignore SIGINT, so that's undone.
 pause_while_saving() {
   for _ in $(seq 20); do
-    echo earlier > out/saved
+    printf NARROW01 > out/saved
     rm -f printed
     env "${handling:---default-signal}" "$PROGRAM" "$@" > printed 2>&1 &
     pid=$!
@@ -33,8 +33,8 @@ for command in 'pack sales.csv out/saved' 'unpack sales.rows -o out/saved'; do
     code=0
     sent=$(date +%s%3N)
     wait $pid 2> /dev/null || code=$?
-    found="exit code $code, files $(ls -A out | xargs), $(head -c 8 out/saved)$(cat printed)"
-    if [ "$found" != "exit code $((128 + signal)), files saved, earlier" ]; then
+    found="exit code $code, files $(ls -A out | xargs), $(head -c 9 out/saved)$(cat printed)"
+    if [ "$found" != "exit code $((128 + signal)), files saved, NARROW01" ]; then
       echo "$command, after signal $signal: $found"
       exit 1
     fi
