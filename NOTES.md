@@ -15,6 +15,7 @@
 9. A sound file is never called damaged, even after a crash during `set`.
 10. A file never gives me a row that mixes two packs, wherever they're joined. Files from before fingerprints are the exception.
 11. `pack` never replaces my other data: only an empty file, or one that begins with a packed file's mark.
+12. No message or help is written to a regular file that the command reads or would replace. If the command line is wrong or asks for help, that's any regular file that an argument names. A panic's report, which only a bug can cause, is the exception.
 
 ## Other rules
 - Without `--text`, a field keeps up to 18 decimal places. A cell that doesn't fit at another's places is refused along with the first cell that has the field's most.
@@ -28,7 +29,9 @@
 - The plain layout wins a tie. It has the same header, and two numbers that look like its reserved codes go to its side table.
 - A cell keeps its entry in the side table after it gets a value that fits, and uses it again later. The report counts entries, and its `exceptions` column is as of packing.
 - `set` and `pack` wait for other commands that have the packed file open, and readers wait for them. After a second, a command says so once on standard error, and it never gives up. So don't pipe a long `unpack` into a loop that updates the same file.
-- A command that prints is refused with exit code 1 if standard output is the file that it reads. `set`, `pack -q` and `unpack -o` print nothing, so they go ahead. If standard error is that file, messages are dropped.
+- A command that prints is refused with exit code 1 if standard output is the file that it reads. `set`, `pack -q` and `unpack -o` print nothing, so they go ahead.
+- A message that rule 12 keeps out of a file is dropped, and the exit code stays. So is `pack`'s report, if standard output is the file that it replaces.
+- An argument names a file by itself, or as the VALUE of `--name=VALUE` or `-oVALUE`. A bad word for `--missing`, and a change without `=`, count as a wrong command line.
 - `pack` looks at the file that it would replace before it reads the CSV, and again just before it replaces it. Only the five marks in README.md count. A file that it can't read is left alone, with exit code 2.
 - SIGINT, SIGTERM and SIGHUP end `pack` and `unpack -o` by that signal, with no temporary file left. The earlier output stays, unless the new one was already complete. A sync that's under way finishes first, and a signal that was ignored at startup stays ignored. SIGKILL or a crash can leave a hidden `.NAME.….saving~` until the next save to that name.
 - `set` is refused for any row of a damaged block, even if it would replace the damaged value.

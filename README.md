@@ -43,6 +43,8 @@ The input has a header, and each field holds whole numbers of up to 64 bits, dec
 
 `pack` replaces only an empty file, or one that begins with a packed file's mark, however damaged the rest is. Any other is named and left alone, with exit code 1, so `narrow pack *.csv` can't destroy a CSV. `unpack -o` replaces any file but its input.
 
+A slip such as `>> sales.rows 2>&1` can't spoil a file. Messages are dropped if they'd go to a file that the command reads or would replace, or, when the command line is wrong or asks for help, to any file that an argument names. Help that's withheld from such a file exits with 1.
+
 ## Labels and other text
 With `--text`, every cell reads back as it was written. The file remembers that, so the other commands need no option.
 
@@ -130,7 +132,7 @@ On four cores, a hundred million of those sales (5.8 GB of CSV) are packed in 23
 - That a text that's lost from the end of a file isn't replaced by a later one, and that labels add under 1% to the sales.
 - That files from before checksums or fingerprints read and update as they did.
 - That `pack` replaces no other data, even if that takes the name during the save. It looks just before its rename, so a file that arrives in that last instant is still replaced.
-- That no command prints to the file that it reads, that a wait is announced once, and that a signal leaves no temporary file.
+- That no message, report or help goes to a file that a command reads or would replace, that a wait is announced once, and that a signal leaves no temporary file.
 
 **Checked as it runs:** that `pack` wrote just as many rows, entries and bytes as it planned, and that the CSV file didn't change meanwhile; and on reading, the checksums of the header, of each block and of the texts that are printed, that the file is long enough for its rows, and that its size and time haven't changed since it was opened. If a file has lost whole entries that updates added, that's noticed only when their rows are read.
 

@@ -7,6 +7,7 @@ import ./added_texts { TooManyAdditions }
 import ./header { Damaged, Field, Header }
 import ./journal
 import ./locks
+import ./messages { Silence, is_redirected_to }
 import ./missing_word { MissingWord }
 import ./pack { OtherData }
 import ./report
@@ -82,6 +83,15 @@ fn Command.input(self) -> Path {
   }
 }
 
+// The file that the command would replace.
+fn Command.output(self) -> Path? {
+  match self {
+    :pack(_, file, _) => file.path()
+    :unpack(_, unpack) => unpack.out?.path()
+    :plan(_, _) | :get(_, _, _) | :set(_, _, _) | :report(_) => none
+  }
+}
+
 fn Command.prints(self) -> Bool {
   match self {
     :plan(_, _) | :get(_, _, _) | :report(_) => true
@@ -104,9 +114,17 @@ fn Command.missing_word(self) -> MissingWord {
   missing_word.parse(system.raw_name_bytes(word.text())) else fail BadMissingWord {}
 }
 
-// A file that can't be looked at is reported when the command opens it.
-fn is_redirected_to(stream: Path, file: Path) -> Bool {
-  (io.stat(file)?.kind == :file and io.is_same_file(stream, file)) catch _ { false }
+// Whether the command line is wrong in a way that std/cli doesn't look for.
+fn Command.is_malformed(self) -> Bool {
+  _ = @missing_word() catch _ { return true }
+  self is :set(_, _, changes) and changes.any(change => not change.has('='))
+}
+
+// Whether a message on the stream would land in one of the user's files.
+fn Command.would_spoil(self, stream: Path) -> Bool {
+  is_redirected_to(stream, @input())
+    or (@output() is some(file) and is_redirected_to(stream, file))
+    or (@is_malformed() and messages.is_named_by_argument(stream))
 }
 
 fn run(command: Command) {
@@ -148,8 +166,11 @@ fn pack_file(csv: Path, file: Path, options: Pack) {
   pack.check_replaceable(file)
   var input = source.open(csv)
   planned = plan(edit input, options.text)
+
+  // The file that's replaced may live on under another name.
+  prints_report = not options.quiet and not is_redirected_to("/dev/stdout", file)
   signals.cancel_save(() => pack.save(input, planned, file))
-  if not options.quiet { io.write_stdout(report.describe_plan(planned)) }
+  if prints_report { io.write_stdout(report.describe_plan(planned)) }
 }
 
 fn update_row(file: Path, row: Size, changes: [Text]) {
@@ -264,20 +285,27 @@ fn run_and_report(command: Command) -> u8 {
   0
 }
 
-// Drops every message.
-data Silence {}
+// Deals with a command line that's wrong or asks for help.
+fn report_usage(e: cli.Error) -> u8 {
+  if e.reason is :help and messages.is_named_by_argument("/dev/stdout") {
+    return complain(1, "standard output is a file that an argument names")
+  }
 
-Silence is Log {
-  fn line(self, _line: LogLine) {}
-  fn record(self, _record: system.LogRecord) {}
-  fn is_enabled(self, _level: system.LogLevel) -> Bool { false }
+  // If lost help were left to the runtime, it would complain even where messages are dropped.
+  code = cli.report(e)
+  if Stdout.flush() is :failed(_) { complain(101, "the help couldn't be printed") } else { code }
 }
 
 fn main() -> u8 {
-  command = cli.read<Command>("narrow") catch e { return cli.report(e) }
+  command = cli.read<Command>("narrow", prints_help: false) catch e {
+    if messages.is_named_by_argument("/dev/stderr") {
+      with Log = Silence {} { return report_usage(e) }
+    }
 
-  // After `>> FILE 2>&1`, even the refusal would spoil the file.
-  if is_redirected_to("/dev/stderr", command.input()) {
+    return report_usage(e)
+  }
+
+  if command.would_spoil("/dev/stderr") {
     with Log = Silence {} { return run_and_report(command) }
   }
 

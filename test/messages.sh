@@ -46,11 +46,11 @@ spares() {
 }
 
 "$PROGRAM" pack -q f.csv g.rows
-for command in plan pack get set unpack report; do
-  spares 2 "$command @ --wrong"
-  spares 2 "$command --wrong f.csv @"
-  spares help "$command @ --help"
-  spares help "$command -h f.csv @"
+for verb in plan pack get set unpack report; do
+  spares 2 "$verb @ --wrong"
+  spares 2 "$verb --wrong f.csv @"
+  spares help "$verb @ --help"
+  spares help "$verb -h f.csv @"
 done
 
 for arguments in '@' 'wrong @' 'pack @' 'pack f.csv g.rows @' 'get @ 0 --missing' 'get g.rows @' \
