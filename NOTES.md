@@ -29,6 +29,9 @@
 - The plain layout wins a tie. It has the same header, and two numbers that look like its reserved codes go to its side table.
 - A cell keeps its entry in the side table after it gets a value that fits, and uses it again later. The report counts entries, and its `exceptions` column is as of packing.
 - `set` and `pack` wait for other commands that have the packed file open, and readers wait for them. After a second, a command says so once on standard error, and it never gives up. So don't pipe a long `unpack` into a loop that updates the same file.
+- While `set` or `pack` waits for readers, new readers hold back, so it gets its turn once the present ones end. They stop holding back within a second while any reader is overdue, since that one may depend on them. A reader is overdue once it has had the file for three seconds and a quarter of the update's wait.
+- A reader needs no right to write. A command that's killed holds nobody up, and one that's suspended while it waits does so for a second at most.
+- Where the file system has no separate locks on ranges of bytes, as on NFS, commands still take turns, but readers don't hold back. Nor do those of older versions.
 - A command that prints is refused with exit code 1 if standard output is the file that it reads. `set`, `pack -q` and `unpack -o` print nothing, so they go ahead.
 - A message that rule 12 keeps out of a file is dropped, and the exit code stays. So is `pack`'s report, if standard output is the file that it replaces.
 - An argument names a file by itself, or as the VALUE of `--name=VALUE` or `-oVALUE`. A bad word for `--missing`, and a change without `=`, count as a wrong command line.

@@ -96,6 +96,9 @@ A file that's part one pack and part another, as an interrupted copy or a resume
 | `NARROW02`, or `NARROW03` with text | before fingerprints | a join with another such pack |
 | `NARROW04`, or `NARROW05` with text | now | none of those |
 
+## Several commands at once
+Any number of commands may read a file together, while `set` and `pack` each need it alone. When one of those is waiting, later readers wait behind it, so beside readers of up to three seconds it gets its turn in about that time. Beside longer ones that overlap, it may take up to five times as long as one of them does. A long `unpack` that's piped into a loop of `get`s pauses for about five seconds when an update arrives, and then finishes ahead of it.
+
 ## Limits
 - **Without `--text`, types are learned from the cells, and can't be declared.** A field that's empty at packing holds whole numbers, so it can never be `set` to 1.5 or a date. Nor can `set` give a field more decimal places than it was packed with. Unpack the file, edit it and pack it again.
 - **Without `--text`, a field keeps the most decimal places that any of its cells has,** so 19.9 may read back as 19.90. One stray 0.30000000000000004 gives its field 17 places, at which nothing above 92.23 fits. The file is then refused, with the line and text of both cells.
@@ -127,6 +130,7 @@ On four cores, a hundred million of those sales (5.8 GB of CSV) are packed in 23
 - That fields are aligned, and that no other mix of the suggested encodings is smaller. A better base, step or code table than the sample suggests may exist.
 - That the report prints the file's size.
 - That `set` and `pack` are all or nothing through kills, power cuts, disk errors and other commands at the same time, and that a crash never makes a file look damaged.
+- That overlapping readers and updates don't keep each other waiting, and that a pipeline of readers finishes.
 - That a changed byte, a zeroed block or a lost entry gives no wrong value or text, before or after an update, and that the rows that are named are the ones that can't be read. The checksum is a CRC-32, so about one damaged block in four billion would still match it.
 - That a file that joins two packs, at any byte, gives and updates no row that mixes them. About one pair of packs in four billion would still match each other's checksums.
 - That a text that's lost from the end of a file isn't replaced by a later one, and that labels add under 1% to the sales.

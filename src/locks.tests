@@ -123,3 +123,10 @@ test "a reader that depends on later readers is held up only briefly by updates"
 
   expect io.read("rows").size == 3 + loops.size
 }
+
+test "another program's lock on every byte isn't taken for a request to hold back" {
+  io.save("rows", "old")
+  other = io.open("rows")
+  expect Disk.lock(other.handle, 0, 1 << 61, :shared) is :done
+  expect reading_for(1s, 0s, 1s).run() == 0s
+}

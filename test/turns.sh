@@ -20,3 +20,31 @@ done
 
 rm reading
 wait
+
+# An unpack that's piped into a loop of gets finishes, though an update arrives in the middle of it.
+"$PROGRAM" unpack sales.rows | {
+  read -r _
+  "$PROGRAM" set sales.rows 1 units=4 &
+  sleep 0.3
+  for row in $(seq 200); do timeout 15 "$PROGRAM" get sales.rows "$row" > /dev/null; done
+  tail -n 1 > last
+  wait $!
+}
+
+[ "$(cat last)" = "$(tail -n 1 sales.csv)" ]
+[ "$("$PROGRAM" get sales.rows 1 | tail -n 1 | cut -d , -f 5)" = 4 ]
+
+# An update that's killed or suspended while it waits keeps no reader out.
+for signal in KILL STOP; do
+  "$PROGRAM" unpack sales.rows | {
+    read -r _
+    "$PROGRAM" set sales.rows 1 units=5 &
+    sleep 0.3
+    kill -$signal $!
+    code=0
+    timeout 15 "$PROGRAM" get sales.rows 0 > /dev/null || code=$?
+    kill -KILL $! 2> /dev/null || true
+    cat > /dev/null
+    [ $code -eq 0 ]
+  }
+done
