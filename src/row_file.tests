@@ -1073,3 +1073,33 @@ test "no byte is a place to join two packs that have had texts added" {
     check_unmixed(concat([files[0][..join], files[1][join..]]), lines[0], lines[1])
   }
 }
+
+// 100 fields make blocks of 21 rows and batches of 328. Each row has a text of its own.
+fn pack_three_batches() -> Header {
+  names = List.filled_by(100, field => "f{field}").join(",")
+  lines = List.filled_by(700, row => "T{row.zero_pad(3)}{",1".repeat(99)}\n")
+  pack_as_written("{names}\n{lines.join("")}", :whole)
+}
+
+type Flaw = in_row(Among700) | in_text(Among700)
+type Among700 = Int where 0 <= it < 700
+
+fn spoil(sound: [u8], sections: Sections, flaws: [Flaw]) {
+  var bytes = copy sound
+  for flaw in flaws {
+    at = match flaw {
+      :in_row(row) => sections.rows_at + row * sections.row.size
+      :in_text(row) => sound.find_bytes("T{row.zero_pad(3)}") else panic("the text is stored")
+    }
+
+    bytes[at] = sound[at] ^ 1
+  }
+
+  io.save("rows", bytes)
+}
+
+test "a damaged text is named before the damaged rows that come after it" {
+  sections = pack_three_batches().sections()
+  spoil(io.read("rows"), sections, [:in_text(70), :in_row(300)])
+  expect unpacked() fails DamagedText { row: 64, field: "f0" }
+}
