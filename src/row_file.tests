@@ -1081,8 +1081,7 @@ fn pack_three_batches() -> Header {
   pack_as_written("{names}\n{lines.join("")}", :whole)
 }
 
-type Flaw = in_row(Among700) | in_text(Among700)
-type Among700 = Int where 0 <= it < 700
+type Flaw = in_row(Size) | in_text(Size)
 
 fn spoil(sound: [u8], sections: Sections, flaws: [Flaw]) {
   var bytes = copy sound
@@ -1102,4 +1101,50 @@ test "a damaged text is named before the damaged rows that come after it" {
   sections = pack_three_batches().sections()
   spoil(io.read("rows"), sections, [:in_text(70), :in_row(300)])
   expect unpacked() fails DamagedText { row: 64, field: "f0" }
+}
+
+// Returns the first of those rows that the failure names, and whether it's for the row's text.
+fn first_named(first: Size, count: Size) -> (Size, Bool)? {
+  _ = printed_rows(first, count) catch e {
+    return match e {
+      DamagedRows(rows) => (max(rows.first, first), false)
+      DamagedText(text) => (text.row, true)
+      else => panic("it failed with {e}")
+    }
+  }
+
+  none
+}
+
+test "the earliest damage among the rows that are asked for is the one that's named" {
+  sections = pack_three_batches().sections()
+  sound = io.read("rows")
+  flaws = [5, 70, 300, 330, 699].flat_map(row => [Flaw.in_row(row), :in_text(row)])
+  one = each(flaws)
+  for other in flaws {
+    spoil(sound, sections, [one, other])
+    for (first, last) in [(0, 699), (10, 320), (75, 698)] {
+      var expected: (Size, Bool)? = none
+      for row in reverse first..=last {
+        if [one, other].any(flaw => flaw is :in_text(at) and at / 64 == row / 64) {
+          expected = (row, true)
+        }
+
+        if [one, other].any(flaw => flaw is :in_row(at) and at / 21 == row / 21) {
+          expected = (row, false)
+        }
+      }
+
+      expect first_named(first, last - first + 1) == expected
+    }
+  }
+}
+
+test "without checksums too, the reason that's given is the earliest row's" {
+  _ = pack_text("a,b\n" + "5,5\n70000000001,70000000001\n-3,-3\n".repeat(20), false)
+  sections = remove_checksums().sections()
+
+  // Row 1 gets a marker without an entry, and row 2 a code that's past its field's table.
+  io.open_to_write("rows").write_at(sections.rows_at + 3, [0xff, 0x10])
+  expect unpacked() fails Damaged { reason: "a value isn't in the side table" }
 }
