@@ -16,6 +16,7 @@
 10. A file never gives me a row that mixes two packs, wherever they're joined. Files from before fingerprints are the exception.
 11. `pack` never replaces my other data: only an empty file, or one that begins with a packed file's mark.
 12. No message or help is written to a regular file that the command reads or would replace. If the command line is wrong or asks for help, that's any regular file that an argument names. A panic's report, which only a bug can cause, is the exception.
+13. The same damage always gets the same message: `get` and `unpack` name the earliest among the rows that I asked for.
 
 ## Other rules
 - Without `--text`, a field keeps up to 18 decimal places. A cell that doesn't fit at another's places is refused along with the first cell that has the field's most.
@@ -37,6 +38,7 @@
 - An argument names a file by itself, or as the VALUE of `--name=VALUE` or `-oVALUE`. A bad word for `--missing`, and a change without `=`, count as a wrong command line.
 - `pack` looks at the file that it would replace before it reads the CSV, and again just before it replaces it. Only the five marks in README.md count. A file that it can't read is left alone, with exit code 2.
 - SIGINT, SIGTERM and SIGHUP end `pack` and `unpack -o` by that signal, with no temporary file left. The earlier output stays, unless the new one was already complete. A sync that's under way finishes first, and a signal that was ignored at startup stays ignored. SIGKILL or a crash can leave a hidden `.NAME.….saving~` until the next save to that name.
+- A range of damaged rows is named whole, even if it begins before the rows that were asked for. Within one row, a damaged block comes before a damaged text, and texts go by the order of the fields.
 - `set` is refused for any row of a damaged block, even if it would replace the damaged value.
 - Damage to an entry that an update added can cost a second block, if the entry now seems to belong there.
 - A change by another program is noticed by the file's size and time, so `touch` counts as one, and a write that keeps both doesn't. The exit code is 2, and the rows that were printed before it are right. Renaming a new file over it doesn't disturb a reader.

@@ -249,24 +249,57 @@ pub fn RowFile.write_csv(
   csv.add_exact_row(edit names, @header.fields.map(field => field.name), ',', :lf)
   add(names)
 
-  notations = @header.fields.map(field => field.notation)
   reader = TextReader.new(@file, @sections, @header.text_tables(), count)
-  batch_rows = batch_cells.ceil_div(notations.size)
+  batch_rows = @batch_rows()
+  end = first + count
   starts = List.filled_by(count.ceil_div(batch_rows), batch => first + batch * batch_rows)
   is_long = @header.text_tables().any(each => each.text_bytes > long_text_bytes * each.count)
   at_once = if is_long { long_batches_at_once } else { batches_at_once }
   for group in starts.chunks(at_once) {
-    pieces = cores.map(group, start => {
-      batch = @read(start, min(batch_rows, first + count - start))
-      if @header.keeps_text() {
-        @format_as_written(batch, start, reader, missing)
+    pieces = cores.map(
+      group,
+      start => @format(start, min(start + batch_rows, end), reader, missing),
+    ) catch e {
+      // A failure cancels the other batches, so there may be earlier damage.
+      unsure_end = if e is DamagedRows(damaged) {
+        damaged.first
       } else {
-        records.format(batch, notations, missing)
+        min(group[0] + group.size * batch_rows, end)
       }
-    })
+
+      @check_in_order(group[0], unsure_end, reader)
+      fail e
+    }
 
     for piece in pieces { add(piece) }
   }
+}
+
+fn RowFile.batch_rows(self) -> Size { batch_cells.ceil_div(@header.fields.size) }
+
+// Fails for the first of the rows `from..to` that can't be printed, if there is one.
+fn RowFile.check_in_order(self, from: Size, to: Size, reader: TextReader) {
+  for start in from..to by @batch_rows() {
+    end = min(start + @batch_rows(), to)
+    _ = @format(start, end, reader, missing_word.empty) catch e {
+      // A batch isn't checked a row at a time: its blocks come before its texts, for one.
+      for row in start..end { _ = @format(row, row + 1, reader, missing_word.empty) }
+      fail e
+    }
+  }
+}
+
+// Returns the lines for the rows `from..to`.
+fn RowFile.format(
+  self,
+  from: Size,
+  to: Size,
+  reader: TextReader,
+  missing: MissingWord,
+) -> List<u8> {
+  batch = @read(from, to - from)
+  if @header.keeps_text() { return @format_as_written(batch, from, reader, missing) }
+  records.format(batch, @header.fields.map(field => field.notation), missing)
 }
 
 fn RowFile.format_as_written(
