@@ -1,7 +1,7 @@
 # Notes
 
 ## Open questions
-- **What should `--missing` do with a real value that's spelled just like the word,** such as -999 units with `--missing=-999`, or the text `NA` with `--missing NA`? The ticket doesn't say, and printing both alike would break rule 2. So the real value is printed in quotes, as `"-999"`, and only a missing one is the bare word. A tool that ignores quotes will still confuse them. Refusing the file would stop that, but the option is to work on every file.
+- **Should `set` go ahead on a row that keeps a damaged text?** A text from another pack can't be told from one with a flipped bit, and `set` has to refuse a row that mixes two packs. So in a file with a fingerprint it's refused unless it replaces every damaged text in the row. In older files it goes ahead.
 
 ## Rules that must always hold
 1. Every value reads back exactly as I gave it, including missing values and outliers, apart from zeros that fill out its decimal places. One that couldn't is refused. With `--text`, every cell reads back as I wrote it or set it, with no zeros added. A missing value is printed as an empty cell, or as my word if I give `--missing`.
@@ -47,7 +47,7 @@
 - A CR at the very end of the CSV ends its last line, with or without `--text`.
 - `set` uses a text again if its field was packed with it, or if any update has added it. Any other is added to the file, and stays there when no cell has it any more. A `set` that's cut short may leave such a text too.
 - A cell that's set to an added text always takes an entry in the side table.
-- Packed texts are checked 64 at a time, and an added one by itself. Damage costs the rows that have those texts, and the first such row is named. `set` can replace a damaged text, but is refused if it meets damage as it looks for the new one. In a file with a fingerprint, it's also refused if it would leave a damaged text in its row, since that may be another pack's.
+- Packed texts are checked 64 at a time, and an added one by itself. Damage costs the rows that have those texts, and the first such row is named. `set` can replace a damaged text, but is refused if it meets damage as it looks for the new one. In a file with a fingerprint, it's also refused if it would leave one in its row.
 - The same CSV and options always give the same file. So two packs of it count as one, and a join of them is refused only where their updates clash. Each row that's printed is whole, from one or the other.
 - The report's `text` line counts each text with its length. The checksums of packed texts count as overhead.
 - A text that the sample missed goes to the side table, like a number that it missed, while such cells are no more than one for each 4,096 rows. Beyond that, all of them get codes, and planning takes another pass.

@@ -76,6 +76,7 @@ With `--missing WORD` or `--missing=WORD`, `get` and `unpack` print each missing
 - **WORD is printed as you typed it,** without quotes, in every kind of field. The header line doesn't change.
 - **It may be any UTF-8 of up to 32 bytes, without a comma, a double quote, CR or LF.** Any other is refused with exit code 2. An empty one is the same as leaving the option out.
 - **A real value that's spelled just like WORD is printed in quotes.** So with `--missing=-999`, a missing value is `-999` and the number is `"-999"`. A tool that ignores quotes will take both as missing, so give such a tool a word that isn't among your values.
+- **Only the spelling counts.** With `--missing=-999`, a real price of -999 in a field with two decimal places prints as a bare `-999.00`, which a tool that compares numbers will take as missing.
 
 Unpacking is about as fast with it as without.
 

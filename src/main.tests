@@ -672,6 +672,13 @@ test "a value that would be printed just like the word is printed in quotes" wit
   })
 }
 
+test "a value that equals the word but is spelled otherwise is printed bare" with scenarios {
+  with_packed("units,price\n-999,-999\n,0.25\n", () => {
+    expect run_command("unpack m.rows --missing=-999")
+      == CommandResult { stdout: "units,price\n\"-999\",-999.00\n-999,0.25\n" }
+  })
+}
+
 test "a text that's the word is printed in quotes, whether it was packed or set" with scenarios {
   with_packed("a,b,c,d\nNA,,na,1\n", "--text", () => {
     expect run_command("set m.rows 0 d=NA").exit_code == 0
