@@ -85,7 +85,7 @@ Each block of about 2,048 cells has a checksum, which covers its rows and their 
 
     narrow: can't use rows 499968 to 500479: they're damaged
 
-Texts have checksums of their own, and a damaged one is refused with its row and field. Any rows that were printed before that are right, and `get` still reads the others. If there's damage in several places, the earliest among the rows that you asked for is named. A damaged header makes the whole file unreadable. `report` doesn't read the rows, so to check a whole file, run `narrow unpack FILE > /dev/null`. Checksums find damage and can't repair it. They count as overhead, in the plain layout too, and add 0.39% to the sales above.
+Texts have checksums of their own, and a damaged one is refused with its row and field. Any rows that were printed before that are right, and `get` still reads the others. `set` is refused if it would leave such a text in its row, except in an older file. If there's damage in several places, the earliest among the rows that you asked for is named. A damaged header makes the whole file unreadable. `report` doesn't read the rows, so to check a whole file, run `narrow unpack FILE > /dev/null`. Checksums find damage and can't repair it. They count as overhead, in the plain layout too, and add 0.39% to the sales above.
 
 A file that's part one pack and part another, as an interrupted copy or a resumed download can leave, is damaged too. The header has a fingerprint of the CSV, and the checksums of the rows and the packed texts depend on the header, so the other pack's don't match.
 
@@ -131,7 +131,7 @@ On four cores, a hundred million of those sales (5.8 GB of CSV) are packed in 23
 - That fields are aligned, and that no other mix of the suggested encodings is smaller. A better base, step or code table than the sample suggests may exist.
 - That the report prints the file's size.
 - That `set` and `pack` are all or nothing through kills, power cuts, disk errors and other commands at the same time, and that a crash never makes a file look damaged.
-- That overlapping readers and updates don't keep each other waiting, and that a pipeline of readers finishes.
+- That overlapping readers and updates each get their turn in the times given above, and that a pipeline of readers finishes.
 - That a changed byte, a zeroed block or a lost entry gives no wrong value or text, before or after an update, and that the rows that are named are the ones that can't be read, and the earliest of them. The checksum is a CRC-32, so about one damaged block in four billion would still match it.
 - That a file that joins two packs, at any byte, gives and updates no row that mixes them. About one pair of packs in four billion would still match each other's checksums.
 - That a text that's lost from the end of a file isn't replaced by a later one, and that labels add under 1% to the sales.
