@@ -823,3 +823,94 @@ test "pack won't replace other data that takes the name while it's saving" with 
       and file_names().filter(name => name.contains("out")) == ["out"]
   })
 }
+
+const odd_name =
+  "day,units,price,a=b\n2027-01-07,-999,-999,1\n2027-01-08,,0.25,2\n2027-01-09,5,,3\n"
+
+test "the report gives a base below zero, and a step with decimal places" with scenarios {
+  with_tool(() => {
+    write_file("m.csv", odd_name)
+    expect run_command("pack m.csv m.rows") == CommandResult {
+      stdout: """
+        field  offset  bytes  exceptions  stored as
+        day         0      1           0  base 2026-09-04, step 1 day
+        units       1      1           0  base -127503, step 1004
+        price       2      1           0  base -126904.50, step 999.25
+        a=b         3      1           0  base 0, step 1
+
+        rows           12 bytes  3 x 4, with 0 of padding
+        side table      0 bytes  0 x 9
+        code tables     0 bytes
+        overhead      431 bytes
+        total         443 bytes
+        plain layout  527 bytes
+        saved          84 bytes  15.9%
+
+        """,
+    }
+  })
+}
+
+test "without --text, the name that's set ends at the last equals sign" with scenarios {
+  with_packed(odd_name, () => {
+    expect run_command("set m.rows 2 a=b=9 units=") == CommandResult {}
+    expect run_command("unpack m.rows --missing=-999") == CommandResult {
+      stdout: """
+        day,units,price,a=b
+        2027-01-07,"-999",-999.00,1
+        2027-01-08,-999,0.25,2
+        2027-01-09,-999,-999,9
+
+        """,
+    }
+
+    expect run_command("set m.rows 0 z=x=5") == refusal("there's no field named \"z=x\"")
+  })
+}
+
+test "get prints nothing if the rows run past the end, and names the first that isn't there"
+    with scenarios {
+  with_packed(odd_name, () => {
+    expect run_command("get m.rows 2 -n 2")
+      == refusal("there's no row 3: the file has 3 rows, numbered from 0")
+  })
+}
+
+const stores = "store,units\nCA_1,3\nTX_2,NA\nCA_1,\n"
+
+test "the report gives a base and step even for a field of labels" with scenarios {
+  with_packed(odd_name, () => {
+    write_file("stores.csv", stores)
+    expect run_command("pack --text stores.csv m.rows") == CommandResult {
+      stdout: """
+        field  offset  bytes  exceptions  stored as
+        store       0      1           0  base 0, step 1, and 2 texts
+        units       1      1           0  base 0, step 1, and 1 text
+
+        rows            6 bytes  3 x 2, with 0 of padding
+        side table      0 bytes  0 x 9
+        code tables     0 bytes
+        text           13 bytes
+        overhead      355 bytes
+        total         374 bytes
+        plain layout  416 bytes
+        saved          42 bytes  10.1%
+
+        """,
+    }
+  })
+}
+
+test "with --text, a name that no field has ends at the first equals sign" with scenarios {
+  with_packed(stores, "--text", () => {
+    expect run_command("set m.rows 0 z=x=5") == refusal("there's no field named \"z\"")
+  })
+}
+
+test "unpack won't replace a file with text by its own rows" with scenarios {
+  with_packed(stores, "--text", () => {
+    before = read_file_bytes("m.rows")
+    expect run_command("unpack m.rows -o m.rows") == refusal("the output would replace the input")
+    expect read_file_bytes("m.rows") == before
+  })
+}
