@@ -11,10 +11,11 @@ import ./messages { Silence, is_redirected_to }
 import ./missing_word { MissingWord }
 import ./pack { OtherData }
 import ./report
-import ./row_file { DamagedRows, DamagedText, DamagedTextTable, NoSuchRow }
+import ./row_file { DamagedRows, DamagedTextTable, NoSuchRow }
 import ./signals
 import ./source { BadInput, Source, TooMuchText }
 import ./survey
+import ./text_reader { DamagedText }
 import ./texts
 
 // Chooses narrow fields for the records in a CSV file, and stores them as rows of a fixed size.

@@ -44,9 +44,6 @@ pub data NoSuchRow { row: Size, rows: Size }
 // The rows from `first` to `last` don't match their checksums.
 pub data DamagedRows { first: Size, last: Size }
 
-// The row is sound, but the text that it has in this field isn't.
-pub data DamagedText { row: Size, field: Text }
-
 // An update couldn't tell whether the field has its text already.
 pub data DamagedTextTable { field: Text }
 
@@ -140,6 +137,11 @@ pub fn RowFile.read(self, first: Size, count: Size) -> Batch {
 
   exceptions = entries.map(entry => Entry { ..entry, cell: entry.cell - @first_cell(first) })
   rows.unpack(Packed { bytes, exceptions }, @header.fields, @sections.row)
+}
+
+// `row_count` is how many rows it will be used for.
+pub fn RowFile.text_reader(self, row_count: Size) -> TextReader {
+  TextReader.new(@file, @header, @sections, row_count)
 }
 
 fn RowFile.first_cell(self, row: Size) -> Size { row * @header.fields.size }
@@ -249,7 +251,7 @@ pub fn RowFile.write_csv(
   csv.add_exact_row(edit names, @header.fields.map(field => field.name), ',', :lf)
   add(names)
 
-  reader = TextReader.new(@file, @sections, @header.text_tables(), count)
+  reader = @text_reader(count)
   batch_rows = @batch_rows()
   end = first + count
   starts = List.filled_by(count.ceil_div(batch_rows), batch => first + batch * batch_rows)
@@ -281,9 +283,9 @@ fn RowFile.batch_rows(self) -> Size { batch_cells.ceil_div(@header.fields.size) 
 fn RowFile.check_in_order(self, from: Size, to: Size, reader: TextReader) {
   for start in from..to by @batch_rows() {
     end = min(start + @batch_rows(), to)
-    _ = @format(start, end, reader, missing_word.empty) catch e {
+    (reader.check(@read(start, end - start), start)) catch e {
       // A batch isn't checked a row at a time: its blocks come before its texts, for one.
-      for row in start..end { _ = @format(row, row + 1, reader, missing_word.empty) }
+      for row in start..end { reader.check(@read(row, 1), row) }
       fail e
     }
   }
@@ -311,9 +313,7 @@ fn RowFile.format_as_written(
 ) -> List<u8> {
   styles = @header.fields.map(field => field.style())
   text_records.format(batch, styles, missing, (row, field, value, edit out) => {
-    if not reader.write(field, value, edit out) {
-      fail DamagedText { row: first + row, field: @header.fields[field].name }
-    }
+    reader.with_text(first + row, field, value, text => text_records.write_text(text, edit out))
   })
 }
 
@@ -387,7 +387,7 @@ pub fn RowFile.update_as_written(edit self, row: Size, changes: Map<Size, List<u
   if @read_block(blocks, number) is none { fail @damage_around(blocks, number) }
 
   tables = @header.text_tables()
-  if @header.fingerprint is not none { @check_kept_texts(row, changes, tables) }
+  if @header.fingerprint is not none { @check_kept_texts(row, changes) }
   stored = @file.size - @sections.end
   var additions = @file.read(@sections.end, stored), cells = Map<Size, Int?>()
   for field, text in changes {
@@ -399,11 +399,10 @@ pub fn RowFile.update_as_written(edit self, row: Size, changes: Map<Size, List<u
 }
 
 // A text from another pack looks like any other damage, so an update may leave none in its row.
-fn RowFile.check_kept_texts(self, row: Size, changes: Map<Size, List<u8>>, tables: [TextTable]) {
+fn RowFile.check_kept_texts(self, row: Size, changes: Map<Size, List<u8>>) {
   var kept = @read(row, 1)
   for field, _ in changes { kept.columns[field][0] = none }
-  reader = TextReader.new(@file, @sections, copy tables, 1)
-  _ = @format_as_written(kept, row, reader, missing_word.empty)
+  @text_reader(1).check(kept, row)
 }
 
 fn RowFile.cell_for(

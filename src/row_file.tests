@@ -8,6 +8,7 @@ import ./pack
 import ./report
 import ./source { Sizes }
 import ./survey
+import ./text_reader { DamagedText }
 
 with Fs, Disk, FileInfo, FileControl = FakeDisk.new()
 

@@ -1,28 +1,33 @@
-// Prints the texts that a packed file's cells stand for.
+// Reads the texts that a packed file's cells stand for.
 import cores
 import ./added_texts
-import ./header { Sections }
+import ./header { Field, Header, Sections }
 import ./journal { JournaledFile }
-import ./text_records
+import ./records { Batch }
 import ./text_table { Block, TextTable, block_texts }
 import ./texts
+
+// The row is sound, but the text that it has in this field isn't.
+pub data DamagedText { row: Size, field: Text }
 
 // `loaded` has either all of a field's blocks or none of them.
 pub type TextReader {
   file: read JournaledFile,
+  fields: [Field],
   sections: read Sections,
   tables: List<TextTable>,
   loaded: List<List<Block?>>,
 }
 
-// A table is loaded whole if that takes fewer reads than a block for each row would. A damaged
-// block matters only once a cell needs it.
+// `rows` is how many will be read. A table is loaded whole if that takes fewer reads than a block
+// for each row would. A damaged block matters only once a cell needs it.
 pub fn TextReader.new(
   file: JournaledFile,
+  packed: Header,
   sections: Sections,
-  take tables: List<TextTable>,
   rows: Size,
 ) -> TextReader {
+  tables = packed.text_tables()
   loaded = tables.map(each => {
     count = if each.block_count() < rows { each.block_count() } else { 0 }
     cores.map(
@@ -31,31 +36,40 @@ pub fn TextReader.new(
     )
   })
 
-  TextReader { file, sections, tables, loaded }
+  TextReader { file, fields: packed.fields, sections, tables, loaded }
 }
 
-// Returns false if the text is damaged.
-pub inline fn TextReader.write(self, field: Size, value: Int, edit out: List<u8>) -> Bool {
+// Fails for the first damaged text, going along each row in turn.
+pub fn TextReader.check(self, batch: Batch, first_row: Size) {
+  for row in 0..batch.rows {
+    for field in 0..@tables.size {
+      if batch.columns[field][row] is some(value) and value < texts.first_number {
+        @with_text(first_row + row, field, value, _ => {})
+      }
+    }
+  }
+}
+
+// Passes `use` the text that a cell's value stands for. `row` is only for naming damage.
+pub inline fn TextReader.with_text(self, row: Size, field: Size, value: Int, use: fn([u8])) {
   require value < texts.first_number
 
   if value >= texts.first_added {
-    text = added_texts.read(@file, @sections, value) else return false
-    text_records.write_text(text, edit out)
-    return true
+    return use(added_texts.read(@file, @sections, value) else fail @damage(row, field))
   }
 
   position = value - texts.first_packed
-  if position >= @tables[field].count { return false }
+  if position >= @tables[field].count { fail @damage(row, field) }
   (number, index) = (position / block_texts, position % block_texts)
   if @loaded[field].is_empty() {
-    return write_from(@tables[field].read_block(@file, number), index, edit out)
+    block = @tables[field].read_block(@file, number) else fail @damage(row, field)
+    use(block.text(index))
+  } else {
+    block = @loaded[field][number] else fail @damage(row, field)
+    use(block.text(index))
   }
-
-  write_from(@loaded[field][number], index, edit out)
 }
 
-inline fn write_from(block: Block?, index: Size, edit out: List<u8>) -> Bool {
-  sound = block else return false
-  text_records.write_text(sound.text(index), edit out)
-  true
+fn TextReader.damage(self, row: Size, field: Size) -> DamagedText {
+  DamagedText { row, field: @fields[field].name }
 }
