@@ -10,6 +10,7 @@ import ./locks
 import ./messages { Silence, is_redirected_to }
 import ./missing_word { MissingWord }
 import ./pack { OtherData }
+import ./printing
 import ./report
 import ./row_file { DamagedRows, DamagedTextTable, NoSuchRow }
 import ./signals
@@ -142,7 +143,7 @@ fn run(command: Command) {
     :pack(csv, file, options) => pack_file(csv.path(), file.path(), options)
     :get(file, row, get) => {
       packed = row_file.open(file.path())
-      io.with_stdout(add => packed.write_csv(row, get.count, missing, add))
+      io.with_stdout(add => printing.write_csv(packed, row, get.count, missing, add))
     }
     :set(file, row, changes) => update_row(file.path(), row, changes)
     :unpack(file, unpack) => unpack_file(file.path(), unpack.out?.path(), missing)
@@ -244,7 +245,7 @@ fn longest_name_in(change: [u8], fields: [Field]) -> Size? {
 fn unpack_file(file: Path, out: Path?, missing: MissingWord) {
   if out is some(path) { check_distinct(file, path) }
   packed = row_file.open(file)
-  signals.save_or_print(out, add => packed.write_csv(0, packed.header.rows, missing, add))
+  signals.save_or_print(out, add => printing.write_csv(packed, 0, packed.header.rows, missing, add))
 }
 
 fn complain(exit_code: u8, message: Str) -> u8 {

@@ -1,29 +1,17 @@
 // Reads and updates the rows of a packed file by number.
-import cores
-import csv
 import io
 import ./added_texts
 import ./checksums { Blocks, Seal, Stored, seal_bytes }
 import ./header { Damaged, Header, Sections }
 import ./journal { JournaledFile }
 import ./locks
-import ./missing_word { MissingWord }
 import ./records { Batch }
 import ./rows { Packed }
 import ./side_table { Entry }
 import ./text_reader { TextReader }
-import ./text_records
 import ./text_table { DamagedBlock, TextTable }
 import ./texts
 import ./updates { Assignment, Target }
-
-// Rows are printed in batches of about this many cells, which fit in a core's cache.
-const batch_cells = 1 << 15
-const batches_at_once = 64
-
-// A batch of the longest texts prints as 32 MB or more.
-const long_batches_at_once = 8
-const long_text_bytes = 64
 
 // A cell has at most one entry, in the sorted side table or among the additions. It stays when the
 // cell gets a value that fits, and is used again for the next that doesn't.
@@ -120,7 +108,7 @@ pub fn RowFile.added_text_bytes(self) -> Size {
   @file.size - @sections.end - @additions.size * @sections.entry.size()
 }
 
-fn RowFile.check_rows(self, first: Size, count: Size) {
+pub fn RowFile.check_has_rows(self, first: Size, count: Size) {
   rows_held = @header.rows
   if first + count > rows_held {
     fail NoSuchRow { row: max(first, rows_held), rows: rows_held }
@@ -128,7 +116,7 @@ fn RowFile.check_rows(self, first: Size, count: Size) {
 }
 
 pub fn RowFile.read(self, first: Size, count: Size) -> Batch {
-  @check_rows(first, count)
+  @check_has_rows(first, count)
   Stored { bytes, entries } = if @header.blocks() is some(blocks) {
     @read_checked(blocks, first, first + count)
   } else {
@@ -238,85 +226,6 @@ fn RowFile.read_entries(self, start: Size, count: Size) -> List<Entry> {
   format.decode(@file.read(@sections.side_at + start * format.size(), count * format.size()))
 }
 
-// Passes `add` a line with the fields' names, and then the rows.
-pub fn RowFile.write_csv(
-  self,
-  first: Size,
-  count: Size,
-  missing: MissingWord = missing_word.empty,
-  add: fn([u8]) fails io.Error,
-) {
-  @check_rows(first, count)
-  var names = ""
-  csv.add_exact_row(edit names, @header.fields.map(field => field.name), ',', :lf)
-  add(names)
-
-  reader = @text_reader(count)
-  batch_rows = @batch_rows()
-  end = first + count
-  starts = List.filled_by(count.ceil_div(batch_rows), batch => first + batch * batch_rows)
-  is_long = @header.text_tables().any(each => each.text_bytes > long_text_bytes * each.count)
-  at_once = if is_long { long_batches_at_once } else { batches_at_once }
-  for group in starts.chunks(at_once) {
-    pieces = cores.map(
-      group,
-      start => @format(start, min(start + batch_rows, end), reader, missing),
-    ) catch e {
-      // A failure cancels the other batches, so there may be earlier damage.
-      unsure_end = if e is DamagedRows(damaged) {
-        damaged.first
-      } else {
-        min(group[0] + group.size * batch_rows, end)
-      }
-
-      @check_in_order(group[0], unsure_end, reader)
-      fail e
-    }
-
-    for piece in pieces { add(piece) }
-  }
-}
-
-fn RowFile.batch_rows(self) -> Size { batch_cells.ceil_div(@header.fields.size) }
-
-// Fails for the first of the rows `from..to` that can't be printed, if there is one.
-fn RowFile.check_in_order(self, from: Size, to: Size, reader: TextReader) {
-  for start in from..to by @batch_rows() {
-    end = min(start + @batch_rows(), to)
-    (reader.check(@read(start, end - start), start)) catch e {
-      // A batch isn't checked a row at a time: its blocks come before its texts, for one.
-      for row in start..end { reader.check(@read(row, 1), row) }
-      fail e
-    }
-  }
-}
-
-// Returns the lines for the rows `from..to`.
-fn RowFile.format(
-  self,
-  from: Size,
-  to: Size,
-  reader: TextReader,
-  missing: MissingWord,
-) -> List<u8> {
-  batch = @read(from, to - from)
-  if @header.keeps_text() { return @format_as_written(batch, from, reader, missing) }
-  records.format(batch, @header.fields.map(field => field.notation), missing)
-}
-
-fn RowFile.format_as_written(
-  self,
-  batch: Batch,
-  first: Size,
-  reader: TextReader,
-  missing: MissingWord,
-) -> List<u8> {
-  styles = @header.fields.map(field => field.style())
-  text_records.format(batch, styles, missing, (row, field, value, edit out) => {
-    reader.with_text(first + row, field, value, text => text_records.write_text(text, edit out))
-  })
-}
-
 // Gives new values to some of a row's fields, all at once. `changes` is by the field's position.
 pub fn RowFile.update(edit self, row: Size, changes: Map<Size, Int?>) {
   // The one change that's made to the file is the patches for just these cells, and their checksum.
@@ -354,7 +263,7 @@ pub fn RowFile.update(edit self, row: Size, changes: Map<Size, Int?>) {
       and found == block
   }
 
-  @check_rows(row, 1)
+  @check_has_rows(row, 1)
   target = Target { header: @header, sections: @sections, row, file_size: @file.size }
   assignments = @assignments(row, changes)
   var patches = target.patches(assignments)
@@ -381,7 +290,7 @@ pub fn RowFile.update_as_written(edit self, row: Size, changes: Map<Size, List<u
     JournaledFile.append never called or JournaledFile.append returned _
   }
 
-  @check_rows(row, 1)
+  @check_has_rows(row, 1)
   blocks = @header.blocks() else panic("a file that keeps text has checksums")
   number = blocks.holding(row)
   if @read_block(blocks, number) is none { fail @damage_around(blocks, number) }

@@ -4,7 +4,9 @@ import system { FakeDisk }
 import tasks
 import time
 import ./encoding { Width }
+import ./missing_word
 import ./pack
+import ./printing { batch_cells }
 import ./report
 import ./source { Sizes }
 import ./survey
@@ -76,7 +78,7 @@ fn unpacked(word: Str = "") -> Text {
   var text = List<u8>()
   packed = open("rows")
   missing = missing_word.parse(word) else panic("the word is allowed")
-  packed.write_csv(0, packed.header.rows, missing, piece => text.extend(piece))
+  printing.write_csv(packed, 0, packed.header.rows, missing, piece => text.extend(piece))
   text.into_text_lossy()
 }
 
@@ -99,7 +101,7 @@ test "rows that take several batches are printed in order, from the one that was
   _ = pack_text("a\n" + lines.join(""), false)
   if each(false, true) { _ = remove_checksums() }
   var text = List<u8>()
-  open("rows").write_csv(7, lines.size - 10, piece => text.extend(piece))
+  printing.write_csv(open("rows"), 7, lines.size - 10, piece => text.extend(piece))
   expect text.into_text_lossy() == "a\n" + lines[7..lines.size - 3].join("")
 }
 
@@ -263,7 +265,9 @@ fn check_lines_or_refused(whole: Str) {
   for (first, count) in [(0, row_count)] + List.filled_by(row_count, row => (row, 1)) {
     var printed = List<u8>()
     expected = lines[0] + lines[1 + first..][..count].join("")
-    if is_refused(() => open("rows").write_csv(first, count, piece => printed.extend(piece))) {
+    if is_refused(
+      () => printing.write_csv(open("rows"), first, count, piece => printed.extend(piece))
+    ) {
       expect expected.bytes.starts_with(printed)
     } else {
       expect printed.into_text_lossy() == expected
@@ -480,7 +484,7 @@ test "whatever is done to an open file, no more rows are printed and no update l
   copy_over(meddled)
 
   var printed = List<u8>()
-  expect packed.write_csv(0, given.size, piece => printed.extend(piece)) fails io.Error {
+  expect printing.write_csv(packed, 0, given.size, piece => printed.extend(piece)) fails io.Error {
     reason: :changed,
     ..,
   }
@@ -654,7 +658,7 @@ fn pack_as_written(text: Str, sampling: Sampling) -> Header {
 
 fn printed_rows(first: Size, count: Size) -> Text {
   var text = List<u8>()
-  open("rows").write_csv(first, count, piece => text.extend(piece))
+  printing.write_csv(open("rows"), first, count, piece => text.extend(piece))
   text.into_text_lossy()
 }
 
@@ -1006,7 +1010,9 @@ fn is_update_refused(row: Size) -> Bool {
 fn check_unmixed(joined: [u8], one: [Text], other: [Text]) {
   io.save("rows", joined)
   var printed = List<u8>()
-  _ = is_refused(() => open("rows").write_csv(0, edition_rows, piece => printed.extend(piece)))
+  _ = is_refused(
+    () => printing.write_csv(open("rows"), 0, edition_rows, piece => printed.extend(piece))
+  )
   for number, line in printed.into_text_lossy().lines() {
     expect number == 0 or [one[number - 1], other[number - 1]].has("{line}\n")
   }
