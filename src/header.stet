@@ -29,12 +29,13 @@ import ./style { Style }
 import ./text_table { TextTable }
 import ./texts
 
-table Format  | mark: Str  | keeps_text: Bool | has_fingerprint: Bool {
-  unchecked   | "NARROW01" | false            | false
-  old_numbers | "NARROW02" | false            | false
-  old_text    | "NARROW03" | true             | false
-  numbers     | "NARROW04" | false            | true
-  text        | "NARROW05" | true             | true
+// Only the last two are packed now. The others are still read and updated.
+pub table Format | mark: Str  | keeps_text: Bool | has_checksums: Bool | has_fingerprint: Bool {
+  unchecked      | "NARROW01" | false            | false               | false
+  old_numbers    | "NARROW02" | false            | true                | false
+  old_text       | "NARROW03" | true             | true                | false
+  numbers        | "NARROW04" | false            | true                | true
+  text           | "NARROW05" | true             | true                | true
 }
 
 pub const mark_bytes = 8
@@ -70,31 +71,21 @@ pub fn Field.can_hold(self, value: Int) -> Bool {
   @notation.can_write(value) or (value < texts.first_number and @texts is not none)
 }
 
+// `format` says what the file has, and the optional parts are there just when it calls for them.
 pub data Header {
+  format: Format,
   fields: List<Field>,
   rows: Size,
   plain_bytes: Size,  // the size that the file would have had in the plain layout
-  is_checked: Bool,
   fingerprint: u64?,  // of the CSV's lines after its first
 }
   where fields.size > 0,
-    every field in fields { (field.texts is none) == (fields[0].texts is none) },
-    is_checked or (fields[0].texts is none and fingerprint is none)
-
-pub fn Header.keeps_text(self) -> Bool { @fields[0].texts is not none }
-
-fn Header.format(self) -> Format {
-  if not @is_checked { return :unchecked }
-  if @fingerprint is none {
-    return if @keeps_text() { :old_text } else { :old_numbers }
-  }
-
-  if @keeps_text() { :text } else { :numbers }
-}
+    every field in fields { (field.texts is not none) == format.keeps_text },
+    (fingerprint is not none) == format.has_fingerprint
 
 // What the checksums of the rows and the packed texts start from.
 pub fn Header.seed(self) -> u32 {
-  if @fingerprint is none { return 0 }
+  if not @format.has_fingerprint { return 0 }
   bytes = @encode()
   bytes.load_le32(bytes.size - 4)
 }
@@ -121,7 +112,7 @@ pub spec fn Header.widths(self) -> [Width] { @fields.map(field => field.encoding
 // the code tables and the side table.
 pub spec fn Header.file_bytes(self) -> Int {
   overhead_bytes(@fields.map(field => field.name))
-    + (if @is_checked { checking_bytes(@rows, @fields.size) } else { 0 })
+    + (if @format.has_checksums { checking_bytes(@rows, @fields.size) } else { 0 })
     + @fingerprint_bytes()
     + @fields.sum(field => text_keeping_bytes(field.texts))
     + @rows * layout.padded_size(@widths())
@@ -157,11 +148,11 @@ fn table_size(kept: FieldTexts?) -> Int {
 }
 
 spec fn Header.seals_bytes(self) -> Int {
-  if @is_checked { checksums.bytes_for(@rows, @fields.size) } else { 0 }
+  if @format.has_checksums { checksums.bytes_for(@rows, @fields.size) } else { 0 }
 }
 
 spec fn Header.fingerprint_bytes(self) -> Int {
-  if @fingerprint is none { 0 } else { 8 }
+  if @format.has_fingerprint { 8 } else { 0 }
 }
 
 spec fn Header.encoded_bytes(self) -> Int {
@@ -188,7 +179,7 @@ pub spec fn Sections.suit(self, packed: Header) -> Bool {
 
 // This is none if the file has no checksums.
 pub fn Header.blocks(self) -> Blocks? {
-  if @is_checked { Blocks.new(@rows, @fields.size) } else { none }
+  if @format.has_checksums { Blocks.new(@rows, @fields.size) } else { none }
 }
 
 pub fn Header.sections(self) -> Sections {
@@ -200,7 +191,7 @@ pub fn Header.sections(self) -> Sections {
 
   // An update may change a code and an entry for each field, and one checksum.
   texts_end = @encode().size + @fields.sum(field => table_size(field.texts))
-  slot = Slot.new(texts_end, 2 * @fields.size + Int(@is_checked))
+  slot = Slot.new(texts_end, 2 * @fields.size + Int(@format.has_checksums))
   seals_at = slot.end()
   side_at = seals_at + checksums.seal_bytes * (@blocks()?.count() else 0)
   side_entries = @fields.sum(field => field.exceptions)
@@ -247,7 +238,7 @@ pub fn Header.encode(self) -> List<u8> {
     field.encode(edit body)
   }
 
-  var bytes = concat([@format().mark, u64(prefix_bytes + body.size + 4).le_bytes(), body])
+  var bytes = concat([@format.mark, u64(prefix_bytes + body.size + 4).le_bytes(), body])
   bytes.put_le32(crc.crc32(0, bytes))
   bytes
 }
@@ -330,7 +321,7 @@ fn read_header(body: [u8], format: Format) -> Header {
   for _ in 0..field_count { fields.push(read_field(edit input, format.keeps_text)) }
   if fields.is_empty() or not input.is_at_end() { fail invalid() }
   if fields.any(field => field.exceptions > rows) { fail invalid() }
-  Header { fields, rows, plain_bytes, is_checked: format is not :unchecked, fingerprint }
+  Header { format, fields, rows, plain_bytes, fingerprint }
 }
 
 fn read_size(edit input: Cursor) -> Size { Size.of(Int.wrap(input.le64())) else fail invalid() }

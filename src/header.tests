@@ -7,7 +7,7 @@ fn sample_header() -> Header {
     Field { name: "", notation: :date, encoding: :plain, exceptions: 1 },
   ]
 
-  Header { fields, rows: 100, plain_bytes: 3000, is_checked: true, fingerprint: 7 }
+  Header { format: :numbers, fields, rows: 100, plain_bytes: 3000, fingerprint: 7 }
 }
 
 fn decode_file(bytes: [u8], file_size: Size) -> Header {
@@ -22,7 +22,7 @@ fn text_header() -> Header {
 
   range = Range { width: :two, base: -5, step: 5 }
   fields[0] = Field { ..fields[0], encoding: :mixed(Mixed { range, text_count: 65 }) }
-  Header { ..sample_header(), fields }
+  Header { ..sample_header(), format: :text, fields }
 }
 
 test "the fields' texts come between the header and the slot" {
@@ -41,9 +41,16 @@ test "a header reads back, unless its file is too short" {
 }
 
 type DrawnEncoding = plain | range(Range) | listed(encoding.TableWidth, Set<Int>)
-data DrawnField { name: Text, notation: Notation, drawn: DrawnEncoding, exceptions: u32 }
 
-fn DrawnField.field(self) -> Field {
+data DrawnField {
+  name: Text,
+  notation: Notation,
+  drawn: DrawnEncoding,
+  exceptions: u32,
+  text_count: u16,
+}
+
+fn DrawnField.field(self, format: Format) -> Field {
   stored_as: Encoding = match @drawn {
     :plain => :plain
     :range(range) => :range(range)
@@ -52,7 +59,20 @@ fn DrawnField.field(self) -> Field {
     }
   }
 
-  Field { name: @name, notation: @notation, encoding: stored_as, exceptions: @exceptions }
+  summary = FieldTexts {
+    least_places: 0,
+    count: @text_count,
+    rare: 0,
+    text_bytes: 5 * Int(@text_count),
+  }
+
+  Field {
+    name: @name,
+    notation: @notation,
+    encoding: stored_as,
+    exceptions: @exceptions,
+    texts: if format.keeps_text { summary } else { none },
+  }
 }
 
 test "any header reads back" (
@@ -60,17 +80,17 @@ test "any header reads back" (
   more: List<DrawnField>,
   spare_rows: u32,
   plain_bytes: Size,
-  is_checked: Bool,
-  given: u64?,
+  format: Format,
+  given: u64,
 ) {
-  fields = ([first] + more).map(drawn => drawn.field())
+  fields = ([first] + more).map(drawn => drawn.field(format))
   rows = (fields.map(field => field.exceptions).max() else 0) + spare_rows
   written = Header {
+    format,
     fields,
     rows,
     plain_bytes,
-    is_checked,
-    fingerprint: if is_checked { given } else { none },
+    fingerprint: if format.has_fingerprint { given } else { none },
   }
 
   expect decode_file(written.encode(), written.sections().end) == written

@@ -177,7 +177,7 @@ fn pack_file(csv: Path, file: Path, options: Pack) {
 
 fn update_row(file: Path, row: Size, changes: [Text]) {
   var packed = row_file.open_to_update(file)
-  if packed.header.keeps_text() {
+  if packed.header.format.keeps_text {
     packed.update_as_written(row, parse_as_written(changes, packed.header.fields))
   } else {
     packed.update(row, parse_changes(changes, packed.header.fields))

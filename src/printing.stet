@@ -58,7 +58,7 @@ fn Printer.format_batches(self, from: Size, to: Size) -> List<List<u8>> {
 fn Printer.format_batch(self, from: Size, to: Size) -> List<u8> {
   batch = @file.read(from, to - from)
   fields = @file.header.fields
-  if not @file.header.keeps_text() {
+  if not @file.header.format.keeps_text {
     return records.format(batch, fields.map(field => field.notation), @missing)
   }
 

@@ -39,7 +39,7 @@ fn describe(packed: Header, additions: Size, added_text_bytes: Size, total: Size
     size_line("code tables", table_bytes),
   ]
 
-  if packed.keeps_text() {
+  if packed.format.keeps_text {
     note = if added_text_bytes > 0 {
       "with {added_text_bytes.with_commas()} added by updates"
     } else {

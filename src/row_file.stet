@@ -46,7 +46,7 @@ fn load(take plain_file: io.File) -> RowFile {
   }
 
   RowFile {
-    additions: read_additions(file, sections, packed.keeps_text()),
+    additions: read_additions(file, sections, packed.format.keeps_text),
     file,
     seed: packed.seed(),
     header: packed,

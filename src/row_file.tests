@@ -62,7 +62,7 @@ fn remove_checksums() -> Header {
   bytes = io.read("rows")
   opened = open("rows")
   packed = opened.header
-  unchecked = Header { ..packed, is_checked: false, fingerprint: none }
+  unchecked = Header { ..packed, format: :unchecked, fingerprint: none }
   (from, to) = (packed.sections(), unchecked.sections())
   var old_file = unchecked.encode()
   old_file.grow_to(to.side_at, 0)
@@ -998,7 +998,7 @@ fn is_update_refused(row: Size) -> Bool {
   before = io.read("rows")
   is_refused(() => {
     var packed = open_to_update("rows")
-    if packed.header.keeps_text() {
+    if packed.header.format.keeps_text {
       packed.update_as_written(row, Map.of_pairs([(0, copy "7".bytes)]))
     } else {
       packed.update(row, Map.of_pairs([(0, some(7))]))

@@ -4,7 +4,7 @@ part proofs/survey
 
 import parallel
 import ./encoding { Encoding }
-import ./header { Field, FieldTexts, Header }
+import ./header { Field, FieldTexts, Format, Header }
 import ./layout { Cost, Costs }
 import ./notation { Notation }
 import ./propose
@@ -40,7 +40,7 @@ pub fn plan(input: Source) -> Header {
     measured = count_exceptions(input, notations, proposed)
     if measured.notations == notations {
       no_texts = List<FieldTexts?>.filled(input.names.size, none)
-      return smallest_file(input.names, no_texts, proposed, measured)
+      return smallest_file(:numbers, input.names, no_texts, proposed, measured)
     }
 
     notations = measured.notations
@@ -62,6 +62,7 @@ pub fn plan_keeping_text(edit input: Source) -> Header {
     var measured = count_exceptions(input, notations, proposed)
     if input.add_texts(replace(edit measured.missed, []), measured.rows) {
       return smallest_file(
+        :text,
         input.names,
         fields_of(input).map(field => some(texts_of(field))),
         proposed,
@@ -111,11 +112,13 @@ fn count_exceptions(
 }
 
 fn smallest_file(
+  format: Format,
   names: [Text],
   kept: [FieldTexts?],
   proposed: [List<Encoding>],
   measured: Pass<Counts>,
 ) -> Header {
+  require format is :numbers | :text
   require proposed.size == names.size == kept.size
   claim result.is_no_larger_than_plain()
 
@@ -134,8 +137,8 @@ fn smallest_file(
   costs = costs_of(proposed, measured)
   plain_picks = layout.plain_picks(names.size)
   picks = layout.choose(costs, measured.rows)
-  plain = header_for(plain_picks, names, kept, proposed, measured)
-  chosen = header_for(picks, names, kept, proposed, measured)
+  plain = header_for(plain_picks, format, names, kept, proposed, measured)
+  chosen = header_for(picks, format, names, kept, proposed, measured)
   proof totals_agree(plain, names, kept, costs, plain_picks)
   proof totals_agree(chosen, names, kept, costs, picks)
   proof size_when_plain(plain)
@@ -169,6 +172,7 @@ fn costs_of(proposed: [List<Encoding>], measured: Pass<Counts>) -> List<Costs> {
 
 fn header_for(
   picks: [Size],
+  format: Format,
   names: [Text],
   kept: [FieldTexts?],
   proposed: [List<Encoding>],
@@ -182,11 +186,5 @@ fn header_for(
     texts: kept[field],
   })
 
-  Header {
-    fields,
-    rows: measured.rows,
-    plain_bytes: 0,
-    is_checked: true,
-    fingerprint: measured.fingerprint,
-  }
+  Header { format, fields, rows: measured.rows, plain_bytes: 0, fingerprint: measured.fingerprint }
 }

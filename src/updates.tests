@@ -9,7 +9,7 @@ fn header_of(rows: Size, field_count: Size) -> Header {
     exceptions: 1,
   })
 
-  Header { fields, rows, plain_bytes: 0, is_checked: true, fingerprint: 7 }
+  Header { format: :numbers, fields, rows, plain_bytes: 0, fingerprint: 7 }
 }
 
 test "patches, worked by hand" {

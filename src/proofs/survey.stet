@@ -15,7 +15,7 @@ proof fn totals_agree(
   picks: [Size],
 ) {
   require layout.are_picks(costs, picks), packed.fields.size == costs.size
-  require packed.is_checked, packed.fingerprint is not none
+  require packed.format.has_checksums, packed.format.has_fingerprint
   require packed.fields.map(field => field.name) == names
   require packed.fields.map(field => field.texts) == kept
   require every index, field in packed.fields {

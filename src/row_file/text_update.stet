@@ -23,7 +23,7 @@ pub fn RowFile.update_as_written(edit self, row: Size, changes: Map<Size, List<u
   @check_has_rows(row, 1)
   blocks = @header.blocks() else panic("a file that keeps text has checksums")
   _ = @sound_block(blocks, blocks.holding(row))
-  if @header.fingerprint is not none { @check_other_texts(row, changes) }
+  if @header.format.has_fingerprint { @check_other_texts(row, changes) }
 
   tables = @header.text_tables()
   stored = @file.size - @sections.end

@@ -9,7 +9,7 @@ pub fn RowFile.update(edit self, row: Size, changes: Map<Size, Int?>) {
   claim if succeeds { JournaledFile.commit returned _ }
   claim before JournaledFile.commit(_, patches) {
     last Target.patches returned for_cells
-      and if old @header.is_checked {
+      and if old @header.format.has_checksums {
         last Target.checksum_patch returned for_seal and patches == for_cells + [for_seal]
       } else {
         patches == for_cells
@@ -48,7 +48,7 @@ pub fn RowFile.update(edit self, row: Size, changes: Map<Size, Int?>) {
   }
 
   @file.commit(patches)
-  @additions = read_additions(@file, @sections, @header.keeps_text())
+  @additions = read_additions(@file, @sections, @header.format.keeps_text)
 }
 
 fn RowFile.assignments(self, row: Size, changes: Map<Size, Int?>) -> List<Assignment> {
