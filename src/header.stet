@@ -83,17 +83,13 @@ pub data Header {
     every field in fields { (field.texts is not none) == format.keeps_text },
     (fingerprint is not none) == format.has_fingerprint
 
-// What the checksums of the rows and the packed texts start from.
-pub fn Header.seed(self) -> u32 {
-  if not @format.has_fingerprint { return 0 }
-  bytes = @encode()
-  bytes.load_le32(bytes.size - 4)
-}
-
 pub data Damaged { reason: Text }
 
-// Where the parts of a file are. `end` is its size before any update, and where the additions go.
+// What follows from a header: where the parts of its file are, and how they're checked. `end` is
+// the file's size before any update, and where the additions go.
 pub data Sections {
+  seed: u32,                     // what the checksums of the rows and the packed texts start from
+  text_tables: List<TextTable>,  // one for each field, or none if the file doesn't keep text
   row: RowLayout,
   entry: EntryFormat,
   slot: Slot,
@@ -189,22 +185,25 @@ pub fn Header.sections(self) -> Sections {
   row = RowLayout.new(@fields.map(field => field.encoding.width()))
   entry = EntryFormat.new(@rows * @fields.size)
 
+  encoded = @encode()
+  seed: u32 = if @format.has_fingerprint { encoded.load_le32(encoded.size - 4) } else { 0 }
+  text_tables = place_text_tables(@fields, encoded.size, seed)
+  texts_end = encoded.size + @fields.sum(field => table_size(field.texts))
+
   // An update may change a code and an entry for each field, and one checksum.
-  texts_end = @encode().size + @fields.sum(field => table_size(field.texts))
   slot = Slot.new(texts_end, 2 * @fields.size + Int(@format.has_checksums))
   seals_at = slot.end()
   side_at = seals_at + checksums.seal_bytes * (@blocks()?.count() else 0)
   side_entries = @fields.sum(field => field.exceptions)
   side_end = side_at + side_entries * entry.size()
   end = side_end + 7 + @rows * row.size
-  Sections { row, entry, slot, seals_at, side_at, side_entries, rows_at: side_end.round_up(8), end }
+  rows_at = side_end.round_up(8)
+  Sections { seed, text_tables, row, entry, slot, seals_at, side_at, side_entries, rows_at, end }
 }
 
-// Returns each field's table, or nothing if the file doesn't keep text.
-pub fn Header.text_tables(self) -> List<TextTable> {
-  var tables = List<TextTable>(), at = @encode().size
-  seed = @seed()
-  for field in @fields {
+fn place_text_tables(fields: [Field], start: Size, seed: u32) -> List<TextTable> {
+  var tables = List<TextTable>(), at = start
+  for field in fields {
     kept = field.texts else break
     tables.push(TextTable {
       at,

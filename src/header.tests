@@ -28,9 +28,9 @@ fn text_header() -> Header {
 test "the fields' texts come between the header and the slot" {
   written = text_header()
   start = written.encode().size
-  expect written.text_tables().map(each => each.at - start) == [0, 332, 664]
+  expect written.sections().text_tables.map(each => each.at - start) == [0, 332, 664]
   expect written.sections().slot.at == start + 996
-  expect sample_header().text_tables().is_empty()
+  expect sample_header().sections().text_tables.is_empty()
 }
 
 test "a header reads back, unless its file is too short" {

@@ -34,7 +34,7 @@ pub fn save(input: Source, planned: Header, path: Path) {
   blocks = planned.blocks() else panic("every new file has checksums")
   sealer = Sealer {
     blocks,
-    seed: planned.seed(),
+    seed: sections.seed,
     row_size: sections.row.size,
     field_count: planned.fields.size,
   }
@@ -42,7 +42,7 @@ pub fn save(input: Source, planned: Header, path: Path) {
   _old_file = locks.before_replacing(path)
   file_changes.save_by_writer(path, (edit writer) => {
     writer.add(planned.encode())
-    add_texts(edit writer, input, planned, path)
+    add_texts(edit writer, input, sections, path)
     pad_to(edit writer, sections.rows_at, path)
     written = input.fold(
       notations,
@@ -80,9 +80,9 @@ pub fn save(input: Source, planned: Header, path: Path) {
   })
 }
 
-fn add_texts(edit writer: Writer, input: Source, planned: Header, path: Path) {
+fn add_texts(edit writer: Writer, input: Source, sections: Sections, path: Path) {
   fields = input.text_fields else return
-  for field, each in planned.text_tables() {
+  for field, each in sections.text_tables {
     if writer.position() != each.at { panic("the texts aren't where they were planned to be") }
     each.write(fields[field].dictionary, piece => {
       stop_if_canceled(path)

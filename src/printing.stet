@@ -41,7 +41,7 @@ pub fn write_csv(
 }
 
 fn batches_at_once_for(file: RowFile) -> Size {
-  is_long = file.header.text_tables().any(each => each.text_bytes > long_text_bytes * each.count)
+  is_long = file.sections.text_tables.any(each => each.text_bytes > long_text_bytes * each.count)
   if is_long { long_batches_at_once } else { batches_at_once }
 }
 

@@ -28,7 +28,7 @@ fn describe(packed: Header, additions: Size, added_text_bytes: Size, total: Size
   entries = sections.side_entries + additions
   side_bytes = entries * sections.entry.size()
   added = if additions > 0 { ", with {additions.with_commas()} added by updates" } else { "" }
-  text_bytes = packed.text_tables().sum(each => each.text_bytes) + added_text_bytes
+  text_bytes = sections.text_tables.sum(each => each.text_bytes) + added_text_bytes
   var sizes: List<List<Text>> = [
     size_line(
       "rows",

@@ -11,7 +11,7 @@ import ./records { Batch }
 import ./rows { Packed }
 import ./side_table { Entry }
 import ./text_reader { TextReader }
-import ./text_table { DamagedBlock, TextTable }
+import ./text_table { DamagedBlock }
 import ./texts
 import ./updates { Assignment, Target }
 
@@ -20,8 +20,7 @@ import ./updates { Assignment, Target }
 pub type RowFile {
   file: JournaledFile,
   pub readonly header: Header,
-  sections: Sections,
-  seed: u32,                               // the header's, which is slow to work out
+  pub readonly sections: Sections,
   pub readonly additions: List<Addition>,  // These are sorted by cell.
 }
   claim @sections.suit(@header) and @sections.end <= @file.size
@@ -48,7 +47,6 @@ fn load(take plain_file: io.File) -> RowFile {
   RowFile {
     additions: read_additions(file, sections, packed.format.keeps_text),
     file,
-    seed: packed.seed(),
     header: packed,
     sections,
   }
@@ -125,7 +123,7 @@ pub fn RowFile.read(self, first: Size, count: Size) -> Batch {
 
 // `row_count` is how many rows it will be used for.
 pub fn RowFile.text_reader(self, row_count: Size) -> TextReader {
-  TextReader.new(@file, @header, @sections, row_count)
+  TextReader.new(@file, @header.fields, @sections, row_count)
 }
 
 fn RowFile.first_cell(self, row: Size) -> Size { row * @header.fields.size }

@@ -808,7 +808,7 @@ test "a set that meets damage adds no text" {
   var model = List<WrittenRow>.filled(2, [:label(1), :label(2), :label(3)])
   planned = pack_as_written(written_csv(model), :whole)
   var bytes = io.read("rows")
-  bytes[each(planned.text_tables()[1].at, planned.sections().rows_at)] ^= 1
+  bytes[each(planned.sections().text_tables[1].at, planned.sections().rows_at)] ^= 1
   io.save("rows", bytes)
   rewrite = Rewrite { row: 1, cells: [some(:label(8)), some(:label(9)), none] }
   expect is_refused(() => rewrite.apply(edit model)) and io.read("rows") == bytes

@@ -1,10 +1,10 @@
 // Reads the texts that a packed file's cells stand for.
 import cores
 import ./added_texts
-import ./header { Field, Header, Sections }
+import ./header { Field, Sections }
 import ./journal { JournaledFile }
 import ./records { Batch }
-import ./text_table { Block, TextTable, block_texts }
+import ./text_table { Block, block_texts }
 import ./texts
 
 // The row is sound, but the text that it has in this field isn't.
@@ -15,7 +15,6 @@ pub type TextReader {
   file: read JournaledFile,
   fields: [Field],
   sections: read Sections,
-  tables: List<TextTable>,
   loaded: List<List<Block?>>,
 }
 
@@ -23,12 +22,11 @@ pub type TextReader {
 // for each row would. A damaged block matters only once a cell needs it.
 pub fn TextReader.new(
   file: JournaledFile,
-  packed: Header,
+  fields: [Field],
   sections: Sections,
   rows: Size,
 ) -> TextReader {
-  tables = packed.text_tables()
-  loaded = tables.map(each => {
+  loaded = sections.text_tables.map(each => {
     count = if each.block_count() < rows { each.block_count() } else { 0 }
     cores.map(
       List<Size>.filled_by(count, number => number),
@@ -36,13 +34,13 @@ pub fn TextReader.new(
     )
   })
 
-  TextReader { file, fields: packed.fields, sections, tables, loaded }
+  TextReader { file, fields, sections, loaded }
 }
 
 // Fails for the first damaged text, going along each row in turn.
 pub fn TextReader.check(self, batch: Batch, first_row: Size) {
   for row in 0..batch.rows {
-    for field in 0..@tables.size {
+    for field in 0..@sections.text_tables.size {
       if batch.columns[field][row] is some(value) and value < texts.first_number {
         @with_text(first_row + row, field, value, _ => {})
       }
@@ -59,10 +57,10 @@ pub inline fn TextReader.with_text(self, row: Size, field: Size, value: Int, use
   }
 
   position = value - texts.first_packed
-  if position >= @tables[field].count { fail @damage(row, field) }
+  if position >= @sections.text_tables[field].count { fail @damage(row, field) }
   (number, index) = (position / block_texts, position % block_texts)
   if @loaded[field].is_empty() {
-    block = @tables[field].read_block(@file, number) else fail @damage(row, field)
+    block = @sections.text_tables[field].read_block(@file, number) else fail @damage(row, field)
     use(block.text(index))
   } else {
     block = @loaded[field][number] else fail @damage(row, field)

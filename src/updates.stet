@@ -200,6 +200,6 @@ pub fn Target.checksum_patch(
     if @new_entry(given) is some(entry) { after.put(entry) }
   }
 
-  checksum = checksums.checksum(@header.seed(), after.bytes, after.entries)
+  checksum = checksums.checksum(@sections.seed, after.bytes, after.entries)
   Patch { at: @sections.seal_at(number), bytes: copy checksum.le_bytes()[..] }
 }

@@ -31,14 +31,18 @@ fn RowFile.read_block(self, blocks: Blocks, number: Size) -> Stored? {
   claim if succeeds and result is some(block) {
     any RowFile.read_seal(_, of_block) returned found {
       of_block == number
-        and found?.checksum == checksums.checksum(@seed, block.bytes, block.entries)
+        and found?.checksum == checksums.checksum(@sections.seed, block.bytes, block.entries)
     }
   }
 
   seal = try @read_seal(number)
   from_side = @read_entries(seal.entries_before, seal.entries)
   block = @read_rows(blocks.start(number), blocks.start(number + 1), from_side)
-  if checksums.checksum(@seed, block.bytes, block.entries) == seal.checksum { block } else { none }
+  if checksums.checksum(@sections.seed, block.bytes, block.entries) == seal.checksum {
+    block
+  } else {
+    none
+  }
 }
 
 fn RowFile.read_seal(self, number: Size) -> Seal? {

@@ -25,12 +25,9 @@ pub fn RowFile.update_as_written(edit self, row: Size, changes: Map<Size, List<u
   _ = @sound_block(blocks, blocks.holding(row))
   if @header.format.has_fingerprint { @check_other_texts(row, changes) }
 
-  tables = @header.text_tables()
   stored = @file.size - @sections.end
   var additions = @file.read(@sections.end, stored), cells = Map<Size, Int?>()
-  for field, text in changes {
-    cells[field] = @cell_for(text, field, tables[field], edit additions)
-  }
+  for field, text in changes { cells[field] = @cell_for(text, field, edit additions) }
 
   if additions.size > stored { @file.append(additions[stored..]) }
   @update(row, cells)
@@ -43,16 +40,10 @@ fn RowFile.check_other_texts(self, row: Size, changes: Map<Size, List<u8>>) {
   @text_reader(1).check(unchanged, row)
 }
 
-fn RowFile.cell_for(
-  self,
-  text: [u8],
-  field: Size,
-  packed: TextTable,
-  edit additions: List<u8>,
-) -> Int? {
+fn RowFile.cell_for(self, text: [u8], field: Size, edit additions: List<u8>) -> Int? {
   if text.is_empty() { return none }
   if @header.fields[field].style().read(text) is some(number) { return number }
-  found = packed.find(@file, text) catch DamagedBlock(_) {
+  found = @sections.text_tables[field].find(@file, text) catch DamagedBlock(_) {
     fail DamagedTextTable { field: @header.fields[field].name }
   }
 
