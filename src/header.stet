@@ -16,6 +16,8 @@
 //
 // The file begins with its format's mark. Files that keep text have more about each field in their
 // header. Older ones have no fingerprint, and the oldest have no seals and a smaller slot.
+part header/sizes
+
 import crc
 import cursor { Cursor }
 import leb128
@@ -102,75 +104,8 @@ pub data Sections {
 
 pub fn Sections.seal_at(self, block: Size) -> Size { @seals_at + block * checksums.seal_bytes }
 
-pub spec fn Header.widths(self) -> [Width] { @fields.map(field => field.encoding.width()) }
-
-// The size of the packed file: the parts that no layout can change, the rows with their padding,
-// the code tables and the side table.
-pub spec fn Header.file_bytes(self) -> Int {
-  overhead_bytes(@fields.map(field => field.name))
-    + (if @format.has_checksums { checking_bytes(@rows, @fields.size) } else { 0 })
-    + @fingerprint_bytes()
-    + @fields.sum(field => text_keeping_bytes(field.texts))
-    + @rows * layout.padded_size(@widths())
-    + @fields.sum(field => field.encoding.table_bytes())
-    + @fields.sum(field => field.exceptions) * side_table.entry_bytes(@rows * @fields.size)
-}
-
-// The file is smaller than `plain_bytes`, or else it's that size and has the plain layout.
-pub spec fn Header.is_no_larger_than_plain(self) -> Bool {
-  @file_bytes() < @plain_bytes
-    or (@file_bytes() == @plain_bytes and every field in @fields { field.encoding is :plain })
-}
-
-// The header without its code tables, the slot, and the bytes that align the rows.
-pub spec fn overhead_bytes(names: [Text]) -> Int {
-  (44 + names.sum(name => field_bytes(name))) + (12 + 48 * names.size) + 7
-}
-
-// What checksums add to that: the seals, and room in the slot for a patch to one of them.
-pub spec fn checking_bytes(rows: Int, field_count: Int) -> Int {
-  checksums.bytes_for(rows, field_count) + 24
-}
-
-// What it adds to keep a field's cells as written: its part of the header, and its table of texts.
-pub spec fn text_keeping_bytes(kept: FieldTexts?) -> Int { summary_bytes(kept) + table_size(kept) }
-
-spec fn summary_bytes(kept: FieldTexts?) -> Int {
-  if kept is none { 0 } else { 25 }
-}
-
 fn table_size(kept: FieldTexts?) -> Int {
   if kept is some(given) { text_table.size_for(given.count, given.text_bytes) } else { 0 }
-}
-
-spec fn Header.seals_bytes(self) -> Int {
-  if @format.has_checksums { checksums.bytes_for(@rows, @fields.size) } else { 0 }
-}
-
-spec fn Header.fingerprint_bytes(self) -> Int {
-  if @format.has_fingerprint { 8 } else { 0 }
-}
-
-spec fn Header.encoded_bytes(self) -> Int {
-  44
-    + @fingerprint_bytes()
-    + @fields.sum(field => field_bytes(field.name))
-    + @fields.sum(field => summary_bytes(field.texts))
-    + @fields.sum(field => field.encoding.table_bytes())
-}
-
-// What a field takes in the header, without its code table.
-spec fn field_bytes(name: Str) -> Int { leb128.encoding(name.size).size + name.size + 27 }
-
-// Whether the parts are in order, and each has room for what the header says is in it.
-pub spec fn Sections.suit(self, packed: Header) -> Bool {
-  @slot.at == packed.encoded_bytes() + packed.fields.sum(field => table_size(field.texts))
-    and @slot.at + @slot.size == @seals_at
-    and @seals_at + packed.seals_bytes() == @side_at
-    and @side_at + @side_entries * @entry.size() <= @rows_at
-    and @rows_at + packed.rows * @row.size <= @end
-    and @row.has_room_for(packed.widths())
-    and @entry.size() == side_table.entry_bytes(packed.rows * packed.fields.size)
 }
 
 // This is none if the file has no checksums.
@@ -198,6 +133,15 @@ pub fn Header.sections(self) -> Sections {
   side_end = side_at + side_entries * entry.size()
   end = side_end + 7 + @rows * row.size
   rows_at = side_end.round_up(8)
+
+  // `file_bytes` adds up the same parts of each field, in other groups.
+  prove @fields.map(field => field.name).sum(name => field_bytes(name))
+    == @fields.sum(field => field_bytes(field.name))
+  prove @fields.sum(field => text_keeping_bytes(field.texts))
+    == @fields.sum(field => summary_bytes(field.texts))
+      + @fields.sum(field => table_size(field.texts))
+  prove slot.size == slot_bytes(@format, @fields.size)
+
   Sections { seed, text_tables, row, entry, slot, seals_at, side_at, side_entries, rows_at, end }
 }
 
@@ -228,8 +172,8 @@ pub fn Header.encode(self) -> List<u8> {
   if @fingerprint is some(fingerprint) { body.put_le64(fingerprint) }
   for index, field in @fields {
     invariant body.size
-      == 24
-        + @fingerprint_bytes()
+      == counts_bytes
+        + fingerprint_bytes(@format)
         + @fields[..index].sum(done => field_bytes(done.name))
         + @fields[..index].sum(done => summary_bytes(done.texts))
         + @fields[..index].sum(done => done.encoding.table_bytes())

@@ -125,9 +125,7 @@ fn smallest_file(
   // What it's compared with is the file that has 8 bytes for each cell, the same texts, and a side
   // table for just the exceptions that were counted for the plain encoding.
   claim result.plain_bytes
-    == header.overhead_bytes(names)
-      + header.checking_bytes(measured.rows, names.size)
-      + 8  // the fingerprint
+    == header.fixed_bytes(format, names, measured.rows)
       + kept.sum(each => header.text_keeping_bytes(each))
       + 8 * measured.rows * names.size
       + range_list(0, names.size).sum(field => measured.total[field][0]) * side_table.entry_bytes(

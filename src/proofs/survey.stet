@@ -15,7 +15,6 @@ proof fn totals_agree(
   picks: [Size],
 ) {
   require layout.are_picks(costs, picks), packed.fields.size == costs.size
-  require packed.format.has_checksums, packed.format.has_fingerprint
   require packed.fields.map(field => field.name) == names
   require packed.fields.map(field => field.texts) == kept
   require every index, field in packed.fields {
@@ -28,9 +27,7 @@ proof fn totals_agree(
   }
 
   claim packed.file_bytes()
-    == header.overhead_bytes(names)
-      + header.checking_bytes(packed.rows, names.size)
-      + 8  // the fingerprint
+    == header.fixed_bytes(packed.format, names, packed.rows)
       + kept.sum(each => header.text_keeping_bytes(each))
       + layout.space_for(costs, picks, packed.rows)
 
