@@ -4,7 +4,8 @@ import cli
 import io
 import system
 import ./added_texts { TooManyAdditions }
-import ./header { Damaged, Field, Header }
+import ./changes { BadChange }
+import ./header { Damaged, Header }
 import ./journal
 import ./locks
 import ./messages { Silence, is_redirected_to }
@@ -17,7 +18,6 @@ import ./signals
 import ./source { BadInput, Source, TooMuchText }
 import ./survey
 import ./text_reader { DamagedText }
-import ./texts
 
 // Chooses narrow fields for the records in a CSV file, and stores them as rows of a fixed size.
 type Command =
@@ -119,7 +119,7 @@ fn Command.missing_word(self) -> MissingWord {
 // Whether the command line is wrong in a way that std/cli doesn't look for.
 fn Command.is_malformed(self) -> Bool {
   _ = @missing_word() catch _ { return true }
-  self is :set(_, _, changes) and changes.any(change => not change.has('='))
+  self is :set(_, _, given) and not given.all(changes.is_well_formed)
 }
 
 // Whether a message on the stream would land in one of the user's files.
@@ -145,7 +145,7 @@ fn run(command: Command) {
       packed = row_file.open(file.path())
       io.with_stdout(add => printing.write_csv(packed, row, get.count, missing, add))
     }
-    :set(file, row, changes) => update_row(file.path(), row, changes)
+    :set(file, row, given) => update_row(file.path(), row, given)
     :unpack(file, unpack) => unpack_file(file.path(), unpack.out?.path(), missing)
     :report(file) => io.write_stdout(report.describe_file(row_file.open(file.path())))
   }
@@ -175,71 +175,17 @@ fn pack_file(csv: Path, file: Path, options: Pack) {
   if prints_report { io.write_stdout(report.describe_plan(planned)) }
 }
 
-fn update_row(file: Path, row: Size, changes: [Text]) {
+fn update_row(file: Path, row: Size, given: [Text]) {
   var packed = row_file.open_to_update(file)
   if packed.header.format.keeps_text {
-    packed.update_as_written(row, parse_as_written(changes, packed.header.fields))
+    packed.update_as_written(row, changes.parse_keeping_text(given, packed.header.fields))
   } else {
-    packed.update(row, parse_changes(changes, packed.header.fields))
+    packed.update(row, changes.parse(given, packed.header.fields))
   }
 
   if packed.size() > packed.header.plain_bytes {
     Log.line("narrow: {system.unquoted_line(report.outgrown)}")
   }
-}
-
-fn parse_changes(changes: [Text], fields: [Field]) -> Map<Size, Int?> {
-  var parsed = Map<Size, Int?>()
-  for change in changes {
-    (name, some(text)) = change.cut_last('=')
-      else fail Refused { message: "expected FIELD=VALUE, but found \"{change}\"" }
-
-    index = fields.find_where(field => field.name == name)
-      else fail Refused { message: "there's no field named \"{name}\"" }
-
-    if parsed.has(index) { fail Refused { message: "{name} is given twice" } }
-    parsed[index] = if text.is_empty() {
-      none
-    } else {
-      fields[index].notation.read(text) catch reason {
-        fail Refused { message: "{name}: \"{text}\" {reason.message}" }
-      }
-    }
-  }
-
-  parsed
-}
-
-fn parse_as_written(changes: [Text], fields: [Field]) -> Map<Size, List<u8>> {
-  var parsed = Map<Size, List<u8>>()
-  for change in changes {
-    // An argument comes with escapes for any bytes that aren't UTF-8.
-    typed = system.raw_name_bytes(change)
-    index = longest_name_in(typed, fields) else {
-      (start, rest) = change.cut('=')
-      if rest is none {
-        fail Refused { message: "expected FIELD=VALUE, but found \"{change}\"" }
-      }
-
-      fail Refused { message: "there's no field named \"{start}\"" }
-    }
-
-    name = fields[index].name
-    if parsed.has(index) { fail Refused { message: "{name} is given twice" } }
-    value = typed[name.size + 1..]
-    texts.check(value) catch flaw { fail Refused { message: "{name}: {flaw.message}" } }
-    parsed[index] = copy value
-  }
-
-  parsed
-}
-
-// Returns the field whose name is the longest that begins the change and is followed by `=`.
-fn longest_name_in(change: [u8], fields: [Field]) -> Size? {
-  List<Size>
-    .filled_by(fields.size, index => index)
-    .filter(index => change.starts_with("{fields[index].name}="))
-    .max_by(index => fields[index].name.size)
 }
 
 fn unpack_file(file: Path, out: Path?, missing: MissingWord) {
@@ -255,6 +201,7 @@ fn complain(exit_code: u8, message: Str) -> u8 {
 fn run_and_report(command: Command) -> u8 {
   run(command) catch failure {
     return match failure {
+      BadChange(bad) => complain(1, bad.message)
       BadInput(bad) => complain(1, "line {bad.line}: {bad.message}")
       BadMissingWord(_) => {
         rule = "UTF-8 of up to {missing_word.max_bytes} bytes"

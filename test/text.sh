@@ -40,6 +40,17 @@ odd=$(printf '\364\217\273\277')
 "$PROGRAM" set labels.rows 0 "store=$odd"
 [ "$(row labels.rows 0 | cut -d , -f 3)" = "$odd" ]
 
+# A field's name may have such a character too, but `set` finds it only in a file with text.
+printf 'a%s\n1\n' "$odd" > odd.csv
+"$PROGRAM" pack --text -q odd.csv odd.rows
+"$PROGRAM" set odd.rows 0 "a$odd=2"
+[ "$(row odd.rows 0)" = 2 ]
+"$PROGRAM" pack -q odd.csv odd.rows
+code=0
+"$PROGRAM" set odd.rows 0 "a$odd=2" 2> error || code=$?
+[ $code -eq 1 ]
+grep -q 'no field named' error
+
 # The sample has only half of these.
 { echo order; seq -f 'ORD-%07.0f' 5000000; } > orders.csv
 "$PROGRAM" pack --text orders.csv orders.rows
