@@ -2,7 +2,7 @@ stet 55 sha384:26ddffcae810c9e652173bd82c143449b901fbec22662ef3d37be99e9c436ea6b
 
 // All that this program may access. If its code needs more, stet check says what to add.
 limits src/main.stet
-  // `args` covers only what std/cli took as a file, and src/messages.stet has to look at every file
+  // `args` covers only what std/cli took as a file, and src/outputs.stet has to look at every file
   // that a wrong command line names.
   may read anything
   may edit args

@@ -8,8 +8,8 @@ import ./changes { BadChange }
 import ./header { Damaged, Header }
 import ./journal
 import ./locks
-import ./messages { Silence, is_redirected_to }
 import ./missing_word { MissingWord }
+import ./outputs { Clash, UserFiles }
 import ./pack { OtherData }
 import ./printing
 import ./report
@@ -70,7 +70,6 @@ claim never uses files except [
   io.save_or_print,
 ]
 
-data Refused { message: Text }
 data BadMissingWord {}
 
 // The file that the command reads.
@@ -122,25 +121,19 @@ fn Command.is_malformed(self) -> Bool {
   self is :set(_, _, given) and not given.all(changes.is_well_formed)
 }
 
-// Whether a message on the stream would land in one of the user's files.
-fn Command.would_spoil(self, stream: Path) -> Bool {
-  is_redirected_to(stream, @input())
-    or (@output() is some(file) and is_redirected_to(stream, file))
-    or (@is_malformed() and messages.is_named_by_argument(stream))
+fn Command.user_files(self) -> UserFiles {
+  UserFiles.of_command(@input(), @output(), @is_malformed())
 }
 
-fn run(command: Command) {
+fn run(command: Command, user_files: UserFiles) {
   missing = command.missing_word()
-  if command.prints() and is_redirected_to("/dev/stdout", command.input()) {
-    fail Refused { message: "standard output is the file that's being read" }
-  }
-
+  user_files.check_command(command.prints())
   match command {
     :plan(csv, options) => {
       var input = source.open(csv.path())
       io.write_stdout(report.describe_plan(plan(edit input, options.text)))
     }
-    :pack(csv, file, options) => pack_file(csv.path(), file.path(), options)
+    :pack(csv, file, options) => pack_file(csv.path(), file.path(), options, user_files)
     :get(file, row, get) => {
       packed = row_file.open(file.path())
       io.with_stdout(add => printing.write_csv(packed, row, get.count, missing, add))
@@ -157,20 +150,11 @@ fn plan(edit input: Source, keeps_text: Bool) -> Header {
   if keeps_text { survey.plan_keeping_text(edit input) } else { survey.plan(input) }
 }
 
-fn check_distinct(input: Path, output: Path) {
-  if io.is_same_file(input, output) {
-    fail Refused { message: "the output would replace the input" }
-  }
-}
-
-fn pack_file(csv: Path, file: Path, options: Pack) {
-  check_distinct(csv, file)
+fn pack_file(csv: Path, file: Path, options: Pack, user_files: UserFiles) {
   pack.check_replaceable(file)
   var input = source.open(csv)
   planned = plan(edit input, options.text)
-
-  // The file that's replaced may live on under another name.
-  prints_report = not options.quiet and not is_redirected_to("/dev/stdout", file)
+  prints_report = not options.quiet and user_files.allows_report()
   signals.cancel_save(() => pack.save(input, planned, file))
   if prints_report { io.write_stdout(report.describe_plan(planned)) }
 }
@@ -189,7 +173,6 @@ fn update_row(file: Path, row: Size, given: [Text]) {
 }
 
 fn unpack_file(file: Path, out: Path?, missing: MissingWord) {
-  if out is some(path) { check_distinct(file, path) }
   packed = row_file.open(file)
   signals.save_or_print(out, add => printing.write_csv(packed, 0, packed.header.rows, missing, add))
 }
@@ -198,8 +181,8 @@ fn complain(exit_code: u8, message: Str) -> u8 {
   io.report(exit_code, "narrow: {system.unquoted_line(message)}")
 }
 
-fn run_and_report(command: Command) -> u8 {
-  run(command) catch failure {
+fn run_and_report(command: Command, user_files: UserFiles) -> u8 {
+  run(command, user_files) catch failure {
     return match failure {
       BadChange(bad) => complain(1, bad.message)
       BadInput(bad) => complain(1, "line {bad.line}: {bad.message}")
@@ -207,6 +190,7 @@ fn run_and_report(command: Command) -> u8 {
         rule = "UTF-8 of up to {missing_word.max_bytes} bytes"
         complain(2, "--missing has to be {rule}, without a comma, a double quote, CR or LF")
       }
+      Clash(clash) => complain(1, clash.message)
       Damaged(damage) => complain(1, "can't use the file: {damage.reason}")
       DamagedRows(e) => complain(1, "can't use rows {e.first} to {e.last}: they're damaged")
       DamagedText(e) => complain(1, "can't use row {e.row}: its text in {e.field} is damaged")
@@ -218,7 +202,6 @@ fn run_and_report(command: Command) -> u8 {
         )
       }
       OtherData(file) => complain(1, "won't replace {file.name}: it isn't a packed file")
-      Refused(refused) => complain(1, refused.message)
       TooManyAdditions(limit) => {
         reason = "updates have added {limit.most.with_commas()} entries and pieces of text"
         complain(1, "{reason}, which is the limit, so unpack the file and pack it again")
@@ -235,9 +218,9 @@ fn run_and_report(command: Command) -> u8 {
 }
 
 // Deals with a command line that's wrong or asks for help.
-fn report_usage(e: cli.Error) -> u8 {
-  if e.reason is :help and messages.is_named_by_argument("/dev/stdout") {
-    return complain(1, "standard output is a file that an argument names")
+fn report_usage(e: cli.Error, user_files: UserFiles) -> u8 {
+  if e.reason is :help {
+    user_files.check_help() catch clash { return complain(1, clash.message) }
   }
 
   // If lost help were left to the runtime, it would complain even where messages are dropped.
@@ -247,16 +230,10 @@ fn report_usage(e: cli.Error) -> u8 {
 
 fn main() -> u8 {
   command = cli.read<Command>("narrow", prints_help: false) catch e {
-    if messages.is_named_by_argument("/dev/stderr") {
-      with Log = Silence {} { return report_usage(e) }
-    }
-
-    return report_usage(e)
+    named = UserFiles.of_arguments()
+    with Log = named.messages() { return report_usage(e, named) }
   }
 
-  if command.would_spoil("/dev/stderr") {
-    with Log = Silence {} { return run_and_report(command) }
-  }
-
-  run_and_report(command)
+  user_files = command.user_files()
+  with Log = user_files.messages() { run_and_report(command, user_files) }
 }
