@@ -101,7 +101,8 @@ test "pack writes a file of the size that it reports" with scenarios {
 }
 
 test "pack -q writes the same file, and prints nothing" with scenarios {
-  with_packed_sales(() => {
+  with_tool(() => {
+    expect run_command("pack sales.csv sales.rows").exit_code == 0
     expect run_command("pack -q sales.csv quiet.rows") == CommandResult {}
     expect read_file_bytes("quiet.rows") == read_file_bytes("sales.rows")
   })
@@ -122,9 +123,11 @@ test "whatever fails, pack leaves the old file or the new one" with scenarios {
   })
 }
 
-fn with_packed_sales(scene: fn()) {
+// Saves the text as NAME.csv, and packs it as NAME.rows.
+fn with_packed(name: Str, text: Str, options: Str = "", scene: fn()) {
   with_tool(() => {
-    expect run_command("pack sales.csv sales.rows").exit_code == 0
+    write_file("{name}.csv", text)
+    expect run_command("pack -q {options} {name}.csv {name}.rows") == CommandResult {}
     scene()
   })
 }
@@ -134,7 +137,7 @@ fn printed_sales(lines: Str) -> CommandResult {
 }
 
 test "get prints rows by number" with scenarios {
-  with_packed_sales(() => {
+  with_packed("sales", sales(), () => {
     expect run_command("get sales.rows 0") == printed_sales("0,2027-01-01,5,0,10.25")
     expect run_command("get sales.rows 7")
       == printed_sales("49007,2027-01-08,70000000001,5000000001,17.75")
@@ -148,7 +151,7 @@ test "get prints rows by number" with scenarios {
 }
 
 test "unpack and report give back what was packed" with scenarios {
-  with_packed_sales(() => {
+  with_packed("sales", sales(), () => {
     expect run_command("unpack sales.rows") == CommandResult { stdout: sales() }
     expect run_command("unpack sales.rows -o again.csv") == CommandResult {}
     expect read_file("again.csv") == sales()
@@ -168,7 +171,7 @@ test "a file with no rows, or odd names, reads back" with scenarios {
 }
 
 test "a file that isn't whole is refused" with scenarios {
-  with_packed_sales(() => {
+  with_packed("sales", sales(), () => {
     expect run_command("get sales.csv 0") == refusal("can't use the file: it isn't a packed file")
     whole = read_file_bytes("sales.rows") else panic("it was packed")
     write_file("sales.rows", whole[..each(10, 100, whole.size - 1)])
@@ -194,7 +197,7 @@ test "a flipped bit in a row is refused" with scenarios {
 }
 
 test "set stores values that fit, that don't and that are missing" with scenarios {
-  with_packed_sales(() => {
+  with_packed("sales", sales(), () => {
     expect run_command("set sales.rows 7 units=3 price=9.5 store= day=2030-01-01")
       == CommandResult {}
     expect run_command("get sales.rows 7") == printed_sales("49007,2030-01-01,,3,9.50")
@@ -263,7 +266,7 @@ test "a file that was packed before fingerprints reads and updates" with scenari
 }
 
 test "report gives the file's real size after a set that was cut short" with scenarios {
-  with_packed_sales(() => {
+  with_packed("sales", sales(), () => {
     var bytes = read_file_bytes("sales.rows") else panic("it was packed")
     sections = sections_of(bytes)
 
@@ -297,7 +300,7 @@ test "report gives the file's real size after a set that was cut short" with sce
 }
 
 test "a set that's refused changes nothing" with scenarios {
-  with_packed_sales(() => {
+  with_packed("sales", sales(), () => {
     before = read_file_bytes("sales.rows")
     for (arguments, message) in [
       ("40 units=1", "there's no row 40: the file has 40 rows, numbered from 0"),
@@ -329,7 +332,7 @@ test "set and report say when updates have outgrown the plain layout" with scena
 }
 
 test "whatever fails, set changes all of its fields or none" with scenarios {
-  with_packed_sales(() => {
+  with_packed("sales", sales(), () => {
     check_all_or_nothing("set sales.rows 7 order=1 units=-1 store=6", reads: ["unpack sales.rows"])
   })
 }
@@ -346,7 +349,7 @@ test "two commands at once act as if one ran after the other" (
   first: Concurrent,
   second: Concurrent,
 ) with scenarios {
-  with_packed_sales(() => {
+  with_packed("sales", sales(), () => {
     check_concurrent(first.arguments, second.arguments, reads: ["unpack sales.rows"])
   })
 }
@@ -354,7 +357,7 @@ test "two commands at once act as if one ran after the other" (
 const waiting = "narrow: waiting for another command to finish with sales.rows\n"
 
 test "a set that has waited a second for a reader says so" with scenarios {
-  with_packed_sales(() => {
+  with_packed("sales", sales(), () => {
     setter = main_host().run_function(() => {
       _in_use = locks.open("sales.rows", :reading)
       started = start_command("set sales.rows 0 units=1")
@@ -368,7 +371,7 @@ test "a set that has waited a second for a reader says so" with scenarios {
 }
 
 test "every command that has waited a second says so once, and goes on waiting" with scenarios {
-  with_packed_sales(() => {
+  with_packed("sales", sales(), () => {
     command = each(
       "get sales.rows 0",
       "set sales.rows 0 units=1",
@@ -407,7 +410,7 @@ fn file_names() -> List<Text> { main_host().run_function(() => io.list_names("."
 
 test "a signal at any moment of a save ends it, with a whole output and no other file"
     with scenarios {
-  with_packed_sales(() => {
+  with_packed("sales", sales(), () => {
     (command, new_output) = each(
       ("pack sales.csv out", read_file_bytes("sales.rows")),
       ("unpack sales.rows -o out", read_file_bytes("sales.csv")),
@@ -450,26 +453,18 @@ const unpacked_labels = """
 
   """
 
-fn with_packed_labels(scene: fn()) {
-  with_tool(() => {
-    write_file("s.csv", labels)
-    expect run_command("pack --text -q s.csv s.rows") == CommandResult {}
-    scene()
-  })
-}
-
 test "with --text, every cell reads back as it was written" with scenarios {
-  with_packed_labels(() => {
-    expect run_command("unpack s.rows") == CommandResult { stdout: unpacked_labels }
+  with_packed("labels", labels, "--text", () => {
+    expect run_command("unpack labels.rows") == CommandResult { stdout: unpacked_labels }
     lines = unpacked_labels.lines()
     for row in 0..4 {
-      expect run_command("get s.rows {row}").stdout == "{lines[0]}\n{lines[row + 1]}\n"
+      expect run_command("get labels.rows {row}").stdout == "{lines[0]}\n{lines[row + 1]}\n"
     }
   })
 }
 
 test "with --text, the report has a line for text, which counts in both totals" with scenarios {
-  with_packed_labels(() => {
+  with_packed("labels", labels, "--text", () => {
     expected = """
       field    offset  bytes  exceptions  stored as
       store         4      1           0  base 0, step 1, and 3 texts
@@ -490,9 +485,10 @@ test "with --text, the report has a line for text, which counts in both totals" 
 
       """
 
-    expect run_command(each("plan --text s.csv", "pack --text s.csv s.rows", "report s.rows"))
-      == CommandResult { stdout: expected }
-    expect read_file_bytes("s.rows")?.size == 1015
+    expect run_command(
+      each("plan --text labels.csv", "pack --text labels.csv labels.rows", "report labels.rows")
+    ) == CommandResult { stdout: expected }
+    expect read_file_bytes("labels.rows")?.size == 1015
   })
 }
 
@@ -509,25 +505,25 @@ test "with --text, bad quoting is refused with its line" with scenarios {
 }
 
 test "damaged text is refused, and rows that don't need it can be read" with scenarios {
-  with_packed_labels(() => {
-    var bytes = read_file_bytes("s.rows") else panic("it was packed")
+  with_packed("labels", labels, "--text", () => {
+    var bytes = read_file_bytes("labels.rows") else panic("it was packed")
     bytes[bytes.find_bytes("08:26") else panic("the text is stored")] ^= 1
-    write_file("s.rows", bytes)
+    write_file("labels.rows", bytes)
     lines = unpacked_labels.lines()
     damaged = refusal("can't use row 1: its text in sold is damaged")
-    expect run_command(each("get s.rows 1", "unpack s.rows"))
+    expect run_command(each("get labels.rows 1", "unpack labels.rows"))
       == CommandResult { ..damaged, stdout: "{lines[0]}\n" }
-    expect run_command("get s.rows 0").stdout == "{lines[0]}\n{lines[1]}\n"
+    expect run_command("get labels.rows 0").stdout == "{lines[0]}\n{lines[1]}\n"
   })
 }
 
 test "in a file with text, set takes any value literally" with scenarios {
-  with_packed_labels(() => {
+  with_packed("labels", labels, "--text", () => {
     expect run_command(
-      `set s.rows 1 store=WI_3 barcode= units=3.0 price=19.990 'note="size=L, red"'`
+      `set labels.rows 1 store=WI_3 barcode= units=3.0 price=19.990 'note="size=L, red"'`
     ) == CommandResult {}
 
-    expect run_command("get s.rows 0 -n 3").stdout == """
+    expect run_command("get labels.rows 0 -n 3").stdout == """
       store,barcode,sold,units,price,note
       CA_1,007,2027-01-07,3,19.9,"Tea, green"
       WI_3,,2027-01-07 08:26:00,3.0,19.990,"\"\"size=L, red"\"\"
@@ -536,18 +532,19 @@ test "in a file with text, set takes any value literally" with scenarios {
       """
 
     // Those take five pieces and four entries, of 9 bytes each.
-    report = run_command("report s.rows").stdout
+    report = run_command("report labels.rows").stdout
     expect report.contains("text            185 bytes  with 45 added by updates\n")
     expect report.contains("4 x 9, with 4 added by updates")
       and report.contains("overhead        843")
-    expect report.contains("total         1,096 bytes") and read_file_bytes("s.rows")?.size == 1096
+    expect report.contains("total         1,096 bytes")
+      and read_file_bytes("labels.rows")?.size == 1096
   })
 }
 
 test "in a file with text, a set that's refused names the field and changes nothing"
     with scenarios {
-  with_packed_labels(() => {
-    before = read_file_bytes("s.rows")
+  with_packed("labels", labels, "--text", () => {
+    before = read_file_bytes("labels.rows")
     for (arguments, message) in [
       ("0 store=new note={"é".repeat(500)}x", "note: the value is longer than 1,000 bytes"),
       ("0 store=new 'note=a\nb'", "note: the value contains a CR or an LF"),
@@ -556,10 +553,10 @@ test "in a file with text, a set that's refused names the field and changes noth
       ("0 store=new note", "expected FIELD=VALUE, but found \"note\""),
       ("4 store=new", "there's no row 4: the file has 4 rows, numbered from 0"),
     ] {
-      expect run_command("set s.rows {arguments}") == refusal(message)
+      expect run_command("set labels.rows {arguments}") == refusal(message)
     }
 
-    expect read_file_bytes("s.rows") == before
+    expect read_file_bytes("labels.rows") == before
   })
 }
 
@@ -573,37 +570,28 @@ test "the name that's set is the longest that's followed by an equals sign" with
 }
 
 test "whatever fails, set changes all of its texts or none" with scenarios {
-  with_packed_labels(() => {
+  with_packed("labels", labels, "--text", () => {
     long = "x".repeat(1000)
-    check_all_or_nothing("set s.rows 1 store=TX_2 units=5 note={long} sold=new", reads: [
-      "unpack s.rows",
+    check_all_or_nothing("set labels.rows 1 store=TX_2 units=5 note={long} sold=new", reads: [
+      "unpack labels.rows",
     ])
   })
 }
 
 table WithText  | arguments: Str {
-  set_one       | "set s.rows 1 store=one note=same"
-  set_same_row  | "set s.rows 1 store=two units=same"
-  set_other_row | "set s.rows 2 store=three note=same"
-  get           | "get s.rows 1 -n 2"
-  pack          | "pack --text s.csv s.rows"
+  set_one       | "set labels.rows 1 store=one note=same"
+  set_same_row  | "set labels.rows 1 store=two units=same"
+  set_other_row | "set labels.rows 2 store=three note=same"
+  get           | "get labels.rows 1 -n 2"
+  pack          | "pack --text labels.csv labels.rows"
 }
 
 test "two commands at once on a file with text act as if one ran after the other" (
   first: WithText,
   second: WithText,
 ) with scenarios {
-  with_packed_labels(() => {
-    check_concurrent(first.arguments, second.arguments, reads: ["unpack s.rows"])
-  })
-}
-
-// Packs the text as m.rows.
-fn with_packed(text: Str, options: Str = "", scene: fn()) {
-  with_tool(() => {
-    write_file("m.csv", text)
-    expect run_command("pack -q {options} m.csv m.rows") == CommandResult {}
-    scene()
+  with_packed("labels", labels, "--text", () => {
+    check_concurrent(first.arguments, second.arguments, reads: ["unpack labels.rows"])
   })
 }
 
@@ -611,7 +599,7 @@ const gaps = "day,units,price\n2027-01-07,,19.9\n,0,\n,,\n2027-01-09,-2,4.25\n"
 
 test "unpack prints or saves the word in every kind of field, and doesn't remember it"
     with scenarios {
-  with_packed(gaps, () => {
+  with_packed("m", gaps, () => {
     before = read_file_bytes("m.rows")
     option = each("--missing=-999", "--missing -999")
     expected =
@@ -624,7 +612,7 @@ test "unpack prints or saves the word in every kind of field, and doesn't rememb
 }
 
 test "get prints the word, even for a value that set made missing" with scenarios {
-  with_packed(gaps, each("", "--text"), () => {
+  with_packed("m", gaps, each("", "--text"), () => {
     expect run_command("set m.rows 3 units=") == CommandResult {}
     expect run_command("get m.rows 2 -n 2 --missing NA")
       == CommandResult { stdout: "day,units,price\nNA,NA,NA\n2027-01-09,NA,4.25\n" }
@@ -632,7 +620,7 @@ test "get prints the word, even for a value that set made missing" with scenario
 }
 
 test "an empty word is the same as no --missing" with scenarios {
-  with_packed(gaps, () => {
+  with_packed("m", gaps, () => {
     option = each("", "--missing ''", "--missing=")
     expect run_command("get m.rows 1 {option}")
       == CommandResult { stdout: "day,units,price\n,0,\n" }
@@ -640,7 +628,7 @@ test "an empty word is the same as no --missing" with scenarios {
 }
 
 test "--missing leaves the commas inside a text alone" with scenarios {
-  with_packed("store,note,units\nCA_1,\"Tea,, green\",\n\"\",007,3\n", "--text", () => {
+  with_packed("m", "store,note,units\nCA_1,\"Tea,, green\",\n\"\",007,3\n", "--text", () => {
     expect run_command(`unpack m.rows --missing '\N'`)
       == CommandResult { stdout: "store,note,units\nCA_1,\"Tea,, green\",\\N\n\\N,007,3\n" }
   })
@@ -648,7 +636,7 @@ test "--missing leaves the commas inside a text alone" with scenarios {
 
 test "any word fills the blank lines of one field as it was typed, but not its blank name"
     with scenarios {
-  with_packed("\"\"\n\n1\n\n", each("", "--text"), () => {
+  with_packed("m", "\"\"\n\n1\n\n", each("", "--text"), () => {
     for word in ["NA", " ", "-", "--", "-inf", "--help", "=a=", "é".repeat(16)] {
       for option in ["--missing '{word}'", "'--missing={word}'"] {
         expect run_command("unpack {option} m.rows")
@@ -659,7 +647,7 @@ test "any word fills the blank lines of one field as it was typed, but not its b
 }
 
 test "a value that would be printed just like the word is printed in quotes" with scenarios {
-  with_packed(gaps, () => {
+  with_packed("m", gaps, () => {
     for (word, line) in [
       ("2027-01-07", `"2027-01-07",2027-01-07,19.90`),
       ("19.90", `2027-01-07,19.90,"19.90"`),
@@ -673,14 +661,14 @@ test "a value that would be printed just like the word is printed in quotes" wit
 }
 
 test "a value that equals the word but is spelled otherwise is printed bare" with scenarios {
-  with_packed("units,price\n-999,-999\n,0.25\n", () => {
+  with_packed("m", "units,price\n-999,-999\n,0.25\n", () => {
     expect run_command("unpack m.rows --missing=-999")
       == CommandResult { stdout: "units,price\n\"-999\",-999.00\n-999,0.25\n" }
   })
 }
 
 test "a text that's the word is printed in quotes, whether it was packed or set" with scenarios {
-  with_packed("a,b,c,d\nNA,,na,1\n", "--text", () => {
+  with_packed("m", "a,b,c,d\nNA,,na,1\n", "--text", () => {
     expect run_command("set m.rows 0 d=NA").exit_code == 0
     expect run_command("unpack m.rows --missing NA")
       == CommandResult { stdout: "a,b,c,d\n\"NA\",NA,na,\"NA\"\n" }
@@ -697,7 +685,7 @@ test "--missing works on a file that was packed before checksums" with scenarios
 }
 
 test "a wrong word is a wrong option, and nothing is printed or saved" with scenarios {
-  with_packed(gaps, () => {
+  with_packed("m", gaps, () => {
     rule = "UTF-8 of up to 32 bytes, without a comma, a double quote, CR or LF"
     names = file_names()
     command = each("get m.rows 0", "unpack m.rows", "unpack m.rows -o out.csv")
@@ -711,7 +699,7 @@ test "a wrong word is a wrong option, and nothing is printed or saved" with scen
 }
 
 test "only get and unpack take --missing, and their help has it" with scenarios {
-  with_packed(gaps, () => {
+  with_packed("m", gaps, () => {
     for command in ["plan m.csv", "pack m.csv m.rows", "set m.rows 0 units=", "report m.rows"] {
       refused = run_command("{command} --missing NA")
       expect refused.exit_code == 2 and refused.stdout == ""
@@ -852,7 +840,7 @@ test "the report gives a base below zero, and a step with decimal places" with s
 }
 
 test "without --text, the name that's set ends at the last equals sign" with scenarios {
-  with_packed(odd_name, () => {
+  with_packed("m", odd_name, () => {
     expect run_command("set m.rows 2 a=b=9 units=") == CommandResult {}
     expect run_command("unpack m.rows --missing=-999") == CommandResult {
       stdout: """
@@ -870,7 +858,7 @@ test "without --text, the name that's set ends at the last equals sign" with sce
 
 test "get prints nothing if the rows run past the end, and names the first that isn't there"
     with scenarios {
-  with_packed(odd_name, () => {
+  with_packed("m", odd_name, () => {
     expect run_command("get m.rows 2 -n 2")
       == refusal("there's no row 3: the file has 3 rows, numbered from 0")
   })
@@ -879,7 +867,7 @@ test "get prints nothing if the rows run past the end, and names the first that 
 const stores = "store,units\nCA_1,3\nTX_2,NA\nCA_1,\n"
 
 test "the report gives a base and step even for a field of labels" with scenarios {
-  with_packed(odd_name, () => {
+  with_packed("m", odd_name, () => {
     write_file("stores.csv", stores)
     expect run_command("pack --text stores.csv m.rows") == CommandResult {
       stdout: """
@@ -902,13 +890,13 @@ test "the report gives a base and step even for a field of labels" with scenario
 }
 
 test "with --text, a name that no field has ends at the first equals sign" with scenarios {
-  with_packed(stores, "--text", () => {
+  with_packed("m", stores, "--text", () => {
     expect run_command("set m.rows 0 z=x=5") == refusal("there's no field named \"z\"")
   })
 }
 
 test "unpack won't replace a file with text by its own rows" with scenarios {
-  with_packed(stores, "--text", () => {
+  with_packed("m", stores, "--text", () => {
     before = read_file_bytes("m.rows")
     expect run_command("unpack m.rows -o m.rows") == refusal("the output would replace the input")
     expect read_file_bytes("m.rows") == before

@@ -1,3 +1,4 @@
+import arrays
 import codec
 import crc
 import system { FakeDisk }
@@ -36,9 +37,24 @@ fn Cell.value(self) -> Int? {
 
 type Row = [Cell; 3]
 
-fn csv_of(table_rows: [Row]) -> Text {
-  lines = table_rows.map(row => {
-    row.map(cell => cell.value().map(value => "{value}") else "").join(",") + "\n"
+// A cell of a model, which is a list of rows of three cells.
+trait ModelCell { text(self) -> Text }
+
+Cell is ModelCell {
+  fn text(self) -> Text { @value().map(value => "{value}") else "" }
+}
+
+// What the model should print as, with `word` for its missing values.
+fn csv_of<C: ModelCell>(model: [[C; 3]], word: Str = "", quotes_all: Bool = false) -> Text {
+  lines = model.map(row => {
+    cells = row.map(cell => {
+      text = cell.text()
+      if text.is_empty() and not quotes_all { return "{word}" }
+      needs_quotes = quotes_all or text == word or text.has(',') or text.has('"')
+      if needs_quotes { "\"{text.replace("\"", "\"\"")}\"" } else { text }
+    })
+
+    cells.join(",") + "\n"
   })
 
   "a,b,c\n" + lines.join("")
@@ -74,11 +90,12 @@ fn remove_checksums() -> Header {
   unchecked
 }
 
-fn unpacked(word: Str = "") -> Text {
+// Returns the CSV for `count` rows from `first` on, or for all of them.
+fn printed(first: Size = 0, count: Size? = none, word: Str = "") -> Text {
   var text = List<u8>()
-  packed = open("rows")
+  file = open("rows")
   missing = missing_word.parse(word) else panic("the word is allowed")
-  printing.write_csv(packed, 0, packed.header.rows, missing, piece => text.extend(piece))
+  printing.write_csv(file, first, count else file.header.rows, missing, piece => text.extend(piece))
   text.into_text_lossy()
 }
 
@@ -89,7 +106,7 @@ test "every value reads back, together or a row at a time" (
 ) {
   _ = pack_rows(given, is_sampled)
   if is_old { _ = remove_checksums() }
-  expect unpacked() == csv_of(given)
+  expect printed() == csv_of(given)
   packed = open("rows")
   for number, row in given {
     expect packed.read(number, 1).columns.map(cells => cells[0]) == row.map(cell => cell.value())
@@ -100,9 +117,7 @@ test "rows that take several batches are printed in order, from the one that was
   lines = List.filled_by(2 * batch_cells + 20, row => "{if row % 999 == 0 { -row } else { row }}\n")
   _ = pack_text("a\n" + lines.join(""), false)
   if each(false, true) { _ = remove_checksums() }
-  var text = List<u8>()
-  printing.write_csv(open("rows"), 7, lines.size - 10, piece => text.extend(piece))
-  expect text.into_text_lossy() == "a\n" + lines[7..lines.size - 3].join("")
+  expect printed(7, lines.size - 10) == "a\n" + lines[7..lines.size - 3].join("")
 }
 
 // The fraction is the last `places` digits of a number, so it may begin or end with zeros.
@@ -136,7 +151,7 @@ test "decimals and dates read back, however the lines are written" (
   }
 
   _ = pack_text(given, is_sampled)
-  expect unpacked() == expected
+  expect printed() == expected
 }
 
 table NamePiece   | text: Str {
@@ -153,7 +168,7 @@ test "the fields' names survive unpacking and packing again" (drawn: List<List<N
   if names.is_empty() { return }
   line = names.map(name => "\"{name.replace("\"", "\"\"")}\"").join(",")
   expect pack_text("{line}\n", false).fields.map(field => field.name) == names
-  expect pack_text(unpacked(), false).fields.map(field => field.name) == names
+  expect pack_text(printed(), false).fields.map(field => field.name) == names
 }
 
 test "a file is the size that was planned, and no larger than a plain one" (
@@ -178,28 +193,39 @@ test "a file is the size that was planned, and no larger than a plain one" (
   expect size < plain or (size == plain and planned.fields.all(field => field.encoding is :plain))
 }
 
-data Update { row: u8, cells: [Cell?; 3] }
+data Update<C: ModelCell + Copy + Owned> { row: u8, cells: [C?; 3] }
 
 // Using few rows makes updates meet each other's entries.
-fn Update.row_of(self, model: [Row]) -> Size { Int(@row) % min(model.size, 4) }
+fn Update.row_of(self, model: [[C; 3]]) -> Size { Int(@row) % min(model.size, 4) }
 
 // Updates the file, and then the model of it.
-fn Update.apply(self, edit model: [Row]) {
+fn Update.apply(self, edit model: [[C; 3]]) {
   row = @row_of(model)
-  var changes = Map<Size, Int?>()
+  var changes = List<(Size, Text)>()
   for field, change in @cells {
-    if change is some(cell) { changes[field] = cell.value() }
+    if change is some(cell) { changes.push((field, cell.text())) }
   }
 
-  update_row(row, changes)
+  set_cells(row, changes)
   for field, change in @cells {
     if change is some(cell) { model[row][field] = cell }
   }
 }
 
+// In a file that doesn't keep text, each value is its cell's Int, or else is empty.
+fn set_cells(row: Size, changes: [(Size, Text)]) {
+  var file = open_to_update("rows")
+  if file.header.format.keeps_text {
+    return file.update_as_written(row, Map.of(changes, ((field, text)) => (field, copy text.bytes)))
+  }
+
+  file.update(row, Map.of(changes, ((field, text)) => (field, text.to_int())))
+  for (field, text) in changes { expect file.read(row, 1).columns[field] == [text.to_int()] }
+}
+
 test "updates change just their own cells" (
   given: List<Row>,
-  updates: List<Update>,
+  updates: List<Update<Cell>>,
   is_sampled: Bool,
   is_old: Bool,
 ) {
@@ -213,7 +239,7 @@ test "updates change just their own cells" (
       if change is not none { updated_cells.add((update.row_of(model), field)) }
     }
 
-    expect unpacked() == csv_of(model)
+    expect printed() == csv_of(model)
   }
 
   // Updating a cell again never makes the file grow again.
@@ -227,12 +253,6 @@ fn reported_total() -> Int? {
   text = report.describe_file(open("rows"))
   line = try text.lines().first_where(line => line.starts_with("total "))
   (try line.words().get(1)).replace(",", "").to_int()
-}
-
-fn update_row(row: Size, changes: Map<Size, Int?>) {
-  var packed = open_to_update("rows")
-  packed.update(row, changes)
-  for field, value in changes { expect packed.read(row, 1).columns[field] == [value] }
 }
 
 // Places count back from the end of the file, so that small ones are among the rows and entries.
@@ -257,20 +277,18 @@ fn is_refused<E>(command: fn() fails E | io.Error) -> Bool {
 }
 
 // Whatever is printed, of the whole file or of one row, is right. Less than all of it is a refusal.
-fn check_right_or_refused(model: [Row]) { check_lines_or_refused(csv_of(model)) }
-
-fn check_lines_or_refused(whole: Str) {
-  lines = whole.lines().map(line => "{line}\n")
+fn check_right_or_refused<C: ModelCell>(model: [[C; 3]]) {
+  lines = csv_of(model).lines().map(line => "{line}\n")
   row_count = lines.size - 1
   for (first, count) in [(0, row_count)] + List.filled_by(row_count, row => (row, 1)) {
-    var printed = List<u8>()
+    var output = List<u8>()
     expected = lines[0] + lines[1 + first..][..count].join("")
     if is_refused(
-      () => printing.write_csv(open("rows"), first, count, piece => printed.extend(piece))
+      () => printing.write_csv(open("rows"), first, count, piece => output.extend(piece))
     ) {
-      expect expected.bytes.starts_with(printed)
+      expect expected.bytes.starts_with(output)
     } else {
-      expect printed.into_text_lossy() == expected
+      expect output.into_text_lossy() == expected
     }
   }
 }
@@ -278,9 +296,9 @@ fn check_lines_or_refused(whole: Str) {
 test "damage never gives a wrong value, whatever is updated before it or after" (
   first: Row,
   more: List<Row>,
-  earlier: List<Update>,
+  earlier: List<Update<Cell>>,
   damage: Damage,
-  later: List<Update>,
+  later: List<Update<Cell>>,
 ) {
   var model = [first] + more
   _ = pack_rows(model, true)
@@ -299,7 +317,7 @@ test "no byte of a file with both kinds of entry can be damaged into a wrong val
   var model: List<Row> = List.filled_by(5, row => [:small(u8(row)), :missing, :small(7)])
   model[2][0] = :large(1 << 40)
   expect pack_rows(model, false).sections().side_entries == 1
-  Update { row: 1, cells: [none, some(:large(-9)), some(:large(1 << 50))] }.apply(edit model)
+  Update<Cell> { row: 1, cells: [none, some(:large(-9)), some(:large(1 << 50))] }.apply(edit model)
   expect open("rows").additions.size == 2
   sound = io.read("rows")
   for back in 0..u16(sound.size) {
@@ -354,15 +372,15 @@ test "damage costs just the rows that are named, and updates of the others leave
 
   io.open_to_write("rows").write_at(at, List.filled(size, u8(0)))
   check_damaged_rows(lines, first, last)
-  expect unpacked() fails DamagedRows { .. }
+  expect printed() fails DamagedRows { .. }
 
   before = io.read("rows")
-  expect update_row(each(first, last), Map.of_pairs([(0, some(1))])) fails DamagedRows { .. }
+  expect set_cells(each(first, last), [(0, "1")]) fails DamagedRows { .. }
   expect io.read("rows") == before
 
   // Rows 20 and 105 have entries already.
   for row in [19, 20, 105, 106] {
-    update_row(row, Map.of_pairs([(0, some(-7))]))
+    set_cells(row, [(0, "-7")])
     lines[row] = "-7{",1".repeat(99)}\n"
   }
 
@@ -374,16 +392,16 @@ test "a power loss during an update isn't damage, and losing the slot too can't 
   lines = pack_ten_blocks()
   slot = open("rows").header.sections().slot
   Disk.power_loss_after = each(0..12)
-  update_row(105, Map.of_pairs([(0, some(-7)), (99, some(-9000))])) catch io.Error(_) {}
+  set_cells(105, [(0, "-7"), (99, "-9000")]) catch io.Error(_) {}
   Disk.restart(each(0..4))
 
   line = line_of(open("rows"), 105)
   whole_lines = [copy lines[105], "-7{",1".repeat(98)},-9000\n"]
   expect whole_lines.has(line)
   if each(false, true) {
-    update_row(106, Map.of_pairs([(1, some(-9000))]))
+    set_cells(106, [(1, "-9000")])
     expect line_of(open("rows"), 105) == line
-    _ = unpacked()
+    _ = printed()
   } else {
     io.open_to_write("rows").write_at(slot.at, List.filled(slot.size, u8(0)))
     without_slot = line_of(open("rows"), 105) catch DamagedRows { first: 105, last: 125 } { return }
@@ -398,7 +416,7 @@ test "damage to a file without checksums is refused or read, without a panic" (
   _ = pack_rows(given, true)
   _ = remove_checksums()
   damage.apply()
-  _ = unpacked() catch header.Damaged(_) { "" }
+  _ = printed() catch header.Damaged(_) { "" }
 }
 
 // Rows 100 and 200 have the side table's two entries.
@@ -420,9 +438,9 @@ test "without checksums, a side table that's out of order is still refused" {
 
 test "without checksums, a file that has lost some or all of an added entry is still refused" {
   end = pack_old_file_with_two_entries().end
-  update_row(5, Map.of_pairs([(0, some(-7))]))
+  set_cells(5, [(0, "-7")])
   io.open_to_write("rows").resize(end + each(0..10))
-  expect unpacked() fails Damaged { .. }
+  expect printed() fails Damaged { .. }
 }
 
 test "an unfinished update that would cut off the rows is refused" {
@@ -431,7 +449,7 @@ test "an unfinished update that would cut off the rows is refused" {
   bytes.store_le64(slot.at + 4, u64(slot.end()))
   bytes.store_le32(slot.at, crc.crc32(0, bytes[slot.at + 4..slot.end()]))
   io.save("rows", bytes)
-  expect unpacked() fails Damaged { .. }
+  expect printed() fails Damaged { .. }
 }
 
 // Does what `cp` would, a moment later: it takes no lock, and writes over the file itself.
@@ -483,13 +501,13 @@ test "whatever is done to an open file, no more rows are printed and no update l
   var packed = open_to_update("rows")
   copy_over(meddled)
 
-  var printed = List<u8>()
-  expect printing.write_csv(packed, 0, given.size, piece => printed.extend(piece)) fails io.Error {
+  var output = List<u8>()
+  expect printing.write_csv(packed, 0, given.size, piece => output.extend(piece)) fails io.Error {
     reason: :changed,
     ..,
   }
 
-  expect printed == "a,b,c\n".bytes
+  expect output == "a,b,c\n".bytes
 
   // Its patches would be for a layout that the file may no longer have.
   changes = Map<Size, Int?>.of_pairs([(0, cell.value())])
@@ -548,9 +566,9 @@ fn file_worked_by_hand(is_checked: Bool) -> List<u8> {
   ])
 }
 
-test "a file in either format goes on reading the same" {
+test "a NARROW01 or NARROW02 file goes on reading the same" {
   io.save("rows", file_worked_by_hand(each(false, true)))
-  expect unpacked() == """
+  expect printed() == """
     a,b,c,d
     0.10,7,-1,1970-01-01
     ,-9,-9176746534830234203,
@@ -559,13 +577,13 @@ test "a file in either format goes on reading the same" {
     """
 }
 
-test "a file in either format can be updated" {
+test "a NARROW01 or NARROW02 file can be updated" {
   io.save("rows", file_worked_by_hand(each(false, true)))
 
   // These reuse an entry of each kind, leave one unused, and add one.
-  update_row(1, Map.of_pairs([(1, some(-10)), (2, some(3)), (0, some(1))]))
-  update_row(2, Map.of_pairs([(0, some(102))]))
-  expect unpacked() == """
+  set_cells(1, [(1, "-10"), (2, "3"), (0, "1")])
+  set_cells(2, [(0, "102")])
+  expect printed() == """
     a,b,c,d
     0.10,7,-1,1970-01-01
     0.01,-10,3,
@@ -578,8 +596,8 @@ test "a block that doesn't match its checksum isn't read or updated" {
   var bytes = file_worked_by_hand(true)
   bytes[each(408, 412, 421, 440, 501)] ^= 1
   io.save("rows", bytes)
-  expect unpacked() fails DamagedRows { first: 0, last: 2 }
-  expect update_row(0, Map.of_pairs([(0, some(5))])) fails DamagedRows { first: 0, last: 2 }
+  expect printed() fails DamagedRows { first: 0, last: 2 }
+  expect set_cells(0, [(0, "5")]) fails DamagedRows { first: 0, last: 2 }
   expect io.read("rows") == bytes
 }
 
@@ -610,29 +628,17 @@ table Lookalike | text: Str {
 type Written = alike(Lookalike) | whole(Int) | tenths(u8) | label(u8) | long(u8) | other(Text)
 type WrittenRow = [Written; 3]
 
-fn Written.text(self) -> Text {
-  match self {
-    :alike(cell) => cell.text
-    :whole(number) => "{number}"
-    :tenths(number) => "{number / 10}.{number % 10}"
-    :label(number) => "S{number}"
-    :long(number) => "{number}".pad_end(1000, '=')
-    :other(text) => text.replace("\r", "").replace("\n", "").first_bytes(1000)
+Written is ModelCell {
+  fn text(self) -> Text {
+    match self {
+      :alike(cell) => cell.text
+      :whole(number) => "{number}"
+      :tenths(number) => "{number / 10}.{number % 10}"
+      :label(number) => "S{number}"
+      :long(number) => "{number}".pad_end(1000, '=')
+      :other(text) => text.replace("\r", "").replace("\n", "").first_bytes(1000)
+    }
   }
-}
-
-fn written_csv(table_rows: [WrittenRow], quotes_all: Bool = false) -> Text {
-  lines = table_rows.map(row => {
-    cells = row.map(cell => {
-      text = cell.text()
-      needs_quotes = quotes_all or text.has(',') or text.has('"')
-      if needs_quotes { "\"{text.replace("\"", "\"\"")}\"" } else { text }
-    })
-
-    cells.join(",") + "\n"
-  })
-
-  "a,b,c\n" + lines.join("")
 }
 
 // The texts that a small sample misses are either given codes or left as rare ones.
@@ -656,20 +662,14 @@ fn pack_as_written(text: Str, sampling: Sampling) -> Header {
   planned
 }
 
-fn printed_rows(first: Size, count: Size) -> Text {
-  var text = List<u8>()
-  printing.write_csv(open("rows"), first, count, piece => text.extend(piece))
-  text.into_text_lossy()
-}
-
 test "cells that are kept as written read back, from a file no larger than a plain one" (
   given: List<WrittenRow>,
   quotes_all: Bool,
   sampling: Sampling,
 ) {
-  planned = pack_as_written(written_csv(given, quotes_all), sampling)
-  expect unpacked() == written_csv(given)
-  for number, row in given { expect printed_rows(number, 1) == written_csv([row]) }
+  planned = pack_as_written(csv_of(given, quotes_all: quotes_all), sampling)
+  expect printed() == csv_of(given)
+  for number, row in given { expect printed(number, 1) == csv_of([row]) }
 
   size = io.read("rows").size
   expect reported_total() == size and size <= planned.plain_bytes
@@ -679,8 +679,8 @@ test "every lookalike reads back, whatever style its field has" {
   usual = each(Lookalike.all)
   var given = List<WrittenRow>.filled(30, [:alike(usual), :label(1), :whole(1 << 62)])
   for cell in Lookalike.all { given.push([:alike(cell), :alike(cell), :alike(cell)]) }
-  _ = pack_as_written(written_csv(given), :whole)
-  expect unpacked() == written_csv(given)
+  _ = pack_as_written(csv_of(given), :whole)
+  expect printed() == csv_of(given)
 }
 
 test "numbers stay narrow among texts, and late labels have codes like any others" {
@@ -698,50 +698,36 @@ test "numbers stay narrow among texts, and late labels have codes like any other
     field => (field.encoding.width().bytes, field.exceptions, field.texts?.count else 0)
   ) == [(2, 0, 1), (2, 0, 0), (1, 0, 101), (1, 0, 7)]
   pack.save(input, planned, "rows")
-  expect unpacked() == text
-}
-
-data Rewrite { row: u8, cells: [Written?; 3] }
-
-// Updates the file, and then the model of it.
-fn Rewrite.apply(self, edit model: [WrittenRow]) {
-  row = Int(@row) % min(model.size, 4)
-  var changes = Map<Size, List<u8>>(), packed = open_to_update("rows")
-  for field, change in @cells {
-    if change is some(cell) { changes[field] = cell.text().into_bytes() }
-  }
-
-  packed.update_as_written(row, changes)
-  for field, change in @cells {
-    if change is some(cell) { model[row][field] = cell }
-  }
+  expect printed() == text
 }
 
 test "cells read back as they were set, and setting them again takes no more space" (
   first: WrittenRow,
   more: List<WrittenRow>,
-  rewrites: List<Rewrite>,
+  updates: List<Update<Written>>,
   sampling: Sampling,
 ) {
   var model = [first] + more
-  _ = pack_as_written(written_csv(model), sampling)
-  for rewrite in rewrites {
-    rewrite.apply(edit model)
-    expect unpacked() == written_csv(model)
+  _ = pack_as_written(csv_of(model), sampling)
+  for update in updates {
+    update.apply(edit model)
+    expect printed() == csv_of(model)
   }
 
   size = io.read("rows").size
   expect reported_total() == size
-  for rewrite in rewrites { rewrite.apply(edit model) }
-  expect io.read("rows").size == size and unpacked() == written_csv(model)
+  for update in updates { update.apply(edit model) }
+  expect io.read("rows").size == size and printed() == csv_of(model)
 }
 
 test "setting a label that the field was packed with takes no space" {
   var model = List<WrittenRow>.filled_by(200, row => [:label(u8(row)), :whole(row), :label(1)])
-  size = pack_as_written(written_csv(model), :whole).sections().end
+  size = pack_as_written(csv_of(model), :whole).sections().end
   for label in 0..u8(200) {
-    Rewrite { row: 0, cells: [some(:label(label)), some(:whole(7)), none] }.apply(edit model)
-    expect printed_rows(0, 1) == written_csv(model[..1])
+    Update<Written> { row: 0, cells: [some(:label(label)), some(:whole(7)), none] }.apply(
+      edit model
+    )
+    expect printed(0, 1) == csv_of(model[..1])
   }
 
   expect io.read("rows").size == size
@@ -750,96 +736,96 @@ test "setting a label that the field was packed with takes no space" {
 test "damage never gives a wrong text, whatever is set before it or after" (
   first: WrittenRow,
   more: List<WrittenRow>,
-  earlier: List<Rewrite>,
+  earlier: List<Update<Written>>,
   damage: Damage,
-  later: List<Rewrite>,
+  later: List<Update<Written>>,
 ) {
   var model = [first] + more
-  _ = pack_as_written(written_csv(model), :with_rare)
-  for rewrite in earlier { rewrite.apply(edit model) }
+  _ = pack_as_written(csv_of(model), :with_rare)
+  for update in earlier { update.apply(edit model) }
   damage.apply()
-  check_lines_or_refused(written_csv(model))
-  for rewrite in later {
+  check_right_or_refused(model)
+  for update in later {
     before = io.read("rows")
-    if is_refused(() => rewrite.apply(edit model)) { expect io.read("rows") == before }
+    if is_refused(() => update.apply(edit model)) { expect io.read("rows") == before }
   }
 
-  check_lines_or_refused(written_csv(model))
+  check_right_or_refused(model)
 }
 
 fn set_first_field(row: u8, text: Str, edit model: [WrittenRow]) {
-  Rewrite { row, cells: [some(:other(text)), none, none] }.apply(edit model)
+  Update<Written> { row, cells: [some(:other(text)), none, none] }.apply(edit model)
 }
 
 test "no byte of a file with both kinds of text can be damaged into a wrong one" {
   var model = List<WrittenRow>.filled_by(3, row => [:label(u8(row)), :whole(row), :alike(:comma)])
-  _ = pack_as_written(written_csv(model), :whole)
+  _ = pack_as_written(csv_of(model), :whole)
   set_first_field(1, "a text of three pieces", edit model)
   sound = io.read("rows")
   for back in 0..u16(sound.size) {
     for damage in [Damage.flip(back, 0x01), :flip(back, 0x80), :zero(back, 16)] {
       io.save("rows", sound)
       damage.apply()
-      check_lines_or_refused(written_csv(model))
+      check_right_or_refused(model)
     }
   }
 }
 
 test "a text that's added where another was lost isn't taken for it" {
   var model = List<WrittenRow>.filled(2, [:label(1), :label(2), :label(3)])
-  _ = pack_as_written(written_csv(model), :whole)
+  _ = pack_as_written(csv_of(model), :whole)
 
   // The second update uses the first one's entry, so cutting off its text leaves the block sound.
   set_first_field(0, "one", edit model)
   size = io.read("rows").size
   set_first_field(0, "two", edit model)
   io.open_to_write("rows").resize(size)
-  expect printed_rows(0, 1) fails DamagedText { row: 0, field: "a" }
+  expect printed(0, 1) fails DamagedText { row: 0, field: "a" }
 
   set_first_field(1, "six", edit model)
-  expect printed_rows(0, 1) fails DamagedText { row: 0, field: "a" }
-  expect printed_rows(1, 1) == written_csv(model[1..])
+  expect printed(0, 1) fails DamagedText { row: 0, field: "a" }
+  expect printed(1, 1) == csv_of(model[1..])
 
   set_first_field(0, "two", edit model)
-  expect unpacked() == written_csv(model)
+  expect printed() == csv_of(model)
 }
 
 test "a set that meets damage adds no text" {
   var model = List<WrittenRow>.filled(2, [:label(1), :label(2), :label(3)])
-  planned = pack_as_written(written_csv(model), :whole)
+  planned = pack_as_written(csv_of(model), :whole)
   var bytes = io.read("rows")
   bytes[each(planned.sections().text_tables[1].at, planned.sections().rows_at)] ^= 1
   io.save("rows", bytes)
-  rewrite = Rewrite { row: 1, cells: [some(:label(8)), some(:label(9)), none] }
-  expect is_refused(() => rewrite.apply(edit model)) and io.read("rows") == bytes
+  update = Update<Written> { row: 1, cells: [some(:label(8)), some(:label(9)), none] }
+  expect is_refused(() => update.apply(edit model)) and io.read("rows") == bytes
 }
 
 test "a power loss while a text is set isn't damage, and can't confuse it with the next" {
   given = List<WrittenRow>.filled(2, [:label(1), :label(2), :label(3)])
-  _ = pack_as_written(written_csv(given), :whole)
-  rewrite = Rewrite { row: 0, cells: [some(:long(1)), some(:whole(5)), some(:label(9))] }
+  _ = pack_as_written(csv_of(given), :whole)
+  update = Update<Written> { row: 0, cells: [some(:long(1)), some(:whole(5)), some(:label(9))] }
   var model = given
   Disk.power_loss_after = each(0..18)
-  rewrite.apply(edit model) catch io.Error(_) {}
+  update.apply(edit model) catch io.Error(_) {}
   Disk.restart(each(0..4))
 
-  if unpacked() != written_csv(model) { model[0] = [:long(1), :whole(5), :label(9)] }
-  expect unpacked() == written_csv(model) and reported_total() == io.read("rows").size
-  Rewrite { row: 1, cells: [some(:long(each(u8(1), 2))), none, none] }.apply(edit model)
-  expect unpacked() == written_csv(model) and reported_total() == io.read("rows").size
+  if printed() != csv_of(model) { model[0] = [:long(1), :whole(5), :label(9)] }
+  expect printed() == csv_of(model) and reported_total() == io.read("rows").size
+  Update<Written> { row: 1, cells: [some(:long(each(u8(1), 2))), none, none] }.apply(edit model)
+  expect printed() == csv_of(model) and reported_total() == io.read("rows").size
 }
 
 test "rare texts read back from the side table, and set finds them" {
   var model = List<WrittenRow>.filled(300, [:label(100), :whole(1), :whole(2)])
   for row in [50, 120, 250] { model[row] = [:label(u8(row)), :label(u8(row)), :whole(2)] }
-  planned = pack_as_written(written_csv(model), :with_rare)
+  planned = pack_as_written(csv_of(model), :with_rare)
   expect planned.fields.map(field => (field.texts?.rare else 0, field.exceptions))
     == [(3, 3), (3, 3), (0, 0)]
-  expect unpacked() == written_csv(model)
+  expect printed() == csv_of(model)
 
   for label in [u8(50), 120, 250] {
-    Rewrite { row: 0, cells: [some(:label(label)), none, none] }.apply(edit model)
-    expect unpacked() == written_csv(model) and open("rows").added_text_bytes() == 0
+    Update<Written> { row: 0, cells: [some(:label(label)), none, none] }.apply(edit model)
+    expect printed() == csv_of(model) and open("rows").added_text_bytes() == 0
   }
 }
 
@@ -868,9 +854,9 @@ fn text_file_worked_by_hand() -> List<u8> {
   concat([head, checksum, packed_texts, slot, seals, side_table, row_bytes, additions])
 }
 
-test "a file that keeps text goes on reading the same" {
+test "a NARROW03 file goes on reading the same" {
   io.save("rows", text_file_worked_by_hand())
-  expect unpacked() == """
+  expect printed() == """
     a,b
     10.1,2027-01-07
     NA,
@@ -880,19 +866,16 @@ test "a file that keeps text goes on reading the same" {
     """
 }
 
-test "a file with text and no fingerprint can be updated, even beside a damaged text" {
+test "a NARROW03 file can be updated, even beside a damaged text" {
   var bytes = text_file_worked_by_hand()
   bytes[bytes.find_bytes("soon") else panic("the text is stored")] ^= 1
   io.save("rows", bytes)
-  for field, text in ["a,b", "never"] {
-    var packed = open_to_update("rows")
-    packed.update_as_written(3, Map.of_pairs([(field, copy text.bytes)]))
-  }
+  for field, text in ["a,b", "never"] { set_cells(3, [(field, text)]) }
 
-  expect printed_rows(3, 1) == "a,b\n\"a,b\",never\n"
+  expect printed(3, 1) == "a,b\n\"a,b\",never\n"
 }
 
-test "a file with a fingerprint goes on reading the same" {
+test "a NARROW04 or NARROW05 file goes on reading the same" {
   numbers = concat([
     "NARROW04",
     from_hex("""
@@ -922,30 +905,15 @@ test "a file with a fingerprint goes on reading the same" {
   (bytes, text) = each((numbers, "a\n3\n7\n"), (with_text, "a\nx\n7\n"))
   fingerprint = pack_as_written(text, :whole).fingerprint
   io.save("rows", bytes)
-  expect unpacked() == text and open("rows").header.fingerprint == fingerprint
-}
-
-// What `--missing` should print for these cells.
-fn csv_with_word(table_rows: [List<Text>], word: Str) -> Text {
-  lines = table_rows.map(row => {
-    cells = row.map(text => {
-      if text.is_empty() { return "{word}" }
-      needs_quotes = text == word or text.has(',') or text.has('"')
-      if needs_quotes { "\"{text.replace("\"", "\"\"")}\"" } else { text }
-    })
-
-    cells.join(",") + "\n"
-  })
-
-  "a,b,c\n" + lines.join("")
+  expect printed() == text and open("rows").header.fingerprint == fingerprint
 }
 
 // The first row's cells are tried as words too, so that some values look like missing ones.
-fn check_words(cells: [List<Text>]) {
+fn check_words<C: ModelCell>(model: [[C; 3]]) {
   var words: List<Text> = ["NA", "-999"]
-  if cells.first() is some(row) { words.extend(row) }
+  if model.first() is some(row) { words.extend(row.map(cell => cell.text())) }
   for word in words.filter(text => missing_word.parse(text) is not none) {
-    expect unpacked(word) == csv_with_word(cells, word)
+    expect printed(word: word) == csv_of(model, word)
   }
 }
 
@@ -956,16 +924,16 @@ test "just the missing values are printed as the bare word" (
 ) {
   _ = pack_rows(given, is_sampled)
   if is_old { _ = remove_checksums() }
-  check_words(given.map(row => row.map(cell => cell.value().map(value => "{value}") else "")))
+  check_words(given)
 }
 
 test "among texts too, just the missing values are printed as the bare word" (
   given: List<[Written?; 3]>,
   sampling: Sampling,
 ) {
-  cells = given.map(row => row.map(cell => cell?.text() else ""))
-  _ = pack_as_written(csv_with_word(cells, ""), sampling)
-  check_words(cells)
+  model = given.map(row => arrays.map(row, cell => cell else Written.alike(:empty)))
+  _ = pack_as_written(csv_of(model), sampling)
+  check_words(model)
 }
 
 // One of a series of tables, such as each month's sales. Their files have their parts in the same
@@ -996,30 +964,23 @@ fn Edition.pack(self, keeps_text: Bool) -> List<Text> {
 
 fn is_update_refused(row: Size) -> Bool {
   before = io.read("rows")
-  is_refused(() => {
-    var packed = open_to_update("rows")
-    if packed.header.format.keeps_text {
-      packed.update_as_written(row, Map.of_pairs([(0, copy "7".bytes)]))
-    } else {
-      packed.update(row, Map.of_pairs([(0, some(7))]))
-    }
-  }) and io.read("rows") == before
+  is_refused(() => set_cells(row, [(0, "7")])) and io.read("rows") == before
 }
 
 // Each row is printed just as one of the two packs has it, or else is neither printed nor updated.
 fn check_unmixed(joined: [u8], one: [Text], other: [Text]) {
   io.save("rows", joined)
-  var printed = List<u8>()
+  var output = List<u8>()
   _ = is_refused(
-    () => printing.write_csv(open("rows"), 0, edition_rows, piece => printed.extend(piece))
+    () => printing.write_csv(open("rows"), 0, edition_rows, piece => output.extend(piece))
   )
-  for number, line in printed.into_text_lossy().lines() {
+  for number, line in output.into_text_lossy().lines() {
     expect number == 0 or [one[number - 1], other[number - 1]].has("{line}\n")
   }
 
   for row in 0..edition_rows {
     var line = ""
-    if is_refused(() => { line = printed_rows(row, 1).trim_prefix("a,b,c\n") }) {
+    if is_refused(() => { line = printed(row, 1).trim_prefix("a,b,c\n") }) {
       expect is_update_refused(row)
     } else {
       expect line == one[row] or line == other[row]
@@ -1107,12 +1068,12 @@ fn spoil(sound: [u8], sections: Sections, flaws: [Flaw]) {
 test "a damaged text is named before the damaged rows that come after it" {
   sections = pack_three_batches().sections()
   spoil(io.read("rows"), sections, [:in_text(70), :in_row(300)])
-  expect unpacked() fails DamagedText { row: 64, field: "f0" }
+  expect printed() fails DamagedText { row: 64, field: "f0" }
 }
 
 // Returns the first of those rows that the failure names, and whether it's for the row's text.
 fn first_named(first: Size, count: Size) -> (Size, Bool)? {
-  _ = printed_rows(first, count) catch e {
+  _ = printed(first, count) catch e {
     return match e {
       DamagedRows(rows) => (max(rows.first, first), false)
       DamagedText(text) => (text.row, true)
@@ -1153,5 +1114,5 @@ test "without checksums too, the reason that's given is the earliest row's" {
 
   // Row 1 gets a marker without an entry, and row 2 a code that's past its field's table.
   io.open_to_write("rows").write_at(sections.rows_at + 3, [0xff, 0x10])
-  expect unpacked() fails Damaged { reason: "a value isn't in the side table" }
+  expect printed() fails Damaged { reason: "a value isn't in the side table" }
 }
