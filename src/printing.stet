@@ -9,7 +9,7 @@ import ./text_reader { TextReader }
 import ./text_records
 
 // Rows are printed in batches of about this many cells, which fit in a core's cache.
-pub const batch_cells = 1 << 15
+const batch_cells = 1 << 15
 const batches_at_once = 64
 
 // A batch of the longest texts prints as 32 MB or more.
