@@ -1,18 +1,12 @@
 #!/bin/sh
-# Checks that no message or help is written to a file that a command uses.
+# Checks that no rows, report, message or help is written to a file that a command uses.
 set -eu
+. "$(dirname "$0")/helpers.sh"
 
 printf 'a,b\n1,2\n' > f.csv
 printf 'a,b\n1\n' > bad.csv
 "$PROGRAM" pack -q f.csv f.rows
 cp f.rows kept.rows
-
-# Runs a shell command in which `narrow` is the built program, and checks its exit code.
-expect_exit() {
-  code=0
-  sh -c "narrow() { \"\$PROGRAM\" \"\$@\"; }; $2" > out 2> err || code=$?
-  [ $code -eq "$1" ] || { echo "$2: expected exit code $1, but got $code: $(cat err)"; exit 1; }
-}
 
 leaves_rows() {
   expect_exit "$1" "narrow $2 >> f.rows 2>&1"
@@ -24,6 +18,8 @@ leaves_rows 2 'set f.rows x a=1'
 leaves_rows 1 'get f.rows --help'
 leaves_rows 2 'unpak f.rows'
 leaves_rows 1 'pack bad.csv f.rows'
+leaves_rows 2 'unpack f.rows --missing N,A'
+leaves_rows 1 'set f.rows 99 a=1'
 
 # Each way to stop or complain is tried with each name for the file, and each way to redirect to it.
 # `@` stands for the name. The file has to stay as it was, and the exit code has to be the usual one.
@@ -85,3 +81,39 @@ grep -q 'no row 9' log
 expect_exit 0 'narrow pack f.csv f.rows >> f.rows'
 cmp hard kept.rows
 cmp f.rows kept.rows
+
+# Output that's added to the file being read would spoil it.
+printf 'units,price\n3,1.25\n,2.50\n' > in.csv
+"$PROGRAM" pack -q in.csv in.rows
+for kind in csv rows; do cp in.$kind kept.$kind; ln in.$kind hard.$kind; ln -s in.$kind soft.$kind; done
+expect_exit 1 'narrow unpack in.rows >> in.rows'
+expect_text err 'standard output is the file'
+cmp in.rows kept.rows
+
+# That goes for every command that prints, however the file is named or opened, and even if the
+# refusal would go there too.
+for name in in hard soft; do
+  for command in "plan $name.csv" "pack $name.csv new.rows" "get $name.rows 0" "get $name.rows 99" \
+    "unpack $name.rows" "unpack $name.rows -o /dev/stdout" "report $name.rows"; do
+    case $command in *.csv*) file=in.csv ;; *) file=in.rows ;; esac
+    for redirection in ">> $file" "1<> $file" ">> $file 2>&1"; do
+      expect_exit 1 "narrow $command $redirection"
+      cmp in.csv kept.csv
+      cmp in.rows kept.rows
+      [ ! -e new.rows ]
+    done
+  done
+done
+
+# Commands that print nothing go ahead, and their messages stay out of the file too.
+expect_exit 0 'narrow unpack in.rows -o again.csv >> in.rows'
+cmp again.csv in.csv
+expect_exit 0 'narrow pack -q in.csv quiet.rows >> in.csv'
+cmp in.csv kept.csv
+cmp in.rows kept.rows
+expect_exit 0 'narrow set in.rows 0 units=70000 price=70000 >> in.rows 2>&1'
+expect_exit 0 'narrow set in.rows 1 units=70000 price=70000 >> in.rows 2>&1'
+expect_exit 0 'narrow report in.rows'
+expect_text out 'outgrown'
+expect_exit 0 'narrow get in.rows 1'
+expect_text out '70000,70000.00'
