@@ -41,11 +41,12 @@ pub fn Blocks.holding(self, row: Size) -> Size { row / @rows_each }
 // The block's rows are `start(block)..start(block + 1)`.
 pub fn Blocks.start(self, block: Size) -> Size { min(block * @rows_each, @rows) }
 
-// Some whole rows as they're stored. Their entries are sorted, and numbered as in the file.
-pub data Stored { bytes: List<u8>, entries: List<Entry> }
+// Some whole rows as they're stored. Their entries are sorted, and numbered from the file's first
+// cell. `rows.BatchRows` numbers them from its own.
+pub data FileRows { bytes: List<u8>, entries: List<Entry> }
 
 // Adds the entry, or replaces the one that its cell has.
-pub fn Stored.put(edit self, entry: Entry) {
+pub fn FileRows.put(edit self, entry: Entry) {
   index = @entries.partition_point(other => other.cell < entry.cell)
   if @entries.get(index)?.cell == entry.cell {
     @entries[index] = entry
@@ -89,7 +90,7 @@ pub data Sealer {
   field_count: Size,
   sealed: Size = 0,  // how many blocks
   entries_sealed: Size = 0,
-  waiting: Stored = Stored { bytes: [], entries: [] },
+  waiting: FileRows = FileRows { bytes: [], entries: [] },
 }
 
 // Returns the seals of the blocks that these rows complete.

@@ -52,25 +52,25 @@ pub data Field {
   notation: Notation,
   encoding: Encoding,
   exceptions: Size,
-  texts: FieldTexts? = none,
+  text_summary: TextSummary? = none,
 }
   where encoding is not :mixed(_)
-    or (encoding is :mixed(mixed) and mixed.text_count == texts?.usual())
+    or (encoding is :mixed(mixed) and mixed.text_count == text_summary?.usual())
 
 // What a field has if its cells are kept as written: the rest of its style, and the size of its
 // table of texts.
-pub data FieldTexts { least_places: Places, count: Size, rare: Size, text_bytes: Size }
+pub data TextSummary { least_places: Places, count: Size, rare: Size, text_bytes: Size }
   where rare <= count
 
 // Only these can have a code.
-pub fn FieldTexts.usual(self) -> Size { @count - @rare }
+pub fn TextSummary.usual(self) -> Size { @count - @rare }
 
 pub fn Field.style(self) -> Style {
-  Style { notation: @notation, least_places: @texts?.least_places else notation.max_places }
+  Style { notation: @notation, least_places: @text_summary?.least_places else notation.max_places }
 }
 
 pub fn Field.can_hold(self, value: Int) -> Bool {
-  @notation.can_write(value) or (value < texts.first_number and @texts is not none)
+  @notation.can_write(value) or (value < texts.first_number and @text_summary is not none)
 }
 
 // `format` says what the file has, and the optional parts are there just when it calls for them.
@@ -82,7 +82,7 @@ pub data Header {
   fingerprint: u64?,  // of the CSV's lines after its first
 }
   where fields.size > 0,
-    every field in fields { (field.texts is not none) == format.keeps_text },
+    every field in fields { (field.text_summary is not none) == format.keeps_text },
     (fingerprint is not none) == format.has_fingerprint
 
 pub data Damaged { reason: Text }
@@ -104,8 +104,8 @@ pub data Sections {
 
 pub fn Sections.seal_at(self, block: Size) -> Size { @seals_at + block * checksums.seal_bytes }
 
-fn table_size(kept: FieldTexts?) -> Int {
-  if kept is some(given) { text_table.size_for(given.count, given.text_bytes) } else { 0 }
+fn table_size(summary: TextSummary?) -> Int {
+  if summary is some(given) { text_table.size_for(given.count, given.text_bytes) } else { 0 }
 }
 
 // This is none if the file has no checksums.
@@ -123,7 +123,7 @@ pub fn Header.sections(self) -> Sections {
   encoded = @encode()
   seed: u32 = if @format.has_fingerprint { encoded.load_le32(encoded.size - 4) } else { 0 }
   text_tables = place_text_tables(@fields, encoded.size, seed)
-  texts_end = encoded.size + @fields.sum(field => table_size(field.texts))
+  texts_end = encoded.size + @fields.sum(field => table_size(field.text_summary))
 
   // An update may change a code and an entry for each field, and one checksum.
   slot = Slot.new(texts_end, 2 * @fields.size + Int(@format.has_checksums))
@@ -137,9 +137,9 @@ pub fn Header.sections(self) -> Sections {
   // `file_bytes` adds up the same parts of each field, in other groups.
   prove @fields.map(field => field.name).sum(name => field_bytes(name))
     == @fields.sum(field => field_bytes(field.name))
-  prove @fields.sum(field => text_keeping_bytes(field.texts))
-    == @fields.sum(field => summary_bytes(field.texts))
-      + @fields.sum(field => table_size(field.texts))
+  prove @fields.sum(field => text_keeping_bytes(field.text_summary))
+    == @fields.sum(field => summary_bytes(field.text_summary))
+      + @fields.sum(field => table_size(field.text_summary))
   prove slot.size == slot_bytes(@format, @fields.size)
 
   Sections { seed, text_tables, row, entry, slot, seals_at, side_at, side_entries, rows_at, end }
@@ -148,16 +148,16 @@ pub fn Header.sections(self) -> Sections {
 fn place_text_tables(fields: [Field], start: Size, seed: u32) -> List<TextTable> {
   var tables = List<TextTable>(), at = start
   for field in fields {
-    kept = field.texts else break
+    summary = field.text_summary else break
     tables.push(TextTable {
       at,
-      count: kept.count,
-      rare: kept.rare,
-      text_bytes: kept.text_bytes,
+      count: summary.count,
+      rare: summary.rare,
+      text_bytes: summary.text_bytes,
       seed,
     })
 
-    at += table_size(kept)
+    at += table_size(summary)
   }
 
   tables
@@ -175,7 +175,7 @@ pub fn Header.encode(self) -> List<u8> {
       == counts_bytes
         + fingerprint_bytes(@format)
         + @fields[..index].sum(done => field_bytes(done.name))
-        + @fields[..index].sum(done => summary_bytes(done.texts))
+        + @fields[..index].sum(done => summary_bytes(done.text_summary))
         + @fields[..index].sum(done => done.encoding.table_bytes())
 
     field.encode(edit body)
@@ -188,16 +188,16 @@ pub fn Header.encode(self) -> List<u8> {
 
 fn Field.encode(self, edit out: List<u8>) {
   claim out.size
-    == old out.size + field_bytes(@name) + summary_bytes(@texts) + @encoding.table_bytes()
+    == old out.size + field_bytes(@name) + summary_bytes(@text_summary) + @encoding.table_bytes()
 
   cursor.put_length_prefixed(edit out, @name)
   out.push(if @notation is :number(places) { u8(places) } else { date_tag })
   out.put_le_i64(@exceptions)
-  if @texts is some(kept) {
-    out.push(u8(kept.least_places))
-    out.put_le_i64(kept.count)
-    out.put_le_i64(kept.rare)
-    out.put_le_i64(kept.text_bytes)
+  if @text_summary is some(summary) {
+    out.push(u8(summary.least_places))
+    out.put_le_i64(summary.count)
+    out.put_le_i64(summary.rare)
+    out.put_le_i64(summary.text_bytes)
   }
 
   out.push(u8(@encoding.width().bytes))
@@ -247,7 +247,7 @@ pub fn decode(bytes: [u8], file_size: Size) -> Header {
   // The first tests keep the sums in `sections` from overflowing.
   least_row_bytes = header.fields.size
   if header.rows > file_size / least_row_bytes
-      or header.fields.any(field => table_size(field.texts) > file_size)
+      or header.fields.any(field => table_size(field.text_summary) > file_size)
       or header.sections().end > file_size {
     fail cut_short()
   }
@@ -279,19 +279,25 @@ fn read_field(edit input: Cursor, keeps_text: Bool) -> Field {
   }
 
   exceptions = read_size(edit input)
-  kept: FieldTexts? = if keeps_text { read_texts(edit input) } else { none }
-  Field { name, notation, encoding: read_encoding(edit input, kept), exceptions, texts: kept }
+  summary: TextSummary? = if keeps_text { read_text_summary(edit input) } else { none }
+  Field {
+    name,
+    notation,
+    encoding: read_encoding(edit input, summary),
+    exceptions,
+    text_summary: summary,
+  }
 }
 
-fn read_texts(edit input: Cursor) -> FieldTexts {
+fn read_text_summary(edit input: Cursor) -> TextSummary {
   least_places = Places.of(input.u8()) else fail invalid()
   count = read_size(edit input)
   rare = read_size(edit input)
   if rare > count { fail invalid() }
-  FieldTexts { least_places, count, rare, text_bytes: read_size(edit input) }
+  TextSummary { least_places, count, rare, text_bytes: read_size(edit input) }
 }
 
-fn read_encoding(edit input: Cursor, kept: FieldTexts?) -> Encoding {
+fn read_encoding(edit input: Cursor, summary: TextSummary?) -> Encoding {
   width_bytes = input.u8()
   width = Width.all.first_where(each => each.bytes == width_bytes) else fail invalid()
   kind = input.u8()
@@ -302,7 +308,7 @@ fn read_encoding(edit input: Cursor, kept: FieldTexts?) -> Encoding {
     ('R', some(narrow)) => {
       :range(Range { width: narrow, base: first, step: Step.of(second) else fail invalid() })
     }
-    ('M', some(narrow)) if kept is some(given) and given.usual() < capacity(narrow) => {
+    ('M', some(narrow)) if summary is some(given) and given.usual() < capacity(narrow) => {
       range = Range { width: narrow, base: first, step: Step.of(second) else fail invalid() }
       :mixed(Mixed { range, text_count: given.usual() })
     }

@@ -17,7 +17,10 @@ fn decode_file(bytes: [u8], file_size: Size) -> Header {
 
 fn text_header() -> Header {
   var fields = sample_header().fields.map(field => {
-    Field { ..field, texts: FieldTexts { least_places: 1, count: 67, rare: 2, text_bytes: 300 } }
+    Field {
+      ..field,
+      text_summary: TextSummary { least_places: 1, count: 67, rare: 2, text_bytes: 300 },
+    }
   })
 
   range = Range { width: :two, base: -5, step: 5 }
@@ -59,7 +62,7 @@ fn DrawnField.field(self, format: Format) -> Field {
     }
   }
 
-  summary = FieldTexts {
+  summary = TextSummary {
     least_places: 0,
     count: @text_count,
     rare: 0,
@@ -71,7 +74,7 @@ fn DrawnField.field(self, format: Format) -> Field {
     notation: @notation,
     encoding: stored_as,
     exceptions: @exceptions,
-    texts: if format.keeps_text { summary } else { none },
+    text_summary: if format.keeps_text { summary } else { none },
   }
 }
 

@@ -59,7 +59,7 @@ Unpack is cli.Cli { out as "-o --out", missing as "--missing WORD" }
 // A packed file is changed in place only by `RowFile.update`, through its journal. The texts that
 // it needs are added to the end first.
 claim never uses journal.JournaledFile.commit except [row_file.RowFile.update]
-claim never uses journal.JournaledFile.append except [row_file.RowFile.update_as_written]
+claim never uses journal.JournaledFile.append except [row_file.RowFile.update_keeping_text]
 
 claim never uses files except [
   files.read,
@@ -135,8 +135,8 @@ fn run(command: Command, user_files: UserFiles) {
     }
     :pack(csv, file, options) => pack_file(csv.path(), file.path(), options, user_files)
     :get(file, row, get) => {
-      packed = row_file.open(file.path())
-      io.with_stdout(add => printing.write_csv(packed, row, get.count, missing, add))
+      opened = row_file.open(file.path())
+      io.with_stdout(add => printing.write_csv(opened, row, get.count, missing, add))
     }
     :set(file, row, given) => update_row(file.path(), row, given)
     :unpack(file, unpack) => unpack_file(file.path(), unpack.out?.path(), missing)
@@ -160,21 +160,21 @@ fn pack_file(csv: Path, file: Path, options: Pack, user_files: UserFiles) {
 }
 
 fn update_row(file: Path, row: Size, given: [Text]) {
-  var packed = row_file.open_to_update(file)
-  if packed.header.format.keeps_text {
-    packed.update_as_written(row, changes.parse_keeping_text(given, packed.header.fields))
+  var opened = row_file.open_to_update(file)
+  if opened.header.format.keeps_text {
+    opened.update_keeping_text(row, changes.parse_keeping_text(given, opened.header.fields))
   } else {
-    packed.update(row, changes.parse(given, packed.header.fields))
+    opened.update(row, changes.parse(given, opened.header.fields))
   }
 
-  if packed.size() > packed.header.plain_bytes {
+  if opened.size() > opened.header.plain_bytes {
     Log.line("narrow: {system.unquoted_line(report.outgrown)}")
   }
 }
 
 fn unpack_file(file: Path, out: Path?, missing: MissingWord) {
-  packed = row_file.open(file)
-  signals.save_or_print(out, add => printing.write_csv(packed, 0, packed.header.rows, missing, add))
+  opened = row_file.open(file)
+  signals.save_or_print(out, add => printing.write_csv(opened, 0, opened.header.rows, missing, add))
 }
 
 fn complain(exit_code: u8, message: Str) -> u8 {

@@ -5,7 +5,7 @@ import tasks
 import ./checksums { Sealer }
 import ./header { Header, Sections }
 import ./locks
-import ./rows { Packed }
+import ./rows { BatchRows }
 import ./side_table { Entry }
 import ./source { Source }
 
@@ -42,19 +42,19 @@ pub fn save(input: Source, planned: Header, path: Path) {
   _old_file = locks.before_replacing(path)
   file_changes.save_by_writer(path, (edit writer) => {
     writer.add(planned.encode())
-    add_texts(edit writer, input, sections, path)
+    write_text_tables(edit writer, input, sections, path)
     pad_to(edit writer, sections.rows_at, path)
     written = input.fold(
       notations,
       Output { writer: writer.take(), sealer },
       batch => rows.pack(batch, planned.fields, sections.row),
-      (edit output, first_row, take packed) => {
+      (edit output, first_row, take encoded) => {
         stop_if_canceled(path)
-        has_room = output.entries + packed.exceptions.size <= sections.side_entries
-          and first_row + packed.bytes.size / sections.row.size <= planned.rows
+        has_room = output.entries + encoded.entries.size <= sections.side_entries
+          and first_row + encoded.bytes.size / sections.row.size <= planned.rows
 
         if not has_room { fail input.changed() }
-        output.add(packed, first_row * planned.fields.size, sections)
+        output.add(encoded, first_row * planned.fields.size, sections)
       },
     )
 
@@ -80,7 +80,7 @@ pub fn save(input: Source, planned: Header, path: Path) {
   })
 }
 
-fn add_texts(edit writer: Writer, input: Source, sections: Sections, path: Path) {
+fn write_text_tables(edit writer: Writer, input: Source, sections: Sections, path: Path) {
   fields = input.text_fields else return
   for field, each in sections.text_tables {
     if writer.position() != each.at { panic("the texts aren't where they were planned to be") }
@@ -91,16 +91,16 @@ fn add_texts(edit writer: Writer, input: Source, sections: Sections, path: Path)
   }
 }
 
-fn Output.add(edit self, packed: Packed, first_cell: Size, sections: Sections) {
-  @writer.add(packed.bytes)
-  numbered = packed.exceptions.map(entry => Entry { ..entry, cell: first_cell + entry.cell })
+fn Output.add(edit self, encoded: BatchRows, first_cell: Size, sections: Sections) {
+  @writer.add(encoded.bytes)
+  numbered = encoded.entries.map(entry => Entry { ..entry, cell: first_cell + entry.cell })
   seals_at = sections.seal_at(@sealer.sealed)
-  @writer.rewrite(seals_at, @sealer.add(packed.bytes, numbered))
+  @writer.rewrite(seals_at, @sealer.add(encoded.bytes, numbered))
   if numbered.is_empty() { return }
 
   format = sections.entry
   @writer.rewrite(sections.side_at + @entries * format.size(), format.encode(numbered))
-  @entries += packed.exceptions.size
+  @entries += encoded.entries.size
 }
 
 fn pad_to(edit writer: Writer, end: Size, path: Path) {

@@ -1,7 +1,7 @@
 import arrays
 import system { FakeDisk }
 import ./tests/files/helpers {
-  ModelCell, Row, Sampling, Written, csv_of, pack_as_written, pack_rows, pack_text, printed,
+  ModelCell, Row, Sampling, TextCell, csv_of, pack_keeping_text, pack_numbers, pack_rows, printed,
   remove_checksums,
 }
 
@@ -9,7 +9,7 @@ with Fs, Disk, FileInfo, FileControl = FakeDisk.new()
 
 test "rows that take several batches are printed in order, from the one that was asked for" {
   lines = List.filled_by(2 * batch_cells + 20, row => "{if row % 999 == 0 { -row } else { row }}\n")
-  _ = pack_text("a\n" + lines.join(""), false)
+  _ = pack_numbers("a\n" + lines.join(""), false)
   if each(false, true) { _ = remove_checksums() }
   expect printed(7, lines.size - 10) == "a\n" + lines[7..lines.size - 3].join("")
 }
@@ -34,10 +34,10 @@ test "just the missing values are printed as the bare word" (
 }
 
 test "among texts too, just the missing values are printed as the bare word" (
-  given: List<[Written?; 3]>,
+  given: List<[TextCell?; 3]>,
   sampling: Sampling,
 ) {
-  model = given.map(row => arrays.map(row, cell => cell else Written.alike(:empty)))
-  _ = pack_as_written(csv_of(model), sampling)
+  model = given.map(row => arrays.map(row, cell => cell else TextCell.alike(:empty)))
+  _ = pack_keeping_text(csv_of(model), sampling)
   check_words(model)
 }

@@ -9,22 +9,22 @@ pub const outgrown = "updates have outgrown the plain layout, so unpack the file
 pub fn describe_plan(planned: Header) -> Text { describe(planned, 0, 0, planned.sections().end) }
 
 // The total is measured, because an update that was cut short may not have added its entries yet.
-pub fn describe_file(packed: RowFile) -> Text {
-  describe(packed.header, packed.additions.size, packed.added_text_bytes(), packed.size_on_disk())
+pub fn describe_file(file: RowFile) -> Text {
+  describe(file.header, file.additions.size, file.added_text_bytes(), file.size_on_disk())
 }
 
 // `additions` counts the entries that updates have added to the side table.
-fn describe(packed: Header, additions: Size, added_text_bytes: Size, total: Size) -> Text {
-  sections = packed.sections()
+fn describe(file_header: Header, additions: Size, added_text_bytes: Size, total: Size) -> Text {
+  sections = file_header.sections()
   var fields: List<List<Text>> = [["field", "offset", "bytes", "exceptions", "stored as"]]
-  for index, field in packed.fields {
+  for index, field in file_header.fields {
     offset = sections.row.offsets[index]
     width = field.encoding.width().bytes
     fields.push([field.name, "{offset}", "{width}", field.exceptions.with_commas(), method(field)])
   }
 
-  row_bytes = packed.rows * sections.row.size
-  table_bytes = packed.fields.sum(field => field.encoding.table_bytes())
+  row_bytes = file_header.rows * sections.row.size
+  table_bytes = file_header.fields.sum(field => field.encoding.table_bytes())
   entries = sections.side_entries + additions
   side_bytes = entries * sections.entry.size()
   added = if additions > 0 { ", with {additions.with_commas()} added by updates" } else { "" }
@@ -33,13 +33,13 @@ fn describe(packed: Header, additions: Size, added_text_bytes: Size, total: Size
     size_line(
       "rows",
       row_bytes,
-      "{each_of(packed.rows, sections.row.size)}, with {sections.row.padding} of padding",
+      "{each_of(file_header.rows, sections.row.size)}, with {sections.row.padding} of padding",
     ),
     size_line("side table", side_bytes, each_of(entries, sections.entry.size()) + added),
     size_line("code tables", table_bytes),
   ]
 
-  if packed.format.keeps_text {
+  if file_header.format.keeps_text {
     note = if added_text_bytes > 0 {
       "with {added_text_bytes.with_commas()} added by updates"
     } else {
@@ -52,8 +52,8 @@ fn describe(packed: Header, additions: Size, added_text_bytes: Size, total: Size
   sizes += [
     size_line("overhead", total - row_bytes - side_bytes - table_bytes - text_bytes),
     size_line("total", total),
-    size_line("plain layout", packed.plain_bytes),
-    size_line("saved", packed.plain_bytes - total, verdict(packed, total)),
+    size_line("plain layout", file_header.plain_bytes),
+    size_line("saved", file_header.plain_bytes - total, verdict(file_header, total)),
   ]
 
   unicode.format_table(fields, [:left, :right, :right, :right])
@@ -67,10 +67,10 @@ fn size_line(label: Str, bytes: Int, note: Str = "") -> List<Text> {
 
 fn each_of(count: Size, bytes: Size) -> Text { "{count.with_commas()} x {bytes}" }
 
-fn verdict(packed: Header, total: Size) -> Text {
-  if total > packed.plain_bytes { return outgrown }
-  if packed.fields.all(field => field.encoding is :plain) { return "the plain layout is kept" }
-  "{(100.0 * F64(packed.plain_bytes - total) / F64(packed.plain_bytes)).to_fixed(1)}%"
+fn verdict(file_header: Header, total: Size) -> Text {
+  if total > file_header.plain_bytes { return outgrown }
+  if file_header.fields.all(field => field.encoding is :plain) { return "the plain layout is kept" }
+  "{(100.0 * F64(file_header.plain_bytes - total) / F64(file_header.plain_bytes)).to_fixed(1)}%"
 }
 
 fn method(field: Field) -> Text {

@@ -3,12 +3,12 @@ part row_file/blocks, row_file/update, row_file/text_update
 
 import io
 import ./added_texts
-import ./checksums { Blocks, Seal, Stored, seal_bytes }
+import ./checksums { Blocks, Seal, FileRows, seal_bytes }
 import ./header { Damaged, Header, Sections }
 import ./journal { JournaledFile }
 import ./locks
 import ./records { Batch }
-import ./rows { Packed }
+import ./rows { BatchRows }
 import ./side_table { Entry }
 import ./text_reader { TextReader }
 import ./text_table { DamagedBlock }
@@ -38,16 +38,16 @@ pub fn open_to_update(path: Path) -> RowFile { load(locks.open(path, :writing)) 
 
 fn load(take plain_file: io.File) -> RowFile {
   seen = plain_file.stat()
-  packed = read_header(plain_file, seen.size)
-  sections = packed.sections()
+  file_header = read_header(plain_file, seen.size)
+  sections = file_header.sections()
   file = journal.open(plain_file, seen, sections.slot) catch journal.InvalidSlot(_) {
     fail Damaged { reason: "its unfinished update is damaged" }
   }
 
   RowFile {
-    additions: read_additions(file, sections, packed.format.keeps_text),
+    additions: read_additions(file, sections, file_header.format.keeps_text),
     file,
-    header: packed,
+    header: file_header,
     sections,
   }
 }
@@ -111,14 +111,14 @@ pub fn RowFile.check_has_rows(self, first: Size, count: Size) {
 
 pub fn RowFile.read(self, first: Size, count: Size) -> Batch {
   @check_has_rows(first, count)
-  Stored { bytes, entries } = if @header.blocks() is some(blocks) {
+  FileRows { bytes, entries: in_file } = if @header.blocks() is some(blocks) {
     @read_checked(blocks, first, first + count)
   } else {
     @read_unchecked(first, first + count)
   }
 
-  exceptions = entries.map(entry => Entry { ..entry, cell: entry.cell - @first_cell(first) })
-  rows.unpack(Packed { bytes, exceptions }, @header.fields, @sections.row)
+  entries = in_file.map(entry => Entry { ..entry, cell: entry.cell - @first_cell(first) })
+  rows.unpack(BatchRows { bytes, entries }, @header.fields, @sections.row)
 }
 
 // `row_count` is how many rows it will be used for.
@@ -128,7 +128,7 @@ pub fn RowFile.text_reader(self, row_count: Size) -> TextReader {
 
 fn RowFile.first_cell(self, row: Size) -> Size { row * @header.fields.size }
 
-fn RowFile.read_unchecked(self, from: Size, to: Size) -> Stored {
+fn RowFile.read_unchecked(self, from: Size, to: Size) -> FileRows {
   start = @entries_before(@first_cell(from), 0, @sections.side_entries)
   end = @entries_before(@first_cell(to), 0, @sections.side_entries)
   from_side = @read_entries(start, end - start)
@@ -140,7 +140,7 @@ fn RowFile.read_unchecked(self, from: Size, to: Size) -> Stored {
 }
 
 // Returns the rows `from..to`, given their entries in the sorted side table.
-fn RowFile.read_rows(self, from: Size, to: Size, take from_side: List<Entry>) -> Stored {
+fn RowFile.read_rows(self, from: Size, to: Size, take from_side: List<Entry>) -> FileRows {
   var entries = from_side
   for added in @additions[
     @additions_before(@first_cell(from))..@additions_before(@first_cell(to))
@@ -150,7 +150,10 @@ fn RowFile.read_rows(self, from: Size, to: Size, take from_side: List<Entry>) ->
 
   entries.sort_by_int(entry => entry.cell)
   row_size = @sections.row.size
-  Stored { bytes: @file.read(@sections.rows_at + from * row_size, (to - from) * row_size), entries }
+  FileRows {
+    bytes: @file.read(@sections.rows_at + from * row_size, (to - from) * row_size),
+    entries,
+  }
 }
 
 fn RowFile.additions_before(self, cell: Size) -> Size {

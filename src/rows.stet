@@ -35,12 +35,13 @@ fn load_code(bytes: [u8], at: Size, width: Width) -> u64 {
   }
 }
 
-// The exceptions are sorted, and their cells are numbered from the first of these rows.
-pub data Packed { bytes: List<u8>, exceptions: List<Entry> }
+// A batch's rows as they're stored. Their entries are sorted, and numbered from the batch's first
+// cell. `checksums.FileRows` numbers them from the file's.
+pub data BatchRows { bytes: List<u8>, entries: List<Entry> }
 
 // Whether the code at this row and field is the cell's, and a marker has the cell's value beside
 // it.
-pub spec fn Packed.holds_cell(
+pub spec fn BatchRows.holds_cell(
   self,
   fields: [Field],
   row: RowLayout,
@@ -53,7 +54,7 @@ pub spec fn Packed.holds_cell(
   encoding = fields[index].encoding
   has_code(@bytes, number * row.size + row.offsets[index], encoding, cell)
     and if cell is some(value) and not encoding.fits(value) {
-      gives(@exceptions, number * fields.size + index, value)
+      gives(@entries, number * fields.size + index, value)
     }
 }
 
@@ -74,10 +75,10 @@ spec fn gives(entries: [Entry], cell: Int, value: Int) -> Bool {
     and every entry in entries { entry.cell != cell or entry.value == value }
 }
 
-pub spec fn Packed.holds(self, batch: Batch, fields: [Field], row: RowLayout) -> Bool {
+pub spec fn BatchRows.holds(self, batch: Batch, fields: [Field], row: RowLayout) -> Bool {
   can_pack(batch, fields, row)
     and @bytes.size == batch.rows * row.size
-    and @exceptions.sorted((a, b) => a.cell < b.cell)
+    and @entries.sorted((a, b) => a.cell < b.cell)
     and every index in 0..fields.size {
       every number in 0..batch.rows {
         @holds_cell(fields, row, number, index, batch.columns[index][number])
@@ -92,14 +93,14 @@ pub spec fn can_pack(batch: Batch, fields: [Field], row: RowLayout) -> Bool {
     and row.has_room_for(fields.map(field => field.encoding.width()))
 }
 
-pub fn pack(batch: Batch, fields: [Field], row: RowLayout) -> Packed {
+pub fn pack(batch: Batch, fields: [Field], row: RowLayout) -> BatchRows {
   require batch.columns.size == fields.size > 0
   require every cells in batch.columns { cells.size == batch.rows }
   proved require row.has_room_for(fields.map(field => field.encoding.width()))
   claim result.holds(batch, fields, row)
 
   // Nothing else goes in the side table, so it's the size that `count_exceptions` said.
-  claim result.exceptions.size
+  claim result.entries.size
     == range_list(0, fields.size).sum(index => fields[index].encoding.misfits(batch.columns[index]))
 
   var bytes = List.filled(batch.rows * row.size, u8(0)), exceptions = List<Entry>()
@@ -129,34 +130,34 @@ pub fn pack(batch: Batch, fields: [Field], row: RowLayout) -> Packed {
   }
 
   exceptions.sort_by_int(entry => entry.cell)
-  Packed { bytes, exceptions }
+  BatchRows { bytes, entries: exceptions }
 }
 
 // Undoes `pack`. An entry is ignored unless its cell has the marker.
-pub fn unpack(packed: Packed, fields: [Field], row: RowLayout) -> Batch {
+pub fn unpack(encoded: BatchRows, fields: [Field], row: RowLayout) -> Batch {
   claim every batch: Batch {
-    if packed.holds(batch, fields, row) and is_writable(batch, fields) {
+    if encoded.holds(batch, fields, row) and is_writable(batch, fields) {
       succeeds and result == batch
     }
   }
 
-  count = packed.bytes.size / row.size
+  count = encoded.bytes.size / row.size
 
   var columns = List<List<Int?>>()
   for index in 0..fields.size {
     invariant every batch: Batch {
-      if packed.holds(batch, fields, row) and is_writable(batch, fields) {
+      if encoded.holds(batch, fields, row) and is_writable(batch, fields) {
         columns == batch.columns[..index]
       }
     }
 
-    columns.push(packed.column(fields, row, count, index))
+    columns.push(encoded.column(fields, row, count, index))
   }
 
   Batch { rows: count, columns }
 }
 
-fn Packed.column(self, fields: [Field], row: RowLayout, count: Size, index: Size) -> List<Int?> {
+fn BatchRows.column(self, fields: [Field], row: RowLayout, count: Size, index: Size) -> List<Int?> {
   require index < fields.size and index < row.offsets.size
   claim every batch: Batch {
     if @holds(batch, fields, row) and is_writable(batch, fields) and count == batch.rows {
@@ -179,10 +180,16 @@ pub spec fn is_writable(batch: Batch, fields: [Field]) -> Bool {
   }
 }
 
-inline fn Packed.cell_at(self, fields: [Field], row: RowLayout, number: Size, index: Size) -> Int? {
+inline fn BatchRows.cell_at(
+  self,
+  fields: [Field],
+  row: RowLayout,
+  number: Size,
+  index: Size,
+) -> Int? {
   require index < fields.size and index < row.offsets.size
   claim every cell: Int? {
-    if @exceptions.sorted((a, b) => a.cell < b.cell)
+    if @entries.sorted((a, b) => a.cell < b.cell)
         and @holds_cell(fields, row, number, index, cell)
         and (if cell is some(value) { fields[index].can_hold(value) }) {
       succeeds and result == cell
@@ -194,7 +201,7 @@ inline fn Packed.cell_at(self, fields: [Field], row: RowLayout, number: Size, in
   value = match field.encoding.decode(code) {
     :value(value) => value
     :missing => return none
-    :exception => find_exception(@exceptions, number * fields.size + index)
+    :exception => find_exception(@entries, number * fields.size + index)
     :unused => fail Damaged { reason: "a row has a code that isn't in use" }
   }
 

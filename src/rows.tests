@@ -11,9 +11,9 @@ test "rows, worked by hand" {
   ]
 
   batch = Batch { rows: 3, columns: [[80, none, 255], [99, 616, none]] }
-  packed = pack(batch, fields, RowLayout.new([:one, :two]))
-  expect packed.bytes == [0xff, 0xff, 1, 0, 2, 1, 0xfe, 0, 0xfe, 0xff, 0xff, 0]
-  expect packed.exceptions == [Entry { cell: 1, value: 99 }, Entry { cell: 4, value: 255 }]
+  encoded = pack(batch, fields, RowLayout.new([:one, :two]))
+  expect encoded.bytes == [0xff, 0xff, 1, 0, 2, 1, 0xfe, 0, 0xfe, 0xff, 0xff, 0]
+  expect encoded.entries == [Entry { cell: 1, value: 99 }, Entry { cell: 4, value: 255 }]
 }
 
 data Column { range: Range?, cells: [Int?; 4] }
@@ -32,12 +32,12 @@ test "a code that stands for nothing is damage, and not a value" {
   row = RowLayout.new([:one])
   elsewhere = Entry { cell: 1, value: 5 }
   expect unpack(
-    Packed { bytes: [each(u8(2), 0xff)], exceptions: [elsewhere] },
+    BatchRows { bytes: [each(u8(2), 0xff)], entries: [elsewhere] },
     [stores],
     row,
   ) fails Damaged { .. }
   expect unpack(
-    Packed { bytes: [1], exceptions: [] },
+    BatchRows { bytes: [1], entries: [] },
     [Field { ..stores, notation: :date }],
     row,
   ) fails Damaged { .. }

@@ -4,7 +4,7 @@ part proofs/survey
 
 import parallel
 import ./encoding { Encoding }
-import ./header { Field, FieldTexts, Format, Header }
+import ./header { Field, TextSummary, Format, Header }
 import ./layout { Cost, Costs }
 import ./notation { Notation }
 import ./propose
@@ -39,8 +39,8 @@ pub fn plan(input: Source) -> Header {
 
     measured = count_exceptions(input, notations, proposed)
     if measured.notations == notations {
-      no_texts = List<FieldTexts?>.filled(input.names.size, none)
-      return smallest_file(:numbers, input.names, no_texts, proposed, measured)
+      no_summaries = List<TextSummary?>.filled(input.names.size, none)
+      return smallest_file(:numbers, input.names, no_summaries, proposed, measured)
     }
 
     notations = measured.notations
@@ -64,7 +64,7 @@ pub fn plan_keeping_text(edit input: Source) -> Header {
       return smallest_file(
         :text,
         input.names,
-        fields_of(input).map(field => some(texts_of(field))),
+        fields_of(input).map(field => some(summary_of(field))),
         proposed,
         measured,
       )
@@ -85,8 +85,8 @@ fn propose_with_texts(sample: [u8], fields: [TextField]) -> List<List<Encoding>>
   })
 }
 
-fn texts_of(field: TextField) -> FieldTexts {
-  FieldTexts {
+fn summary_of(field: TextField) -> TextSummary {
+  TextSummary {
     least_places: field.style.least_places,
     count: field.dictionary.count(),
     rare: field.rare,
@@ -114,19 +114,19 @@ fn count_exceptions(
 fn smallest_file(
   format: Format,
   names: [Text],
-  kept: [FieldTexts?],
+  summaries: [TextSummary?],
   proposed: [List<Encoding>],
   measured: Pass<Counts>,
 ) -> Header {
   require format is :numbers | :text
-  require proposed.size == names.size == kept.size
+  require proposed.size == names.size == summaries.size
   claim result.is_no_larger_than_plain()
 
   // What it's compared with is the file that has 8 bytes for each cell, the same texts, and a side
   // table for just the exceptions that were counted for the plain encoding.
   claim result.plain_bytes
     == header.fixed_bytes(format, names, measured.rows)
-      + kept.sum(each => header.text_keeping_bytes(each))
+      + summaries.sum(each => header.text_keeping_bytes(each))
       + 8 * measured.rows * names.size
       + range_list(0, names.size).sum(field => measured.total[field][0]) * side_table.entry_bytes(
         measured.rows * names.size
@@ -135,10 +135,10 @@ fn smallest_file(
   costs = costs_of(proposed, measured)
   plain_picks = layout.plain_picks(names.size)
   picks = layout.choose(costs, measured.rows)
-  plain = header_for(plain_picks, format, names, kept, proposed, measured)
-  chosen = header_for(picks, format, names, kept, proposed, measured)
-  proof totals_agree(plain, names, kept, costs, plain_picks)
-  proof totals_agree(chosen, names, kept, costs, picks)
+  plain = header_for(plain_picks, format, names, summaries, proposed, measured)
+  chosen = header_for(picks, format, names, summaries, proposed, measured)
+  proof totals_agree(plain, names, summaries, costs, plain_picks)
+  proof totals_agree(chosen, names, summaries, costs, picks)
   proof size_when_plain(plain)
   prove plain.fields.sum(field => field.exceptions)
     == range_list(0, names.size).sum(field => measured.total[field][0])
@@ -172,7 +172,7 @@ fn header_for(
   picks: [Size],
   format: Format,
   names: [Text],
-  kept: [FieldTexts?],
+  summaries: [TextSummary?],
   proposed: [List<Encoding>],
   measured: Pass<Counts>,
 ) -> Header {
@@ -181,7 +181,7 @@ fn header_for(
     notation: measured.notations[field] else :number(0),
     encoding: proposed[field][picks[field]],
     exceptions: measured.total[field][picks[field]],
-    texts: kept[field],
+    text_summary: summaries[field],
   })
 
   Header { format, fields, rows: measured.rows, plain_bytes: 0, fingerprint: measured.fingerprint }

@@ -1,5 +1,5 @@
 // Works out which bytes of a packed file an update changes.
-import ./checksums { Blocks, Stored }
+import ./checksums { Blocks, FileRows }
 import ./header { Header, Sections }
 import ./journal { Patch }
 import ./rows
@@ -182,7 +182,7 @@ fn Target.new_entry(self, given: Assignment) -> Entry? {
 pub fn Target.checksum_patch(
   self,
   blocks: Blocks,
-  take block: Stored,
+  take block: FileRows,
   assignments: [Assignment],
 ) -> Patch {
   proved require @can_take(assignments) and @header.blocks() == blocks

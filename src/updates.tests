@@ -13,9 +13,9 @@ fn header_of(rows: Size, field_count: Size) -> Header {
 }
 
 test "patches, worked by hand" {
-  packed = header_of(3, 5)
-  sections = packed.sections()
-  target = Target { header: packed, sections, row: 2, file_size: sections.end + 9 }
+  file_header = header_of(3, 5)
+  sections = file_header.sections()
+  target = Target { header: file_header, sections, row: 2, file_size: sections.end + 9 }
   patches = target.patches([
     Assignment { field: 4, cell: 7, entry_at: sections.end },
     Assignment { field: 0, cell: 256, entry_at: none },
@@ -38,9 +38,9 @@ test "patches, worked by hand" {
 }
 
 test "the last cell of a hundred million rows of 43 fields is updated in its own place" {
-  packed = header_of(100_000_000, 43)
-  sections = packed.sections()
-  target = Target { header: packed, sections, row: 99_999_999, file_size: sections.end }
+  file_header = header_of(100_000_000, 43)
+  sections = file_header.sections()
+  target = Target { header: file_header, sections, row: 99_999_999, file_size: sections.end }
   expect target.patches([Assignment { field: 42, cell: 256, entry_at: none }]) == [
     Patch { at: sections.rows_at + 4_299_999_999, bytes: [0xff] },
     Patch { at: sections.end, bytes: [0xff, 0xca, 0x4c, 0x00, 0x01, 0, 1, 0, 0, 0, 0, 0, 0] },

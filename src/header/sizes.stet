@@ -32,7 +32,7 @@ pub spec fn Header.widths(self) -> [Width] { @fields.map(field => field.encoding
 // the code tables and the side table.
 pub spec fn Header.file_bytes(self) -> Int {
   fixed_bytes(@format, @fields.map(field => field.name), @rows)
-    + @fields.sum(field => text_keeping_bytes(field.texts))
+    + @fields.sum(field => text_keeping_bytes(field.text_summary))
     + @rows * layout.padded_size(@widths())
     + @fields.sum(field => field.encoding.table_bytes())
     + @fields.sum(field => field.exceptions) * side_table.entry_bytes(@rows * @fields.size)
@@ -55,12 +55,14 @@ pub spec fn fixed_bytes(format: Format, names: [Text], rows: Int) -> Int {
 }
 
 // What it adds to keep a field's text: its part of the header, and its table of texts.
-pub spec fn text_keeping_bytes(kept: FieldTexts?) -> Int { summary_bytes(kept) + table_size(kept) }
+pub spec fn text_keeping_bytes(summary: TextSummary?) -> Int {
+  summary_bytes(summary) + table_size(summary)
+}
 
 spec fn Header.encoded_bytes(self) -> Int {
   frame_bytes(@format)
     + @fields.sum(field => field_bytes(field.name))
-    + @fields.sum(field => summary_bytes(field.texts))
+    + @fields.sum(field => summary_bytes(field.text_summary))
     + @fields.sum(field => field.encoding.table_bytes())
 }
 
@@ -78,8 +80,8 @@ spec fn field_bytes(name: Str) -> Int {
   leb128.encoding(name.size).size + name.size + description_bytes
 }
 
-spec fn summary_bytes(kept: FieldTexts?) -> Int {
-  if kept is none { 0 } else { text_summary_bytes }
+spec fn summary_bytes(summary: TextSummary?) -> Int {
+  if summary is none { 0 } else { text_summary_bytes }
 }
 
 // An update may patch a code and an entry for each field, and one checksum.
@@ -92,12 +94,12 @@ spec fn seals_bytes(format: Format, rows: Int, field_count: Int) -> Int {
 }
 
 // Whether the parts are in order, and each has room for what the header says is in it.
-pub spec fn Sections.suit(self, packed: Header) -> Bool {
-  @slot.at == packed.encoded_bytes() + packed.fields.sum(field => table_size(field.texts))
+pub spec fn Sections.suit(self, header: Header) -> Bool {
+  @slot.at == header.encoded_bytes() + header.fields.sum(field => table_size(field.text_summary))
     and @slot.at + @slot.size == @seals_at
-    and @seals_at + seals_bytes(packed.format, packed.rows, packed.fields.size) == @side_at
+    and @seals_at + seals_bytes(header.format, header.rows, header.fields.size) == @side_at
     and @side_at + @side_entries * @entry.size() <= @rows_at
-    and @rows_at + packed.rows * @row.size <= @end
-    and @row.has_room_for(packed.widths())
-    and @entry.size() == side_table.entry_bytes(packed.rows * packed.fields.size)
+    and @rows_at + header.rows * @row.size <= @end
+    and @row.has_room_for(header.widths())
+    and @entry.size() == side_table.entry_bytes(header.rows * header.fields.size)
 }

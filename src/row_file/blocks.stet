@@ -5,7 +5,7 @@ part of row_file
 pub data DamagedRows { first: Size, last: Size }
 
 // Cuts the rows `from..to` out of the whole blocks that hold them.
-fn RowFile.read_checked(self, blocks: Blocks, from: Size, to: Size) -> Stored {
+fn RowFile.read_checked(self, blocks: Blocks, from: Size, to: Size) -> FileRows {
   row_size = @sections.row.size
   var bytes = List<u8>(), entries = List<Entry>()
   bytes.reserve((to - from) * row_size)
@@ -19,15 +19,15 @@ fn RowFile.read_checked(self, blocks: Blocks, from: Size, to: Size) -> Stored {
     }
   }
 
-  Stored { bytes, entries }
+  FileRows { bytes, entries }
 }
 
-fn RowFile.sound_block(self, blocks: Blocks, number: Size) -> Stored {
+fn RowFile.sound_block(self, blocks: Blocks, number: Size) -> FileRows {
   @read_block(blocks, number) else fail @damage_around(blocks, number)
 }
 
 // Returns none if the block is damaged.
-fn RowFile.read_block(self, blocks: Blocks, number: Size) -> Stored? {
+fn RowFile.read_block(self, blocks: Blocks, number: Size) -> FileRows? {
   claim if succeeds and result is some(block) {
     any RowFile.read_seal(_, of_block) returned found {
       of_block == number

@@ -6,7 +6,7 @@ part of row_file
 pub data DamagedTextTable { field: Text }
 
 // Does as `update`, in a file that keeps text. Each value has to pass `texts.check`.
-pub fn RowFile.update_as_written(edit self, row: Size, changes: Map<Size, List<u8>>) {
+pub fn RowFile.update_keeping_text(edit self, row: Size, changes: Map<Size, List<u8>>) {
   claim never uses files except [files.read, JournaledFile.append, RowFile.update]
 
   // New texts are added only for a row that was found to be sound, and before its update.

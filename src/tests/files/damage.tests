@@ -7,8 +7,8 @@ import /src/printing
 import /src/row_file { DamagedRows, open }
 import /src/text_reader { DamagedText }
 import ./helpers {
-  Cell, ModelCell, Row, Update, Written, WrittenRow, csv_of, is_refused, line_of, pack_as_written,
-  pack_rows, pack_ten_blocks, pack_text, printed, remove_checksums, set_cells, set_first_field,
+  Cell, ModelCell, Row, TextCell, TextRow, Update, csv_of, is_refused, line_of, pack_keeping_text,
+  pack_numbers, pack_rows, pack_ten_blocks, printed, remove_checksums, set_cells, set_first_field,
 }
 
 with Fs, Disk, FileInfo, FileControl = FakeDisk.new()
@@ -66,14 +66,14 @@ test "damage never gives a wrong value, whatever is updated before it or after" 
 }
 
 test "damage never gives a wrong text, whatever is set before it or after" (
-  first: WrittenRow,
-  more: List<WrittenRow>,
-  earlier: List<Update<Written>>,
+  first: TextRow,
+  more: List<TextRow>,
+  earlier: List<Update<TextCell>>,
   damage: Damage,
-  later: List<Update<Written>>,
+  later: List<Update<TextCell>>,
 ) {
   var model = [first] + more
-  _ = pack_as_written(csv_of(model), :with_rare)
+  _ = pack_keeping_text(csv_of(model), :with_rare)
   for update in earlier { update.apply(edit model) }
   damage.apply()
   check_right_or_refused(model)
@@ -102,8 +102,8 @@ test "no byte of a file with both kinds of entry can be damaged into a wrong val
 }
 
 test "no byte of a file with both kinds of text can be damaged into a wrong one" {
-  var model = List<WrittenRow>.filled_by(3, row => [:label(u8(row)), :whole(row), :alike(:comma)])
-  _ = pack_as_written(csv_of(model), :whole)
+  var model = List<TextRow>.filled_by(3, row => [:label(u8(row)), :whole(row), :alike(:comma)])
+  _ = pack_keeping_text(csv_of(model), :whole)
   set_first_field(1, "a text of three pieces", edit model)
   sound = io.read("rows")
   for back in 0..u16(sound.size) {
@@ -117,13 +117,13 @@ test "no byte of a file with both kinds of text can be damaged into a wrong one"
 
 // Checks that just the rows `first..=last` are refused, each with that range.
 fn check_damaged_rows(lines: [Text], first: Size, last: Size) {
-  packed = open("rows")
+  file = open("rows")
   for row, line in lines {
     if first <= row <= last {
-      expect line_of(packed, row) fails DamagedRows { first: from, last: to }
+      expect line_of(file, row) fails DamagedRows { first: from, last: to }
         and (from, to) == (first, last)
     } else {
-      expect line_of(packed, row) == line
+      expect line_of(file, row) == line
     }
   }
 }
@@ -159,8 +159,8 @@ test "damage costs just the rows that are named, and updates of the others leave
 }
 
 test "a text that's added where another was lost isn't taken for it" {
-  var model = List<WrittenRow>.filled(2, [:label(1), :label(2), :label(3)])
-  _ = pack_as_written(csv_of(model), :whole)
+  var model = List<TextRow>.filled(2, [:label(1), :label(2), :label(3)])
+  _ = pack_keeping_text(csv_of(model), :whole)
 
   // The second update uses the first one's entry, so cutting off its text leaves the block sound.
   set_first_field(0, "one", edit model)
@@ -178,12 +178,12 @@ test "a text that's added where another was lost isn't taken for it" {
 }
 
 test "a set that meets damage adds no text" {
-  var model = List<WrittenRow>.filled(2, [:label(1), :label(2), :label(3)])
-  planned = pack_as_written(csv_of(model), :whole)
+  var model = List<TextRow>.filled(2, [:label(1), :label(2), :label(3)])
+  planned = pack_keeping_text(csv_of(model), :whole)
   var bytes = io.read("rows")
   bytes[each(planned.sections().text_tables[1].at, planned.sections().rows_at)] ^= 1
   io.save("rows", bytes)
-  update = Update<Written> { row: 1, cells: [some(:label(8)), some(:label(9)), none] }
+  update = Update<TextCell> { row: 1, cells: [some(:label(8)), some(:label(9)), none] }
   expect is_refused(() => update.apply(edit model)) and io.read("rows") == bytes
 }
 
@@ -209,7 +209,7 @@ test "damage to a file without checksums is refused or read, without a panic" (
 // Rows 100 and 200 have the side table's two entries.
 fn pack_old_file_with_two_entries() -> Sections {
   lines = List.filled_by(600, row => "{if row is 100 | 200 { -1000 * row } else { row % 254 }}\n")
-  _ = pack_text("a\n" + lines.join(""), false)
+  _ = pack_numbers("a\n" + lines.join(""), false)
   sections = remove_checksums().sections()
   expect sections.side_entries == 2
   sections

@@ -4,7 +4,7 @@ import system { FakeDisk }
 import /src/header { Damaged, Header, Sections }
 import /src/row_file { DamagedRows }
 import /src/text_reader { DamagedText }
-import ./helpers { pack_as_written, pack_text, printed, remove_checksums }
+import ./helpers { pack_keeping_text, pack_numbers, printed, remove_checksums }
 
 with Fs, Disk, FileInfo, FileControl = FakeDisk.new()
 
@@ -12,7 +12,7 @@ with Fs, Disk, FileInfo, FileControl = FakeDisk.new()
 fn pack_three_batches() -> Header {
   names = List.filled_by(100, field => "f{field}").join(",")
   lines = List.filled_by(700, row => "T{row.zero_pad(3)}{",1".repeat(99)}\n")
-  pack_as_written("{names}\n{lines.join("")}", :whole)
+  pack_keeping_text("{names}\n{lines.join("")}", :whole)
 }
 
 type Flaw = in_row(Size) | in_text(Size)
@@ -75,7 +75,7 @@ test "the earliest damage among the rows that are asked for is the one that's na
 }
 
 test "without checksums too, the reason that's given is the earliest row's" {
-  _ = pack_text("a,b\n" + "5,5\n70000000001,70000000001\n-3,-3\n".repeat(20), false)
+  _ = pack_numbers("a,b\n" + "5,5\n70000000001,70000000001\n-3,-3\n".repeat(20), false)
   sections = remove_checksums().sections()
 
   // Row 1 gets a marker without an entry, and row 2 a code that's past its field's table.

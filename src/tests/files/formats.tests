@@ -4,7 +4,7 @@ import crc
 import io
 import system { FakeDisk }
 import /src/row_file { DamagedRows, open }
-import ./helpers { pack_as_written, printed, set_cells }
+import ./helpers { pack_keeping_text, printed, set_cells }
 
 with Fs, Disk, FileInfo, FileControl = FakeDisk.new()
 
@@ -14,9 +14,9 @@ fn from_hex(text: Str) -> List<u8> {
 
 // A round trip can't see a change that's made to both the writer and the reader, and that would
 // give wrong values for the files that people already have. So this one follows the format by hand.
-fn file_worked_by_hand(is_checked: Bool) -> List<u8> {
+fn file_worked_by_hand(has_checksums: Bool) -> List<u8> {
   head = concat([
-    if is_checked { "NARROW02" } else { "NARROW01" },
+    if has_checksums { "NARROW02" } else { "NARROW01" },
     from_hex("""
       b000000000000000
       0300000000000000 e803000000000000 0400000000000000
@@ -30,14 +30,14 @@ fn file_worked_by_hand(is_checked: Bool) -> List<u8> {
 
   // The slot has an unfinished update of a file of 462 bytes. It sets the code at 414 to 0. With
   // checksums, those are 502 and 454, and it also sets the checksum at 404.
-  slot = if is_checked {
+  slot = if has_checksums {
     from_hex("f601000000000000 01 c601000000000000 00  04 9401000000000000 696da3a4")
       + List.filled(193, u8(0))
   } else {
     from_hex("ce01000000000000 01 9e01000000000000 00") + List.filled(182, u8(0))
   }
 
-  seals = from_hex(if is_checked { "00000000 02000000 0000000000000000" } else { "" })
+  seals = from_hex(if has_checksums { "00000000 02000000 0000000000000000" } else { "" })
   side_table = from_hex("06 a5a5a5a5a5a5a580  08 6500000000000000  0000")
   row_bytes = from_hex("""
     ffffffffffffffff 00000000 0300 01 00
@@ -168,7 +168,7 @@ test "a NARROW04 or NARROW05 file goes on reading the same" {
   ])
 
   (bytes, text) = each((numbers, "a\n3\n7\n"), (with_text, "a\nx\n7\n"))
-  fingerprint = pack_as_written(text, :whole).fingerprint
+  fingerprint = pack_keeping_text(text, :whole).fingerprint
   io.save("rows", bytes)
   expect printed() == text and open("rows").header.fingerprint == fingerprint
 }

@@ -81,11 +81,11 @@ pub table Lookalike | text: Str {
   like_marker       | "-9176746534830234203"
 }
 
-pub type Written = alike(Lookalike) | whole(Int) | tenths(u8) | label(u8) | long(u8) | other(Text)
+pub type TextCell = alike(Lookalike) | whole(Int) | tenths(u8) | label(u8) | long(u8) | other(Text)
 
-pub type WrittenRow = [Written; 3]
+pub type TextRow = [TextCell; 3]
 
-pub Written is ModelCell {
+pub TextCell is ModelCell {
   fn text(self) -> Text {
     match self {
       :alike(cell) => cell.text
@@ -100,10 +100,10 @@ pub Written is ModelCell {
 
 // A small sample makes for poor encodings, and so for many exceptions.
 pub fn pack_rows(table_rows: [Row], is_sampled: Bool) -> Header {
-  pack_text(csv_of(table_rows), is_sampled)
+  pack_numbers(csv_of(table_rows), is_sampled)
 }
 
-pub fn pack_text(text: Str, is_sampled: Bool) -> Header {
+pub fn pack_numbers(text: Str, is_sampled: Bool) -> Header {
   io.save("in.csv", text)
   input = source.open("in.csv", if is_sampled { Sizes { block: 50, sample: 30 } } else { Sizes {} })
   planned = survey.plan(input)
@@ -118,7 +118,7 @@ pub table Sampling | sample: Size | rows_per_rare_text: Size {
   with_rare        | 300          | 1
 }
 
-pub fn pack_as_written(text: Str, sampling: Sampling) -> Header {
+pub fn pack_keeping_text(text: Str, sampling: Sampling) -> Header {
   io.save("in.csv", text)
   sizes = Sizes {
     block: 500,
@@ -136,14 +136,14 @@ pub fn pack_as_written(text: Str, sampling: Sampling) -> Header {
 pub fn remove_checksums() -> Header {
   bytes = io.read("rows")
   opened = open("rows")
-  packed = opened.header
-  unchecked = Header { ..packed, format: :unchecked, fingerprint: none }
-  (from, to) = (packed.sections(), unchecked.sections())
+  checked = opened.header
+  unchecked = Header { ..checked, format: :unchecked, fingerprint: none }
+  (from, to) = (checked.sections(), unchecked.sections())
   var old_file = unchecked.encode()
   old_file.grow_to(to.side_at, 0)
   old_file.extend(bytes[from.side_at..][..from.side_entries * from.entry.size()])
   old_file.grow_to(to.rows_at, 0)
-  old_file.extend(bytes[from.rows_at..][..packed.rows * from.row.size])
+  old_file.extend(bytes[from.rows_at..][..checked.rows * from.row.size])
   old_file.grow_to(to.end, 0)
   io.save("rows", old_file)
   unchecked
@@ -156,7 +156,7 @@ pub fn pack_ten_blocks() -> List<Text> {
     200,
     row => "{if row % 5 == 0 { -1000 * (row + 1) } else { row }}{",1".repeat(99)}\n",
   )
-  expect pack_text("{names}\n{lines.join("")}", false).sections().side_entries == 40
+  expect pack_numbers("{names}\n{lines.join("")}", false).sections().side_entries == 40
   lines
 }
 
@@ -203,15 +203,18 @@ pub fn Update.apply(self, edit model: [[C; 3]]) {
 pub fn set_cells(row: Size, changes: [(Size, Text)]) {
   var file = open_to_update("rows")
   if file.header.format.keeps_text {
-    return file.update_as_written(row, Map.of(changes, ((field, text)) => (field, copy text.bytes)))
+    return file.update_keeping_text(
+      row,
+      Map.of(changes, ((field, text)) => (field, copy text.bytes)),
+    )
   }
 
   file.update(row, Map.of(changes, ((field, text)) => (field, text.to_int())))
   for (field, text) in changes { expect file.read(row, 1).columns[field] == [text.to_int()] }
 }
 
-pub fn set_first_field(row: u8, text: Str, edit model: [WrittenRow]) {
-  Update<Written> { row, cells: [some(:other(text)), none, none] }.apply(edit model)
+pub fn set_first_field(row: u8, text: Str, edit model: [TextRow]) {
+  Update<TextCell> { row, cells: [some(:other(text)), none, none] }.apply(edit model)
 }
 
 // Whether `command` is refused for what's in the file.

@@ -4,7 +4,7 @@ import system { FakeDisk }
 import tasks
 import /src/printing
 import /src/row_file { open, open_to_update }
-import ./helpers { Cell, Row, pack_rows, pack_text, printed }
+import ./helpers { Cell, Row, pack_numbers, pack_rows, printed }
 
 with Fs, Disk, FileInfo, FileControl = FakeDisk.new()
 
@@ -17,12 +17,12 @@ fn copy_over(bytes: [u8]) {
 }
 
 test "a file that's copied over while it's open is refused" {
-  _ = pack_text("a\n5000\n5007\n5001\n", false)
+  _ = pack_numbers("a\n5000\n5007\n5001\n", false)
   newer = io.read("rows")
-  _ = pack_text("a\n1000\n1001\n1002\n", false)
-  packed = open("rows")
+  _ = pack_numbers("a\n1000\n1001\n1002\n", false)
+  file = open("rows")
   copy_over(newer)
-  expect packed.read(0, 3) fails io.Error { reason: :changed, .. }
+  expect file.read(0, 3) fails io.Error { reason: :changed, .. }
 }
 
 // The ways for another program to change the file without its lock.
@@ -54,11 +54,11 @@ test "whatever is done to an open file, no more rows are printed and no update l
   original = io.read("rows")
   meddled = meddling.apply_to(original)
   io.save("rows", original)
-  var packed = open_to_update("rows")
+  var file = open_to_update("rows")
   copy_over(meddled)
 
   var output = List<u8>()
-  expect printing.write_csv(packed, 0, given.size, piece => output.extend(piece)) fails io.Error {
+  expect printing.write_csv(file, 0, given.size, piece => output.extend(piece)) fails io.Error {
     reason: :changed,
     ..,
   }
@@ -67,6 +67,6 @@ test "whatever is done to an open file, no more rows are printed and no update l
 
   // Its patches would be for a layout that the file may no longer have.
   changes = Map<Size, Int?>.of_pairs([(0, cell.value())])
-  expect packed.update(0, changes) fails io.Error { reason: :changed, .. }
+  expect file.update(0, changes) fails io.Error { reason: :changed, .. }
   expect io.read("rows") == meddled
 }

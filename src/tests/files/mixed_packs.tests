@@ -3,7 +3,7 @@ import io
 import system { FakeDisk }
 import /src/printing
 import /src/row_file { open, open_to_update }
-import ./helpers { is_refused, pack_as_written, pack_text, printed, set_cells }
+import ./helpers { is_refused, pack_keeping_text, pack_numbers, printed, set_cells }
 
 with Fs, Disk, FileInfo, FileControl = FakeDisk.new()
 
@@ -30,7 +30,7 @@ fn Edition.pack(self, keeps_text: Bool) -> List<Text> {
   })
 
   text = "a,b,c\n" + lines.join("")
-  _ = if keeps_text { pack_as_written(text, :whole) } else { pack_text(text, false) }
+  _ = if keeps_text { pack_keeping_text(text, :whole) } else { pack_numbers(text, false) }
   lines
 }
 
@@ -99,9 +99,9 @@ test "no byte is a place to join two packs that have had texts added" {
   edition = Edition { more_units: 0, later_days: 0, other_stores: 0, turn: 0 }
   var files = List<List<u8>>(), lines = List<List<Text>>()
   for turn, store in ["one", "two"] {
-    var held = Edition { ..edition, turn }.pack(true), packed = open_to_update("rows")
+    var held = Edition { ..edition, turn }.pack(true), file = open_to_update("rows")
     for text in ["new", store] {
-      packed.update_as_written(0, Map.of_pairs([(2, copy text.bytes)]))
+      file.update_keeping_text(0, Map.of_pairs([(2, copy text.bytes)]))
     }
 
     held[0] = "{held[0].cut_last(',').0},{store}\n"

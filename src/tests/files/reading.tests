@@ -8,7 +8,7 @@ import /src/row_file { open }
 import /src/source { Sizes }
 import /src/survey
 import ./helpers {
-  Lookalike, Row, Sampling, WrittenRow, csv_of, pack_as_written, pack_rows, pack_text, printed,
+  Lookalike, Row, Sampling, TextRow, csv_of, pack_keeping_text, pack_numbers, pack_rows, printed,
   remove_checksums, reported_total,
 }
 
@@ -22,9 +22,9 @@ test "every value reads back, together or a row at a time" (
   _ = pack_rows(given, is_sampled)
   if is_old { _ = remove_checksums() }
   expect printed() == csv_of(given)
-  packed = open("rows")
+  file = open("rows")
   for number, row in given {
-    expect packed.read(number, 1).columns.map(cells => cells[0]) == row.map(cell => cell.value())
+    expect file.read(number, 1).columns.map(cells => cells[0]) == row.map(cell => cell.value())
   }
 }
 
@@ -60,7 +60,7 @@ test "decimals and dates read back, however the lines are written" (
     expected.add(sale.cells(most_places).join(",") + "\n")
   }
 
-  _ = pack_text(given, is_sampled)
+  _ = pack_numbers(given, is_sampled)
   expect printed() == expected
 }
 
@@ -77,8 +77,8 @@ test "the fields' names survive unpacking and packing again" (drawn: List<List<N
   names = Set.of(drawn.map(pieces => pieces.map(piece => piece.text).join(""))).keys()
   if names.is_empty() { return }
   line = names.map(name => "\"{name.replace("\"", "\"\"")}\"").join(",")
-  expect pack_text("{line}\n", false).fields.map(field => field.name) == names
-  expect pack_text(printed(), false).fields.map(field => field.name) == names
+  expect pack_numbers("{line}\n", false).fields.map(field => field.name) == names
+  expect pack_numbers(printed(), false).fields.map(field => field.name) == names
 }
 
 test "a file is the size that was planned, and no larger than a plain one" (
@@ -104,11 +104,11 @@ test "a file is the size that was planned, and no larger than a plain one" (
 }
 
 test "cells that are kept as written read back, from a file no larger than a plain one" (
-  given: List<WrittenRow>,
+  given: List<TextRow>,
   quotes_all: Bool,
   sampling: Sampling,
 ) {
-  planned = pack_as_written(csv_of(given, quotes_all: quotes_all), sampling)
+  planned = pack_keeping_text(csv_of(given, quotes_all: quotes_all), sampling)
   expect printed() == csv_of(given)
   for number, row in given { expect printed(number, 1) == csv_of([row]) }
 
@@ -118,9 +118,9 @@ test "cells that are kept as written read back, from a file no larger than a pla
 
 test "every lookalike reads back, whatever style its field has" {
   usual = each(Lookalike.all)
-  var given = List<WrittenRow>.filled(30, [:alike(usual), :label(1), :whole(1 << 62)])
+  var given = List<TextRow>.filled(30, [:alike(usual), :label(1), :whole(1 << 62)])
   for cell in Lookalike.all { given.push([:alike(cell), :alike(cell), :alike(cell)]) }
-  _ = pack_as_written(csv_of(given), :whole)
+  _ = pack_keeping_text(csv_of(given), :whole)
   expect printed() == csv_of(given)
 }
 
@@ -136,7 +136,7 @@ test "numbers stay narrow among texts, and late labels have codes like any other
   var input = source.open("in.csv", Sizes { sample: 10_000 })
   planned = survey.plan_keeping_text(edit input)
   expect planned.fields.map(
-    field => (field.encoding.width().bytes, field.exceptions, field.texts?.count else 0)
+    field => (field.encoding.width().bytes, field.exceptions, field.text_summary?.count else 0)
   ) == [(2, 0, 1), (2, 0, 0), (1, 0, 101), (1, 0, 7)]
   pack.save(input, planned, "rows")
   expect printed() == text

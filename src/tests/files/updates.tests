@@ -3,7 +3,7 @@ import io
 import system { FakeDisk }
 import /src/row_file { DamagedRows, open }
 import ./helpers {
-  Cell, Row, Sampling, Update, Written, WrittenRow, csv_of, line_of, pack_as_written, pack_rows,
+  Cell, Row, Sampling, TextCell, TextRow, Update, csv_of, line_of, pack_keeping_text, pack_rows,
   pack_ten_blocks, printed, remove_checksums, reported_total, set_cells,
 }
 
@@ -36,13 +36,13 @@ test "updates change just their own cells" (
 }
 
 test "cells read back as they were set, and setting them again takes no more space" (
-  first: WrittenRow,
-  more: List<WrittenRow>,
-  updates: List<Update<Written>>,
+  first: TextRow,
+  more: List<TextRow>,
+  updates: List<Update<TextCell>>,
   sampling: Sampling,
 ) {
   var model = [first] + more
-  _ = pack_as_written(csv_of(model), sampling)
+  _ = pack_keeping_text(csv_of(model), sampling)
   for update in updates {
     update.apply(edit model)
     expect printed() == csv_of(model)
@@ -55,10 +55,10 @@ test "cells read back as they were set, and setting them again takes no more spa
 }
 
 test "setting a label that the field was packed with takes no space" {
-  var model = List<WrittenRow>.filled_by(200, row => [:label(u8(row)), :whole(row), :label(1)])
-  size = pack_as_written(csv_of(model), :whole).sections().end
+  var model = List<TextRow>.filled_by(200, row => [:label(u8(row)), :whole(row), :label(1)])
+  size = pack_keeping_text(csv_of(model), :whole).sections().end
   for label in 0..u8(200) {
-    Update<Written> { row: 0, cells: [some(:label(label)), some(:whole(7)), none] }.apply(
+    Update<TextCell> { row: 0, cells: [some(:label(label)), some(:whole(7)), none] }.apply(
       edit model
     )
     expect printed(0, 1) == csv_of(model[..1])
@@ -68,15 +68,15 @@ test "setting a label that the field was packed with takes no space" {
 }
 
 test "rare texts read back from the side table, and set finds them" {
-  var model = List<WrittenRow>.filled(300, [:label(100), :whole(1), :whole(2)])
+  var model = List<TextRow>.filled(300, [:label(100), :whole(1), :whole(2)])
   for row in [50, 120, 250] { model[row] = [:label(u8(row)), :label(u8(row)), :whole(2)] }
-  planned = pack_as_written(csv_of(model), :with_rare)
-  expect planned.fields.map(field => (field.texts?.rare else 0, field.exceptions))
+  planned = pack_keeping_text(csv_of(model), :with_rare)
+  expect planned.fields.map(field => (field.text_summary?.rare else 0, field.exceptions))
     == [(3, 3), (3, 3), (0, 0)]
   expect printed() == csv_of(model)
 
   for label in [u8(50), 120, 250] {
-    Update<Written> { row: 0, cells: [some(:label(label)), none, none] }.apply(edit model)
+    Update<TextCell> { row: 0, cells: [some(:label(label)), none, none] }.apply(edit model)
     expect printed() == csv_of(model) and open("rows").added_text_bytes() == 0
   }
 }
@@ -103,9 +103,9 @@ test "a power loss during an update isn't damage, and losing the slot too can't 
 }
 
 test "a power loss while a text is set isn't damage, and can't confuse it with the next" {
-  given = List<WrittenRow>.filled(2, [:label(1), :label(2), :label(3)])
-  _ = pack_as_written(csv_of(given), :whole)
-  update = Update<Written> { row: 0, cells: [some(:long(1)), some(:whole(5)), some(:label(9))] }
+  given = List<TextRow>.filled(2, [:label(1), :label(2), :label(3)])
+  _ = pack_keeping_text(csv_of(given), :whole)
+  update = Update<TextCell> { row: 0, cells: [some(:long(1)), some(:whole(5)), some(:label(9))] }
   var model = given
   Disk.power_loss_after = each(0..18)
   update.apply(edit model) catch io.Error(_) {}
@@ -113,6 +113,6 @@ test "a power loss while a text is set isn't damage, and can't confuse it with t
 
   if printed() != csv_of(model) { model[0] = [:long(1), :whole(5), :label(9)] }
   expect printed() == csv_of(model) and reported_total() == io.read("rows").size
-  Update<Written> { row: 1, cells: [some(:long(each(u8(1), 2))), none, none] }.apply(edit model)
+  Update<TextCell> { row: 1, cells: [some(:long(each(u8(1), 2))), none, none] }.apply(edit model)
   expect printed() == csv_of(model) and reported_total() == io.read("rows").size
 }
