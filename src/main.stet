@@ -4,6 +4,7 @@ import cli
 import io
 import system
 import ./added_texts { TooManyAdditions }
+import ./bad_input { BadInput }
 import ./changes { BadChange }
 import ./header { Damaged, Header }
 import ./journal
@@ -15,7 +16,7 @@ import ./printing
 import ./report
 import ./row_file { DamagedRows, DamagedTextTable, NoSuchRow }
 import ./signals
-import ./source { BadInput, Source, TooMuchText }
+import ./source { Source, TooMuchText }
 import ./survey
 import ./text_reader { DamagedText }
 

@@ -5,7 +5,8 @@ import crc
 import csv
 import io
 import random
-import ./notation { Misfit, Notation }
+import ./bad_input { BadNames }
+import ./notation { Notation }
 import ./records { BadRow, Batch, NumberCell }
 import ./text_fields { Missed, TextField }
 
@@ -30,9 +31,6 @@ pub type Source {
   pub readonly text_fields: List<TextField>? = none,  // if cells are kept as written
 }
 
-// `line` counts from 1, as an editor does.
-pub data BadInput { line: Int, message: Text }
-
 pub data TooMuchText { most_texts: Size, most_bytes: Size }
 
 pub fn open(path: Path, sizes: Sizes = Sizes {}) -> Source {
@@ -40,7 +38,10 @@ pub fn open(path: Path, sizes: Sizes = Sizes {}) -> Source {
   opened_as = file.stat()
   if opened_as.kind is not :file { fail file.error(:not_file) }
   var reader = file.reader()
-  names = parse_names(reader.read_line() else [])
+  names = parse_names(reader.read_line() else []) catch BadNames(bad) {
+    fail bad_input.explain_names(bad)
+  }
+
   body_at = reader.position()
   Source { file, opened_as, body_at, sizes, names }
 }
@@ -65,15 +66,12 @@ pub fn Source.add_texts(edit self, take missed: List<Missed>, rows: Size) -> Boo
 }
 
 fn parse_names(line: [u8]) -> List<Text> {
-  text = line.utf8() else fail BadInput { line: 1, message: "the header isn't UTF-8" }
-  rows = csv.rows(text, ',') catch e { fail BadInput { line: 1, message: "{e.kind.message()}" } }
-  [names] = rows else fail BadInput { line: 1, message: "expected the fields' names" }
+  text = line.utf8() else fail BadNames.not_utf8
+  rows = csv.rows(text, ',') catch e { fail BadNames.not_csv(e) }
+  [names] = rows else fail BadNames.missing
   var seen = Set<Text>()
   for name in names {
-    if seen.has(name) {
-      fail BadInput { line: 1, message: "two fields are named \"{name}\"" }
-    }
-
+    if seen.has(name) { fail BadNames.repeated(name) }
     seen.add(name)
   }
 
@@ -189,7 +187,7 @@ pub fn Source.fold<S: Owned, R: Copy + Owned>(
       }
     },
   ) catch BadRow(bad) {
-    fail @explain(bad)
+    fail bad_input.explain_row(bad, @names, field => @most_precise(field))
   }
 
   if @file.stat() != @opened_as { fail @changed() }
@@ -216,33 +214,9 @@ fn Source.check_room(self, missed: [Missed]) {
   }
 }
 
-fn line_of(row: Size) -> Int { row + 2 }
-
-const try_text = ". To keep cells as they're written, use --text"
-
-fn Source.explain(self, bad: BadRow) -> BadInput {
-  message = match bad.problem {
-    :cell_count(count) => "expected {@names.size.with_noun("cell")}, but found {count}"
-    :misfit(field, text, reason) =>
-      "{@names[field]}: \"{text.first_bytes(40)}\" {@why_refused(field, text, reason)}{try_text}"
-    :flawed(field, flaw) => "{@names[field]}: {flaw.message}"
-  }
-
-  BadInput { line: line_of(bad.row), message }
-}
-
-fn Source.why_refused(self, field: Size, text: Str, reason: Misfit) -> Text {
-  if reason is not :too_large or records.own_places(text) is none { return reason.message }
-
-  // It would fit by itself, so another cell has given its field more places.
-  cause = @most_precise(field) else fail @changed()
-  places = cause.places.with_noun("decimal place")
-  "doesn't fit in 64 bits at the {places} of \"{cause.text}\" on line {line_of(cause.row)}"
-}
-
 // The cell may be anywhere, even after the one that was refused, so this reads the whole file
 // again.
-fn Source.most_precise(self, field: Size) -> NumberCell? {
+fn Source.most_precise(self, field: Size) -> NumberCell {
   parts = cores.map(@block_starts(), start => {
     lines = @lines_in_block(start)
     (lines.count(byte => byte == '\n'), records.most_precise(lines, field, @names.size))
@@ -257,5 +231,5 @@ fn Source.most_precise(self, field: Size) -> NumberCell? {
     first_row += rows
   }
 
-  found
+  found else fail @changed()
 }

@@ -1,4 +1,5 @@
 import system { FakeDisk }
+import ./bad_input { BadInput }
 import ./survey
 import ./texts
 

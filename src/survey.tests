@@ -1,7 +1,8 @@
 import io
 import system { FakeDisk }
+import ./bad_input { BadInput }
 import ./encoding { Range }
-import ./source { BadInput, Sizes }
+import ./source { Sizes }
 
 with Fs, Disk, FileInfo, FileControl = FakeDisk.new()
 
