@@ -6,7 +6,7 @@ import system
 import ./added_texts { TooManyAdditions }
 import ./bad_input { BadInput }
 import ./changes { BadChange }
-import ./header { Damaged, Header }
+import ./header { Damaged }
 import ./journal
 import ./locks
 import ./missing_word { MissingWord }
@@ -16,9 +16,10 @@ import ./printing
 import ./report
 import ./row_file { DamagedRows, DamagedTextTable, NoSuchRow }
 import ./signals
-import ./source { Source, TooMuchText }
+import ./source { Source }
 import ./survey
 import ./text_reader { DamagedText }
+import ./vocabulary { TooMuchText }
 
 // Chooses narrow fields for the records in a CSV file, and stores them as rows of a fixed size.
 type Command =
@@ -131,8 +132,8 @@ fn run(command: Command, user_files: UserFiles) {
   user_files.check_command(command.prints())
   match command {
     :plan(csv, options) => {
-      var input = source.open(csv.path())
-      io.write_stdout(report.describe_plan(plan(edit input, options.text)))
+      input = source.open(csv.path())
+      io.write_stdout(report.describe_plan(plan(input, options.text).header))
     }
     :pack(csv, file, options) => pack_file(csv.path(), file.path(), options, user_files)
     :get(file, row, get) => {
@@ -145,19 +146,19 @@ fn run(command: Command, user_files: UserFiles) {
   }
 }
 
-fn plan(edit input: Source, keeps_text: Bool) -> Header {
-  claim if succeeds { result.is_no_larger_than_plain() }
+fn plan(input: Source, keeps_text: Bool) -> survey.Plan {
+  claim if succeeds { result.header.is_no_larger_than_plain() }
 
-  if keeps_text { survey.plan_keeping_text(edit input) } else { survey.plan(input) }
+  if keeps_text { survey.plan_keeping_text(input) } else { survey.plan(input) }
 }
 
 fn pack_file(csv: Path, file: Path, options: Pack, user_files: UserFiles) {
   pack.check_replaceable(file)
-  var input = source.open(csv)
-  planned = plan(edit input, options.text)
+  input = source.open(csv)
+  planned = plan(input, options.text)
   prints_report = not options.quiet and user_files.allows_report()
   signals.cancel_save(() => pack.save(input, planned, file))
-  if prints_report { io.write_stdout(report.describe_plan(planned)) }
+  if prints_report { io.write_stdout(report.describe_plan(planned.header)) }
 }
 
 fn update_row(file: Path, row: Size, given: [Text]) {

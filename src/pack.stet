@@ -3,11 +3,13 @@ import file_changes { Writer }
 import io
 import tasks
 import ./checksums { Sealer }
-import ./header { Header, Sections }
+import ./header { Sections }
 import ./locks
 import ./rows { BatchRows }
 import ./side_table { Entry }
 import ./source { Source }
+import ./survey { Plan }
+import ./vocabulary { Vocabulary }
 
 // The space for the seals and the side table is set aside first, and filled in as the rows are
 // added after it, so none of them has to fit in memory.
@@ -26,9 +28,10 @@ pub fn check_replaceable(path: Path) {
 }
 
 // Replaces the file at `path` with a whole new one, or else leaves it alone.
-pub fn save(input: Source, planned: Header, path: Path) {
-  proved require planned.is_no_larger_than_plain()
+pub fn save(input: Source, plan: Plan, path: Path) {
+  proved require plan.header.is_no_larger_than_plain()
 
+  planned = plan.header
   sections = planned.sections()
   notations = planned.fields.map(field => some(field.notation))
   blocks = planned.blocks() else panic("every new file has checksums")
@@ -42,10 +45,11 @@ pub fn save(input: Source, planned: Header, path: Path) {
   _old_file = locks.before_replacing(path)
   file_changes.save_by_writer(path, (edit writer) => {
     writer.add(planned.encode())
-    write_text_tables(edit writer, input, sections, path)
+    if plan.vocabulary is some(known) { write_text_tables(edit writer, known, sections, path) }
     pad_to(edit writer, sections.rows_at, path)
     written = input.fold(
       notations,
+      plan.vocabulary,
       Output { writer: writer.take(), sealer },
       batch => rows.pack(batch, planned.fields, sections.row),
       (edit output, first_row, take encoded) => {
@@ -80,11 +84,10 @@ pub fn save(input: Source, planned: Header, path: Path) {
   })
 }
 
-fn write_text_tables(edit writer: Writer, input: Source, sections: Sections, path: Path) {
-  fields = input.text_fields else return
+fn write_text_tables(edit writer: Writer, known: Vocabulary, sections: Sections, path: Path) {
   for field, each in sections.text_tables {
     if writer.position() != each.at { panic("the texts aren't where they were planned to be") }
-    each.write(fields[field].dictionary, piece => {
+    each.write(known.fields[field].dictionary, piece => {
       stop_if_canceled(path)
       writer.add(piece)
     })

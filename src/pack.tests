@@ -12,11 +12,11 @@ test "the file is the same however the input is divided into blocks" {
   lines = List.filled_by(2100, row => "{if row % 50 == 0 { -1000 * row } else { row % 254 }}\n")
   io.save("in.csv", "units\n" + lines.join(""))
   planned = survey.plan(source.open("in.csv"))
-  expect planned.fields[0].exceptions == 41
+  expect planned.header.fields[0].exceptions == 41
   save(source.open("in.csv"), planned, "whole")
   save(source.open("in.csv", Sizes { block: each(3, 100) }), planned, "pieces")
   expect io.read("pieces") == io.read("whole")
-  expect io.read("whole").size == planned.sections().end
+  expect io.read("whole").size == planned.header.sections().end
 }
 
 // A change that keeps a file's size and time can't be seen from outside it.
@@ -48,17 +48,14 @@ test "a file isn't replaced while another command has it open" {
     },
   )
 
-  expect io.read("out").size == planned.sections().end
+  expect io.read("out").size == planned.header.sections().end
 }
 
 test "a text that turns up after the plan was made leaves the old file" {
   io.save("in.csv", "a\nx\ny\n")
-  var input = source.open("in.csv")
-  planned = survey.plan_keeping_text(edit input)
+  planned = survey.plan_keeping_text(source.open("in.csv"))
   io.save("in.csv", "a\nx\nz\n")
   io.save("out", old_file)
-  var changed = source.open("in.csv")
-  changed.keep_text("x\ny\n")
-  expect save(changed, planned, "out") fails io.Error { reason: :changed, .. }
+  expect save(source.open("in.csv"), planned, "out") fails io.Error { reason: :changed, .. }
   expect io.read_text("out") == old_file
 }

@@ -8,18 +8,12 @@ import random
 import ./bad_input { BadNames }
 import ./notation { Notation }
 import ./records { BadRow, Batch, NumberCell }
-import ./text_fields { Missed, TextField }
+import ./vocabulary { Missed, Vocabulary }
 
 // Tests make these small.
 pub data Sizes {
   block: Size = 256 << 10,  // The cells of one block should fit in a core's cache.
   sample: Size = 32 << 20,  // About a million typical rows, enough to fill a two-byte code table.
-  rows_per_rare_text: Size = 4096,  // Fewer exceptions than this aren't worth another pass.
-
-  // A file's different texts are all held in memory. A label counts once for each field that has
-  // it.
-  most_texts: Size = 150_000_000,
-  most_text_bytes: Size = 4_000_000_000,
 }
 
 pub type Source {
@@ -28,10 +22,7 @@ pub type Source {
   body_at: Size,
   sizes: Sizes,
   pub readonly names: List<Text>,
-  pub readonly text_fields: List<TextField>? = none,  // if cells are kept as written
 }
-
-pub data TooMuchText { most_texts: Size, most_bytes: Size }
 
 pub fn open(path: Path, sizes: Sizes = Sizes {}) -> Source {
   file = io.open(path)
@@ -44,25 +35,6 @@ pub fn open(path: Path, sizes: Sizes = Sizes {}) -> Source {
 
   body_at = reader.position()
   Source { file, opened_as, body_at, sizes, names }
-}
-
-// From now on, cells are read as they're written. At first, only the sample's texts are known.
-pub fn Source.keep_text(edit self, sample: [u8]) {
-  @text_fields = text_fields.from_sample(sample, @names.size)
-}
-
-// Learns the texts that a pass missed. Returns true if they're rare enough to go without codes, and
-// then the other texts keep their Ints. Otherwise they all get new ones.
-pub fn Source.add_texts(edit self, take missed: List<Missed>, rows: Size) -> Bool {
-  edit fields = @text_fields else panic("only a file that keeps text can miss any")
-  are_rare = missed.sum(each => each.cells) <= rows / @sizes.rows_per_rare_text
-  if are_rare {
-    text_fields.add_rare(edit fields, missed)
-  } else {
-    text_fields.add_usual(edit fields, missed)
-  }
-
-  are_rare
 }
 
 fn parse_names(line: [u8]) -> List<Text> {
@@ -124,8 +96,8 @@ pub fn Source.sample(self) -> List<u8> {
 }
 
 // What a pass over the whole file made, and the notations that its cells turned out to need.
-// Careful: if they aren't the ones that it was given, `total` is meaningless. Where cells are kept
-// as written the notations never change, but it may meet texts that the fields don't have.
+// Careful: if they aren't the ones that it was given, `total` is meaningless. Where text is kept
+// the notations never change, but it may meet texts that the vocabulary lacks.
 pub data Pass<S> {
   total: S,
   rows: Size,
@@ -140,10 +112,11 @@ type Parsed<R> = done(Pass<R>, line_bytes: Size) | bad(BadRow)
 const xz_crc = crc.Crc64.of(0xc96c_5795_d787_0f42)
 
 // Calls `work` on each batch of rows, on any core. Then passes each result to `add`, in order, with
-// the number of its batch's first row.
+// the number of its batch's first row. `known` is none unless text is kept.
 pub fn Source.fold<S: Owned, R: Copy + Owned>(
   self,
   notations: [Notation?],
+  known: read Vocabulary?,
   take initial: S,
   work: concurrent fn(Batch) -> R,
   add: concurrent fn(edit S, Size, take R) fails io.Error,
@@ -155,13 +128,13 @@ pub fn Source.fold<S: Owned, R: Copy + Owned>(
       total: initial,
       rows: 0,
       notations: copy notations,
-      missed: @none_missed(),
+      missed: none_missed(known),
       fingerprint: 0,
     },
     start => {
-      var needed = copy notations, missed = @none_missed()
+      var needed = copy notations, missed = none_missed(known)
       lines = @lines_in_block(start)
-      batch = @parse(lines, edit needed, edit missed) catch bad { return Parsed<R>.bad(bad) }
+      batch = parse(lines, known, edit needed, edit missed) catch bad { return Parsed<R>.bad(bad) }
       fingerprint = crc.crc64(0, lines)
       part = Pass { total: work(batch), rows: batch.rows, notations: needed, missed, fingerprint }
       Parsed<R>.done(part, lines.size)
@@ -180,7 +153,7 @@ pub fn Source.fold<S: Owned, R: Copy + Owned>(
           pass.missed[field].cells += more.cells
         }
 
-        @check_room(pass.missed)
+        if known is some(given) { given.check_room(pass.missed) }
         add(edit pass.total, pass.rows, part.total)
         pass.rows += part.rows
         pass.fingerprint = xz_crc.combine(pass.fingerprint, part.fingerprint, line_bytes)
@@ -194,24 +167,16 @@ pub fn Source.fold<S: Owned, R: Copy + Owned>(
   whole
 }
 
-fn Source.none_missed(self) -> List<Missed> { text_fields.none_missed(@text_fields?.size else 0) }
+fn none_missed(known: read Vocabulary?) -> List<Missed> { known?.none_missed() else [] }
 
-fn Source.parse(self, lines: [u8], edit notations: [Notation?], edit missed: [Missed]) -> Batch {
-  fields = @text_fields else return records.parse(lines, edit notations)
-  text_fields.parse(lines, fields, edit missed)
-}
-
-fn Source.check_room(self, missed: [Missed]) {
-  fields = @text_fields else return
-  var count = 0, bytes = 0
-  for field, more in missed {
-    count += fields[field].dictionary.count() + more.dictionary.count()
-    bytes += fields[field].dictionary.text_bytes() + more.dictionary.text_bytes()
-  }
-
-  if count > @sizes.most_texts or bytes > @sizes.most_text_bytes {
-    fail TooMuchText { most_texts: @sizes.most_texts, most_bytes: @sizes.most_text_bytes }
-  }
+fn parse(
+  lines: [u8],
+  known: read Vocabulary?,
+  edit notations: [Notation?],
+  edit missed: [Missed],
+) -> Batch {
+  given = known else return records.parse(lines, edit notations)
+  given.parse(lines, edit missed)
 }
 
 // The cell may be anywhere, even after the one that was refused, so this reads the whole file

@@ -2,6 +2,7 @@ import system { FakeDisk }
 import ./bad_input { BadInput }
 import ./survey
 import ./texts
+import ./vocabulary { TextLimits, TooMuchText }
 
 with Fs, Disk, FileInfo, FileControl = FakeDisk.new()
 
@@ -10,10 +11,11 @@ fn source_of(text: [u8], sizes: Sizes = Sizes {}) -> Source {
   open("in.csv", sizes)
 }
 
-fn first_column(input: Source) -> List<Int?> {
+fn first_column(input: Source, known: Vocabulary? = none) -> List<Int?> {
   notations = List<Notation?>.filled(input.names.size, some(:number(0)))
   pass = input.fold(
     notations,
+    known,
     List<Int?>(),
     batch => copy batch.columns[0],
     (edit all, first_row, take cells) => {
@@ -68,18 +70,22 @@ test "a file that changes after it's opened is refused" {
   expect first_column(input) fails io.Error { reason: :changed, .. }
 }
 
-fn keeping_text(text: [u8], sizes: Sizes = Sizes {}) -> Source {
-  var input = source_of(text, sizes)
-  _ = survey.plan_keeping_text(edit input)
-  input
+// Returns the first field's cells, as they'd be packed with `--text`.
+fn keeping_text(
+  text: [u8],
+  sizes: Sizes = Sizes {},
+  limits: TextLimits = TextLimits {},
+) -> List<Int?> {
+  input = source_of(text, sizes)
+  first_column(input, survey.plan_keeping_text(input, limits).vocabulary)
 }
 
 test "texts are numbered in the order of their bytes, wherever they first appear" {
   sizes = each(Sizes {}, Sizes { block: 7, sample: 30 })
-  input = keeping_text("a\nz\n{"1.5\n".repeat(50)}\n\"z\"\n1.50\n", sizes)
+  cells = keeping_text("a\nz\n{"1.5\n".repeat(50)}\n\"z\"\n1.50\n", sizes)
   first = texts.first_packed
   expected: List<Int?> = [first + 1] + List<Int?>.filled(50, 15) + [none, first + 1, first]
-  expect first_column(input) == expected
+  expect cells == expected
 }
 
 test "where text is kept, the first bad line is the one that's reported" {
@@ -104,20 +110,24 @@ test "a value's size is counted without its quoting" {
 
 test "more different text than the limits allow is refused" {
   text = "a,b\nx,x\nx,7\nyy,x\n"
-  _ = keeping_text(text, Sizes { most_texts: 3, most_text_bytes: 4 })
+  _ = keeping_text(text, limits: TextLimits { most_texts: 3, most_text_bytes: 4 })
   expect keeping_text(
     text,
-    each(Sizes { most_texts: 2 }, Sizes { most_text_bytes: 3 }),
+    limits: each(TextLimits { most_texts: 2 }, TextLimits { most_text_bytes: 3 }),
   ) fails TooMuchText { .. }
 }
 
 test "a few texts that the sample missed come after the others, which keep their Ints" {
-  var input = source_of("a\nm\nz\nm\nb\n", Sizes { rows_per_rare_text: each(2, 3) })
-  input.keep_text("m\n")
-  pass = input.fold([none], 0, _ => 0, (edit _, _, take _) => {})
+  input = source_of("a\nm\nz\nm\nb\n")
+  rows_per_rare_text = each(2, 3)
+  var known = Vocabulary.from_sample("m\n", 1, TextLimits { rows_per_rare_text })
+  pass = input.fold([none], known, 0, _ => 0, (edit _, _, take _) => {})
   expect pass.missed[0].cells == 2
-  are_rare = input.add_texts(pass.missed, pass.rows)
-  expect are_rare == (input.sizes.rows_per_rare_text == 2)
-  expect first_column(input).filter_map(cell => cell).map(value => value - texts.first_packed)
+  are_rare = known.are_rare(pass.missed, pass.rows)
+  expect are_rare == (rows_per_rare_text == 2)
+  if are_rare { known.add_rare(pass.missed) } else { known.add_usual(pass.missed) }
+  expect first_column(input, known)
+      .filter_map(cell => cell)
+      .map(value => value - texts.first_packed)
     == if are_rare { [0, 2, 0, 1] } else { [1, 2, 1, 0] }
 }

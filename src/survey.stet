@@ -11,15 +11,17 @@ import ./propose
 import ./records { Batch }
 import ./side_table { EntryFormat }
 import ./source { Pass, Source }
-import ./text_fields { TextField }
 import ./text_table
+import ./vocabulary { FieldVocabulary, TextLimits, Vocabulary }
 
 // For each field, a count for each of its proposed encodings.
 type Counts = List<List<Size>>
 
-// Returns the header of the smallest file that was found for the input.
-pub fn plan(input: Source) -> Header {
-  claim if succeeds { result.is_no_larger_than_plain() }
+// The header of the smallest file that was found for the input, and its texts if it keeps them.
+pub data Plan { header: Header, vocabulary: Vocabulary? }
+
+pub fn plan(input: Source) -> Plan {
+  claim if succeeds { result.header.is_no_larger_than_plain() }
 
   sample = input.sample()
   var notations = List<Notation?>.filled(input.names.size, none)
@@ -37,46 +39,46 @@ pub fn plan(input: Source) -> Header {
       propose.encodings_for(cells.filter_map(cell => cell))
     })
 
-    measured = count_exceptions(input, notations, proposed)
+    measured = count_exceptions(input, notations, none, proposed)
     if measured.notations == notations {
       no_summaries = List<TextSummary?>.filled(input.names.size, none)
-      return smallest_file(:numbers, input.names, no_summaries, proposed, measured)
+      smallest = smallest_file(:numbers, input.names, no_summaries, proposed, measured)
+      return Plan { header: smallest, vocabulary: none }
     }
 
     notations = measured.notations
   }
 }
 
-// Does the same for a file that keeps every cell as it's written, and leaves its texts in `input`.
-pub fn plan_keeping_text(edit input: Source) -> Header {
-  claim if succeeds { result.is_no_larger_than_plain() }
+// Does the same for a file that keeps every cell as it's written.
+pub fn plan_keeping_text(input: Source, limits: TextLimits = TextLimits {}) -> Plan {
+  claim if succeeds { result.header.is_no_larger_than_plain() }
 
   sample = input.sample()
-  input.keep_text(sample)
+  var known = Vocabulary.from_sample(sample, input.names.size, limits)
 
   // A text that the sample missed has no code in any encoding, so it's counted as an exception. If
   // there are many, they're given codes and the work starts again, with none left to miss.
   loop {
-    proposed = propose_with_texts(sample, fields_of(input))
-    notations = fields_of(input).map(field => some(field.style.notation))
-    var measured = count_exceptions(input, notations, proposed)
-    if input.add_texts(replace(edit measured.missed, []), measured.rows) {
-      return smallest_file(
-        :text,
-        input.names,
-        fields_of(input).map(field => some(summary_of(field))),
-        proposed,
-        measured,
-      )
+    proposed = propose_with_texts(sample, known)
+    notations = known.fields.map(field => some(field.style.notation))
+    var measured = count_exceptions(input, notations, known, proposed)
+    missed = replace(edit measured.missed, [])
+    if known.are_rare(missed, measured.rows) {
+      known.add_rare(missed)
+      summaries = known.fields.map(field => some(summary_of(field)))
+      smallest = smallest_file(:text, input.names, summaries, proposed, measured)
+      return Plan { header: smallest, vocabulary: known }
     }
+
+    known.add_usual(missed)
   }
 }
 
-fn fields_of(input: Source) -> [TextField] { input.text_fields else panic("it keeps text") }
-
-fn propose_with_texts(sample: [u8], fields: [TextField]) -> List<List<Encoding>> {
-  var missed = text_fields.none_missed(fields.size)
-  batch = text_fields.parse(sample, fields, edit missed) catch _ { Batch.empty(fields.size) }
+fn propose_with_texts(sample: [u8], known: Vocabulary) -> List<List<Encoding>> {
+  fields = known.fields
+  var missed = known.none_missed()
+  batch = known.parse(sample, edit missed) catch _ { Batch.empty(fields.size) }
   parallel.filled_by(fields.size, field => {
     propose.encodings_for(
       batch.columns[field].filter_map(cell => cell),
@@ -85,7 +87,7 @@ fn propose_with_texts(sample: [u8], fields: [TextField]) -> List<List<Encoding>>
   })
 }
 
-fn summary_of(field: TextField) -> TextSummary {
+fn summary_of(field: FieldVocabulary) -> TextSummary {
   TextSummary {
     least_places: field.style.least_places,
     count: field.dictionary.count(),
@@ -97,10 +99,12 @@ fn summary_of(field: TextField) -> TextSummary {
 fn count_exceptions(
   input: Source,
   notations: [Notation?],
+  known: read Vocabulary?,
   proposed: [List<Encoding>],
 ) -> Pass<Counts> {
   input.fold(
     notations,
+    known,
     proposed.map(encodings => List<Size>.filled(encodings.size, 0)),
     batch => List.filled_by(proposed.size, field => {
       encoding.count_exceptions(proposed[field], batch.columns[field])

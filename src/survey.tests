@@ -13,7 +13,7 @@ const small_sample = Sizes { block: 200, sample: 400 }
 
 fn plan_lines(names: Str, lines: [Text], sizes: Sizes = Sizes {}) -> Header {
   io.save("in.csv", "{names}\n{lines.join("\n")}\n")
-  plan(source.open("in.csv", sizes))
+  plan(source.open("in.csv", sizes)).header
 }
 
 test "rare large values go to the side table, and common ones widen the field" {

@@ -11,6 +11,7 @@ import /src/report
 import /src/row_file { RowFile, open, open_to_update }
 import /src/source { Sizes }
 import /src/survey
+import /src/vocabulary { TextLimits }
 
 // A cell of a model, which is a list of rows of three cells.
 pub trait ModelCell { text(self) -> Text }
@@ -108,7 +109,7 @@ pub fn pack_numbers(text: Str, is_sampled: Bool) -> Header {
   input = source.open("in.csv", if is_sampled { Sizes { block: 50, sample: 30 } } else { Sizes {} })
   planned = survey.plan(input)
   pack.save(input, planned, "rows")
-  planned
+  planned.header
 }
 
 // The texts that a small sample misses are either given codes or left as rare ones.
@@ -120,16 +121,11 @@ pub table Sampling | sample: Size | rows_per_rare_text: Size {
 
 pub fn pack_keeping_text(text: Str, sampling: Sampling) -> Header {
   io.save("in.csv", text)
-  sizes = Sizes {
-    block: 500,
-    sample: sampling.sample,
-    rows_per_rare_text: sampling.rows_per_rare_text,
-  }
-
-  var input = source.open("in.csv", sizes)
-  planned = survey.plan_keeping_text(edit input)
+  input = source.open("in.csv", Sizes { block: 500, sample: sampling.sample })
+  limits = TextLimits { rows_per_rare_text: sampling.rows_per_rare_text }
+  planned = survey.plan_keeping_text(input, limits)
   pack.save(input, planned, "rows")
-  planned
+  planned.header
 }
 
 // Turns a file that was just packed into the one that would have been packed before checksums.

@@ -133,9 +133,9 @@ test "numbers stay narrow among texts, and late labels have codes like any other
 
   text = "units,price,note,store\n" + lines.join("")
   io.save("in.csv", text)
-  var input = source.open("in.csv", Sizes { sample: 10_000 })
-  planned = survey.plan_keeping_text(edit input)
-  expect planned.fields.map(
+  input = source.open("in.csv", Sizes { sample: 10_000 })
+  planned = survey.plan_keeping_text(input)
+  expect planned.header.fields.map(
     field => (field.encoding.width().bytes, field.exceptions, field.text_summary?.count else 0)
   ) == [(2, 0, 1), (2, 0, 0), (1, 0, 101), (1, 0, 7)]
   pack.save(input, planned, "rows")
