@@ -4,7 +4,7 @@ import ./added_texts
 import ./header { Field, Sections }
 import ./journal { JournaledFile }
 import ./records { Batch }
-import ./text_table { Block, block_texts }
+import ./text_table { Block, TextTable, block_texts }
 import ./texts
 
 // The row is sound, but the text that it has in this field isn't.
@@ -15,6 +15,7 @@ pub type TextReader {
   file: read JournaledFile,
   fields: [Field],
   sections: read Sections,
+  tables: [TextTable],  // those of `sections`, one step nearer for each cell
   loaded: List<List<Block?>>,
 }
 
@@ -26,7 +27,8 @@ pub fn TextReader.new(
   sections: Sections,
   rows: Size,
 ) -> TextReader {
-  loaded = sections.text_tables.map(each => {
+  tables = sections.text_tables[..]
+  loaded = tables.map(each => {
     count = if each.block_count() < rows { each.block_count() } else { 0 }
     cores.map(
       List<Size>.filled_by(count, number => number),
@@ -34,13 +36,13 @@ pub fn TextReader.new(
     )
   })
 
-  TextReader { file, fields, sections, loaded }
+  TextReader { file, fields, sections, tables, loaded }
 }
 
 // Fails for the first damaged text, going along each row in turn.
 pub fn TextReader.check(self, batch: Batch, first_row: Size) {
   for row in 0..batch.rows {
-    for field in 0..@sections.text_tables.size {
+    for field in 0..@tables.size {
       if batch.columns[field][row] is some(value) and value < texts.first_number {
         @with_text(first_row + row, field, value, _ => {})
       }
@@ -57,10 +59,10 @@ pub inline fn TextReader.with_text(self, row: Size, field: Size, value: Int, use
   }
 
   position = value - texts.first_packed
-  if position >= @sections.text_tables[field].count { fail @damage(row, field) }
+  if position >= @tables[field].count { fail @damage(row, field) }
   (number, index) = (position / block_texts, position % block_texts)
   if @loaded[field].is_empty() {
-    block = @sections.text_tables[field].read_block(@file, number) else fail @damage(row, field)
+    block = @tables[field].read_block(@file, number) else fail @damage(row, field)
     use(block.text(index))
   } else {
     block = @loaded[field][number] else fail @damage(row, field)

@@ -48,8 +48,9 @@ pub fn Vocabulary.none_missed(self) -> List<Missed> {
 
 // Careful: the texts that are missed all get the same Int, which is past the dictionary's end.
 pub fn Vocabulary.parse(self, lines: [u8], edit missed: [Missed]) -> Batch {
-  text_records.parse(lines, @fields.map(field => some(field.style)), (field, text) => {
-    known = @fields[field].dictionary
+  fields = @fields[..]  // The loop is a little quicker with a slice than with `self`.
+  text_records.parse(lines, fields.map(field => some(field.style)), (field, text) => {
+    known = fields[field].dictionary
     if known.find(text) is some(position) { return texts.first_packed + position }
     texts.check(text) catch flaw { fail Problem.flawed(field, flaw) }
     _ = missed[field].dictionary.add(text)
