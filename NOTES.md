@@ -30,7 +30,7 @@
 - Every field takes at least a byte, even if it's constant, so that it can be updated.
 - The plain layout wins a tie. It has the same header, and two numbers that look like its reserved codes go to its side table.
 - A text that the sample missed goes to the side table, like a number that it missed, while such cells are no more than one for each 4,096 rows. Beyond that, all of them get codes, and planning takes another pass.
-- The report counts entries in the side table, even those of a `set` that was cut short, and its `exceptions` column is as of packing. Its `text` line counts each text with its length.
+- The report counts entries in the side table, even those of a `set` that was cut short, and its `exceptions` column is as of packing. Its `text` line counts each text with its length. Checksums count as overhead.
 
 ### Updates
 - A cell keeps its entry in the side table after it gets a value that fits, and uses it again later. A cell that's set to an added text always takes an entry.
@@ -41,12 +41,14 @@
 - A range of damaged rows is named whole, even if it begins before the rows that were asked for. Within one row, a damaged block comes before a damaged text, and texts go by the order of the fields.
 - Damage to an entry that an update added can cost a second block, if the entry now seems to belong there.
 - Packed texts are checked 64 at a time, and an added one by itself. Damage costs the rows that have those texts.
-- `set` can replace a damaged text, but not a value in a damaged block. It's refused if it meets damage as it looks for a new text.
+- `set` can replace a damaged text, but not a value in a damaged block. It's refused if it meets damage as it looks for a new text, or if it would leave a damaged text in its row. In a file from before fingerprints, it may leave one.
+- If a file has lost whole entries that updates added, that's noticed only when their rows are read.
 - Two packs of the same CSV and options count as one, so a join of them is refused only where their updates clash. Each row that's printed is whole, from one or the other.
 
 ### Other commands and programs
 - A command that has waited a second for its turn says so once on standard error, and it never gives up. So don't pipe a long `unpack` into a loop that updates the same file.
-- New readers stop holding back for an update within a second while any reader is overdue, since that one may depend on them. A reader is overdue once it has had the file for three seconds and a quarter of the update's wait.
+- Beside readers of up to three seconds, `set` or `pack` gets its turn in about that time. Beside longer ones that overlap, it may take up to five times as long as one of them does.
+- New readers stop holding back for an update within a second while any reader is overdue, since that one may depend on them. A reader is overdue once it has had the file for three seconds and a quarter of the update's wait. So an `unpack` that's piped into a loop of `get`s pauses for about five seconds when an update arrives, and then finishes ahead of it.
 - A reader needs no right to write. A command that's killed holds nobody up, and one that's suspended while it waits does so for a second at most.
 - Where the file system has no separate locks on ranges of bytes, as on NFS, commands still take turns, but readers don't hold back. Nor do those of older versions.
 - A change by another program is noticed by the file's size and time, so `touch` counts as one, and a write that keeps both doesn't. The exit code is 2, and the rows that were printed before it are right. Renaming a new file over it doesn't disturb a reader.
@@ -54,6 +56,6 @@
 
 ### Arguments and output
 - The argument after `--missing` is always its word, even if it's `--` or looks like an option. If the option is given twice, the last one counts.
-- For rule 12, an argument names a file by itself, or as the VALUE of `--name=VALUE` or `-oVALUE`. A bad word for `--missing`, and a change without `=`, count as a wrong command line. Dropping a message doesn't change the exit code.
+- For rule 12, an argument names a file by itself, or as the VALUE of `--name=VALUE` or `-oVALUE`. A bad word for `--missing`, and a change without `=`, count as a wrong command line. Dropping a message doesn't change the exit code, but help that's withheld exits with 1.
 - A command that prints is refused with exit code 1 if standard output is the file that it reads. `set`, `pack -q` and `unpack -o` print nothing, so they go ahead. `pack`'s report is dropped if standard output is the file that it replaces.
-- `pack` looks at the file that it would replace before it reads the CSV, and again just before it replaces it. A file that it can't read is left alone, with exit code 2.
+- `pack` looks at the file that it would replace before it reads the CSV, and again just before it replaces it, so only a file that arrives in that last instant is still replaced. A file that it can't read is left alone, with exit code 2.
