@@ -3,7 +3,7 @@ part row_file/blocks, row_file/update, row_file/text_update
 
 import io
 import ./added_texts
-import ./checksums { Blocks, Seal, FileRows, seal_bytes }
+import ./checksums { Blocks, FileRows, Seal, seal_bytes }
 import ./header { Damaged, Header, Sections }
 import ./journal { JournaledFile }
 import ./locks
