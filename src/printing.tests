@@ -1,4 +1,3 @@
-import arrays
 import system { FakeDisk }
 import ./tests/files/helpers {
   ModelCell, Row, Sampling, TextCell, csv_of, pack_keeping_text, pack_numbers, pack_rows, printed,
@@ -37,7 +36,8 @@ test "among texts too, just the missing values are printed as the bare word" (
   given: List<[TextCell?; 3]>,
   sampling: Sampling,
 ) {
-  model = given.map(row => arrays.map(row, cell => cell else TextCell.alike(:empty)))
+  empty = TextCell.alike(:empty)
+  model = given.map(row => [row[0] else empty, row[1] else empty, row[2] else empty])
   _ = pack_keeping_text(csv_of(model), sampling)
   check_words(model)
 }
